@@ -1,0 +1,66 @@
+// Who is calling, and which rows they may reach. A statement can't name a table, and has to take it
+// from one of these functions.
+
+import json { Json }
+import keys
+import sql { Row }
+import server/auth
+import server/http { SignedIn, Staff }
+import server/row_ids { Id }
+import server/tables
+
+// ## Callers
+
+pub type MemberId = Id<Accounts>
+pub type Caller = SignedIn<MemberId>
+
+// In order of rank, since the library knows a role by its number.
+pub type Role = member | staff
+pub Role is Json
+pub Role is Row
+
+// The first migration adds this account, which is staff.
+const admin_id = MemberId(1)
+
+data TokenOwner is Row { id: MemberId, role: Role }
+
+// The admin's token is a setting. Every other is stored, as its hash.
+pub fn sign_in(request: http.SignInRequest, admin_token: keys.Key) -> auth.SignIn<MemberId> {
+  proof = auth.verify_key("ADMIN_TOKEN", request.bearer(), admin_token) catch e {
+    return auth.key_unavailable(e)
+  }
+
+  if proof is not none {
+    return auth.by_proof_lookup_with_id(proof, _ => :found(admin_id, Int(Role.staff)), id_text)
+  }
+
+  auth.by_hash_with_id(request.bearer(), hash => {
+    owner = Accounts.whole().find_by_token<TokenOwner>("token_hash", hash) else return :unknown
+    :found(owner.id, Int(owner.role))
+  }, id_text)
+}
+
+fn id_text(id: MemberId) -> Text { "{id.value}" }
+
+// ## Accounts
+
+pub type Accounts {}
+
+// What any member may know of another, so that they can lend to them.
+pub data Member is Json, Row { id: MemberId, name: Text }
+
+Accounts is tables.Unowned {
+  name = "account"
+  Public = Member
+}
+
+pub Accounts is row_ids.Table {
+  Key = Int
+  fn column() -> row_ids.Column { Accounts.whole().ids_in("id") }
+}
+
+pub fn members() -> sql.Rows<Member> { Accounts.readable() }
+
+pub fn accounts_for_staff(staff: Staff<MemberId>) -> sql.Writable<Accounts, sql.Everyone> {
+  Accounts.whole().for_staff(staff)
+}

@@ -1,0 +1,22 @@
+import server/scenarios { anonymous }
+import ./scene { admin, join, with_server }
+
+with scenarios
+
+test "only staff add accounts and hand out tokens, and a new token ends the last one" {
+  with_server(() => {
+    sari = join("sari")
+    expect sari.get("/me").text_at("name") == "sari" and anonymous().get("/me").status() == 401
+    expect sari.post("/accounts", `{"name":"joko"}`).status() == 403
+    expect sari.post("/accounts/{sari.id}/token").status() == 403
+    expect admin().post("/accounts/{sari.id}/token", "").status() == 201
+    expect sari.get("/me").status() == 401
+  })
+}
+
+test "members see each other's names, and nothing more" {
+  with_server(() => {
+    (sari, _) = (join("sari"), join("joko"))
+    expect sari.get("/accounts").json_at("items.2") == `{"id":3,"name":"joko"}`
+  })
+}
