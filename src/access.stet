@@ -64,3 +64,39 @@ pub fn members() -> sql.Rows<Member> { Accounts.readable() }
 pub fn accounts_for_staff(staff: Staff<MemberId>) -> sql.Writable<Accounts, sql.Everyone> {
   Accounts.whole().for_staff(staff)
 }
+
+// ## Sets and figures
+
+pub type SetId = Id<Sets>
+pub type Sets {}
+
+Sets is tables.Shared {
+  name = "puppet_set"
+  fixed = ["owner_id"]
+}
+
+pub Sets is row_ids.Table {
+  Key = Int
+  fn column() -> row_ids.Column { Sets.whole().ids_in("id") }
+}
+
+pub fn own_sets(caller: Caller) -> sql.Writable<Sets, sql.Everyone> {
+  Sets.rows().restrict_to("owner_id = {caller.id}")
+}
+
+pub type FigureId = Id<Figures>
+pub type Figures {}
+
+Figures is tables.Shared {
+  name = "figure"
+  fixed = ["set_id", "owner_id"]
+}
+
+pub Figures is row_ids.Table {
+  Key = Int
+  fn column() -> row_ids.Column { Figures.whole().ids_in("id") }
+}
+
+pub fn own_figures(caller: Caller) -> sql.Writable<Figures, sql.Everyone> {
+  Figures.rows().restrict_to("owner_id = {caller.id}")
+}

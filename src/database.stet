@@ -22,5 +22,22 @@ pub Migrations is db.Schema {
         insert into account (name, role) values ('admin', 'staff')
         """,
     ),
+    db.step(
+      "create_sets",
+      """
+        create table puppet_set (
+          id bigserial primary key,
+          owner_id bigint not null references account,
+          name text not null,
+          unique (owner_id, id));
+        create table figure (
+          id bigserial primary key,
+          set_id bigint not null,
+          owner_id bigint not null,
+          name text not null,
+          foreign key (owner_id, set_id) references puppet_set (owner_id, id));
+        create index figure_by_set on figure (set_id, id)
+        """,
+    ),
   ]
 }

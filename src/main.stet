@@ -10,9 +10,11 @@ import server/http
 import ./access { MemberId, Role }
 import ./accounts
 import ./database
+import ./sets
 
 fn add_routes(edit router: http.Router<MemberId>) {
   accounts.add_routes(edit router)
+  sets.add_routes(edit router)
   router.health("/healthz", () => true)
 }
 
@@ -26,7 +28,8 @@ fn main() {
     fail config.invalid("ADMIN_TOKEN", "it's under 16 bytes, so it could be guessed")
   }
 
-  http_config = http.Config { max_body: 65_536, staff_role: Int(Role.staff) }
+  // The largest body is a full set's names.
+  http_config = http.Config { max_body: 1 << 20, staff_role: Int(Role.staff) }
 
   // Check the settings first, since a migration can't be undone.
   http_config.validate(host)

@@ -29,3 +29,22 @@ pub fn join(name: Str) -> Person {
 
 pub fn Person.get(self, path: Str) -> Reply { @client.get(path) }
 pub fn Person.post(self, path: Str, body: Str = "") -> Reply { @client.post(path, body) }
+
+// The code of a 409, which says which rule the request broke.
+pub fn refusal(reply: Reply) -> Text {
+  expect reply.status() == 409
+  reply.text_at("code")
+}
+
+pub data Chest { id: Int, figures: List<Int> }
+
+pub fn Person.add_set(self, figures: [Str], name: Str = "Kyai Kanyut") -> Chest {
+  reply = @post("/sets", json.object().put("name", name).put("figures", figures).finish())
+  Chest { id: reply.int_at("id"), figures: ids_in(reply, "figures") }
+}
+
+// The ids of the records in one of a reply's lists.
+pub fn ids_in(reply: Reply, list: Str) -> List<Int> {
+  body = json.parse(reply.body)
+  body.at(list).items().map(item => item.at("id").int())
+}

@@ -1,0 +1,65 @@
+// A set is an owner's chest of figures.
+import error
+import json { Json }
+import sql { Row }
+import server/db { Page, Tx }
+import server/http { Created }
+import server/row
+import server/verbs { Verbs }
+import ./access { Caller, FigureId, MemberId, SetId }
+import ./inputs { Name, Paging, max_figures }
+
+pub fn add_routes(edit router: http.Router<MemberId>) {
+  router.read("GET /sets", list_sets)
+  router.change("POST /sets", add_set)
+  router.query("GET /sets/:id", show_set)
+  router.change("POST /sets/:id/figures", add_figures)
+}
+
+const max_sets = 1000  // For each owner.
+
+data PuppetSet is Json, Row { id: SetId, name: Text }
+data Figure is Json, Row { id: FigureId, name: Text }
+data SetView is Json { id: SetId, name: Text, figures: List<Figure> }
+
+fn list_sets(caller: Caller, paging: Paging) -> Page<PuppetSet> {
+  db.page<PuppetSet>(access.own_sets(caller), "id", paging.page())
+}
+
+fn show_set(caller: Caller, edit tx: Tx, id: SetId) -> SetView {
+  set = error.found(tx.find<PuppetSet>(access.own_sets(caller), id))
+  figures = tx.all<Figure>(
+    "select id, name from {access.own_figures(caller)} where set_id = {id} order by id"
+  )
+  SetView { id, name: set.name, figures }
+}
+
+data NewSet is Json { name: Name, figures: List<Name> = [] }
+
+fn add_set(caller: Caller, edit tx: Tx, new: NewSet) -> Created<SetView> {
+  sets = access.own_sets(caller)
+  if row.required(tx.one<Int>("select count(*) from {sets}")) >= max_sets {
+    fail error.conflict("An owner may have {max_sets} sets.", code: "over_quota")
+  }
+
+  id = row.required(
+    tx.execute_one<SetId>(
+      "insert into {sets} (owner_id, name) values ({caller.id}, {new.name}) returning id"
+    )
+  )
+  add_figures(caller, edit tx, id, NewFigures { figures: new.figures })
+}
+
+data NewFigures is Json { figures: List<Name> }
+data FigureRow is Row { set_id: SetId, owner_id: MemberId, name: Text }
+
+// Names may repeat, since a set often has several figures of one character.
+fn add_figures(caller: Caller, edit tx: Tx, id: SetId, new: NewFigures) -> Created<SetView> {
+  if show_set(caller, edit tx, id).figures.size + new.figures.size > max_figures {
+    fail error.conflict("A set may have {max_figures} figures.", code: "over_quota")
+  }
+
+  rows = new.figures.map(name => FigureRow { set_id: id, owner_id: caller.id, name })
+  _ = tx.insert_all(access.own_figures(caller), rows)
+  Created(show_set(caller, edit tx, id))
+}
