@@ -100,3 +100,46 @@ pub Figures is row_ids.Table {
 pub fn own_figures(caller: Caller) -> sql.Writable<Figures, sql.Everyone> {
   Figures.rows().restrict_to("owner_id = {caller.id}")
 }
+
+// The caller's own figures, and those that were ever promised to them.
+pub fn figures(caller: Caller) -> sql.Rows<Figures> {
+  Figures.rows().read_only().where("""
+    owner_id = {caller.id} or exists (
+      select 1 from {loan_figures(caller)} lent where lent.figure_id = figure.id)
+    """)
+}
+
+// ## Loans
+
+pub type LoanId = Id<Loans>
+pub type Loans {}
+
+Loans is tables.Shared {
+  name = "loan"
+  fixed = ["set_id", "parent_id", "lender_ids", "lender_id", "borrower_id"]
+}
+
+pub Loans is row_ids.Table {
+  Key = Int
+  fn column() -> row_ids.Column { Loans.whole().ids_in("id") }
+}
+
+// A loan is seen by its borrower, and by every lender between them and the owner.
+pub fn loans(caller: Caller) -> sql.Writable<Loans, sql.Everyone> {
+  Loans.rows().where("borrower_id = {caller.id} or lender_ids @> array[{caller.id}]")
+}
+
+pub fn loans_made(caller: Caller) -> sql.Writable<Loans, sql.Everyone> {
+  Loans.rows().restrict_to("lender_id = {caller.id}")
+}
+
+pub type LoanFigures {}
+
+LoanFigures is tables.Shared {
+  name = "loan_figure"
+  fixed = ["loan_id", "figure_id", "lender_id"]
+}
+
+pub fn loan_figures(caller: Caller) -> sql.Writable<LoanFigures, sql.Everyone> {
+  LoanFigures.rows().restrict_to("loan_id in (select seen.id from {loans(caller)} seen)")
+}

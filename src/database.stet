@@ -39,5 +39,46 @@ pub Migrations is db.Schema {
         create index figure_by_set on figure (set_id, id)
         """,
     ),
+    db.step(
+      "create_loans",
+      """
+        create table loan (
+          id bigserial primary key,
+          set_id bigint not null references puppet_set,
+          parent_id bigint references loan,
+          lender_ids bigint[] not null,
+          lender_id bigint not null references account,
+          borrower_id bigint not null references account,
+          starts_on date not null,
+          due_on date not null,
+          travel_days integer not null check (travel_days >= 0),
+          onward_links integer not null check (onward_links >= 0),
+          may_perform boolean not null,
+          forbids text[] not null,
+          instructions text[] not null,
+          unique (lender_id, id),
+          constraint has_time_to_return check (starts_on + travel_days <= due_on),
+          constraint has_no_cycle check (borrower_id <> all (lender_ids)));
+        create index loan_by_set on loan (set_id);
+        create index loan_by_parent on loan (parent_id);
+        create index loan_by_borrower on loan (borrower_id, id);
+        create index loan_by_lenders on loan using gin (lender_ids);
+
+        create table loan_figure (
+          loan_id bigint not null,
+          figure_id bigint not null references figure,
+          lender_id bigint not null,
+          stage text not null default 'promised' check (
+            stage in ('promised', 'outbound', 'borrowed', 'homebound', 'returned', 'canceled')),
+          since date not null,
+          is_open boolean not null
+            generated always as (stage not in ('returned', 'canceled')) stored,
+          is_away boolean not null
+            generated always as (stage in ('outbound', 'borrowed', 'homebound')) stored,
+          primary key (loan_id, figure_id),
+          foreign key (lender_id, loan_id) references loan (lender_id, id));
+        create index loan_figure_by_figure on loan_figure (figure_id, is_open)
+        """,
+    ),
   ]
 }

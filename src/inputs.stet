@@ -1,5 +1,7 @@
 // Parts of requests that several routes share.
+import error
 import server/owned
+import ./access { FigureId }
 
 // In a set, a loan or a performance. The largest court sets have about 500.
 pub const max_figures = 1000
@@ -9,3 +11,23 @@ pub type Name = Text
 
 // Reads a list's `after` and `limit` from the query string.
 pub type Paging = owned.Wanted<100>
+
+pub type FigureIds = List<FigureId> where 1 <= it.size <= max_figures
+
+// Returns the figures that a request names, once each, or all the candidates if it doesn't say.
+pub fn choose(named: FigureIds?, candidates: [FigureId]) -> List<FigureId> {
+  ids = named else {
+    if candidates.is_empty() {
+      fail error.conflict("There are no figures for that.", code: "no_figures")
+    }
+
+    return copy candidates
+  }
+
+  allowed = Set.of(candidates)
+  if ids.first_where(id => not allowed.has(id)) is some(stray) {
+    fail error.conflict("Figure {stray.value} isn't available here.", code: "wrong_figure")
+  }
+
+  Set.of(ids).keys()
+}

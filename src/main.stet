@@ -10,11 +10,13 @@ import server/http
 import ./access { MemberId, Role }
 import ./accounts
 import ./database
+import ./loans
 import ./sets
 
 fn add_routes(edit router: http.Router<MemberId>) {
   accounts.add_routes(edit router)
   sets.add_routes(edit router)
+  loans.add_routes(edit router)
   router.health("/healthz", () => true)
 }
 

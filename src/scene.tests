@@ -4,7 +4,9 @@ import json
 import server/db { Schema }
 import server/scenarios { Reply, TestClient, as_user }
 import server/test_db
+import ./conditions { Conditions }
 import ./database
+import ./days { Day, march }
 import ./main
 
 const admin_token: Str = "the admin's token for tests"
@@ -47,4 +49,29 @@ pub fn Person.add_set(self, figures: [Str], name: Str = "Kyai Kanyut") -> Chest 
 pub fn ids_in(reply: Reply, list: Str) -> List<Int> {
   body = json.parse(reply.body)
   body.at(list).items().map(item => item.at("id").int())
+}
+
+// A loan to ask for. Its days are in March.
+pub data Offer {
+  to: Int,
+  figures: List<Int>? = none,
+  starts: Int = 1,
+  due: Int = 30,
+  travel_days: Int = 2,
+  conditions: Conditions? = none,
+}
+
+fn Offer.body(self) -> Text {
+  json.object()
+    .put("borrower_id", @to)
+    .put("figure_ids", @figures)
+    .put("starts_on", march(@starts))
+    .put("due_on", march(@due))
+    .put("travel_days", @travel_days)
+    .put("conditions", @conditions)
+    .finish()
+}
+
+pub fn Person.lend(self, set: Chest, offer: Offer) -> Reply {
+  @post("/sets/{set.id}/loans", offer.body())
 }

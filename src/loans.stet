@@ -1,0 +1,142 @@
+// Making loans. A loan promises some figures for some days, and a handover moves them.
+import error
+import json { Json }
+import sql { Row }
+import server/db { Page, Tx }
+import server/http { Created }
+import server/row
+import server/verbs { Verbs }
+import ./access { Caller, FigureId, LoanId, Member, MemberId, SetId }
+import ./conditions { Conditions }
+import ./days { Day, TravelDays }
+import ./inputs { FigureIds, Paging }
+import ./ledger { Loan, LoanView }
+import ./terms { Terms }
+
+pub fn add_routes(edit router: http.Router<MemberId>) {
+  router.read("GET /loans", list_loans)
+  router.query("GET /loans/:id", ledger.view)
+  router.change("POST /sets/:id/loans", lend_own)
+}
+
+const max_open_loans = 100  // For each lender, of each set.
+const max_loans = 100_000   // For each lender, in all.
+
+data Filter is http.Query { set_id: SetId? = none, is_open: Bool? = none }
+
+fn list_loans(caller: Caller, filter: Filter, paging: Paging) -> Page<Loan> {
+  var rows = ledger.loans(caller)
+  if filter.set_id is some(set_id) { rows = rows.where("set_id = {set_id}") }
+  if filter.is_open is some(is_open) { rows = rows.where("is_open = {is_open}") }
+  db.page<Loan>(rows, "id", paging.page())
+}
+
+data NewLoan is Json {
+  borrower_id: MemberId,
+  figure_ids: FigureIds? = none,
+  starts_on: Day,
+  due_on: Day,
+  travel_days: TravelDays,
+  conditions: Conditions? = none,
+}
+
+fn NewLoan.terms(self, usual: Conditions) -> Terms {
+  Terms {
+    starts_on: @starts_on,
+    due_on: @due_on,
+    travel_days: @travel_days,
+    conditions: @conditions else usual,
+  }
+}
+
+// What a lender has to lend from. `lender_ids` runs from the owner to this lender.
+data Source {
+  set_id: SetId,
+  parent_id: LoanId?,
+  lender_ids: List<MemberId>,
+  figure_ids: List<FigureId>,
+}
+
+fn lend_own(caller: Caller, edit tx: Tx, id: SetId, new: NewLoan) -> Created<LoanView> {
+  set_id = error.found(tx.one<SetId>("select id from {access.own_sets(caller)} where id = {id}"))
+  figure_ids = tx.all<FigureId>("select id from {access.own_figures(caller)} where set_id = {id}")
+  source = Source { set_id, parent_id: none, lender_ids: [caller.id], figure_ids }
+  lend(edit tx, caller, source, new, new.terms(Conditions {}))
+}
+
+data Promise is Row { loan_id: LoanId, figure_id: FigureId, lender_id: MemberId, since: Day }
+
+fn lend(
+  edit tx: Tx,
+  caller: Caller,
+  source: Source,
+  new: NewLoan,
+  agreed: Terms,
+) -> Created<LoanView> {
+  borrower = tx.find<Member>(access.members(), new.borrower_id)
+  if source.lender_ids.has(error.check_field("borrower_id", borrower, "isn't an account").id) {
+    fail error.conflict("That borrower is already in the chain.", code: "already_in_chain")
+  }
+
+  figure_ids = inputs.choose(new.figure_ids, source.figure_ids)
+  check_dates(edit tx, caller, figure_ids, agreed)
+  check_quotas(edit tx, caller, source.set_id)
+
+  asked = agreed.conditions
+  loan_id = row.required(tx.execute_one<LoanId>("""
+    insert into {access.loans_made(caller)} (
+      set_id, parent_id, lender_ids,
+      lender_id, borrower_id, starts_on, due_on, travel_days,
+      onward_links, may_perform,
+      forbids, instructions)
+    values (
+      {source.set_id}, {source.parent_id}, {source.lender_ids}::int8[],
+      {caller.id}, {new.borrower_id}, {agreed.starts_on}, {agreed.due_on}, {agreed.travel_days},
+      {asked.onward_links}, {asked.may_perform},
+      {asked.forbids}::text[], {asked.instructions}::text[])
+    returning id
+    """))
+
+  since = days.today()
+  promises =
+    figure_ids.map(figure_id => Promise { loan_id, figure_id, lender_id: caller.id, since })
+  _ = tx.insert_all(access.loan_figures(caller), promises)
+  Created(ledger.view(caller, edit tx, loan_id))
+}
+
+data Clash is Row { loan_id: LoanId, figure_id: FigureId }
+
+// A lender may promise a figure to several borrowers, but not for the same day.
+fn check_dates(edit tx: Tx, lender: Caller, figure_ids: [FigureId], agreed: Terms) {
+  if not agreed.has_time_to_return() {
+    fail error.conflict("The loan is shorter than its return journey.", code: "too_short")
+  }
+
+  clash = tx.one<Clash>("""
+    select loan_id, figure_id
+    from {access.loans_made(lender)} join {access.loan_figures(lender)} on loan_id = loan.id
+    where figure_id = any({figure_ids}) and is_open
+      and starts_on <= {agreed.due_on} and due_on >= {agreed.starts_on}
+    order by loan_id, figure_id limit 1
+    """)
+    else return
+  fail error.conflict(
+    "Figure {clash.figure_id.value} is in loan {clash.loan_id.value} on some of those days.",
+    code: "already_promised",
+  )
+}
+
+data Counts is Row { made: Int, open_of_set: Int }
+
+fn check_quotas(edit tx: Tx, lender: Caller, set_id: SetId) {
+  counts = row.required(tx.one<Counts>("""
+    select count(*) as made, count(*) filter (where set_id = {set_id} and is_open) as open_of_set
+    from {ledger.loans(lender)} where lender_id = {lender.id}
+    """))
+  if counts.made >= max_loans or counts.open_of_set >= max_open_loans {
+    fail error.conflict(
+      "A lender may make {max_loans} loans, and have {max_open_loans} of one set open.",
+      code: "over_quota",
+    )
+  }
+}

@@ -1,0 +1,79 @@
+import tasks
+import server/scenarios
+import ./scene { Offer, ids_in, join, refusal, with_server }
+
+with scenarios
+
+test "an owner lends a whole set, and only the two of them see the loan" {
+  with_server(() => {
+    (sari, joko, wati) = (join("sari"), join("joko"), join("wati"))
+    set = sari.add_set(["Arjuna", "Semar"])
+    asked = Conditions { forbids: [:outdoors], instructions: [`Say "no", {gently}`] }
+    id = sari.lend(set, Offer { to: joko.id, conditions: asked }).int_at("id")
+
+    seen = joko.get("/loans/{id}")
+    expect ids_in(seen, "figures") == set.figures and seen.text_at("figures.0.stage") == "promised"
+    expect seen.json_at("terms.conditions") == json.encode(asked)
+    expect seen.text_at("terms.due_on") == "2027-03-30" and seen.json_at("is_open") == "true"
+    expect ids_in(joko.get("/loans?is_open=true&set_id={set.id}"), "items") == [id]
+    expect joko.get("/loans?is_open=false").int_at("items.size") == 0
+
+    expect wati.get("/loans/{id}").status() == 404
+    expect wati.get("/loans").int_at("items.size") == 0
+    expect joko.lend(set, Offer { to: wati.id }).status() == 404
+  })
+}
+
+test "a loan needs another member, figures from the set, and time to return" {
+  with_server(() => {
+    (sari, joko) = (join("sari"), join("joko"))
+    (set, other) = (sari.add_set(["Arjuna"]), sari.add_set(["Bima"]))
+    offer = Offer { to: joko.id }
+    expect sari.lend(set, Offer { to: 99 }).status() == 400
+    expect sari.lend(set, Offer { ..offer, figures: some([]) }).status() == 400
+    expect sari.lend(set, Offer { ..offer, travel_days: -1 }).status() == 400
+    expect refusal(sari.lend(set, Offer { to: sari.id })) == "already_in_chain"
+    expect refusal(sari.lend(set, Offer { ..offer, figures: other.figures })) == "wrong_figure"
+    expect refusal(sari.lend(sari.add_set([]), offer)) == "no_figures"
+    expect refusal(sari.lend(set, Offer { ..offer, due: 2, travel_days: 2 })) == "too_short"
+    expect sari.get("/loans").int_at("items.size") == 0
+  })
+}
+
+test "a figure can be promised to several borrowers, but not for the same day" {
+  with_server(() => {
+    (sari, joko, wati) = (join("sari"), join("joko"), join("wati"))
+    set = sari.add_set(["Arjuna", "Semar"])
+    first = Offer { to: joko.id, figures: [set.figures[0]], starts: 10, due: 20 }
+    expect sari.lend(set, first).status() == 201
+
+    expect refusal(sari.lend(set, Offer { to: wati.id, due: 10 })) == "already_promised"
+    expect refusal(sari.lend(set, Offer { to: wati.id, starts: 20 })) == "already_promised"
+    expect sari.lend(set, Offer { to: wati.id, due: 9 }).status() == 201
+    expect sari.lend(set, Offer { to: wati.id, starts: 21 }).status() == 201
+    expect sari.lend(set, Offer { ..first, figures: [set.figures[1]] }).status() == 201
+  })
+}
+
+test "when a set is lent twice at once, only one borrower gets it" {
+  with_server(() => {
+    (sari, borrowers) = (join("sari"), [join("joko"), join("wati")])
+    set = sari.add_set(["Arjuna"])
+    statuses = simulate(only: [], () => {
+      tasks.map_index(2, i => sari.lend(set, Offer { to: borrowers[i].id }).status())
+    })
+
+    expect statuses.sorted() == [201, 409]
+  })
+}
+
+test "a lender has at most 100 open loans of a set" {
+  with_server(() => {
+    (sari, joko) = (join("sari"), join("joko"))
+    set = sari.add_set(["Arjuna"])
+    for day in 1..=101 {
+      reply = sari.lend(set, Offer { to: joko.id, starts: day, due: day, travel_days: 0 })
+      if day <= 100 { expect reply.status() == 201 } else { expect refusal(reply) == "over_quota" }
+    }
+  })
+}
