@@ -1,5 +1,6 @@
 // The tables, and the rules that the database checks before each commit.
 import server/db
+import server/db_rules
 import server/idempotency_sql
 
 pub type Migrations {}
@@ -78,6 +79,57 @@ pub Migrations is db.Schema {
           primary key (loan_id, figure_id),
           foreign key (lender_id, loan_id) references loan (lender_id, id));
         create index loan_figure_by_figure on loan_figure (figure_id, is_open)
+        """,
+    ),
+    db_rules.on_insert(
+      "chain_starts_at_owner",
+      "loan",
+      """
+        new.parent_id is not null or new.lender_ids = array[new.lender_id] and exists (
+          select 1 from puppet_set where id = new.set_id and owner_id = new.lender_id)
+        """,
+    ),
+    db_rules.on_insert(
+      "chain_continues_from_borrower",
+      "loan",
+      """
+        new.parent_id is null or exists (
+          select 1 from loan parent
+          where parent.id = new.parent_id and parent.set_id = new.set_id
+            and parent.borrower_id = new.lender_id
+            and parent.lender_ids || new.lender_id = new.lender_ids)
+        """,
+    ),
+    db_rules.on_insert(
+      "lent_figure_is_in_the_set",
+      "loan_figure",
+      """
+        (select set_id from figure where id = new.figure_id)
+          = (select set_id from loan where id = new.loan_id)
+        """,
+    ),
+    // A closed loan is history, so it doesn't limit a change to its parent's travel days.
+    db_rules.always(
+      "onward_loan_ends_in_time",
+      "loan",
+      """
+        parent_id is null
+          or exists (
+            select 1 from loan parent
+            where parent.id = loan.parent_id and parent.starts_on <= loan.starts_on
+              and loan.due_on + parent.travel_days <= parent.due_on)
+          or not exists (select 1 from loan_figure where loan_id = loan.id and is_open)
+        """,
+    ),
+    db_rules.always(
+      "onward_loan_is_as_strict",
+      "loan",
+      """
+        parent_id is null or exists (
+          select 1 from loan parent
+          where parent.id = loan.parent_id and loan.onward_links < parent.onward_links
+            and (parent.may_perform or not loan.may_perform)
+            and loan.forbids @> parent.forbids and loan.instructions @> parent.instructions)
         """,
     ),
   ]

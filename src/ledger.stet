@@ -35,6 +35,14 @@ pub fn find(edit tx: Tx, caller: Caller, id: LoanId) -> Loan {
   error.found(tx.find<Loan>(loans(caller), id))
 }
 
+// The loan's figures that haven't been returned or canceled.
+pub fn open_figure_ids(edit tx: Tx, caller: Caller, id: LoanId) -> List<FigureId> {
+  tx.all<FigureId>("""
+    select figure_id from {access.loan_figures(caller)}
+    where loan_id = {id} and is_open order by figure_id
+    """)
+}
+
 pub data LentFigure is Json, Row { id: FigureId, name: Text, stage: Stage }
 pub data LoanView is Json { loan: Flat<Loan>, figures: List<LentFigure> }
 

@@ -17,6 +17,7 @@ pub fn add_routes(edit router: http.Router<MemberId>) {
   router.read("GET /loans", list_loans)
   router.query("GET /loans/:id", ledger.view)
   router.change("POST /sets/:id/loans", lend_own)
+  router.change("POST /loans/:id/onward-loans", lend_onward)
 }
 
 const max_open_loans = 100  // For each lender, of each set.
@@ -62,6 +63,48 @@ fn lend_own(caller: Caller, edit tx: Tx, id: SetId, new: NewLoan) -> Created<Loa
   figure_ids = tx.all<FigureId>("select id from {access.own_figures(caller)} where set_id = {id}")
   source = Source { set_id, parent_id: none, lender_ids: [caller.id], figure_ids }
   lend(edit tx, caller, source, new, new.terms(Conditions {}))
+}
+
+fn lend_onward(caller: Caller, edit tx: Tx, id: LoanId, new: NewLoan) -> Created<LoanView> {
+  parent = ledger.find(edit tx, caller, id)
+  if parent.borrower_id != caller.id { fail error.forbidden("Only the borrower can lend onward.") }
+
+  inherited = parent.terms.conditions.passed_on()
+    else fail error.conflict("These figures may not be lent onward.", code: "no_onward_loans")
+  agreed = new.terms(inherited)
+  check_fit(agreed, parent.terms)
+
+  earlier_lenders = row.required(
+    tx.one<List<MemberId>>("select lender_ids from {access.loans(caller)} where id = {id}")
+  )
+  source = Source {
+    set_id: parent.set_id,
+    parent_id: id,
+    lender_ids: earlier_lenders + [caller.id],
+    figure_ids: ledger.open_figure_ids(edit tx, caller, id),
+  }
+
+  lend(edit tx, caller, source, new, agreed)
+}
+
+fn check_fit(onward: Terms, earlier: Terms) {
+  claim succeeds == terms.fits_inside(onward, earlier)
+
+  misfit = onward.misfit(earlier) else return
+  fail match misfit {
+    :starts_too_early => error.conflict(
+      "An onward loan can't start before the loan that it comes from.",
+      code: "starts_too_early",
+    )
+    :ends_too_late(excess) => error.conflict(
+      "An onward loan would end {excess} day(s) too late for the return journey.",
+      code: "ends_too_late",
+    )
+    :loosens(condition) => error.conflict(
+      "An onward loan can't loosen the condition {condition}.",
+      code: "loosens_condition",
+    )
+  }
 }
 
 data Promise is Row { loan_id: LoanId, figure_id: FigureId, lender_id: MemberId, since: Day }

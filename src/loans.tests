@@ -1,6 +1,6 @@
 import tasks
 import server/scenarios
-import ./scene { Offer, ids_in, join, refusal, with_server }
+import ./scene { Offer, ids_in, join, promised_story, refusal, with_server }
 
 with scenarios
 
@@ -75,5 +75,52 @@ test "a lender has at most 100 open loans of a set" {
       reply = sari.lend(set, Offer { to: joko.id, starts: day, due: day, travel_days: 0 })
       if day <= 100 { expect reply.status() == 201 } else { expect refusal(reply) == "over_quota" }
     }
+  })
+}
+
+test "onward loans inherit the conditions, and are seen by every lender above them" {
+  with_server(() => {
+    story = promised_story()
+    last = story.company.get("/loans/{story.loans[2]}")
+    expect last.int_at("parent_id") == story.loans[1]
+    expect last.json_at("terms.conditions")
+      == `{"onward_links":0,"may_perform":true,"forbids":["outdoors"],"instructions":["Keep dry"]}`
+
+    expect ids_in(story.company.get("/loans"), "items") == story.loans
+    expect ids_in(story.student.get("/loans"), "items") == story.loans[1..]
+    expect ids_in(story.friend.get("/loans"), "items") == story.loans[2..]
+  })
+}
+
+test "an onward loan has to end in time, and can't loosen a condition" {
+  with_server(() => {
+    story = promised_story()
+    fair = Offer { to: story.friend.id, figures: [story.bima], due: 27 }
+    for (code, offer) in [
+      ("ends_too_late", Offer { ..fair, due: 28 }),
+      ("starts_too_early", Offer { ..fair, starts: 0 }),
+      ("loosens_condition", Offer { ..fair, conditions: Conditions { forbids: [:outdoors] } }),
+      ("already_in_chain", Offer { ..fair, to: story.company.id }),
+      ("already_promised", Offer { ..fair, figures: [story.semar] }),
+    ] {
+      expect refusal(story.puppeteer.lend_onward(story.loans[0], offer)) == code
+    }
+
+    late = story.puppeteer.lend_onward(story.loans[0], Offer { ..fair, due: 30 })
+    expect late.contains("3 day(s) too late")
+    expect story.puppeteer.lend_onward(story.loans[0], fair).status() == 201
+  })
+}
+
+test "only the borrower lends onward, from what they borrowed, as far as the owner allows" {
+  with_server(() => {
+    story = promised_story()
+    offer = Offer { to: join("stranger").id, due: 10 }
+    expect story.company.lend_onward(story.loans[0], offer).status() == 403
+    expect story.student.lend_onward(story.loans[0], offer).status() == 404
+    expect refusal(story.friend.lend_onward(story.loans[2], offer)) == "no_onward_loans"
+
+    not_theirs = Offer { ..offer, figures: [story.bima] }
+    expect refusal(story.student.lend_onward(story.loans[1], not_theirs)) == "wrong_figure"
   })
 }

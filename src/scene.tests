@@ -75,3 +75,40 @@ fn Offer.body(self) -> Text {
 pub fn Person.lend(self, set: Chest, offer: Offer) -> Reply {
   @post("/sets/{set.id}/loans", offer.body())
 }
+
+pub fn Person.lend_onward(self, loan: Int, offer: Offer) -> Reply {
+  @post("/loans/{loan}/onward-loans", offer.body())
+}
+
+// The spec's story. A company lends a set to a puppeteer, who lends two figures to a student, who
+// lends one to a friend. The loans are due on March 30, 27 and 25, and take 3, 2 and 1 days back.
+pub data Story {
+  company: Person,
+  puppeteer: Person,
+  student: Person,
+  friend: Person,
+  set: Chest,
+  arjuna: Int,  // It goes to the friend.
+  semar: Int,   // It goes to the student.
+  bima: Int,    // It goes to the puppeteer.
+  loans: [Int; 3],
+}
+
+// Makes the loans, but hands nothing over.
+pub fn promised_story() -> Story {
+  (company, puppeteer) = (join("company"), join("puppeteer"))
+  (student, friend) = (join("student"), join("friend"))
+  set = company.add_set(["Arjuna", "Semar", "Bima"])
+  (arjuna, semar, bima) = (set.figures[0], set.figures[1], set.figures[2])
+
+  asked = Conditions { onward_links: 2, forbids: [:outdoors], instructions: ["Keep dry"] }
+  whole_set = Offer { to: puppeteer.id, due: 30, travel_days: 3, conditions: asked }
+  first = company.lend(set, whole_set).int_at("id")
+  a_few = Offer { to: student.id, figures: [arjuna, semar], due: 27, travel_days: 2 }
+  second = puppeteer.lend_onward(first, a_few).int_at("id")
+  just_one = Offer { to: friend.id, figures: [arjuna], due: 25, travel_days: 1 }
+  third = student.lend_onward(second, just_one).int_at("id")
+
+  loans = [first, second, third]
+  Story { company, puppeteer, student, friend, set, arjuna, semar, bima, loans }
+}

@@ -16,7 +16,7 @@ pub fn Terms.leave_by(self) -> Day { @due_on.plus(-@travel_days) }
 
 pub fn Terms.has_time_to_return(self) -> Bool { @starts_on <= @leave_by() }
 
-pub type Misfit = starts_too_early | ends_too_late(latest: Day) | loosens(Condition)
+pub type Misfit = starts_too_early | ends_too_late(by_days: Int) | loosens(Condition)
 
 // Says why figures that were borrowed under `earlier` can't be lent on under these terms.
 pub fn Terms.misfit(self, earlier: Terms) -> Misfit? {
@@ -24,8 +24,9 @@ pub fn Terms.misfit(self, earlier: Terms) -> Misfit? {
 
   if @conditions.loosens(earlier.conditions) is some(condition) { return :loosens(condition) }
   if @starts_on < earlier.starts_on { return :starts_too_early }
-  if @due_on > earlier.leave_by() { return :ends_too_late(earlier.leave_by()) }
-  none
+
+  excess = @due_on.number - earlier.leave_by().number
+  if excess > 0 { :ends_too_late(excess) } else { none }
 }
 
 pub spec fn fits_inside(onward: Terms, earlier: Terms) -> Bool {

@@ -7,7 +7,7 @@ pub fn in_march(starts: Int, due: Int, travel_days: TravelDays) -> Terms {
 test "an onward loan may fill the earlier one, up to the day that the figures have to leave" {
   earlier = Terms { ..in_march(5, 30, 3), conditions: Conditions { onward_links: 1 } }
   expect in_march(5, 27, 10).misfit(earlier) is none
-  expect in_march(5, 28, 0).misfit(earlier) == :ends_too_late(march(27))
+  expect in_march(5, 28, 0).misfit(earlier) == :ends_too_late(1)
   expect in_march(4, 27, 0).misfit(earlier) == :starts_too_early
   expect in_march(5, 27, 0).misfit(in_march(5, 30, 3)) == :loosens(:onward_links)
 }

@@ -1,0 +1,54 @@
+// No route sends these writes. The database has to refuse them anyway, in case one ever does.
+import sql
+import server/scenarios
+import server/test_db
+import ./scene { promised_story, with_server }
+
+with scenarios
+
+fn expect_refused(rule: Str, statement: Sql) {
+  with db.Pool = db.new_pool(), db.Db = test_db.of_scene() {
+    expect db.execute(db.unchecked(statement)) fails e and "{e.detail()}".contains(rule)
+  }
+}
+
+// A copy of the story's second loan, which is from member 3 to member 4, with other ends.
+fn forged_loan(ends: Sql) -> Sql {
+  """
+    insert into loan (parent_id, lender_ids, lender_id, borrower_id, set_id, starts_on, due_on,
+      travel_days, onward_links, may_perform, forbids, instructions)
+    select {ends}, set_id, starts_on, due_on,
+      travel_days, onward_links, may_perform, forbids, instructions
+    from loan where id = 2
+    """
+}
+
+test "the database refuses a loan that isn't linked to the owner" {
+  with_server(() => {
+    story = promised_story()
+    expect_refused("chain_starts_at_owner", forged_loan("null, array[3], 3, 4"))
+    expect_refused("chain_continues_from_borrower", forged_loan("1, array[2, 5], 5, 4"))
+    expect_refused("chain_continues_from_borrower", forged_loan("1, array[3], 3, 4"))
+    expect_refused("has_no_cycle", forged_loan("1, array[2, 3], 3, 2"))
+
+    stray = story.student.add_set(["Petruk"]).figures[0]
+    expect_refused(
+      "lent_figure_is_in_the_set",
+      """
+        insert into loan_figure (loan_id, figure_id, lender_id, since) values (1, {stray}, 2, now())
+        """,
+    )
+  })
+}
+
+test "the database refuses an onward loan that's too late or too loose" {
+  with_server(() => {
+    _ = promised_story()
+    expect_refused("ends_in_time", "update loan set due_on = due_on + 1 where id = 3")
+    expect_refused("ends_in_time", "update loan set travel_days = 4 where id = 1")
+    expect_refused("is_as_strict", "update loan set onward_links = 1 where id = 3")
+    expect_refused("is_as_strict", "update loan set may_perform = false where id = 1")
+    expect_refused("is_as_strict", "update loan set forbids = array['paid'] where id = 3")
+    expect_refused("is_as_strict", "update loan set instructions = array['Any'] where id = 3")
+  })
+}
