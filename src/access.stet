@@ -143,3 +143,21 @@ LoanFigures is tables.Shared {
 pub fn loan_figures(caller: Caller) -> sql.Writable<LoanFigures, sql.Everyone> {
   LoanFigures.rows().restrict_to("loan_id in (select seen.id from {loans(caller)} seen)")
 }
+
+// A chain runs through loans that its later borrowers can't see. package.stet says who may call
+// these two.
+pub fn all_loans() -> sql.Rows<Loans> { Loans.rows().read_only() }
+pub fn all_loan_figures() -> sql.Rows<LoanFigures> { LoanFigures.rows().read_only() }
+
+pub type HandoverId = Id<Handovers>
+pub type Handovers {}
+Handovers is tables.Shared { name = "handover" }
+
+pub Handovers is row_ids.Table {
+  Key = Int
+  fn column() -> row_ids.Column { Handovers.whole().ids_in("id") }
+}
+
+pub fn handovers(caller: Caller) -> sql.Writable<Handovers, sql.Everyone> {
+  Handovers.rows().restrict_to("loan_id in (select seen.id from {loans(caller)} seen)")
+}

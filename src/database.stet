@@ -132,5 +132,19 @@ pub Migrations is db.Schema {
             and loan.forbids @> parent.forbids and loan.instructions @> parent.instructions)
         """,
     ),
+    db.step(
+      "create_handovers",
+      """
+        create table handover (
+          id bigserial primary key,
+          loan_id bigint not null references loan,
+          recorded_by text not null check (recorded_by in ('lender', 'borrower')),
+          action text not null check (action in ('sent', 'received')),
+          figure_ids bigint[] not null,
+          note text not null,
+          recorded_at timestamptz not null default now());
+        create index handover_by_loan on handover (loan_id, id)
+        """,
+    ),
   ]
 }

@@ -6,7 +6,7 @@ import sql { Row }
 import server/db { Tx }
 import server/row_ids
 import ./access { Caller, FigureId, LoanId, MemberId, SetId }
-import ./custody { Stage }
+import ./custody { Chain, Link, Side, Stage }
 import ./terms { Terms }
 
 pub data Loan is Json, Row {
@@ -20,6 +20,13 @@ pub data Loan is Json, Row {
 }
 
 pub Loan is row_ids.Searchable { skip terms }  // Their text is in the loan's own row.
+
+// Lenders further up the chain can see a loan, but only its two sides can act on it.
+pub fn Loan.side_of(self, caller: Caller) -> Side {
+  if caller.id == @lender_id { return :lender }
+  if caller.id == @borrower_id { return :borrower }
+  fail error.forbidden("Only the loan's lender or borrower can do that.")
+}
 
 // Whether a loan is open isn't stored, so it can't disagree with its figures.
 pub fn loans(caller: Caller) -> sql.Rows<Loan> {
@@ -54,4 +61,39 @@ pub fn view(caller: Caller, edit tx: Tx, id: LoanId) -> LoanView {
     where loan_id = {id} order by figure.id
     """)
   LoanView { loan: Flat(loan), figures }
+}
+
+data FigureLink is Row { figure_id: FigureId, link: Link }
+
+const link_columns: Sql =
+  "figure_id, loan_id, loan.parent_id, loan.lender_id, borrower_id, travel_days, stage, since"
+
+pub fn links_in(edit tx: Tx, caller: Caller, id: LoanId) -> Map<FigureId, Link> {
+  rows = tx.all<FigureLink>("""
+    select {link_columns}
+    from {access.loan_figures(caller)} join {access.loans(caller)} on loan.id = loan_id
+    where loan_id = {id} order by figure_id
+    """)
+  Map.of(rows, row => (row.figure_id, row.link))
+}
+
+data OwnedFigure is Row { id: FigureId, owner_id: MemberId }
+
+// Returns the whole chain of each of these figures that the caller knows of.
+pub fn chains(edit tx: Tx, caller: Caller, figure_ids: [FigureId]) -> Map<FigureId, Chain> {
+  figures = tx.all<OwnedFigure>(
+    "select id, owner_id from {access.figures(caller)} where id = any({figure_ids}) order by id"
+  )
+  away = tx.all<FigureLink>("""
+    select {link_columns}
+    from {access.all_loan_figures()} join {access.all_loans()} on loan.id = loan_id
+    where figure_id = any({figure_ids}) and is_away order by cardinality(lender_ids)
+    """)
+
+  var links = Map.of(figure_ids, id => (id, List<Link>()))
+  for row in away { links[row.figure_id].push(row.link) }
+
+  Map.of(figures, figure => {
+    (figure.id, Chain.of(figure.owner_id, links[figure.id]) else panic("a stored chain is broken"))
+  })
 }

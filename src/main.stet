@@ -10,6 +10,7 @@ import server/http
 import ./access { MemberId, Role }
 import ./accounts
 import ./database
+import ./handovers
 import ./loans
 import ./sets
 
@@ -17,6 +18,7 @@ fn add_routes(edit router: http.Router<MemberId>) {
   accounts.add_routes(edit router)
   sets.add_routes(edit router)
   loans.add_routes(edit router)
+  handovers.add_routes(edit router)
   router.health("/healthz", () => true)
 }
 

@@ -80,6 +80,27 @@ pub fn Person.lend_onward(self, loan: Int, offer: Offer) -> Reply {
   @post("/loans/{loan}/onward-loans", offer.body())
 }
 
+fn Person.record(self, loan: Int, action: Str, figures: [Int]) -> Reply {
+  body = json.object().put("action", action).put("figure_ids", figures).finish()
+  @post("/loans/{loan}/handovers", body)
+}
+
+pub fn Person.send(self, loan: Int, figures: [Int]) -> Reply { @record(loan, "sent", figures) }
+
+pub fn Person.receive(self, loan: Int, figures: [Int]) -> Reply {
+  @record(loan, "received", figures)
+}
+
+pub fn Person.sees_open(self, loan: Int) -> Bool {
+  @get("/loans/{loan}").json_at("is_open") == "true"
+}
+
+pub fn Person.stages(self, loan: Int) -> List<Text> {
+  reply = @get("/loans/{loan}")
+  body = json.parse(reply.body)
+  body.at("figures").items().map(figure => figure.at("stage").text())
+}
+
 // The spec's story. A company lends a set to a puppeteer, who lends two figures to a student, who
 // lends one to a friend. The loans are due on March 30, 27 and 25, and take 3, 2 and 1 days back.
 pub data Story {
@@ -111,4 +132,13 @@ pub fn promised_story() -> Story {
 
   loans = [first, second, third]
   Story { company, puppeteer, student, friend, set, arjuna, semar, bima, loans }
+}
+
+// The same, once each borrower has their figures.
+pub fn lent_story() -> Story {
+  story = promised_story()
+  expect story.puppeteer.receive(story.loans[0], story.set.figures).status() == 201
+  expect story.student.receive(story.loans[1], [story.arjuna, story.semar]).status() == 201
+  expect story.friend.receive(story.loans[2], [story.arjuna]).status() == 201
+  story
 }

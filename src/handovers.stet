@@ -1,0 +1,113 @@
+// Recording that figures have changed hands.
+import error
+import json { Json }
+import sql { Row }
+import server/db { Page, Tx }
+import server/http { Created }
+import server/row
+import server/verbs { Verbs }
+import ./access { Caller, FigureId, HandoverId, LoanId, MemberId }
+import ./custody { Action, Handover, Refusal, Side }
+import ./days
+import ./inputs { FigureIds, Paging }
+import ./ledger { Loan }
+
+pub fn add_routes(edit router: http.Router<MemberId>) {
+  router.query("GET /loans/:id/handovers", list_handovers)
+  router.change("POST /loans/:id/handovers", record_handover)
+}
+
+const max_sendings = 2000  // For each side of a loan. Receipts have no quota, so a loan can close.
+
+data Entry is Json, Row {
+  id: HandoverId,
+  recorded_by: Side,
+  action: Action,
+  figure_ids: List<FigureId>,
+  note: Text,
+  recorded_at: Moment,
+}
+
+fn list_handovers(caller: Caller, edit tx: Tx, id: LoanId, paging: Paging) -> Page<Entry> {
+  loan = ledger.find(edit tx, caller, id)
+  tx.page<Entry>(access.handovers(caller).where("loan_id = {loan.id}"), "id", paging.page())
+}
+
+type Note = Text where it.size <= 2000
+
+// The figures have to be listed, so that nobody signs for one that isn't in the chest by default.
+data NewEntry is Json { action: Action, figure_ids: FigureIds, note: Note = "" }
+
+fn record_handover(caller: Caller, edit tx: Tx, id: LoanId, new: NewEntry) -> Created<Entry> {
+  loan = ledger.find(edit tx, caller, id)
+  handover = Handover { side: loan.side_of(caller), action: new.action, day: days.today() }
+  links = ledger.links_in(edit tx, caller, id)
+  figure_ids = inputs.choose(new.figure_ids, links.keys())
+
+  for figure_id, chain in ledger.chains(edit tx, caller, figure_ids) {
+    var moved = copy chain
+    moved.record(links[figure_id], handover) catch refusal { fail explain(refusal, figure_id) }
+  }
+
+  check_day(loan, handover)
+  if handover.action == :sent { check_quota(edit tx, caller, id, handover.side) }
+
+  tx.execute("""
+    update {access.loan_figures(caller)} set stage = {handover.stage()}, since = {handover.day}
+    where loan_id = {id} and figure_id = any({figure_ids})
+    """)
+  if handover.stage() == :returned { cancel_promises(edit tx, caller, id, figure_ids) }
+
+  Created(row.required(tx.execute_one<Entry>("""
+    insert into {access.handovers(caller)} (loan_id, recorded_by, action, figure_ids, note)
+    values ({id}, {handover.side}, {new.action}, {figure_ids}::int8[], {new.note})
+    returning *
+    """)))
+}
+
+fn explain(refusal: Refusal, figure_id: FigureId) -> error.Error {
+  figure = figure_id.value
+  match refusal {
+    :wrong_stage(stage) => error.conflict("Figure {figure} is {stage}.", code: "wrong_stage")
+    :not_with_lender =>
+      error.conflict("The lender doesn't have figure {figure} in hand.", code: "not_with_lender")
+    :lent_onward =>
+      error.conflict("Figure {figure} isn't back from an onward loan.", code: "lent_onward")
+  }
+}
+
+// A receipt is never too late, since it says where the figures really are.
+fn check_day(loan: Loan, handover: Handover) {
+  if handover.day < loan.terms.starts_on {
+    fail error.conflict("The loan hasn't started.", code: "not_started")
+  }
+
+  if handover.stage() == :outbound and handover.day > loan.terms.leave_by() {
+    fail error.conflict("The figures could no longer be back in time.", code: "too_late_to_send")
+  }
+}
+
+fn check_quota(edit tx: Tx, caller: Caller, id: LoanId, side: Side) {
+  sendings = row.required(tx.one<Int>("""
+    select count(*) from {access.handovers(caller)}
+    where loan_id = {id} and recorded_by = {side} and action = 'sent'
+    """))
+  if sendings >= max_sendings {
+    fail error.conflict("Each side may record {max_sendings} sendings.", code: "over_quota")
+  }
+}
+
+// Cancels these figures wherever they're only promised, in this loan and in all that come from it.
+fn cancel_promises(edit tx: Tx, caller: Caller, id: LoanId, figure_ids: [FigureId]) {
+  family = tx.all<LoanId>("""
+    with recursive family as (
+      select id from {access.loans(caller)} where id = {id}
+      union all
+      select loan.id from {access.loans(caller)} join family on parent_id = family.id)
+    select id from family
+    """)
+  tx.execute("""
+    update {access.loan_figures(caller)} set stage = 'canceled', since = {days.today()}
+    where loan_id = any({family}) and figure_id = any({figure_ids}) and stage = 'promised'
+    """)
+}

@@ -1,0 +1,76 @@
+import server/scenarios { day, move_clock }
+import ./scene { Offer, lent_story, promised_story, refusal, with_server }
+
+with scenarios
+
+test "a set's loan stays open until every figure has come back, link by link" {
+  with_server(() => {
+    story = lent_story()
+    (company, puppeteer, student) = (story.company, story.puppeteer, story.student)
+    (first, second, third) = (story.loans[0], story.loans[1], story.loans[2])
+    expect refusal(company.receive(first, story.set.figures)) == "lent_onward"
+    expect company.stages(first) == ["borrowed", "borrowed", "borrowed"]
+
+    expect puppeteer.receive(second, [story.semar]).status() == 201
+    expect company.receive(first, [story.semar, story.bima]).status() == 201
+    expect student.receive(third, [story.arjuna]).status() == 201
+    expect story.loans.map(loan => company.sees_open(loan)) == [true, true, false]
+
+    expect puppeteer.receive(second, [story.arjuna]).status() == 201
+    expect puppeteer.send(first, [story.arjuna]).status() == 201
+    expect company.sees_open(first)  // The borrower's word isn't enough.
+
+    expect company.receive(first, [story.arjuna]).status() == 201
+    expect not company.sees_open(first)
+
+    history = company.get("/loans/{first}/handovers")
+    expect history.int_at("items.size") == 4
+    expect history.text_at("items.2.recorded_by") == "borrower"
+    expect history.text_at("items.2.action") == "sent"
+  })
+}
+
+test "only a loan's two sides record its handovers, of figures that the lender has" {
+  with_server(() => {
+    story = promised_story()
+    expect story.company.receive(story.loans[1], [story.arjuna]).status() == 403
+    expect story.friend.receive(story.loans[1], [story.arjuna]).status() == 404
+    expect refusal(story.student.receive(story.loans[1], [story.arjuna])) == "not_with_lender"
+    expect refusal(story.student.receive(story.loans[1], [story.bima])) == "wrong_figure"
+    expect refusal(story.company.receive(story.loans[0], [story.bima])) == "wrong_stage"
+  })
+}
+
+test "a figure that goes home is canceled in the onward loans that were promised it" {
+  with_server(() => {
+    story = promised_story()
+    april = Offer { to: story.puppeteer.id, starts: 40, due: 50 }
+    later = story.company.lend(story.set, april).int_at("id")
+    expect story.puppeteer.receive(story.loans[0], story.set.figures).status() == 201
+    expect story.company.receive(story.loans[0], [story.arjuna]).status() == 201
+
+    expect story.student.stages(story.loans[1]) == ["canceled", "promised"]
+    expect not story.friend.sees_open(story.loans[2])
+    expect story.company.stages(later) == ["promised", "promised", "promised"]
+  })
+}
+
+test "figures are only sent out during the loan, but a late receipt or return is recorded" {
+  with_server(() => {
+    story = promised_story()
+    april = Offer { to: story.friend.id, starts: 40, due: 50 }
+    later = story.company.lend(story.set, april).int_at("id")
+    expect refusal(story.friend.receive(later, [story.bima])) == "not_started"
+
+    move_clock(day * 26)  // It's March 27, when the figures have to leave the puppeteer.
+    expect story.company.send(story.loans[0], [story.semar]).status() == 201
+    move_clock(day)
+    expect refusal(story.company.send(story.loans[0], [story.bima])) == "too_late_to_send"
+    expect story.puppeteer.receive(story.loans[0], [story.bima]).status() == 201
+
+    move_clock(day * 12)
+    expect refusal(story.friend.receive(later, [story.bima])) == "not_with_lender"
+    expect story.company.receive(story.loans[0], [story.bima]).status() == 201
+    expect story.friend.receive(later, [story.bima]).status() == 201
+  })
+}
