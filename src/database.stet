@@ -146,5 +146,29 @@ pub Migrations is db.Schema {
         create index handover_by_loan on handover (loan_id, id)
         """,
     ),
+    // No chain forks, since a lender has a figure away with one borrower at most. With the rule
+    // after this, none has a gap either, so it leads to exactly one holder.
+    db.step(
+      "one_holder",
+      "create unique index one_holder on loan_figure (figure_id, lender_id) where is_away",
+    ),
+    db_rules.always(
+      "chain_is_unbroken",
+      "loan_figure",
+      """
+        not is_open or exists (
+          select 1 from loan
+          where loan.id = loan_figure.loan_id and (loan.parent_id is null or exists (
+            select 1 from loan_figure earlier
+            where earlier.loan_id = loan.parent_id and earlier.figure_id = loan_figure.figure_id
+              and earlier.is_open and (earlier.stage = 'borrowed' or not loan_figure.is_away))))
+        """,
+    ),
+    db_rules.on_update(
+      "open_until_returned",
+      "loan_figure",
+      "old.is_open and (not old.is_away or new.is_away or new.stage = 'returned')",
+    ),
+    db_rules.on_delete("lent_figure_is_kept", "loan_figure", "false"),
   ]
 }

@@ -2,7 +2,7 @@
 import sql
 import server/scenarios
 import server/test_db
-import ./scene { promised_story, with_server }
+import ./scene { Offer, lent_story, promised_story, with_server }
 
 with scenarios
 
@@ -50,5 +50,22 @@ test "the database refuses an onward loan that's too late or too loose" {
     expect_refused("is_as_strict", "update loan set may_perform = false where id = 1")
     expect_refused("is_as_strict", "update loan set forbids = array['paid'] where id = 3")
     expect_refused("is_as_strict", "update loan set instructions = array['Any'] where id = 3")
+  })
+}
+
+fn set_stage(loan: Int, figure: Int, stage: Str) -> Sql {
+  "update loan_figure set stage = {stage} where loan_id = {loan} and figure_id = {figure}"
+}
+
+test "the database refuses a second holder, a broken chain and a forgotten figure" {
+  with_server(() => {
+    story = lent_story()
+    april = Offer { to: story.friend.id, starts: 40, due: 50 }
+    later = story.company.lend(story.set, april).int_at("id")
+    expect_refused("one_holder", set_stage(later, story.bima, "borrowed"))
+    expect_refused("chain_is_unbroken", set_stage(story.loans[1], story.arjuna, "returned"))
+    expect_refused("chain_is_unbroken", set_stage(story.loans[0], story.semar, "homebound"))
+    expect_refused("open_until_returned", set_stage(story.loans[0], story.bima, "canceled"))
+    expect_refused("lent_figure_is_kept", "delete from loan_figure where loan_id = 3")
   })
 }

@@ -1,5 +1,6 @@
+import tasks
 import server/scenarios { day, move_clock }
-import ./scene { Offer, lent_story, promised_story, refusal, with_server }
+import ./scene { Offer, Person, lent_story, promised_story, refusal, with_server }
 
 with scenarios
 
@@ -72,5 +73,35 @@ test "figures are only sent out during the loan, but a late receipt or return is
     expect refusal(story.friend.receive(later, [story.bima])) == "not_with_lender"
     expect story.company.receive(story.loans[0], [story.bima]).status() == 201
     expect story.friend.receive(later, [story.bima]).status() == 201
+  })
+}
+
+test "when a figure is returned and passed on at once, only one of those happens" {
+  with_server(() => {
+    story = promised_story()
+    expect story.puppeteer.receive(story.loans[0], [story.arjuna]).status() == 201
+    receivers = [story.company, story.student]
+    statuses = simulate(only: [], () => {
+      tasks.map_index(2, i => receivers[i].receive(story.loans[i], [story.arjuna]).status())
+    })
+
+    stages = story.loans.map(loan => story.company.stages(loan)[0])
+    expect statuses == [201, 409] and stages == ["returned", "canceled", "canceled"]
+      or statuses == [409, 201] and stages == ["borrowed", "borrowed", "promised"]
+  })
+}
+
+test "whatever fails during a return, a retry records it exactly once" {
+  set_time_limit(5m)
+  with_server(() => {
+    story = promised_story()
+    expect story.puppeteer.receive(story.loans[0], [story.arjuna]).status() == 201
+    client = story.company.client.with_header("idempotency-key", "arjuna is home")
+    company = Person { id: story.company.id, client }
+    _ = simulate(() => company.receive(story.loans[0], [story.arjuna]))
+
+    expect company.receive(story.loans[0], [story.arjuna]).status() == 201
+    expect company.get("/loans/{story.loans[0]}/handovers").int_at("items.size") == 2
+    expect story.loans.map(loan => company.stages(loan)[0]) == ["returned", "canceled", "canceled"]
   })
 }
