@@ -7,20 +7,24 @@ import server/http { Created }
 import server/row
 import server/verbs { Verbs }
 import ./access { Caller, FigureId, MemberId, SetId }
+import ./custody { Link }
 import ./inputs { Name, Paging, max_figures }
+import ./ledger
 
 pub fn add_routes(edit router: http.Router<MemberId>) {
   router.read("GET /sets", list_sets)
   router.change("POST /sets", add_set)
   router.query("GET /sets/:id", show_set)
   router.change("POST /sets/:id/figures", add_figures)
+  router.query("GET /figures/:id", show_figure)
 }
 
 const max_sets = 1000  // For each owner.
 
 data PuppetSet is Json, Row { id: SetId, name: Text }
-data Figure is Json, Row { id: FigureId, name: Text }
-data SetView is Json { id: SetId, name: Text, figures: List<Figure> }
+data Figure is Row { id: FigureId, name: Text }
+data HeldFigure is Json { id: FigureId, name: Text, holder_id: MemberId }
+data SetView is Json { id: SetId, name: Text, figures: List<HeldFigure> }
 
 fn list_sets(caller: Caller, paging: Paging) -> Page<PuppetSet> {
   db.page<PuppetSet>(access.own_sets(caller), "id", paging.page())
@@ -31,7 +35,38 @@ fn show_set(caller: Caller, edit tx: Tx, id: SetId) -> SetView {
   figures = tx.all<Figure>(
     "select id, name from {access.own_figures(caller)} where set_id = {id} order by id"
   )
-  SetView { id, name: set.name, figures }
+  chains = ledger.chains(edit tx, caller, figures.map(figure => figure.id))
+  held = figures.map(figure => {
+    HeldFigure { id: figure.id, name: figure.name, holder_id: chains[figure.id].holder() }
+  })
+
+  SetView { id, name: set.name, figures: held }
+}
+
+data FigureView is Json {
+  id: FigureId,
+  name: Text,
+  owner_id: MemberId,
+  holder_id: MemberId,
+  chain: List<Link>,
+}
+
+// Only those who are on a figure's chain now may see where it is.
+fn show_figure(caller: Caller, edit tx: Tx, id: FigureId) -> FigureView {
+  figure = error.found(tx.find<Figure>(access.figures(caller), id))
+  chains = ledger.chains(edit tx, caller, [id])
+  chain = chains[id]
+  if chain.owner_id != caller.id and chain.links.all(link => link.borrower_id != caller.id) {
+    fail error.not_found()
+  }
+
+  FigureView {
+    id,
+    name: figure.name,
+    owner_id: chain.owner_id,
+    holder_id: chain.holder(),
+    chain: chain.links,
+  }
 }
 
 data NewSet is Json { name: Name, figures: List<Name> = [] }

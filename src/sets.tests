@@ -1,5 +1,5 @@
 import server/scenarios
-import ./scene { join, refusal, with_server }
+import ./scene { join, lent_story, refusal, with_server }
 
 with scenarios
 
@@ -24,5 +24,26 @@ test "a figure needs a name, and a full set takes no more" {
 
     set = sari.add_set(List.filled(1000, "Buta"))
     expect refusal(sari.post("/sets/{set.id}/figures", `{"figures":["Bima"]}`)) == "over_quota"
+  })
+}
+
+test "the owner sees who holds each figure, and everyone on a chain sees all of it" {
+  with_server(() => {
+    story = lent_story()
+    set = story.company.get("/sets/{story.set.id}")
+    holders = [0, 1, 2].map(at => set.int_at("figures.{at}.holder_id"))
+    expect holders == [story.friend.id, story.student.id, story.puppeteer.id]
+
+    for person in [story.company, story.student, story.friend] {
+      figure = person.get("/figures/{story.arjuna}")
+      expect figure.int_at("owner_id") == story.company.id
+      expect figure.int_at("holder_id") == story.friend.id and figure.int_at("chain.size") == 3
+      expect [0, 1, 2].map(at => figure.int_at("chain.{at}.loan_id")) == story.loans
+    }
+
+    expect story.student.receive(story.loans[2], [story.arjuna]).status() == 201
+    expect story.company.get("/figures/{story.arjuna}").int_at("holder_id") == story.student.id
+    expect story.friend.get("/figures/{story.arjuna}").status() == 404
+    expect story.student.get("/figures/{story.bima}").status() == 404
   })
 }
