@@ -1,4 +1,4 @@
-// Recording that figures have changed hands.
+// Recording that figures have changed hands, or that they won't after all.
 import error
 import json { Json }
 import sql { Row }
@@ -10,11 +10,12 @@ import ./access { Caller, FigureId, HandoverId, LoanId, MemberId }
 import ./custody { Action, Handover, Refusal, Side }
 import ./days
 import ./inputs { FigureIds, Paging }
-import ./ledger { Loan }
+import ./ledger { Loan, LoanView }
 
 pub fn add_routes(edit router: http.Router<MemberId>) {
   router.query("GET /loans/:id/handovers", list_handovers)
   router.change("POST /loans/:id/handovers", record_handover)
+  router.change("POST /loans/:id/cancel", cancel)
 }
 
 const max_sendings = 2000  // For each side of a loan. Receipts have no quota, so a loan can close.
@@ -95,6 +96,17 @@ fn check_quota(edit tx: Tx, caller: Caller, id: LoanId, side: Side) {
   if sendings >= max_sendings {
     fail error.conflict("Each side may record {max_sendings} sendings.", code: "over_quota")
   }
+}
+
+data Cancellation is Json { figure_ids: FigureIds? = none }
+
+// Either side may call off the figures that haven't left the lender.
+fn cancel(caller: Caller, edit tx: Tx, id: LoanId, wanted: Cancellation) -> LoanView {
+  _ = ledger.find(edit tx, caller, id).side_of(caller)
+  links = ledger.links_in(edit tx, caller, id)
+  promised = links.keys().filter(figure_id => links[figure_id].stage == :promised)
+  cancel_promises(edit tx, caller, id, inputs.choose(wanted.figure_ids, promised))
+  ledger.view(caller, edit tx, id)
 }
 
 // Cancels these figures wherever they're only promised, in this loan and in all that come from it.

@@ -105,3 +105,28 @@ test "whatever fails during a return, a retry records it exactly once" {
     expect story.loans.map(loan => company.stages(loan)[0]) == ["returned", "canceled", "canceled"]
   })
 }
+
+test "a borrower can turn a loan down, which ends its onward loans and frees its days" {
+  with_server(() => {
+    story = promised_story()
+    expect story.company.cancel(story.loans[1]).status() == 403
+    expect story.puppeteer.cancel(story.loans[0]).status() == 200
+    expect story.company.get("/loans?is_open=true").int_at("items.size") == 0
+    expect story.company.lend(story.set, Offer { to: story.friend.id }).status() == 201
+
+    offer = Offer { to: story.friend.id, due: 20 }
+    expect refusal(story.puppeteer.lend_onward(story.loans[0], offer)) == "no_figures"
+  })
+}
+
+test "canceling never closes a loan that has a figure away" {
+  with_server(() => {
+    story = promised_story()
+    loan = story.loans[0]
+    expect story.company.send(loan, [story.bima]).status() == 201
+    expect refusal(story.puppeteer.cancel(loan, [story.bima])) == "wrong_figure"
+    expect story.puppeteer.cancel(loan).status() == 200
+    expect story.company.stages(loan) == ["canceled", "canceled", "outbound"]
+    expect story.company.sees_open(loan)
+  })
+}

@@ -91,6 +91,10 @@ pub fn Person.receive(self, loan: Int, figures: [Int]) -> Reply {
   @record(loan, "received", figures)
 }
 
+pub fn Person.cancel(self, loan: Int, figures: List<Int>? = none) -> Reply {
+  @post("/loans/{loan}/cancel", json.object().put("figure_ids", figures).finish())
+}
+
 pub fn Person.sees_open(self, loan: Int) -> Bool {
   @get("/loans/{loan}").json_at("is_open") == "true"
 }
