@@ -1,0 +1,105 @@
+// Works out when each link of a chain has to give a figure up, for it to be home on a given day.
+import json { Json }
+import sql { Row }
+import ./custody { Link }
+import ./days { Day, TravelDays }
+import ./terms { Terms }
+
+// The last days for the figures to leave a loan's borrower, and to reach its lender.
+pub data Deadline is Json { leave_by: Day, back_by: Day }
+
+// Returns a deadline for each loan. The chain starts with the loan of whoever needs the figures.
+pub fn along(chain: [Terms], needed_on: Day) -> List<Deadline> {
+  claim is_workable(result, chain, needed_on) and has_no_slack(result, chain, needed_on)
+
+  // Any borrower who keeps their deadline leaves time for the whole journey home.
+  claim every at in 0..chain.size {
+    result[at].leave_by.number + chain[..at + 1].sum(loan => loan.travel_days) <= needed_on.number
+  }
+
+  var deadlines = List<Deadline>(), wanted_by = needed_on
+  for loan in chain {
+    back_by = min(loan.due_on, wanted_by)
+    wanted_by = back_by.plus(-loan.travel_days)
+    deadlines.push(Deadline { leave_by: wanted_by, back_by })
+  }
+
+  deadlines
+}
+
+// The day by which a link's lender wants the figures, to use them or to send them on.
+spec fn wanted_at(at: Int, deadlines: [Deadline], needed_on: Day) -> Int {
+  if deadlines.get(at - 1) is some(above) { above.leave_by.number } else { needed_on.number }
+}
+
+spec fn is_workable(deadlines: [Deadline], chain: [Terms], needed_on: Day) -> Bool {
+  deadlines.size == chain.size and every at in 0..chain.size {
+    deadlines[at].leave_by.number + chain[at].travel_days <= deadlines[at].back_by.number
+      and deadlines[at].back_by.number <= chain[at].due_on.number
+      and deadlines[at].back_by.number <= wanted_at(at, deadlines, needed_on)
+  }
+}
+
+spec fn has_no_slack(deadlines: [Deadline], chain: [Terms], needed_on: Day) -> Bool {
+  deadlines.size == chain.size and every at in 0..chain.size {
+    deadlines[at].leave_by.number + chain[at].travel_days == deadlines[at].back_by.number
+      and (deadlines[at].back_by == chain[at].due_on
+        or deadlines[at].back_by.number == wanted_at(at, deadlines, needed_on))
+  }
+}
+
+// No other deadlines that work would let any borrower keep the figures a day longer.
+pub proof fn nobody_is_hurried(
+  chain: [Terms],
+  needed_on: Day,
+  ours: [Deadline],
+  other: [Deadline],
+  at: Int,
+) {
+  require has_no_slack(ours, chain, needed_on), is_workable(other, chain, needed_on)
+  require 0 <= at < chain.size
+
+  claim other[at].leave_by.number <= ours[at].leave_by.number
+
+  if at > 0 { nobody_is_hurried(chain, needed_on, ours, other, at - 1) }
+}
+
+// A performance has its figures from `needed_on`, and they can next set out on `free_on`.
+pub data Span is Json, Row { needed_on: Day, free_on: Day }
+
+// A play runs through the night, so its figures only leave the venue on the next day.
+pub fn Span.around(date: Day, travel_days: TravelDays) -> Span {
+  Span { needed_on: date.plus(-travel_days), free_on: date.plus(1 + travel_days) }
+}
+
+// True if a borrower can't both keep this deadline and use the loan's figures in the performance.
+pub fn Deadline.spoils(self, performance: Span, loan: Terms) -> Bool {
+  // On some night of the loan, the performance would have figures that should have left.
+  claim result == any night: Int {
+    is_night_of(performance, loan, night) and night >= @leave_by.number
+  }
+
+  first = max(max(performance.needed_on, loan.starts_on), @leave_by)
+  prove is_night_of(performance, loan, first.number)
+    == (first < performance.free_on and first <= loan.due_on)
+  first < performance.free_on and first <= loan.due_on
+}
+
+spec fn is_night_of(performance: Span, loan: Terms, night: Int) -> Bool {
+  performance.needed_on.number <= night < performance.free_on.number
+    and loan.starts_on.number <= night <= loan.due_on.number
+}
+
+// Returns the first day that a figure could reach the first link's lender, if everyone hurried.
+pub fn earliest_return(links: [Link], today: Day) -> Day {
+  last = links.last() else return today
+  arrives_on = max(today, last.since.plus(last.travel_days))  // If it's traveling now.
+  with_last_lender = match last.stage {
+    :homebound => arrives_on
+    :outbound => arrives_on.plus(last.travel_days)
+    :borrowed => today.plus(last.travel_days)
+    :promised | :returned | :canceled => panic("a chain's links are all away")
+  }
+
+  with_last_lender.plus(links[..links.size - 1].sum(link => link.travel_days))
+}
