@@ -161,3 +161,30 @@ pub Handovers is row_ids.Table {
 pub fn handovers(caller: Caller) -> sql.Writable<Handovers, sql.Everyone> {
   Handovers.rows().restrict_to("loan_id in (select seen.id from {loans(caller)} seen)")
 }
+
+// ## Performances
+
+pub type PerformanceId = Id<Performances>
+pub type Performances {}
+
+Performances is tables.Shared {
+  name = "performance"
+  fixed = ["member_id"]
+}
+
+pub Performances is row_ids.Table {
+  Key = Int
+  fn column() -> row_ids.Column { Performances.whole().ids_in("id") }
+}
+
+pub fn own_performances(caller: Caller) -> sql.Writable<Performances, sql.Everyone> {
+  Performances.rows().restrict_to("member_id = {caller.id}")
+}
+
+pub type PerformanceFigures {}
+PerformanceFigures is tables.Shared { name = "performance_figure" }
+
+pub fn own_performance_figures(caller: Caller) -> sql.Writable<PerformanceFigures, sql.Everyone> {
+  PerformanceFigures.rows()
+    .restrict_to("performance_id in (select own.id from {own_performances(caller)} own)")
+}

@@ -170,5 +170,26 @@ pub Migrations is db.Schema {
       "old.is_open and (not old.is_away or new.is_away or new.stage = 'returned')",
     ),
     db_rules.on_delete("lent_figure_is_kept", "loan_figure", "false"),
+    // The key to `figure` is deferred so that an unknown id is refused just as a stranger's is.
+    db.step(
+      "create_performances",
+      """
+        create table performance (
+          id bigserial primary key,
+          member_id bigint not null references account,
+          title text not null,
+          date date not null,
+          travel_days integer not null check (travel_days >= 0),
+          kinds text[] not null,
+          needed_on date not null,
+          free_on date not null);
+        create index performance_by_member on performance (member_id, date, id);
+
+        create table performance_figure (
+          performance_id bigint not null references performance on delete cascade,
+          figure_id bigint not null references figure deferrable initially deferred,
+          primary key (performance_id, figure_id))
+        """,
+    ),
   ]
 }

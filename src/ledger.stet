@@ -5,8 +5,9 @@ import json { Json }
 import sql { Row }
 import server/db { Tx }
 import server/row_ids
-import ./access { Caller, FigureId, LoanId, MemberId, SetId }
+import ./access { Caller, FigureId, LoanId, Loans, MemberId, SetId }
 import ./custody { Chain, Link, Side, Stage }
+import ./days { Day }
 import ./terms { Terms }
 
 pub data Loan is Json, Row {
@@ -48,6 +49,38 @@ pub fn open_figure_ids(edit tx: Tx, caller: Caller, id: LoanId) -> List<FigureId
     select figure_id from {access.loan_figures(caller)}
     where loan_id = {id} and is_open order by figure_id
     """)
+}
+
+// A loan, with those of the figures that were asked about that are still open in it.
+pub data LoanPart is Row { loan: Loan, figure_ids: List<FigureId> }
+
+pub fn parts(
+  edit tx: Tx,
+  caller: Caller,
+  among: sql.Rows<Loans>,
+  figure_ids: [FigureId],
+) -> List<LoanPart> {
+  tx.all<LoanPart>("""
+    select loan.*, true as is_open, figure_ids
+    from {among} join (
+      select loan_id, array_agg(figure_id order by figure_id) as figure_ids
+      from {access.loan_figures(caller)} where figure_id = any({figure_ids}) and is_open
+      group by loan_id
+    ) part on loan_id = loan.id
+    order by starts_on, loan.id
+    """)
+}
+
+// The loans that give the caller some of these figures on this day. No figure is in two of them.
+pub fn borrowed_on(
+  edit tx: Tx,
+  caller: Caller,
+  day: Day,
+  figure_ids: [FigureId],
+) -> List<LoanPart> {
+  borrowed = access.loans(caller)
+    .where("borrower_id = {caller.id} and starts_on <= {day} and due_on >= {day}")
+  parts(edit tx, caller, borrowed.read_only(), figure_ids)
 }
 
 pub data LentFigure is Json, Row { id: FigureId, name: Text, stage: Stage }

@@ -12,6 +12,7 @@ import ./accounts
 import ./database
 import ./handovers
 import ./loans
+import ./performances
 import ./sets
 
 fn add_routes(edit router: http.Router<MemberId>) {
@@ -19,6 +20,7 @@ fn add_routes(edit router: http.Router<MemberId>) {
   sets.add_routes(edit router)
   loans.add_routes(edit router)
   handovers.add_routes(edit router)
+  performances.add_routes(edit router)
   router.health("/healthz", () => true)
 }
 

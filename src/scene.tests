@@ -4,7 +4,7 @@ import json
 import server/db { Schema }
 import server/scenarios { Reply, TestClient, as_user }
 import server/test_db
-import ./conditions { Conditions }
+import ./conditions { Conditions, Kind }
 import ./database
 import ./days { Day, march }
 import ./main
@@ -104,6 +104,27 @@ pub fn Person.stages(self, loan: Int) -> List<Text> {
   body = json.parse(reply.body)
   body.at("figures").items().map(figure => figure.at("stage").text())
 }
+
+// A performance to enter. Its date is in March.
+pub data Show {
+  title: Text = "Dewa Ruci",
+  date: Int,
+  travel_days: Int = 0,
+  kinds: List<Kind> = [],
+  figures: List<Int>,
+}
+
+pub fn Show.body(self) -> Text {
+  json.object()
+    .put("title", @title)
+    .put("date", march(@date))
+    .put("travel_days", @travel_days)
+    .put("kinds", @kinds)
+    .put("figure_ids", @figures)
+    .finish()
+}
+
+pub fn Person.perform(self, show: Show) -> Reply { @post("/performances", show.body()) }
 
 // The spec's story. A company lends a set to a puppeteer, who lends two figures to a student, who
 // lends one to a friend. The loans are due on March 30, 27 and 25, and take 3, 2 and 1 days back.

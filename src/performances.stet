@@ -1,0 +1,194 @@
+// Everyone's performance dates, with the figures that each one needs.
+import error
+import format { Flat }
+import json { Json }
+import sql { Row }
+import server/db { Page, Tx }
+import server/http { Created }
+import server/row
+import server/verbs { Verbs }
+import ./access { Caller, FigureId, MemberId, PerformanceId }
+import ./conditions { Kinds }
+import ./days { Day, TravelDays }
+import ./deadlines { Span }
+import ./inputs { FigureIds, Name, Paging }
+import ./ledger
+
+pub fn add_routes(edit router: http.Router<MemberId>) {
+  router.read("GET /performances", list_performances)
+  router.change("POST /performances", add_performance)
+  router.query("GET /performances/:id", show_performance)
+  router.change("PUT /performances/:id", replace_performance)
+  router.change("DELETE /performances/:id", delete_performance)
+}
+
+// For each member's upcoming performances, and the figures in all of them.
+const max_upcoming = 500
+const max_upcoming_figures = 50_000
+
+pub data Performance is Json, Row {
+  id: PerformanceId,
+  title: Text,
+  date: Day,
+  travel_days: TravelDays,  // Each way, between the performer's home and the venue.
+  kinds: Kinds,
+  span: Span,
+}
+
+pub fn find(edit tx: Tx, caller: Caller, id: PerformanceId) -> Performance {
+  error.found(tx.find<Performance>(access.own_performances(caller), id))
+}
+
+pub fn figure_ids_of(edit tx: Tx, caller: Caller, id: PerformanceId) -> List<FigureId> {
+  tx.all<FigureId>("""
+    select figure_id from {access.own_performance_figures(caller)}
+    where performance_id = {id} order by figure_id
+    """)
+}
+
+data Filter is http.Query { from: Day? = none }
+
+fn list_performances(caller: Caller, filter: Filter, paging: Paging) -> Page<Performance> {
+  var rows = access.own_performances(caller)
+  if filter.from is some(first) { rows = rows.where("date >= {first}") }
+  db.page<Performance>(rows, "date, id", paging.page())
+}
+
+table Reason         | text: Literal {
+  not_borrowed       | "isn't yours or lent to you for that day"
+  forbidden          | "is lent on conditions that rule this out"
+  loan_ends_too_soon | "has to start its return journey before then"
+}
+
+data Problem is Json { figure_id: FigureId, reason: Reason }
+
+data PerformanceView is Json {
+  performance: Flat<Performance>,
+  figure_ids: List<FigureId>,
+  problems: List<Problem>,  // There are none when it's saved, but its loans may change afterward.
+}
+
+fn show_performance(caller: Caller, edit tx: Tx, id: PerformanceId) -> PerformanceView {
+  performance = find(edit tx, caller, id)
+  figure_ids = figure_ids_of(edit tx, caller, id)
+  var problems = List<Problem>()
+  if performance.date >= days.today() {
+    problems = find_problems(edit tx, caller, performance, figure_ids)
+  }
+
+  PerformanceView { performance: Flat(performance), figure_ids, problems }
+}
+
+fn find_problems(
+  edit tx: Tx,
+  caller: Caller,
+  performance: Performance,
+  figure_ids: [FigureId],
+) -> List<Problem> {
+  var reasons = Map.of(figure_ids, id => (id, some(Reason.not_borrowed)))
+  owned =
+    tx.all<FigureId>("select id from {access.own_figures(caller)} where id = any({figure_ids})")
+  for id in owned { reasons[id] = none }
+
+  for part in ledger.borrowed_on(edit tx, caller, performance.span.needed_on, figure_ids) {
+    agreed = part.loan.terms
+    for id in part.figure_ids {
+      reasons[id] = if not agreed.conditions.permits(performance.kinds) {
+        :forbidden
+      } else if performance.span.free_on > agreed.leave_by() {
+        :loan_ends_too_soon
+      } else {
+        none
+      }
+    }
+  }
+
+  reasons.filter_map((figure_id, reason) => Problem { figure_id, reason: try reason })
+}
+
+data NewPerformance is Json {
+  title: Name,
+  date: Day,
+  travel_days: TravelDays = 0,
+  kinds: Kinds = [],
+  figure_ids: FigureIds,
+}
+
+fn add_performance(caller: Caller, edit tx: Tx, new: NewPerformance) -> Created<PerformanceView> {
+  span = Span.around(new.date, new.travel_days)
+  id = row.required(tx.execute_one<PerformanceId>("""
+    insert into {access.own_performances(caller)}
+      (member_id, title, date, travel_days, kinds, needed_on, free_on)
+    values ({caller.id}, {new.title}, {new.date}, {new.travel_days}, {new.kinds}::text[],
+      {span.needed_on}, {span.free_on})
+    returning id
+    """))
+  Created(cast_and_check(edit tx, caller, id, new))
+}
+
+fn replace_performance(
+  caller: Caller,
+  edit tx: Tx,
+  id: PerformanceId,
+  new: NewPerformance,
+) -> PerformanceView {
+  before = find(edit tx, caller, id)
+  after = Performance {
+    ..copy before,
+    title: new.title,
+    date: new.date,
+    travel_days: new.travel_days,
+    kinds: new.kinds,
+    span: Span.around(new.date, new.travel_days),
+  }
+
+  tx.save(access.own_performances(caller), before, after)
+  tx.execute("delete from {access.own_performance_figures(caller)} where performance_id = {id}")
+  cast_and_check(edit tx, caller, id, new)
+}
+
+data CastFigure is Row { performance_id: PerformanceId, figure_id: FigureId }
+
+// Gives a saved performance its figures. If it can't go ahead, this fails and nothing is saved.
+fn cast_and_check(
+  edit tx: Tx,
+  caller: Caller,
+  id: PerformanceId,
+  new: NewPerformance,
+) -> PerformanceView {
+  if new.date < days.today() {
+    fail error.conflict("That date has passed.", code: "date_passed")
+  }
+
+  cast = Set.of(new.figure_ids).map(figure_id => CastFigure { performance_id: id, figure_id })
+  _ = tx.insert_all(access.own_performance_figures(caller), cast)
+  check_quotas(edit tx, caller)
+
+  view = show_performance(caller, edit tx, id)
+  if view.problems.first() is some(Problem { figure_id, reason }) {
+    fail error.conflict("Figure {figure_id.value} {reason.text}.", code: "{reason}")
+  }
+
+  view
+}
+
+data Upcoming is Row { performances: Int, figures: Int }
+
+fn check_quotas(edit tx: Tx, caller: Caller) {
+  upcoming = row.required(tx.one<Upcoming>("""
+    select count(distinct performance_id) as performances, count(*) as figures
+    from {access.own_performances(caller)}
+      join {access.own_performance_figures(caller)} on performance_id = performance.id
+    where date >= {days.today()}
+    """))
+  if upcoming.performances > max_upcoming or upcoming.figures > max_upcoming_figures {
+    fail error.conflict(
+      "A member may have {max_upcoming} performances ahead, with {max_upcoming_figures} figures.",
+      code: "over_quota",
+    )
+  }
+}
+
+fn delete_performance(caller: Caller, edit tx: Tx, id: PerformanceId) {
+  tx.must_change("delete from {access.own_performances(caller)} where id = {id}")
+}

@@ -1,0 +1,52 @@
+import server/scenarios
+import ./scene { Offer, Show, ids_in, join, lent_story, promised_story, refusal, with_server }
+
+with scenarios
+
+test "a member keeps a calendar of performances, which nobody else can read or change" {
+  with_server(() => {
+    (sari, joko) = (join("sari"), join("joko"))
+    figures = sari.add_set(["Arjuna", "Semar"]).figures
+    late = sari.perform(Show { date: 20, figures }).int_at("id")
+    early = sari.perform(Show { date: 1, figures }).int_at("id")
+    expect refusal(sari.perform(Show { date: 0, figures })) == "date_passed"
+    expect ids_in(sari.get("/performances"), "items") == [early, late]
+    expect ids_in(sari.get("/performances?from=2027-03-20"), "items") == [late]
+
+    changed = Show { date: 22, travel_days: 1, kinds: [:paid], figures: [figures[1], figures[1]] }
+    moved = sari.client.put("/performances/{late}", changed.body())
+    expect moved.json_at("span") == `{"needed_on":"2027-03-21","free_on":"2027-03-24"}`
+    expect moved.json_at("figure_ids") == "[{figures[1]}]"
+
+    expect joko.get("/performances/{late}").status() == 404
+    expect joko.client.put("/performances/{late}", changed.body()).status() == 404
+    expect joko.client.delete("/performances/{late}").status() == 404
+    expect refusal(joko.perform(changed)) == "not_borrowed"
+    expect sari.client.delete("/performances/{late}").status() == 204
+  })
+}
+
+test "a borrowed figure performs only within its loan's days and the owner's conditions" {
+  with_server(() => {
+    story = promised_story()
+    (friend, figures) = (story.friend, [story.arjuna] + story.friend.add_set(["Petruk"]).figures)
+    expect friend.perform(Show { date: 23, kinds: [:paid], figures }).status() == 201
+    expect refusal(friend.perform(Show { date: 24, figures })) == "loan_ends_too_soon"
+    expect refusal(friend.perform(Show { date: 1, travel_days: 1, figures })) == "not_borrowed"
+    expect refusal(friend.perform(Show { date: 9, kinds: [:outdoors], figures })) == "forbidden"
+    expect refusal(friend.perform(Show { date: 9, figures: [story.bima] })) == "not_borrowed"
+  })
+}
+
+test "a performance shows a problem once its loan is gone, until another covers it" {
+  with_server(() => {
+    story = lent_story()
+    id = story.friend.perform(Show { date: 9, figures: [story.arjuna] }).int_at("id")
+    expect story.student.receive(story.loans[2], [story.arjuna]).status() == 201
+    expect story.friend.get("/performances/{id}").text_at("problems.0.reason") == "not_borrowed"
+
+    again = Offer { to: story.friend.id, due: 20 }
+    expect story.student.lend_onward(story.loans[1], again).status() == 201
+    expect story.friend.get("/performances/{id}").int_at("problems.size") == 0
+  })
+}
