@@ -129,6 +129,11 @@ pub fn loans(caller: Caller) -> sql.Writable<Loans, sql.Everyone> {
   Loans.rows().where("borrower_id = {caller.id} or lender_ids @> array[{caller.id}]")
 }
 
+// The caller's loans to others, and all that come from those.
+pub fn loans_below(caller: Caller) -> sql.Rows<Loans> {
+  Loans.rows().where("lender_ids @> array[{caller.id}]").read_only()
+}
+
 pub fn loans_made(caller: Caller) -> sql.Writable<Loans, sql.Everyone> {
   Loans.rows().restrict_to("lender_id = {caller.id}")
 }
@@ -187,4 +192,11 @@ PerformanceFigures is tables.Shared { name = "performance_figure" }
 pub fn own_performance_figures(caller: Caller) -> sql.Writable<PerformanceFigures, sql.Everyone> {
   PerformanceFigures.rows()
     .restrict_to("performance_id in (select own.id from {own_performances(caller)} own)")
+}
+
+// A plan reads the borrowers' calendars. package.stet says who may call these two.
+pub fn all_performances() -> sql.Rows<Performances> { Performances.rows().read_only() }
+
+pub fn all_performance_figures() -> sql.Rows<PerformanceFigures> {
+  PerformanceFigures.rows().read_only()
 }

@@ -27,6 +27,12 @@ pub fn along(chain: [Terms], needed_on: Day) -> List<Deadline> {
   deadlines
 }
 
+pub fn at_end_of(chain: [Terms], needed_on: Day) -> Deadline {
+  require chain.size > 0
+
+  along(chain, needed_on)[chain.size - 1]
+}
+
 // The day by which a link's lender wants the figures, to use them or to send them on.
 spec fn wanted_at(at: Int, deadlines: [Deadline], needed_on: Day) -> Int {
   if deadlines.get(at - 1) is some(above) { above.leave_by.number } else { needed_on.number }

@@ -11,6 +11,7 @@ import ./conditions { Conditions }
 import ./days { Day, TravelDays }
 import ./inputs { FigureIds, Paging }
 import ./ledger { Loan, LoanView }
+import ./sets
 import ./terms { Terms }
 
 pub fn add_routes(edit router: http.Router<MemberId>) {
@@ -59,9 +60,8 @@ data Source {
 }
 
 fn lend_own(caller: Caller, edit tx: Tx, id: SetId, new: NewLoan) -> Created<LoanView> {
-  set_id = error.found(tx.one<SetId>("select id from {access.own_sets(caller)} where id = {id}"))
-  figure_ids = tx.all<FigureId>("select id from {access.own_figures(caller)} where set_id = {id}")
-  source = Source { set_id, parent_id: none, lender_ids: [caller.id], figure_ids }
+  figure_ids = sets.own_figure_ids(edit tx, caller, id)
+  source = Source { set_id: id, parent_id: none, lender_ids: [caller.id], figure_ids }
   lend(edit tx, caller, source, new, new.terms(Conditions {}))
 }
 

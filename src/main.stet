@@ -13,6 +13,7 @@ import ./database
 import ./handovers
 import ./loans
 import ./performances
+import ./plans
 import ./sets
 
 fn add_routes(edit router: http.Router<MemberId>) {
@@ -21,6 +22,7 @@ fn add_routes(edit router: http.Router<MemberId>) {
   loans.add_routes(edit router)
   handovers.add_routes(edit router)
   performances.add_routes(edit router)
+  plans.add_routes(edit router)
   router.health("/healthz", () => true)
 }
 

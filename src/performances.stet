@@ -156,10 +156,7 @@ fn cast_and_check(
   id: PerformanceId,
   new: NewPerformance,
 ) -> PerformanceView {
-  if new.date < days.today() {
-    fail error.conflict("That date has passed.", code: "date_passed")
-  }
-
+  check_upcoming(new.date)
   cast = Set.of(new.figure_ids).map(figure_id => CastFigure { performance_id: id, figure_id })
   _ = tx.insert_all(access.own_performance_figures(caller), cast)
   check_quotas(edit tx, caller)
@@ -170,6 +167,12 @@ fn cast_and_check(
   }
 
   view
+}
+
+pub fn check_upcoming(date: Day) {
+  if date < days.today() {
+    fail error.conflict("That date has passed.", code: "date_passed")
+  }
 }
 
 data Upcoming is Row { performances: Int, figures: Int }

@@ -26,6 +26,11 @@ data Figure is Row { id: FigureId, name: Text }
 data HeldFigure is Json { id: FigureId, name: Text, holder_id: MemberId }
 data SetView is Json { id: SetId, name: Text, figures: List<HeldFigure> }
 
+pub fn own_figure_ids(edit tx: Tx, caller: Caller, id: SetId) -> List<FigureId> {
+  set = error.found(tx.find<PuppetSet>(access.own_sets(caller), id))
+  tx.all<FigureId>("select id from {access.own_figures(caller)} where set_id = {set.id}")
+}
+
 fn list_sets(caller: Caller, paging: Paging) -> Page<PuppetSet> {
   db.page<PuppetSet>(access.own_sets(caller), "id", paging.page())
 }

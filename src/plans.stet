@@ -1,0 +1,155 @@
+// A plan says how some figures can be brought home, and whose performances that would spoil. It's
+// worked out afresh each time. A borrower who has lent figures onward can plan as an owner does.
+import error
+import format { Flat }
+import json { Json }
+import sql { Row }
+import server/db { Tx }
+import server/http
+import server/verbs { Verbs }
+import ./access { Caller, FigureId, LoanId, MemberId, PerformanceId, SetId }
+import ./days { Day, TravelDays }
+import ./deadlines { Deadline, Span }
+import ./inputs { FigureIds }
+import ./ledger { LoanPart }
+import ./performances
+import ./sets
+import ./terms { Terms }
+
+pub fn add_routes(edit router: http.Router<MemberId>) {
+  router.query("GET /performances/:id/plan", plan_performance)
+  router.query("GET /sets/:id/plan", plan_set)
+}
+
+data Plan is Json {
+  span: Span,
+  is_possible: Bool,  // False if a figure can't be back in time, however everyone hurries.
+  figures_away: List<FigureAway>,
+  links: List<PlannedLink>,
+  affected_performances: List<Affected>,
+}
+
+data FigureAway is Json {
+  figure_id: FigureId,
+  holder_id: MemberId,
+  loan_ids: List<LoanId>,  // From the planner to the holder.
+  earliest_return: Day,
+}
+
+data PlannedLink is Json {
+  loan_id: LoanId,
+  lender_id: MemberId,
+  borrower_id: MemberId,
+  figure_ids: List<FigureId>,
+  deadline: Flat<Deadline>,
+  is_cut_short: Bool,
+}
+
+data Booked is Json, Row {
+  id: PerformanceId,
+  borrower_id: MemberId,
+  title: Text,
+  date: Day,
+  span: Span,
+  figure_ids: List<FigureId>,
+}
+
+data Affected is Json { performance: Flat<Booked>, loan_id: LoanId }
+
+fn plan_performance(caller: Caller, edit tx: Tx, id: PerformanceId) -> Plan {
+  performance = performances.find(edit tx, caller, id)
+  performances.check_upcoming(performance.date)
+  make_plan(edit tx, caller, performance.span, performances.figure_ids_of(edit tx, caller, id))
+}
+
+// A date to try. Without any `figure_id`, it's for the whole set.
+data Idea is http.Query { date: Day, travel_days: TravelDays = 0, figure_id: List<FigureId> = [] }
+
+fn plan_set(caller: Caller, edit tx: Tx, id: SetId, idea: Idea) -> Plan {
+  var figure_ids = sets.own_figure_ids(edit tx, caller, id)
+  if not idea.figure_id.is_empty() {
+    named = error.check_field("figure_id", FigureIds.of(idea.figure_id), "is given too many times")
+    figure_ids = inputs.choose(named, figure_ids)
+  }
+
+  performances.check_upcoming(idea.date)
+  make_plan(edit tx, caller, Span.around(idea.date, idea.travel_days), figure_ids)
+}
+
+fn make_plan(edit tx: Tx, caller: Caller, span: Span, figure_ids: [FigureId]) -> Plan {
+  var links = List<PlannedLink>(), affected_performances = List<Affected>()
+  var chains = Map<LoanId, List<Terms>>(), calendars = Map<MemberId, List<Booked>>()
+
+  // These include loans that are only promised so far. Each comes after its parent.
+  for part in ledger.parts(edit tx, caller, access.loans_below(caller), figure_ids) {
+    loan = part.loan
+    chain = chain_to(loan, caller.id, chains)
+    chains[loan.id] = chain
+    if chain[0].starts_on >= span.free_on { continue }  // The figures only go out afterward.
+
+    deadline = deadlines.at_end_of(chain, span.needed_on)
+    links.push(PlannedLink {
+      loan_id: loan.id,
+      lender_id: loan.lender_id,
+      borrower_id: loan.borrower_id,
+      figure_ids: part.figure_ids,
+      deadline: Flat(deadline),
+      is_cut_short: deadline.back_by < loan.terms.due_on,
+    })
+
+    if not calendars.has(loan.borrower_id) {
+      calendars[loan.borrower_id] = calendar_of(edit tx, loan.borrower_id, figure_ids)
+    }
+
+    affected_performances.append(spoiled(calendars[loan.borrower_id], part, deadline))
+  }
+
+  figures_away = find_away(edit tx, caller, figure_ids)
+  is_possible = figures_away.all(figure => figure.earliest_return <= span.needed_on)
+  Plan { span, is_possible, figures_away, links, affected_performances }
+}
+
+// The terms of each loan from the planner's own down to this one.
+fn chain_to(loan: ledger.Loan, planner: MemberId, known: Map<LoanId, List<Terms>>) -> List<Terms> {
+  if loan.lender_id == planner { return [loan.terms] }
+  parent_id = loan.parent_id else panic("a loan below the planner's has a parent")
+  known[parent_id] + [loan.terms]
+}
+
+// A borrower's unfinished performances that have some of these figures, with just those figures.
+fn calendar_of(edit tx: Tx, borrower_id: MemberId, figure_ids: [FigureId]) -> List<Booked> {
+  tx.all<Booked>("""
+    select id, member_id as borrower_id, title, date, needed_on, free_on,
+      array_agg(figure_id order by figure_id) as figure_ids
+    from {access.all_performances()} join {access.all_performance_figures()} on performance_id = id
+    where member_id = {borrower_id} and free_on > {days.today()} and figure_id = any({figure_ids})
+    group by id, member_id, title, date, needed_on, free_on
+    order by date, id
+    """)
+}
+
+fn spoiled(calendar: [Booked], part: LoanPart, deadline: Deadline) -> List<Affected> {
+  lent = Set.of(part.figure_ids)
+  calendar.filter_map(booked => {
+    if not deadline.spoils(booked.span, part.loan.terms) { return none }
+    figure_ids = booked.figure_ids.filter(id => lent.has(id))
+    if figure_ids.is_empty() { return none }
+    some(Affected {
+      performance: Flat(Booked { ..copy booked, figure_ids }),
+      loan_id: part.loan.id,
+    })
+  })
+}
+
+fn find_away(edit tx: Tx, caller: Caller, figure_ids: [FigureId]) -> List<FigureAway> {
+  today = days.today()
+  ledger.chains(edit tx, caller, figure_ids).filter_map((figure_id, chain) => {
+    links = chain.links[try chain.links.find_where(link => link.lender_id == caller.id)..]
+    FigureAway {
+      figure_id,
+      holder_id: chain.holder(),
+      loan_ids: links.map(link => link.loan_id),
+      earliest_return: deadlines.earliest_return(links, today),
+    }
+  })
+}

@@ -1,0 +1,80 @@
+import json
+import server/scenarios { Reply, day, move_clock }
+import ./days { march }
+import ./scene { Offer, Show, ids_in, lent_story, promised_story, refusal, with_server }
+
+with scenarios
+
+// Each link's loan, and the days of March for its figures to leave by and be back by.
+fn deadlines_in(reply: Reply) -> List<(Int, Int, Int)> {
+  eve = march(0).number
+  json.decode<Plan>(reply.body).links.map(link => {
+    Deadline { leave_by, back_by } = link.deadline.value
+    (link.loan_id.value, leave_by.number - eve, back_by.number - eve)
+  })
+}
+
+test "a plan has a deadline for every link, and the performances that those would spoil" {
+  with_server(() => {
+    story = lent_story()
+    (arjuna, semar, loans) = (story.arjuna, story.semar, story.loans)
+    expect story.friend.perform(Show { date: 12, figures: [arjuna] }).status() == 201
+    friends = story.friend.perform(Show { date: 13, figures: [arjuna] }).int_at("id")
+    expect story.student.perform(Show { date: 20, figures: [semar] }).status() == 201
+    puppeteers = story.puppeteer.perform(Show { date: 26, figures: story.set.figures }).int_at("id")
+
+    festival = Show { date: 20, travel_days: 1, figures: [arjuna, story.bima] }
+    id = story.company.perform(festival).int_at("id")
+    plan = story.company.get("/performances/{id}/plan")
+    expect deadlines_in(plan) == [(loans[0], 16, 19), (loans[1], 14, 16), (loans[2], 13, 14)]
+    expect ids_in(plan, "affected_performances") == [puppeteers, friends]
+    expect plan.json_at("affected_performances.0.figure_ids") == "[{arjuna},{story.bima}]"
+    expect plan.int_at("figures_away.0.holder_id") == story.friend.id
+    expect story.puppeteer.get("/performances/{id}/plan").status() == 404
+
+    expect story.student.receive(loans[2], [arjuna]).status() == 201
+    replanned = story.company.get("/performances/{id}/plan")
+    expect deadlines_in(replanned) == [(loans[0], 16, 19), (loans[1], 14, 16)]
+  })
+}
+
+test "an owner can try a date, and is told if the figures can't be home by then" {
+  with_server(() => {
+    story = lent_story()
+    path = "/sets/{story.set.id}/plan?date=2027-03-0"
+    too_soon = story.company.get("{path}6")
+    expect too_soon.json_at("is_possible") == "false"
+    expect too_soon.text_at("figures_away.0.earliest_return") == "2027-03-07"
+    expect story.company.get("{path}6&figure_id={story.semar}").json_at("is_possible") == "true"
+    expect story.company.get("{path}7").json_at("is_possible") == "true"
+    expect story.puppeteer.get("{path}7").status() == 404
+
+    move_clock(day * 7)
+    expect refusal(story.company.get("{path}7")) == "date_passed"
+  })
+}
+
+test "a plan covers loans that are only promised, unless they start after the performance" {
+  with_server(() => {
+    story = promised_story()
+    april = Offer { to: story.friend.id, starts: 40, due: 50 }
+    later = story.company.lend(story.set, april).int_at("id")
+
+    path = "/sets/{story.set.id}/plan?figure_id={story.bima}&date="
+    expect deadlines_in(story.company.get("{path}{march(39)}")) == [(story.loans[0], 27, 30)]
+    plan = story.company.get("{path}{march(40)}")
+    expect deadlines_in(plan) == [(story.loans[0], 27, 30), (later, 38, 40)]
+    expect [0, 1].map(at => plan.json_at("links.{at}.is_cut_short")) == ["false", "true"]
+  })
+}
+
+test "a borrower's plan covers only the links below them" {
+  with_server(() => {
+    story = lent_story()
+    id = story.student.perform(Show { date: 9, figures: [story.arjuna, story.semar] }).int_at("id")
+    plan = story.student.get("/performances/{id}/plan")
+    expect deadlines_in(plan) == [(story.loans[2], 8, 9)]
+    expect plan.int_at("figures_away.size") == 1
+    expect plan.text_at("figures_away.0.earliest_return") == "2027-03-02"
+  })
+}
