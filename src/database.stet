@@ -191,5 +191,9 @@ pub Migrations is db.Schema {
           primary key (performance_id, figure_id))
         """,
     ),
+    db.step(
+      "add_recalls",
+      "alter table performance add is_recalling boolean not null default false",
+    ),
   ]
 }

@@ -43,6 +43,19 @@ pub fn find(edit tx: Tx, caller: Caller, id: LoanId) -> Loan {
   error.found(tx.find<Loan>(loans(caller), id))
 }
 
+pub data Step is Row { id: LoanId, lender_id: MemberId, terms: Terms }
+
+// Each loan from the owner's down to this one.
+pub fn path_to(edit tx: Tx, last: Loan) -> List<Step> {
+  tx.all<Step>("""
+    with recursive path as (
+      select * from {access.all_loans()} where id = {last.id}
+      union all
+      select loan.* from {access.all_loans()} join path on loan.id = path.parent_id)
+    select * from path order by cardinality(lender_ids)
+    """)
+}
+
 // The loan's figures that haven't been returned or canceled.
 pub fn open_figure_ids(edit tx: Tx, caller: Caller, id: LoanId) -> List<FigureId> {
   tx.all<FigureId>("""

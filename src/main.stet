@@ -14,6 +14,7 @@ import ./handovers
 import ./loans
 import ./performances
 import ./plans
+import ./recalls
 import ./sets
 
 fn add_routes(edit router: http.Router<MemberId>) {
@@ -23,6 +24,7 @@ fn add_routes(edit router: http.Router<MemberId>) {
   handovers.add_routes(edit router)
   performances.add_routes(edit router)
   plans.add_routes(edit router)
+  recalls.add_routes(edit router)
   router.health("/healthz", () => true)
 }
 

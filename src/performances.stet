@@ -33,6 +33,7 @@ pub data Performance is Json, Row {
   travel_days: TravelDays,  // Each way, between the performer's home and the venue.
   kinds: Kinds,
   span: Span,
+  is_recalling: Bool,
 }
 
 pub fn find(edit tx: Tx, caller: Caller, id: PerformanceId) -> Performance {

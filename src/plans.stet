@@ -41,7 +41,7 @@ data PlannedLink is Json {
   lender_id: MemberId,
   borrower_id: MemberId,
   figure_ids: List<FigureId>,
-  deadline: Flat<Deadline>,
+  deadline: Deadline,
   is_cut_short: Bool,
 }
 
@@ -93,7 +93,7 @@ fn make_plan(edit tx: Tx, caller: Caller, span: Span, figure_ids: [FigureId]) ->
       lender_id: loan.lender_id,
       borrower_id: loan.borrower_id,
       figure_ids: part.figure_ids,
-      deadline: Flat(deadline),
+      deadline,
       is_cut_short: deadline.back_by < loan.terms.due_on,
     })
 

@@ -9,7 +9,7 @@ with scenarios
 fn deadlines_in(reply: Reply) -> List<(Int, Int, Int)> {
   eve = march(0).number
   json.decode<Plan>(reply.body).links.map(link => {
-    Deadline { leave_by, back_by } = link.deadline.value
+    Deadline { leave_by, back_by } = link.deadline
     (link.loan_id.value, leave_by.number - eve, back_by.number - eve)
   })
 }

@@ -126,6 +126,12 @@ pub fn Show.body(self) -> Text {
 
 pub fn Person.perform(self, show: Show) -> Reply { @post("/performances", show.body()) }
 
+// Enters a performance, and recalls its figures.
+pub fn Person.recall(self, show: Show) {
+  id = @perform(show).int_at("id")
+  expect @client.put("/performances/{id}/recall", "").status() == 204
+}
+
 // The spec's story. A company lends a set to a puppeteer, who lends two figures to a student, who
 // lends one to a friend. The loans are due on March 30, 27 and 25, and take 3, 2 and 1 days back.
 pub data Story {
