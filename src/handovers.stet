@@ -9,6 +9,7 @@ import server/verbs { Verbs }
 import ./access { Caller, FigureId, HandoverId, LoanId, MemberId }
 import ./custody { Action, Handover, Refusal, Side }
 import ./days
+import ./dues
 import ./inputs { FigureIds, Paging }
 import ./ledger { Loan, LoanView }
 
@@ -50,7 +51,7 @@ fn record_handover(caller: Caller, edit tx: Tx, id: LoanId, new: NewEntry) -> Cr
     moved.record(links[figure_id], handover) catch refusal { fail explain(refusal, figure_id) }
   }
 
-  check_day(loan, handover)
+  check_day(edit tx, loan, handover, figure_ids)
   if handover.action == :sent { check_quota(edit tx, caller, id, handover.side) }
 
   tx.execute("""
@@ -78,12 +79,13 @@ fn explain(refusal: Refusal, figure_id: FigureId) -> error.Error {
 }
 
 // A receipt is never too late, since it says where the figures really are.
-fn check_day(loan: Loan, handover: Handover) {
+fn check_day(edit tx: Tx, loan: Loan, handover: Handover, figure_ids: [FigureId]) {
   if handover.day < loan.terms.starts_on {
     fail error.conflict("The loan hasn't started.", code: "not_started")
   }
 
-  if handover.stage() == :outbound and handover.day > loan.terms.leave_by() {
+  if handover.stage() != :outbound { return }
+  if dues.of(edit tx, loan, figure_ids).any(due => due.deadline.leave_by < handover.day) {
     fail error.conflict("The figures could no longer be back in time.", code: "too_late_to_send")
   }
 }

@@ -9,6 +9,7 @@ import server/verbs { Verbs }
 import ./access { Caller, FigureId, LoanId, Member, MemberId, SetId }
 import ./conditions { Conditions }
 import ./days { Day, TravelDays }
+import ./dues
 import ./inputs { FigureIds, Paging }
 import ./ledger { Loan, LoanView }
 import ./sets
@@ -144,7 +145,23 @@ fn lend(
   promises =
     figure_ids.map(figure_id => Promise { loan_id, figure_id, lender_id: caller.id, since })
   _ = tx.insert_all(access.loan_figures(caller), promises)
-  Created(ledger.view(caller, edit tx, loan_id))
+
+  view = ledger.view(caller, edit tx, loan_id)
+  check_recalls(edit tx, view.loan.value, figure_ids)
+  Created(view)
+}
+
+// Fails if a loan that has just been saved promises more time than a recall leaves.
+fn check_recalls(edit tx: Tx, loan: Loan, figure_ids: [FigureId]) {
+  for due in dues.of(edit tx, loan, figure_ids) {
+    excess = loan.terms.due_on.number - due.deadline.back_by.number
+    if excess > 0 {
+      fail error.conflict(
+        "Figure {due.figure_ids[0].value} is recalled, and is due {excess} day(s) sooner.",
+        code: "recalled",
+      )
+    }
+  }
 }
 
 data Clash is Row { loan_id: LoanId, figure_id: FigureId }

@@ -10,9 +10,11 @@ import server/verbs { Verbs }
 import ./access { Caller, FigureId, MemberId, PerformanceId }
 import ./conditions { Kinds }
 import ./days { Day, TravelDays }
-import ./deadlines { Span }
+import ./deadlines { Deadline, Span }
+import ./dues
 import ./inputs { FigureIds, Name, Paging }
 import ./ledger
+import ./terms { Terms }
 
 pub fn add_routes(edit router: http.Router<MemberId>) {
   router.read("GET /performances", list_performances)
@@ -59,6 +61,7 @@ table Reason         | text: Literal {
   not_borrowed       | "isn't yours or lent to you for that day"
   forbidden          | "is lent on conditions that rule this out"
   loan_ends_too_soon | "has to start its return journey before then"
+  recalled           | "has been recalled before then"
 }
 
 data Problem is Json { figure_id: FigureId, reason: Reason }
@@ -92,19 +95,25 @@ fn find_problems(
   for id in owned { reasons[id] = none }
 
   for part in ledger.borrowed_on(edit tx, caller, performance.span.needed_on, figure_ids) {
-    agreed = part.loan.terms
-    for id in part.figure_ids {
-      reasons[id] = if not agreed.conditions.permits(performance.kinds) {
-        :forbidden
-      } else if performance.span.free_on > agreed.leave_by() {
-        :loan_ends_too_soon
-      } else {
-        none
-      }
+    for due in dues.of(edit tx, part.loan, part.figure_ids) {
+      reason = performance.obstacle(part.loan.terms, due.deadline)
+      for id in due.figure_ids { reasons[id] = reason }
     }
   }
 
   reasons.filter_map((figure_id, reason) => Problem { figure_id, reason: try reason })
+}
+
+// Says why this can't use a figure that's borrowed under these terms, and has this deadline.
+fn Performance.obstacle(self, loan: Terms, deadline: Deadline) -> Reason? {
+  claim if result is none {
+    loan.conditions.permits(@kinds) and not deadline.spoils(@span, loan)
+  }
+
+  if not loan.conditions.permits(@kinds) { return :forbidden }
+  if @span.free_on > loan.leave_by() { return :loan_ends_too_soon }
+  if @span.free_on > deadline.leave_by { return :recalled }
+  none
 }
 
 data NewPerformance is Json {

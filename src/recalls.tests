@@ -1,7 +1,7 @@
 import json
 import server/scenarios { day, move_clock }
 import ./days { march }
-import ./scene { Offer, Person, Show, lent_story, with_server }
+import ./scene { Offer, Person, Show, lent_story, promised_story, refusal, with_server }
 
 with scenarios
 
@@ -55,5 +55,38 @@ test "a recall spares loans that end in time, or start after its performance" {
     expect story.company.lend(story.set, april).status() == 201
     story.company.recall(Show { date: 30, figures: story.set.figures })
     expect owed_by(story.friend) == [([story.arjuna], 24, none), ([story.arjuna], 48, none)]
+  })
+}
+
+test "a recall flags the performances that it spoils, and rules out new ones" {
+  with_server(() => {
+    story = lent_story()
+    (student, both) = (story.student, [story.arjuna, story.semar])
+    id = student.perform(Show { date: 15, figures: both }).int_at("id")
+    story.company.recall(Show { date: 20, figures: [story.semar] })
+
+    expect student.get("/performances/{id}").json_at("problems")
+      == "[\{\"figure_id\":{story.semar},\"reason\":\"recalled\"}]"
+    expect refusal(student.perform(Show { date: 15, figures: both })) == "recalled"
+    expect student.perform(Show { date: 14, figures: both }).status() == 201
+    expect student.perform(Show { date: 15, figures: [story.arjuna] }).status() == 201
+  })
+}
+
+test "a recalled figure isn't lent or sent further than it can come back from" {
+  with_server(() => {
+    story = promised_story()
+    (puppeteer, first) = (story.puppeteer, story.loans[0])
+    expect puppeteer.receive(first, story.set.figures).status() == 201
+    story.company.recall(Show { date: 10, figures: [story.semar, story.bima] })
+
+    offer = Offer { to: story.friend.id, figures: [story.bima], due: 7 }
+    expect refusal(puppeteer.lend_onward(first, Offer { ..offer, due: 8 })) == "recalled"
+    expect puppeteer.lend_onward(first, offer).status() == 201
+
+    move_clock(day * 5)  // Semar would have had to leave the student yesterday.
+    expect refusal(puppeteer.send(story.loans[1], [story.semar])) == "too_late_to_send"
+    expect puppeteer.send(story.loans[1], [story.arjuna]).status() == 201
+    expect puppeteer.send(first, [story.semar]).status() == 201
   })
 }
