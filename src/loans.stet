@@ -8,6 +8,7 @@ import server/row
 import server/verbs { Verbs }
 import ./access { Caller, FigureId, LoanId, Member, MemberId, SetId }
 import ./conditions { Conditions }
+import ./custody { Side }
 import ./days { Day, TravelDays }
 import ./dues
 import ./inputs { FigureIds, Paging }
@@ -20,6 +21,7 @@ pub fn add_routes(edit router: http.Router<MemberId>) {
   router.query("GET /loans/:id", ledger.view)
   router.change("POST /sets/:id/loans", lend_own)
   router.change("POST /loans/:id/onward-loans", lend_onward)
+  router.change("PATCH /loans/:id", reschedule)
 }
 
 const max_open_loans = 100  // For each lender, of each set.
@@ -123,7 +125,8 @@ fn lend(
   }
 
   figure_ids = inputs.choose(new.figure_ids, source.figure_ids)
-  check_dates(edit tx, caller, figure_ids, agreed)
+  check_length(agreed)
+  check_unpromised(edit tx, caller, figure_ids, agreed, replacing: none)
   check_quotas(edit tx, caller, source.set_id)
 
   asked = agreed.conditions
@@ -151,6 +154,59 @@ fn lend(
   Created(view)
 }
 
+data NewDates is Json {
+  starts_on: Day? = none,
+  due_on: Day? = none,
+  travel_days: TravelDays? = none,
+}
+
+fn reschedule(caller: Caller, edit tx: Tx, id: LoanId, new: NewDates) -> LoanView {
+  loan = ledger.find(edit tx, caller, id)
+  before = loan.terms
+  after = Terms {
+    starts_on: new.starts_on else before.starts_on,
+    due_on: new.due_on else before.due_on,
+    travel_days: new.travel_days else before.travel_days,
+    conditions: before.conditions,
+  }
+
+  check_may_change(loan.side_of(caller), before, after)
+  if not loan.is_open { fail error.conflict("The loan is closed.", code: "closed") }
+
+  check_length(after)
+  if ledger.path_to(edit tx, loan) is [.., parent, _] { check_fit(after, parent.terms) }
+  onward = tx.all<Loan>("select * from {ledger.loans(caller)} where parent_id = {id} and is_open")
+  for child in onward { check_fit(child.terms, after) }
+
+  tx.must_change("""
+    update {access.loans(caller)}
+    set starts_on = {after.starts_on}, due_on = {after.due_on}, travel_days = {after.travel_days}
+    where id = {id}
+    """)
+  view = ledger.view(caller, edit tx, id)
+
+  // Only the lender can have added days.
+  if after.has_days_outside(before) {
+    figure_ids = ledger.open_figure_ids(edit tx, caller, id)
+    check_unpromised(edit tx, caller, figure_ids, after, replacing: id)
+    check_recalls(edit tx, view.loan.value, figure_ids)
+  }
+
+  view
+}
+
+// A borrower can't give themselves more time, and a lender only takes time away by a recall.
+fn check_may_change(side: Side, before: Terms, after: Terms) {
+  if side == :borrower
+      and (after.has_days_outside(before) or after.travel_days < before.travel_days) {
+    fail error.forbidden("A borrower can only add to the travel days.")
+  }
+
+  if before.has_days_outside(after) {
+    fail error.conflict("To end a loan early, recall its figures.", code: "cannot_shorten")
+  }
+}
+
 // Fails if a loan that has just been saved promises more time than a recall leaves.
 fn check_recalls(edit tx: Tx, loan: Loan, figure_ids: [FigureId]) {
   for due in dues.of(edit tx, loan, figure_ids) {
@@ -164,18 +220,26 @@ fn check_recalls(edit tx: Tx, loan: Loan, figure_ids: [FigureId]) {
   }
 }
 
-data Clash is Row { loan_id: LoanId, figure_id: FigureId }
-
-// A lender may promise a figure to several borrowers, but not for the same day.
-fn check_dates(edit tx: Tx, lender: Caller, figure_ids: [FigureId], agreed: Terms) {
+fn check_length(agreed: Terms) {
   if not agreed.has_time_to_return() {
     fail error.conflict("The loan is shorter than its return journey.", code: "too_short")
   }
+}
 
+data Clash is Row { loan_id: LoanId, figure_id: FigureId }
+
+// A lender may promise a figure to several borrowers, but not for the same day.
+fn check_unpromised(
+  edit tx: Tx,
+  lender: Caller,
+  figure_ids: [FigureId],
+  agreed: Terms,
+  replacing: LoanId?,
+) {
   clash = tx.one<Clash>("""
     select loan_id, figure_id
     from {access.loans_made(lender)} join {access.loan_figures(lender)} on loan_id = loan.id
-    where figure_id = any({figure_ids}) and is_open
+    where figure_id = any({figure_ids}) and is_open and loan_id is distinct from {replacing}
       and starts_on <= {agreed.due_on} and due_on >= {agreed.starts_on}
     order by loan_id, figure_id limit 1
     """)

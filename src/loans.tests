@@ -1,6 +1,6 @@
 import tasks
-import server/scenarios
-import ./scene { Offer, ids_in, join, promised_story, refusal, with_server }
+import server/scenarios { Reply }
+import ./scene { Offer, Person, Show, ids_in, join, promised_story, refusal, with_server }
 
 with scenarios
 
@@ -122,5 +122,47 @@ test "only the borrower lends onward, from what they borrowed, as far as the own
 
     not_theirs = Offer { ..offer, figures: [story.bima] }
     expect refusal(story.student.lend_onward(story.loans[1], not_theirs)) == "wrong_figure"
+  })
+}
+
+fn patch(person: Person, loan: Int, body: Str) -> Reply {
+  person.client.patch("/loans/{loan}", body)
+}
+
+test "a lender extends a loan as far as the loan above, other promises and recalls allow" {
+  with_server(() => {
+    story = promised_story()
+    (company, puppeteer, first, second) =
+      (story.company, story.puppeteer, story.loans[0], story.loans[1])
+    expect refusal(patch(puppeteer, second, `{"due_on":"2027-03-28"}`)) == "ends_too_late"
+    expect patch(company, first, `{"due_on":"2027-03-31"}`).status() == 200
+    expect patch(puppeteer, second, `{"due_on":"2027-03-28"}`).text_at("terms.due_on")
+      == "2027-03-28"
+    expect refusal(patch(puppeteer, second, `{"due_on":"2027-03-27"}`)) == "cannot_shorten"
+    expect patch(company, second, `{"travel_days":1}`).status() == 403
+
+    later = company.lend(story.set, Offer { to: story.friend.id, starts: 40, due: 50 }).int_at("id")
+    expect refusal(patch(company, first, `{"due_on":"2027-04-09"}`)) == "already_promised"
+    company.recall(Show { date: 35, figures: [story.bima] })
+    expect refusal(patch(company, first, `{"due_on":"2027-04-05"}`)) == "recalled"
+    expect refusal(patch(company, later, `{"starts_on":"2027-04-04"}`)) == "recalled"
+    expect patch(company, later, `{"starts_on":"2027-04-05"}`).status() == 200
+
+    expect company.cancel(later).status() == 200
+    expect refusal(patch(company, later, `{"due_on":"2027-05-01"}`)) == "closed"
+  })
+}
+
+test "a borrower can only add travel days, and only if their onward loans still fit" {
+  with_server(() => {
+    story = promised_story()
+    (student, second) = (story.student, story.loans[1])
+    expect patch(student, second, `{"travel_days":1}`).status() == 403
+    expect patch(story.puppeteer, story.loans[0], `{"due_on":"2027-03-31"}`).status() == 403
+    expect refusal(patch(student, second, `{"travel_days":3}`)) == "ends_too_late"
+
+    expect student.cancel(story.loans[2]).status() == 200
+    expect patch(student, second, `{"travel_days":3}`).int_at("terms.travel_days") == 3
+    expect refusal(patch(student, second, `{"travel_days":27}`)) == "too_short"
   })
 }

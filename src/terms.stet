@@ -16,6 +16,10 @@ pub fn Terms.leave_by(self) -> Day { @due_on.plus(-@travel_days) }
 
 pub fn Terms.has_time_to_return(self) -> Bool { @starts_on <= @leave_by() }
 
+pub fn Terms.has_days_outside(self, other: Terms) -> Bool {
+  @starts_on < other.starts_on or @due_on > other.due_on
+}
+
 pub type Misfit = starts_too_early | ends_too_late(by_days: Int) | loosens(Condition)
 
 // Says why figures that were borrowed under `earlier` can't be lent on under these terms.
