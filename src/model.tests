@@ -1,0 +1,148 @@
+// A slow, plain model of the service, which calls none of its code. Member 0 owns every figure.
+// Members, figures and loans go by their positions, days are in March, and today is the 1st.
+
+pub data ModelLoan {
+  parent: Int?,
+  lender: Int,
+  borrower: Int,
+  starts: Int,
+  due: Int,
+  travel_days: Int,
+  owed: List<Int>,
+}
+
+pub data ModelShow { member: Int, figure: Int, date: Int, travel_days: Int, is_recalling: Bool }
+
+// The loan that a figure's holder has it under, and the one that it's traveling along.
+pub data Whereabouts { under: Int? = none, traveling: Int? = none }
+
+pub data Model {
+  figures: List<Whereabouts>,
+  loans: List<ModelLoan> = [],
+  shows: List<ModelShow> = [],
+}
+
+fn ModelShow.nights(self) -> List<Int> {
+  List.filled_by(2 * @travel_days + 1, i => @date - @travel_days + i)
+}
+
+// This loan, and each one from there to the owner.
+fn Model.way_home(self, from: Int?) -> List<Int> {
+  at = from else return []
+  [at] + @way_home(@loans[at].parent)
+}
+
+pub fn Model.holder(self, figure: Int) -> Int {
+  @figures[figure].under.map(at => @loans[at].borrower) else 0
+}
+
+pub fn Model.is_in_the_way(self, at: Int, show: ModelShow) -> Bool {
+  @loans[at].owed.has(show.figure) and @way_home(at).any(above => {
+    @loans[above].lender == show.member
+      and show.nights().any(night => night >= @loans[above].starts)
+  })
+}
+
+// Carries a figure home from a loan's borrower, and says whether anyone would be let down.
+fn Model.is_in_time(self, from: Int, leaving: Int, shows: [ModelShow]) -> Bool {
+  var day = leaving
+  for at in @way_home(from) {
+    day += @loans[at].travel_days
+    waiting = shows.filter(show => show.member == @loans[at].lender and @is_in_the_way(at, show))
+    if day > @loans[at].due or waiting.any(show => day > show.nights()[0]) { return false }
+  }
+
+  true
+}
+
+pub fn Model.last_day_to_leave(self, at: Int, shows: [ModelShow]) -> Int {
+  var day = @loans[at].due
+  while not @is_in_time(at, day, shows) { day -= 1 }
+  day
+}
+
+pub fn Model.binding_day_to_leave(self, at: Int, figure: Int) -> Int {
+  @last_day_to_leave(at, @shows.filter(show => show.is_recalling and show.figure == figure))
+}
+
+pub fn Model.is_spoiled(self, show: ModelShow, need: ModelShow) -> Bool {
+  for at, loan in @loans {
+    if loan.borrower != show.member or show.figure != need.figure { continue }
+    if not @is_in_the_way(at, need) { continue }
+    gone_from = max(loan.starts, @last_day_to_leave(at, [need]))
+    if show.nights().any(night => gone_from <= night <= loan.due) { return true }
+  }
+
+  false
+}
+
+// Each of the rest returns whether the service should accept it.
+
+pub fn Model.lend(edit self, new: ModelLoan) -> Bool {
+  above = @way_home(new.parent)
+  if new.borrower == 0 or above.any(at => @loans[at].borrower == new.borrower) { return false }
+  if above.any(at => new.starts < @loans[at].starts) { return false }
+  for figure in new.owed {
+    if above.any(at => not @loans[at].owed.has(figure)) { return false }
+    rivals = @loans.filter(loan => loan.lender == new.lender and loan.owed.has(figure))
+    if rivals.any(loan => max(loan.starts, new.starts) <= min(loan.due, new.due)) { return false }
+  }
+
+  (added, leaving) = (@loans.size, new.due - new.travel_days)
+  @loans.push(new)
+  is_fair = leaving >= new.starts
+    and new.owed.all(figure => @binding_day_to_leave(added, figure) == leaving)
+  if not is_fair { _ = @loans.pop() }
+  is_fair
+}
+
+pub fn Model.perform(edit self, show: ModelShow) -> Bool {
+  var has_figure = show.member == 0
+  for at, loan in @loans {
+    if loan.borrower != show.member or not loan.owed.has(show.figure) { continue }
+    leaving = @binding_day_to_leave(at, show.figure)
+    if show.nights().all(night => loan.starts <= night < leaving) { has_figure = true }
+  }
+
+  if has_figure { @shows.push(show) }
+  has_figure
+}
+
+pub fn Model.send(edit self, at: Int, member: Int, figure: Int) -> Bool {
+  loan = @loans[at]
+  is_outward = member == loan.lender
+  if not loan.owed.has(figure) or loan.starts > 1 { return false }
+  if is_outward and @binding_day_to_leave(at, figure) < 1 { return false }
+  in_hand = Whereabouts { under: if is_outward { loan.parent } else { at } }
+  if @figures[figure] != in_hand { return false }
+  @figures[figure].traveling = at
+  true
+}
+
+pub fn Model.receive(edit self, at: Int, member: Int, figure: Int) -> Bool {
+  loan = @loans[at]
+  is_return = member == loan.lender
+  if not loan.owed.has(figure) or loan.starts > 1 { return false }
+  (from, to) = if is_return { (some(at), loan.parent) } else { (loan.parent, some(at)) }
+  if @figures[figure].traveling != at and @figures[figure] != Whereabouts { under: from } {
+    return false
+  }
+
+  @figures[figure] = Whereabouts { under: to }
+  if is_return { @settle(at, figure) }
+  true
+}
+
+pub fn Model.cancel(edit self, at: Int, figure: Int) -> Bool {
+  place = @figures[figure]
+  if place.traveling == at or @way_home(place.under).has(at) { return false }
+  if not @loans[at].owed.has(figure) { return false }
+  @settle(at, figure)
+  true
+}
+
+fn Model.settle(edit self, at: Int, figure: Int) {
+  for below in 0..@loans.size {
+    if @way_home(below).has(at) { @loans[below].owed.retain(other => other != figure) }
+  }
+}
