@@ -1,6 +1,7 @@
 // Helpers for the tests that run the real server beside an empty database, on a simulated network
 // and clock. The clock starts on 2027-03-01, at 16:00 in Java.
 import json
+import sql
 import server/db { Schema }
 import server/scenarios { Reply, TestClient, as_user }
 import server/test_db
@@ -11,8 +12,11 @@ import ./main
 
 const admin_token: Str = "the admin's token for tests"
 
-pub fn with_server(scene: fn()) {
-  test_db.run(main.main, database.Migrations.steps, settings: ["ADMIN_TOKEN={admin_token}"], scene)
+pub fn with_server(scene: fn()) { with_server_after([], scene) }
+
+pub fn with_server_after(inserts: [Sql], scene: fn()) {
+  token = "ADMIN_TOKEN={admin_token}"
+  test_db.run(main.main, database.Migrations.steps, settings: [token], inserts: inserts, scene)
 }
 
 fn with_token(name: Str, token: Str) -> TestClient {
@@ -47,8 +51,7 @@ pub fn Person.add_set(self, figures: [Str], name: Str = "Kyai Kanyut") -> Chest 
 
 // The ids of the records in one of a reply's lists.
 pub fn ids_in(reply: Reply, list: Str) -> List<Int> {
-  body = json.parse(reply.body)
-  body.at(list).items().map(item => item.at("id").int())
+  List.filled_by(reply.int_at("{list}.size"), at => reply.int_at("{list}.{at}.id"))
 }
 
 // A loan to ask for. Its days are in March.
