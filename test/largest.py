@@ -1,0 +1,108 @@
+#!/usr/bin/env python3
+"""Sends the built server the largest set down the longest chain, and brings it home again."""
+import datetime
+import json
+import os
+import subprocess
+import time
+import urllib.error
+import urllib.request
+
+ADMIN_TOKEN = "a-token-for-this-script-alone"
+FIGURES, LINKS = 1000, 21
+SHOWS_EACH = int(os.environ.get("SHOWS_EACH", 2))  # 50 fills each member's quota.
+# Yesterday has begun in Java, wherever this runs.
+START = datetime.date.today() - datetime.timedelta(1)
+slowest = {}
+
+
+def day(n):
+    return str(START + datetime.timedelta(n))
+
+
+def call(token, route, id=None, body=None, query=""):
+    method, path = route.split()
+    request = urllib.request.Request(
+        os.environ["URL"] + path.replace(":id", str(id)) + query,
+        method=method,
+        data=None if body is None else json.dumps(body, ensure_ascii=False).encode(),
+        headers={"Authorization": f"Bearer {token}", "Content-Type": "application/json"},
+    )
+    began = time.monotonic()
+    try:
+        reply = urllib.request.urlopen(request, timeout=60).read()
+    except urllib.error.HTTPError as e:
+        raise AssertionError(f"{route}: {e.code} {e.read()}") from None
+    slowest[route] = max(slowest.get(route, 0), time.monotonic() - began)
+    return json.loads(reply) if reply else None
+
+
+def wait_for_server():
+    for _ in range(600):
+        try:
+            return urllib.request.urlopen(os.environ["URL"] + "/healthz", timeout=5)
+        except OSError:
+            time.sleep(0.1)
+    raise AssertionError("the server didn't start")
+
+
+def join(name):
+    id = call(ADMIN_TOKEN, "POST /accounts", body={"name": name})["id"]
+    return id, call(ADMIN_TOKEN, "POST /accounts/:id/token", id)["token"]
+
+
+def play():
+    ids, tokens = zip(*(join(f"member {n}") for n in range(LINKS + 1)))
+    owner, holder = tokens[0], tokens[-1]
+    chest = call(owner, "POST /sets", body={"name": "Kotak", "figures": ["🎭" * 200] * FIGURES})
+    figure_ids = [figure["id"] for figure in chest["figures"]]
+    receipt = {"action": "received", "figure_ids": figure_ids, "note": "x" * 2000}
+    show = {"title": "Bharatayuda", "figure_ids": figure_ids}
+
+    loans = []
+    for n in range(LINKS):
+        terms = {"borrower_id": ids[n + 1], "starts_on": day(0), "due_on": day(200 - n), "travel_days": 1}
+        if loans:
+            loan = call(tokens[n], "POST /loans/:id/onward-loans", loans[-1], terms)
+        else:
+            instructions = [f"{line:500}" for line in range(50)]
+            terms["conditions"] = {"onward_links": LINKS - 1, "instructions": instructions}
+            loan = call(owner, "POST /sets/:id/loans", chest["id"], terms)
+        loans.append(loan["id"])
+        call(tokens[n + 1], "POST /loans/:id/handovers", loan["id"], receipt)
+
+    for token in reversed(tokens[1:]):
+        for n in range(SHOWS_EACH):
+            id = call(token, "POST /performances", body={**show, "date": day(100 + n)})["id"]
+            call(token, "PUT /performances/:id/recall", id)
+
+    festival = {**show, "date": day(50)}
+    id = call(owner, "POST /performances", body=festival)["id"]
+    call(owner, "PUT /performances/:id", id, festival)
+    plan = call(owner, "GET /performances/:id/plan", id)
+    assert plan["is_possible"] and len(plan["affected_performances"]) == LINKS * SHOWS_EACH
+    assert [link["deadline"]["back_by"] for link in plan["links"]] == [day(50 - n) for n in range(LINKS)]
+    assert [figure["loan_ids"] for figure in plan["figures_away"]] == [loans] * FIGURES
+    assert call(owner, "GET /sets/:id/plan", chest["id"], query=f"?date={day(50)}") == plan
+
+    call(owner, "PATCH /loans/:id", loans[0], {"due_on": day(201)})
+    call(owner, "PUT /performances/:id/recall", id)
+    [due] = call(holder, "GET /deadlines")["items"][0]["returns"]
+    assert due["figure_ids"] == figure_ids and due["deadline"]["leave_by"] == day(50 - LINKS)
+    assert len(call(holder, "GET /figures/:id", figure_ids[0])["chain"]) == LINKS
+    assert {f["holder_id"] for f in call(owner, "GET /sets/:id", chest["id"])["figures"]} == {ids[-1]}
+
+    for n in reversed(range(LINKS)):
+        call(tokens[n], "POST /loans/:id/handovers", loans[n], receipt)
+    assert call(owner, "GET /loans", query="?is_open=true")["items"] == []
+
+
+server = subprocess.Popen([os.environ["PROGRAM"]], env={**os.environ, "ADMIN_TOKEN": ADMIN_TOKEN})
+try:
+    wait_for_server()
+    play()
+finally:
+    server.terminate()
+    server.wait()
+    for route, seconds in slowest.items():
+        print(f"{seconds:6.2f} s  {route}")
