@@ -1,15 +1,12 @@
 // No route sends these writes. The database has to refuse them anyway, in case one ever does.
 import sql
 import server/scenarios
-import server/test_db
-import ./scene { Offer, lent_story, promised_story, with_server }
+import ./scene { Offer, lent_story, promised_story, run_sql, with_server }
 
 with scenarios
 
 fn expect_refused(rule: Str, statement: Sql) {
-  with db.Pool = db.new_pool(), db.Db = test_db.of_scene() {
-    expect db.execute(db.unchecked(statement)) fails e and "{e.detail()}".contains(rule)
-  }
+  expect run_sql(statement) fails e and "{e.detail()}".contains(rule)
 }
 
 // A copy of the story's second loan, which is from member 3 to member 4, with other ends.

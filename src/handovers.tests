@@ -1,6 +1,6 @@
 import tasks
 import server/scenarios { day, move_clock }
-import ./scene { Offer, Person, lent_story, promised_story, refusal, with_server }
+import ./scene { Offer, Person, lent_story, promised_story, refusal, run_sql, with_server }
 
 with scenarios
 
@@ -128,5 +128,18 @@ test "canceling never closes a loan that has a figure away" {
     expect story.puppeteer.cancel(loan).status() == 200
     expect story.company.stages(loan) == ["canceled", "canceled", "outbound"]
     expect story.company.sees_open(loan)
+  })
+}
+
+test "a figure can come home even when its loan has no sendings left" {
+  with_server(() => {
+    story = lent_story()
+    run_sql("""
+      insert into handover (loan_id, recorded_by, action, figure_ids, note)
+      select {story.loans[0]}, side, 'sent', array[{story.bima}], ''
+      from generate_series(1, 2000), unnest(array['lender', 'borrower']) side
+      """)
+    expect refusal(story.puppeteer.send(story.loans[0], [story.bima])) == "over_quota"
+    expect story.company.receive(story.loans[0], [story.bima]).status() == 201
   })
 }

@@ -1,4 +1,4 @@
-import server/scenarios
+import server/scenarios { day, move_clock }
 import ./scene { Offer, Show, ids_in, join, lent_story, promised_story, refusal, with_server }
 
 with scenarios
@@ -48,5 +48,20 @@ test "a performance shows a problem once its loan is gone, until another covers 
     again = Offer { to: story.friend.id, due: 20 }
     expect story.student.lend_onward(story.loans[1], again).status() == 201
     expect story.friend.get("/performances/{id}").int_at("problems.size") == 0
+  })
+}
+
+test "only upcoming performances count toward a member's quota" {
+  set_time_limit(120s)
+  with_server(() => {
+    sari = join("sari")
+    figures = sari.add_set(["Arjuna"]).figures
+    for _ in 0..500 {
+      expect sari.perform(Show { date: 1, figures }).status() == 201
+    }
+
+    expect refusal(sari.perform(Show { date: 2, figures })) == "over_quota"
+    move_clock(day)
+    expect sari.perform(Show { date: 2, figures }).status() == 201
   })
 }

@@ -19,6 +19,13 @@ pub fn with_server_after(inserts: [Sql], scene: fn()) {
   test_db.run(main.main, database.Migrations.steps, settings: [token], inserts: inserts, scene)
 }
 
+// Writes to the scene's database, behind the server's back.
+pub fn run_sql(statement: Sql) {
+  with db.Pool = db.new_pool(), db.Db = test_db.of_scene() {
+    _ = db.execute(db.unchecked(statement))
+  }
+}
+
 fn with_token(name: Str, token: Str) -> TestClient {
   as_user(name).with_header("authorization", "Bearer {token}")
 }

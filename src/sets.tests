@@ -1,5 +1,5 @@
 import server/scenarios
-import ./scene { join, lent_story, refusal, with_server }
+import ./scene { join, lent_story, refusal, run_sql, with_server }
 
 with scenarios
 
@@ -45,5 +45,16 @@ test "the owner sees who holds each figure, and everyone on a chain sees all of 
     expect story.company.get("/figures/{story.arjuna}").int_at("holder_id") == story.student.id
     expect story.friend.get("/figures/{story.arjuna}").status() == 404
     expect story.student.get("/figures/{story.bima}").status() == 404
+  })
+}
+
+test "an owner has at most 1,000 sets" {
+  with_server(() => {
+    sari = join("sari")
+    run_sql(
+      "insert into puppet_set (owner_id, name) select {sari.id}, 'Kotak' from generate_series(1, 999)"
+    )
+    expect sari.post("/sets", `{"name":"Last"}`).status() == 201
+    expect refusal(sari.post("/sets", `{"name":"One more"}`)) == "over_quota"
   })
 }
