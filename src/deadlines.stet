@@ -30,6 +30,10 @@ pub fn along(chain: [Terms], needed_on: Day) -> List<Deadline> {
 pub fn at_end_of(chain: [Terms], needed_on: Day) -> Deadline {
   require chain.size > 0
 
+  claim along(chain, needed_on).last() == result
+  claim result.leave_by.number <= chain[chain.size - 1].due_on.number
+  claim result.leave_by.number + chain.sum(loan => loan.travel_days) <= needed_on.number
+
   along(chain, needed_on)[chain.size - 1]
 }
 
@@ -94,6 +98,32 @@ pub fn Deadline.spoils(self, performance: Span, loan: Terms) -> Bool {
 spec fn is_night_of(performance: Span, loan: Terms, night: Int) -> Bool {
   performance.needed_on.number <= night < performance.free_on.number
     and loan.starts_on.number <= night <= loan.due_on.number
+}
+
+// A performance that the plan leaves alone is over in time for its figures to travel back from the
+// venue, along the whole chain, and on to the planner's own venue by the planner's date.
+pub proof fn spared_performances_leave_time(
+  chain: [Terms],
+  planners_date: Day,
+  planners_travel: TravelDays,
+  date: Day,
+  travel: TravelDays,
+  deadline: Deadline,
+) {
+  require chain.size > 0
+  require deadline == at_end_of(chain, Span.around(planners_date, planners_travel).needed_on)
+
+  loan = chain[chain.size - 1]
+  performance = Span.around(date, travel)
+  claim if loan.starts_on <= date <= loan.due_on and not deadline.spoils(performance, loan) {
+    date.number + travel + chain.sum(link => link.travel_days) + planners_travel
+      < planners_date.number
+  }
+
+  // If it ran any later, this is a night on which it would be spoiled.
+  prove if loan.starts_on <= date <= loan.due_on and deadline.leave_by < performance.free_on {
+    is_night_of(performance, loan, max(date.number, deadline.leave_by.number))
+  }
 }
 
 // Returns the first day that a figure could reach the first link's lender, if everyone hurried.
