@@ -1,3 +1,78 @@
 # Puppets Lent Onward
 
-A lending service for Javanese shadow puppet companies. It's an HTTP API on Postgres.
+A lending service for Javanese shadow puppet companies. It follows each figure through onward loans and handovers. When an owner needs figures for a performance, it works out a return deadline for every link of their chains, and shows which borrowers' performances that would spoil. It's a JSON API on Postgres.
+
+## Running it
+
+Postgres 14 or later has to be installed, but needn't be running.
+
+    export ADMIN_TOKEN=$(openssl rand -hex 16)
+    stet run    # builds it, and serves http://127.0.0.1:8080 on a development database
+
+`stet release` builds it for production, in out/. That reads ADMIN_TOKEN, DATABASE_URL, HOST, PORT and HOSTS (the names that it answers to).
+
+## An example
+
+A company lends a set to a puppeteer, who lends Arjuna to a student. Then the company needs Arjuna. Run this on an empty database, with the same ADMIN_TOKEN.
+
+```sh
+api() { curl -s "127.0.0.1:8080$3" -X "$2" -H "Authorization: Bearer $1" ${4:+--json} ${4:+"$4"}; echo; }
+token() { api "$ADMIN_TOKEN" POST "/accounts/$1/token" | cut -d '"' -f 4; }
+for name in Company Puppeteer Student; do api "$ADMIN_TOKEN" POST /accounts "{\"name\": \"$name\"}"; done
+company=$(token 2) puppeteer=$(token 3) student=$(token 4)
+
+api $company POST /sets '{"name": "Kyai Kanyut", "figures": ["Arjuna", "Semar"]}'
+api $company POST /sets/1/loans '{"borrower_id": 3,
+  "starts_on": "2027-01-01", "due_on": "2035-06-30", "travel_days": 3,
+  "conditions": {"onward_links": 2, "forbids": ["outdoors"], "instructions": ["Keep dry"]}}'
+api $puppeteer POST /loans/1/handovers '{"action": "received", "figure_ids": [1, 2]}'
+api $puppeteer POST /loans/1/onward-loans '{"borrower_id": 4, "figure_ids": [1],
+  "starts_on": "2027-01-01", "due_on": "2035-06-27", "travel_days": 2}'
+api $student POST /loans/2/handovers '{"action": "received", "figure_ids": [1]}'
+api $student POST /performances '{"title": "Exam", "date": "2035-06-16", "figure_ids": [1]}'
+
+api $company POST /performances '{"title": "Festival", "date": "2035-06-20", "figure_ids": [1]}'
+api $company GET /performances/2/plan
+api $company PUT /performances/2/recall
+api $student GET /deadlines
+```
+
+The plan has Arjuna leave the student by June 15 and the puppeteer by June 17, and lists the exam under `affected_performances`. After the recall, the student sees that deadline too.
+
+## Routes
+
+| Route | What it does |
+|-|-|
+| `POST /accounts`, `POST /accounts/:id/token` | Staff add an account, and issue or replace its bearer token |
+| `GET /me`, `GET /accounts` | Members' ids and names |
+| `POST /sets`, `POST /sets/:id/figures` | Catalog a set, or add `figures` to it |
+| `GET /sets`, `GET /sets/:id` | Your sets, and who holds each figure |
+| `GET /figures/:id` | A figure's holder and chain, for anyone on that chain |
+| `POST /sets/:id/loans` | Lend your own figures. Without `figure_ids`, that's the whole set |
+| `POST /loans/:id/onward-loans` | Lend on what you've borrowed. Without `conditions`, it inherits them |
+| `GET /loans`, `GET /loans/:id` | Your loans, and every loan below one that you made. Filter by `set_id` or `is_open` |
+| `PATCH /loans/:id` | Change `starts_on`, `due_on` or `travel_days` |
+| `POST /loans/:id/handovers`, and `GET` | Record that you've `sent` or `received` some `figure_ids`, with a `note` if you like |
+| `POST /loans/:id/cancel` | Call off `figure_ids` that haven't left the lender, or all of those with `{}` |
+| `POST /performances`, and `GET` | Enter a `title`, a `date`, `figure_ids`, any `kinds`, and the `travel_days` each way to the venue. List them `from` a date |
+| `GET /performances/:id`, and `PUT` or `DELETE` | One performance, with `problems` for figures that it can no longer have |
+| `GET /performances/:id/plan` | The deadlines that would bring its figures back to you, what they'd spoil, and whether it `is_possible` |
+| `GET /sets/:id/plan?date=…` | The same for a date that you're considering, with any `travel_days` and `figure_id`s |
+| `PUT /performances/:id/recall`, and `DELETE` | Make that plan binding, or withdraw it |
+| `GET /deadlines` | What you have to give back and when, counting recalls |
+
+A loan's `due_on` is the day that the figures are back with its lender, and `travel_days` is that journey's length. Its `conditions` are `onward_links` (how many more loans may follow in a chain, 0 by default), `may_perform`, the kinds of performance that it `forbids` (`outdoors`, `paid`, `filmed`, `abroad` or `ritual`), and `instructions` in the lender's own words.
+
+Lists take `limit` and `after`. A request that breaks a rule gets 409, with a `code`. A write that's repeated with the same `Idempotency-Key` header is only done once. NOTES.md has the finer rules and the quotas.
+
+## What's proved, checked and tested
+
+**Proved,** of the functions that make these decisions:
+- A handover leaves a figure's chain unbroken. Only the holder can send a figure, only the receiver's own record makes them its holder, and a loan only leaves the chain by its lender's receipt.
+- An onward loan's terms pass exactly when they start no earlier, leave time for the return journey and loosen nothing. If each link passes, then every link leaves time to reach the owner, and no borrower gains a right or loses an instruction.
+- A chain's deadlines bring a figure home in time, and no others that work would let anyone keep it longer.
+- A deadline counts as spoiling a performance exactly when, on some night of the loan, that would have figures which should have left. One in the loan that's spared leaves time for the whole journey to the owner's venue.
+
+**Checked by the database at each commit:** no chain forks, has a gap or starts with anyone but the owner; onward loans end in time and are as strict; and a figure that's away stays in its loan until it's returned. A loan is open while any of its figures is.
+
+**Only tested:** all of the SQL, and so which loans, performances and recalls are found and given to those functions, and what's saved afterward; whether a plan `is_possible`; promises that overlap; who may see what; and races, crashes and retries. The tests compare the service with a plain model, try every route as a stranger, and run 1,000 figures down a chain of 21 loans.

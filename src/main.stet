@@ -1,4 +1,8 @@
 // A lending service for shadow puppet companies. Any number of copies can share the database.
+//
+// - The rules are pure functions with claims, in conditions, terms, custody and deadlines.
+// - database has the tables, access says who may reach their rows, and ledger and dues read them.
+// - Each module that `add_routes` names has the routes of one feature.
 
 import cores
 import keys
