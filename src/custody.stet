@@ -46,9 +46,7 @@ pub fn Chain.of(owner_id: MemberId, links: [Link]) -> Chain? {
   claim if result is some(chain) { chain.owner_id == owner_id and chain.links == links }
 
   var chain = Chain { owner_id, links: [] }
-  for at, link in links {
-    invariant chain.owner_id == owner_id and chain.links == links[..at]
-
+  for link in links {
     if not link.stage.is_away() or not chain.can_continue_with(link) { return none }
     chain.links.push(link)
   }
