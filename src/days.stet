@@ -11,13 +11,16 @@ pub Day is Shown {
   fn text(self) -> Text { "{Date.from_day_number(@number)}" }
 }
 
+pub fn Day.is_in_range(self) -> Bool { 1900 <= Date.from_day_number(@number).year <= 2999 }
+
 // A day that's read is far enough from the calendar's ends to add any chain's journeys to it.
 pub Day is FromText {
   misfit = "must be a date such as 2027-03-01, from 1900 to 2999"
 
   fn read(text: Str) -> Day? {
     date = try Date.parse(text)
-    if 1900 <= date.year <= 2999 { Day { number: date.day_number() } } else { none }
+    day = Day { number: date.day_number() }
+    if day.is_in_range() { day } else { none }
   }
 }
 

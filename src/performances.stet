@@ -124,8 +124,18 @@ data NewPerformance is Json {
   figure_ids: FigureIds,
 }
 
+// The span is saved too, and a day that's out of range couldn't be read back.
+fn NewPerformance.span(self) -> Span {
+  span = Span.around(@date, @travel_days)
+  if not span.free_on.is_in_range() {
+    fail error.bad_request("The figures have to be back from the venue by the end of 2999.")
+  }
+
+  span
+}
+
 fn add_performance(caller: Caller, edit tx: Tx, new: NewPerformance) -> Created<PerformanceView> {
-  span = Span.around(new.date, new.travel_days)
+  span = new.span()
   id = row.required(tx.execute_one<PerformanceId>("""
     insert into {access.own_performances(caller)}
       (member_id, title, date, travel_days, kinds, needed_on, free_on)
@@ -149,7 +159,7 @@ fn replace_performance(
     date: new.date,
     travel_days: new.travel_days,
     kinds: new.kinds,
-    span: Span.around(new.date, new.travel_days),
+    span: new.span(),
   }
 
   tx.save(access.own_performances(caller), before, after)

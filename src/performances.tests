@@ -1,4 +1,5 @@
 import server/scenarios { day, move_clock }
+import ./days { march }
 import ./scene { Offer, Show, ids_in, join, lent_story, promised_story, refusal, with_server }
 
 with scenarios
@@ -63,5 +64,27 @@ test "only upcoming performances count toward a member's quota" {
     expect refusal(sari.perform(Show { date: 2, figures })) == "over_quota"
     move_clock(day)
     expect sari.perform(Show { date: 2, figures }).status() == 201
+  })
+}
+
+test "a performance has to be over by the calendar's last day" {
+  with_server(() => {
+    sari = join("sari")
+    set = sari.add_set(["Arjuna"])
+    last_day = (Day.read("2999-12-31") else panic("it's a date")).number - march(0).number
+    latest = Show { date: last_day - 2, travel_days: 1, figures: set.figures }
+    id = sari.perform(latest).int_at("id")
+    expect sari.get("/performances/{id}/plan").text_at("span.free_on") == "2999-12-31"
+    expect sari.get("/sets/{set.id}/plan?date=2999-12-31&travel_days=365").status() == 200
+
+    for show in [Show { ..latest, travel_days: 2 }, Show { date: last_day, figures: set.figures }] {
+      expect sari.perform(show).status() == 400
+      expect sari.client.put("/performances/{id}", show.body()).status() == 400
+    }
+
+    first_day = (Day.read("1900-01-01") else panic("it's a date")).number - march(0).number
+    earliest = Show { ..latest, date: first_day, travel_days: 365 }
+    expect refusal(sari.perform(earliest)) == "date_passed"
+    expect refusal(sari.client.put("/performances/{id}", earliest.body())) == "date_passed"
   })
 }
