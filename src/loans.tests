@@ -1,6 +1,6 @@
 import tasks
 import server/scenarios { Reply }
-import ./scene { Offer, Person, Show, ids_in, join, promised_story, refusal, with_server }
+import ./scene { Offer, Person, Show, ids_in, join, promised_story, refusal, run_sql, with_server }
 
 with scenarios
 
@@ -75,6 +75,32 @@ test "a lender has at most 100 open loans of a set" {
       reply = sari.lend(set, Offer { to: joko.id, starts: day, due: day, travel_days: 0 })
       if day <= 100 { expect reply.status() == 201 } else { expect refusal(reply) == "over_quota" }
     }
+  })
+}
+
+test "a lender makes at most 100,000 loans, counting closed ones but not those below them" {
+  set_time_limit(5m)
+  with_server(() => {
+    story = promised_story()
+
+    // These have no figures, so they're closed. Checking the rules on each would only take time.
+    run_sql("alter table loan disable trigger user")
+    run_sql("""
+      insert into loan (set_id, lender_ids, lender_id, borrower_id, starts_on, due_on,
+        travel_days, onward_links, may_perform, forbids, instructions)
+      select set_id, lender_ids, lender_id, borrower_id, starts_on, due_on,
+        travel_days, onward_links, may_perform, forbids, instructions
+      from loan, generate_series(1, 99998) where id = {story.loans[0]}
+      """)
+    run_sql("alter table loan enable trigger user")
+
+    (last, extra) = (story.company.add_set(["Petruk"]), story.company.add_set(["Gareng"]))
+    offer = Offer { to: story.friend.id, due: 20 }
+    expect story.company.lend(last, offer).status() == 201
+    expect refusal(story.company.lend(extra, offer)) == "over_quota"
+
+    bima = Offer { ..offer, figures: [story.bima] }
+    expect story.puppeteer.lend_onward(story.loans[0], bima).status() == 201
   })
 }
 

@@ -67,6 +67,29 @@ test "only upcoming performances count toward a member's quota" {
   })
 }
 
+test "a member's upcoming performances have at most 50,000 figures between them" {
+  set_time_limit(5m)
+  with_server(() => {
+    (sari, joko) = (join("sari"), join("joko"))
+    figures = sari.add_set(List.filled(1000, "Buta")).figures
+    for _ in 0..49 {
+      expect sari.perform(Show { date: 1, figures }).status() == 201
+    }
+
+    expect sari.perform(Show { date: 1, figures: figures[1..] }).status() == 201
+    (one, two) = (Show { date: 2, figures: figures[..1] }, Show { date: 2, figures: figures[..2] })
+    last = sari.perform(one).int_at("id")
+    expect refusal(sari.perform(one)) == "over_quota"
+    expect refusal(sari.client.put("/performances/{last}", two.body())) == "over_quota"
+    expect sari.get("/performances/{last}").int_at("figure_ids.size") == 1
+    expect sari.client.put("/performances/{last}", one.body()).status() == 200
+    expect joko.perform(Show { date: 2, figures: joko.add_set(["Bima"]).figures }).status() == 201
+
+    move_clock(day)
+    expect sari.client.put("/performances/{last}", two.body()).status() == 200
+  })
+}
+
 test "a performance has to be over by the calendar's last day" {
   with_server(() => {
     sari = join("sari")
