@@ -46,12 +46,17 @@ fn record_handover(caller: Caller, edit tx: Tx, id: LoanId, new: NewEntry) -> Cr
   links = ledger.links_in(edit tx, caller, id)
   figure_ids = inputs.choose(new.figure_ids, links.keys())
 
+  // This comes first, or the refusal would tell a future borrower whether the figures are away.
+  if handover.day < loan.terms.starts_on {
+    fail error.conflict("The loan hasn't started.", code: "not_started")
+  }
+
   for figure_id, chain in ledger.chains(edit tx, caller, figure_ids) {
     var moved = copy chain
     moved.record(links[figure_id], handover) catch refusal { fail explain(refusal, figure_id) }
   }
 
-  check_day(edit tx, loan, handover, figure_ids)
+  check_in_time(edit tx, loan, handover, figure_ids)
   if handover.action == :sent { check_quota(edit tx, caller, id, handover.side) }
 
   tx.execute("""
@@ -79,11 +84,7 @@ fn explain(refusal: Refusal, figure_id: FigureId) -> error.Error {
 }
 
 // A receipt is never too late, since it says where the figures really are.
-fn check_day(edit tx: Tx, loan: Loan, handover: Handover, figure_ids: [FigureId]) {
-  if handover.day < loan.terms.starts_on {
-    fail error.conflict("The loan hasn't started.", code: "not_started")
-  }
-
+fn check_in_time(edit tx: Tx, loan: Loan, handover: Handover, figure_ids: [FigureId]) {
   if handover.stage() != :outbound { return }
   if dues.of(edit tx, loan, figure_ids).any(due => due.deadline.leave_by < handover.day) {
     fail error.conflict("The figures could no longer be back in time.", code: "too_late_to_send")
