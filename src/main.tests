@@ -1,10 +1,11 @@
 // Tests of the whole service. Each feature's own scenes are beside its module.
+import json
 import random { Rng }
-import server/scenarios { Reply }
+import server/scenarios { Reply, day, move_clock }
 import ./conditions { Conditions }
-import ./days { march }
+import ./days { Day, march }
 import ./model { Model, ModelLoan, ModelShow, Whereabouts }
-import ./scene { Chest, Offer, Person, Show, ids_in, join, with_server }
+import ./scene { Chest, Offer, Person, Show, ids_in, join, refusal, with_server }
 
 with scenarios
 
@@ -34,11 +35,11 @@ fn Trial.lend(edit self) {
 
   (lender, first, last) = match parent {
     some(at) => (@model.loans[at].borrower, @model.loans[at].starts, @model.loans[at].due)
-    none => (0, 1, 30)
+    none => (0, @model.today, @model.today + 20)
   }
 
-  starts = first + [0, 0, 0, 0, 0, -1, 12, 16][@rng.below(8)]
-  due = last - [0, 1, 2, 2, 3, 15][@rng.below(6)]
+  starts = first + [0, 0, 0, 0, 0, -1, 6, 12][@rng.below(8)]
+  due = last - [0, 1, 2, 2, 3, 10][@rng.below(6)]
   owed: List<Int> = if @rng.below(2) == 0 { [0, 1] } else { [@rng.below(2)] }
   (borrower, travel_days) = (@rng.below(@people.size), @rng.below(3))
 
@@ -74,7 +75,8 @@ fn Trial.move_a_figure(edit self) {
 
 fn Trial.perform(edit self) {
   (member, figure) = (@rng.below(@people.size), @rng.below(2))
-  (date, travel_days, is_recalling) = (1 + @rng.below(30), @rng.below(2), @rng.below(6) == 0)
+  (date, travel_days, is_recalling) =
+    (@model.today - 1 + @rng.below(16), @rng.below(2), @rng.below(4) == 0)
   reply = @people[member].perform(Show { date, travel_days, figures: [@set.figures[figure]] })
   show = ModelShow { member, figure, date, travel_days, is_recalling }
   if not was_accepted(reply, @model.perform(show)) { return }
@@ -86,18 +88,95 @@ fn Trial.perform(edit self) {
   }
 }
 
+fn Trial.let_days_pass(edit self) {
+  passed = [0, 0, 0, 1, 1, 1, 2, 7][@rng.below(8)]
+  move_clock(day * passed)
+  @model.today += passed
+}
+
 fn Trial.compare_holders_and_loans(self) {
   set = @people[0].get("/sets/{@set.id}")
   for figure in 0..2 {
     expect set.int_at("figures.{figure}.holder_id") == @people[@model.holder(figure)].id
+
+    shown = json.parse(@people[0].get("/figures/{@set.figures[figure]}").body)
+    chain =
+      shown.at("chain").items().map(link => (link.at("loan_id").int(), link.at("stage").text()))
+    away = @model.away_under(figure).map(at => (@loan_ids[at], @model.stage(at, figure)))
+    expect chain == away.reversed()
   }
 
   open = ids_in(@people[0].get("/loans?is_open=true"), "items")
   for at, loan in @model.loans { expect open.has(@loan_ids[at]) == (loan.owed.size > 0) }
 }
 
-fn Trial.compare_plan(self, show_at: Int) {
-  need = @model.shows[show_at]
+// The day of March that a date in a reply falls on.
+fn day_of(date: json.Node) -> Int { date.decode<Day>().number - march(0).number }
+
+data Owing { loan_id: Int, figure_id: Int, leave_by: Int, back_by: Int, recalled_by: Int? }
+
+fn Trial.compare_deadlines(self, member: Int) {
+  var expected = List<Owing>(), listed = List<Owing>()
+  for at, loan in @model.loans {
+    if loan.borrower != member { continue }
+    for figure in loan.owed {
+      leave_by = @model.binding_day_to_leave(at, figure)
+      expected.push(Owing {
+        loan_id: @loan_ids[at],
+        figure_id: @set.figures[figure],
+        leave_by,
+        back_by: leave_by + loan.travel_days,
+        recalled_by: @model.recaller(at, figure).map(lender => @people[lender].id),
+      })
+    }
+  }
+
+  page = json.parse(@people[member].get("/deadlines").body)
+  for owed in page.at("items").items() {
+    expect owed.at("returns")
+      .items()
+      .map(due => day_of(due.at("deadline").at("back_by")))
+      .is_sorted()
+    for due in owed.at("returns").items() {
+      for figure_id in due.at("figure_ids").items() {
+        listed.push(Owing {
+          loan_id: owed.at("loan_id").int(),
+          figure_id: figure_id.int(),
+          leave_by: day_of(due.at("deadline").at("leave_by")),
+          back_by: day_of(due.at("deadline").at("back_by")),
+          recalled_by: due.at("recalled_by").opt_int(),
+        })
+      }
+    }
+  }
+
+  expect listed.sorted_by(owing => (owing.loan_id, owing.figure_id)) == expected
+}
+
+fn Trial.compare_performance(self, show_at: Int) {
+  show = @model.shows[show_at]
+  (person, path) = (@people[show.member], "/performances/{@show_ids[show_at]}")
+  shown = json.parse(person.get(path).body)
+  problems = shown.at("problems").items().map(problem => problem.at("reason").text())
+  plan = person.get("{path}/plan")
+  if show.date < @model.today {
+    expect problems.is_empty() and refusal(plan) == "date_passed"
+    return
+  }
+
+  expect problems == [show].filter_map(only => @model.problem(only))
+  @compare_plan(plan, show)
+  @compare_returns(plan, show)
+}
+
+fn Trial.compare_returns(self, reply: Reply, need: ModelShow) {
+  plan = json.parse(reply.body)
+  soonest = [need.figure].filter_map(figure => @model.soonest_back(need.member, figure))
+  expect plan.at("figures_away").items().map(away => day_of(away.at("earliest_return"))) == soonest
+  expect plan.at("is_possible").bool() == soonest.all(back => back <= need.date - need.travel_days)
+}
+
+fn Trial.compare_plan(self, reply: Reply, need: ModelShow) {
   var links = List<(Int, Text)>(), spoiled = List<Int>()
   for at, id in @loan_ids {
     if not @model.is_in_the_way(at, need) { continue }
@@ -108,7 +187,6 @@ fn Trial.compare_plan(self, show_at: Int) {
     if @model.is_spoiled(show, need) { spoiled.push(@show_ids[at]) }
   }
 
-  reply = @people[need.member].get("/performances/{@show_ids[show_at]}/plan")
   planned = List.filled_by(reply.int_at("links.size"), at => {
     (reply.int_at("links.{at}.loan_id"), reply.text_at("links.{at}.deadline.leave_by"))
   })
@@ -127,13 +205,16 @@ test "the service agrees with a plain model" (seed: u64) {
       trial.lend()
       trial.perform()
       for _ in 0..2 { trial.move_a_figure() }
+      trial.let_days_pass()
       trial.compare_holders_and_loans()
+      member = trial.rng.below(people.size)
+      trial.compare_deadlines(member)
       if trial.show_ids.size > 0 {
         chosen = trial.rng.below(trial.show_ids.size)
-        trial.compare_plan(chosen)
+        trial.compare_performance(chosen)
       }
     }
 
-    for at in 0..trial.show_ids.size { trial.compare_plan(at) }
+    for at in 0..trial.show_ids.size { trial.compare_performance(at) }
   })
 }

@@ -1,5 +1,5 @@
 // A slow, plain model of the service, which calls none of its code. Member 0 owns every figure.
-// Members, figures and loans go by their positions, days are in March, and today is the 1st.
+// Members, figures and loans go by their positions, and days count from March 1.
 
 pub data ModelLoan {
   parent: Int?,
@@ -14,17 +14,20 @@ pub data ModelLoan {
 pub data ModelShow { member: Int, figure: Int, date: Int, travel_days: Int, is_recalling: Bool }
 
 // The loan that a figure's holder has it under, and the one that it's traveling along.
-pub data Whereabouts { under: Int? = none, traveling: Int? = none }
+pub data Whereabouts { under: Int? = none, traveling: Int? = none, sent_on: Int? = none }
 
 pub data Model {
   figures: List<Whereabouts>,
   loans: List<ModelLoan> = [],
   shows: List<ModelShow> = [],
+  today: Int = 1,
 }
 
 fn ModelShow.nights(self) -> List<Int> {
   List.filled_by(2 * @travel_days + 1, i => @date - @travel_days + i)
 }
+
+fn Model.is_over(self, show: ModelShow) -> Bool { show.nights().all(night => night < @today) }
 
 // This loan, and each one from there to the owner.
 fn Model.way_home(self, from: Int?) -> List<Int> {
@@ -34,6 +37,34 @@ fn Model.way_home(self, from: Int?) -> List<Int> {
 
 pub fn Model.holder(self, figure: Int) -> Int {
   @figures[figure].under.map(at => @loans[at].borrower) else 0
+}
+
+// The loans that a figure has to come back through, starting with the furthest.
+pub fn Model.away_under(self, figure: Int) -> List<Int> {
+  @way_home(@figures[figure].traveling else @figures[figure].under)
+}
+
+// For a loan that the figure is away under.
+pub fn Model.stage(self, at: Int, figure: Int) -> Text {
+  place = @figures[figure]
+  if place.traveling != at { return "borrowed" }
+  if place.under == at { "homebound" } else { "outbound" }
+}
+
+// Carries a figure back to a member without a pause. It's none unless they've lent it out.
+pub fn Model.soonest_back(self, member: Int, figure: Int) -> Int? {
+  var day = @today
+  for at in @away_under(figure) {
+    loan = @loans[at]
+    if @figures[figure].traveling == at and @figures[figure].sent_on is some(sent_on) {
+      while day - sent_on < loan.travel_days { day += 1 }
+    }
+
+    if @stage(at, figure) != "homebound" { day += loan.travel_days }
+    if loan.lender == member { return day }
+  }
+
+  none
 }
 
 pub fn Model.is_in_the_way(self, at: Int, show: ModelShow) -> Bool {
@@ -61,11 +92,42 @@ pub fn Model.last_day_to_leave(self, at: Int, shows: [ModelShow]) -> Int {
   day
 }
 
+fn Model.recalls(self, figure: Int) -> List<ModelShow> {
+  @shows.filter(show => show.is_recalling and show.figure == figure and not @is_over(show))
+}
+
 pub fn Model.binding_day_to_leave(self, at: Int, figure: Int) -> Int {
-  @last_day_to_leave(at, @shows.filter(show => show.is_recalling and show.figure == figure))
+  @last_day_to_leave(at, @recalls(figure))
+}
+
+// Whose recall has brought a deadline forward. In a tie, it's whoever is nearest to the owner.
+pub fn Model.recaller(self, at: Int, figure: Int) -> Int? {
+  binding = @binding_day_to_leave(at, figure)
+  if binding == @last_day_to_leave(at, []) { return none }
+  for above in @way_home(at).reversed() {
+    theirs = @recalls(figure).filter(show => show.member == @loans[above].lender)
+    if @last_day_to_leave(at, theirs) == binding { return @loans[above].lender }
+  }
+
+  panic("only a recall brings a deadline forward")
+}
+
+pub fn Model.problem(self, show: ModelShow) -> Text? {
+  if show.member == 0 { return none }
+  nights = show.nights()
+  for at, loan in @loans {
+    if loan.borrower != show.member or not loan.owed.has(show.figure) { continue }
+    if not (loan.starts <= nights[0] <= loan.due) { continue }
+    if nights.any(night => night >= @last_day_to_leave(at, [])) { return "loan_ends_too_soon" }
+    if nights.any(night => night >= @binding_day_to_leave(at, show.figure)) { return "recalled" }
+    return none
+  }
+
+  "not_borrowed"
 }
 
 pub fn Model.is_spoiled(self, show: ModelShow, need: ModelShow) -> Bool {
+  if @is_over(show) { return false }
   for at, loan in @loans {
     if loan.borrower != show.member or show.figure != need.figure { continue }
     if not @is_in_the_way(at, need) { continue }
@@ -97,32 +159,26 @@ pub fn Model.lend(edit self, new: ModelLoan) -> Bool {
 }
 
 pub fn Model.perform(edit self, show: ModelShow) -> Bool {
-  var has_figure = show.member == 0
-  for at, loan in @loans {
-    if loan.borrower != show.member or not loan.owed.has(show.figure) { continue }
-    leaving = @binding_day_to_leave(at, show.figure)
-    if show.nights().all(night => loan.starts <= night < leaving) { has_figure = true }
-  }
-
-  if has_figure { @shows.push(show) }
-  has_figure
+  if show.date < @today or @problem(show) is not none { return false }
+  @shows.push(show)
+  true
 }
 
 pub fn Model.send(edit self, at: Int, member: Int, figure: Int) -> Bool {
   loan = @loans[at]
   is_outward = member == loan.lender
-  if not loan.owed.has(figure) or loan.starts > 1 { return false }
-  if is_outward and @binding_day_to_leave(at, figure) < 1 { return false }
+  if not loan.owed.has(figure) or loan.starts > @today { return false }
+  if is_outward and @binding_day_to_leave(at, figure) < @today { return false }
   in_hand = Whereabouts { under: if is_outward { loan.parent } else { at } }
   if @figures[figure] != in_hand { return false }
-  @figures[figure].traveling = at
+  @figures[figure] = Whereabouts { ..in_hand, traveling: at, sent_on: @today }
   true
 }
 
 pub fn Model.receive(edit self, at: Int, member: Int, figure: Int) -> Bool {
   loan = @loans[at]
   is_return = member == loan.lender
-  if not loan.owed.has(figure) or loan.starts > 1 { return false }
+  if not loan.owed.has(figure) or loan.starts > @today { return false }
   (from, to) = if is_return { (some(at), loan.parent) } else { (loan.parent, some(at)) }
   if @figures[figure].traveling != at and @figures[figure] != Whereabouts { under: from } {
     return false
