@@ -2,7 +2,7 @@
 import json
 import random { Rng }
 import server/scenarios { Reply, day, move_clock }
-import ./conditions { Conditions }
+import ./conditions { Conditions, Kind }
 import ./days { Day, march }
 import ./model { Model, ModelLoan, ModelShow, Whereabouts }
 import ./scene { Chest, Offer, Person, Show, ids_in, join, refusal, with_server }
@@ -24,6 +24,29 @@ fn was_accepted(reply: Reply, should_be: Bool, status: Int = 201) -> Bool {
   should_be
 }
 
+// Half of the time, this loosens or tightens one of the conditions.
+fn Trial.vary(edit self, usual: Conditions) -> Conditions {
+  var varied = copy usual
+  match @rng.below(16) {
+    0 => varied.onward_links += 1
+    1 => varied.onward_links = min(usual.onward_links, 1)
+    2 => varied.may_perform = not usual.may_perform
+    3 | 4 => varied.forbids.push([Kind.paid, :outdoors][@rng.below(2)])
+    5 => _ = varied.forbids.pop()
+    6 => varied.instructions.insert(0, "No oil lamps")
+    7 => _ = varied.instructions.pop()
+    else => {}
+  }
+
+  varied
+}
+
+const owners_conditions = Conditions {
+  onward_links: 9,
+  forbids: [:abroad],
+  instructions: ["Keep dry"],
+}
+
 // Most loans come from a recent one, and nearly fill it, so that chains grow and limits are met.
 fn Trial.lend(edit self) {
   count = @model.loans.size
@@ -42,6 +65,12 @@ fn Trial.lend(edit self) {
   due = last - [0, 1, 2, 2, 3, 10][@rng.below(6)]
   owed: List<Int> = if @rng.below(2) == 0 { [0, 1] } else { [@rng.below(2)] }
   (borrower, travel_days) = (@rng.below(@people.size), @rng.below(3))
+  usual = parent.map(at => {
+    above = @model.loans[at].conditions
+    Conditions { ..copy above, onward_links: max(above.onward_links - 1, 0) }
+  })
+
+  conditions = @vary(usual else owners_conditions)
 
   offer = Offer {
     to: @people[borrower].id,
@@ -49,15 +78,46 @@ fn Trial.lend(edit self) {
     starts,
     due,
     travel_days,
+    conditions: if usual == conditions { none } else { conditions },
   }
 
   reply = match parent {
     some(at) => @people[lender].lend_onward(@loan_ids[at], offer)
-    none => @people[0].lend(@set, Offer { ..offer, conditions: Conditions { onward_links: 9 } })
+    none => @people[0].lend(@set, offer)
   }
 
-  new = ModelLoan { parent, lender, borrower, starts, due, travel_days, owed }
+  new = ModelLoan { parent, lender, borrower, starts, due, travel_days, conditions, owed }
   if was_accepted(reply, @model.lend(new)) { @loan_ids.push(reply.int_at("id")) }
+}
+
+fn Trial.reschedule(edit self) {
+  count = @model.loans.size
+  if count == 0 { return }
+  at = count - 1 - @rng.below(min(count, 4))
+  before = copy @model.loans[at]
+  member = if @rng.below(3) == 0 { before.borrower } else { before.lender }
+
+  // A gain is time for the borrower.
+  gain = [-2, -1, -1, 0, 1, 1, 2, 6][@rng.below(8)]
+  var after = copy before
+  body = match @rng.below(3) {
+    0 => {
+      after.starts -= gain
+      json.object().put("starts_on", march(after.starts)).finish()
+    }
+    1 if gain <= before.travel_days => {
+      after.travel_days -= gain
+      json.object().put("travel_days", after.travel_days).finish()
+    }
+    else => {
+      after.due += gain
+      json.object().put("due_on", march(after.due)).finish()
+    }
+  }
+
+  reply = @people[member].client.patch("/loans/{@loan_ids[at]}", body)
+  refused = if member == before.borrower and gain > 0 { 403 } else { 409 }
+  expect reply.status() == if @model.reschedule(at, member, after) { 200 } else { refused }
 }
 
 fn Trial.move_a_figure(edit self) {
@@ -77,8 +137,10 @@ fn Trial.perform(edit self) {
   (member, figure) = (@rng.below(@people.size), @rng.below(2))
   (date, travel_days, is_recalling) =
     (@model.today - 1 + @rng.below(16), @rng.below(2), @rng.below(4) == 0)
-  reply = @people[member].perform(Show { date, travel_days, figures: [@set.figures[figure]] })
-  show = ModelShow { member, figure, date, travel_days, is_recalling }
+  kinds = [Kind.paid, :outdoors].filter(_ => @rng.below(3) == 0)
+  reply =
+    @people[member].perform(Show { date, travel_days, kinds, figures: [@set.figures[figure]] })
+  show = ModelShow { member, figure, date, travel_days, kinds, is_recalling }
   if not was_accepted(reply, @model.perform(show)) { return }
 
   id = reply.int_at("id")
@@ -204,6 +266,7 @@ test "the service agrees with a plain model" (seed: u64) {
     for _ in 0..20 {
       trial.lend()
       trial.perform()
+      trial.reschedule()
       for _ in 0..2 { trial.move_a_figure() }
       trial.let_days_pass()
       trial.compare_holders_and_loans()

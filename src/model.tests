@@ -1,6 +1,8 @@
 // A slow, plain model of the service, which calls none of its code. Member 0 owns every figure.
 // Members, figures and loans go by their positions, and days count from March 1.
 
+import ./conditions { Conditions, Kind }
+
 pub data ModelLoan {
   parent: Int?,
   lender: Int,
@@ -8,10 +10,18 @@ pub data ModelLoan {
   starts: Int,
   due: Int,
   travel_days: Int,
+  conditions: Conditions,
   owed: List<Int>,
 }
 
-pub data ModelShow { member: Int, figure: Int, date: Int, travel_days: Int, is_recalling: Bool }
+pub data ModelShow {
+  member: Int,
+  figure: Int,
+  date: Int,
+  travel_days: Int,
+  kinds: List<Kind>,
+  is_recalling: Bool,
+}
 
 // The loan that a figure's holder has it under, and the one that it's traveling along.
 pub data Whereabouts { under: Int? = none, traveling: Int? = none, sent_on: Int? = none }
@@ -118,6 +128,13 @@ pub fn Model.problem(self, show: ModelShow) -> Text? {
   for at, loan in @loans {
     if loan.borrower != show.member or not loan.owed.has(show.figure) { continue }
     if not (loan.starts <= nights[0] <= loan.due) { continue }
+    for above in @way_home(at) {
+      asked = @loans[above].conditions
+      if not asked.may_perform or show.kinds.any(kind => asked.forbids.has(kind)) {
+        return "forbidden"
+      }
+    }
+
     if nights.any(night => night >= @last_day_to_leave(at, [])) { return "loan_ends_too_soon" }
     if nights.any(night => night >= @binding_day_to_leave(at, show.figure)) { return "recalled" }
     return none
@@ -138,23 +155,66 @@ pub fn Model.is_spoiled(self, show: ModelShow, need: ModelShow) -> Bool {
   false
 }
 
+// True if a loan's days fit those of the loans above it, and its lender's other promises.
+fn Model.has_fair_days(self, at: Int) -> Bool {
+  loan = @loans[at]
+  for other, rival in @loans {
+    if other == at or rival.lender != loan.lender { continue }
+    shares_a_day = max(rival.starts, loan.starts) <= min(rival.due, loan.due)
+    if shares_a_day and rival.owed.any(figure => loan.owed.has(figure)) { return false }
+  }
+
+  leaving = loan.due - loan.travel_days
+  leaving >= loan.starts
+    and @is_in_time(at, leaving, [])
+    and @way_home(at).all(above => @loans[above].starts <= loan.starts)
+}
+
+fn Model.is_recalled(self, at: Int) -> Bool {
+  @loans[at].owed.any(figure => @recaller(at, figure) is not none)
+}
+
 // Each of the rest returns whether the service should accept it.
 
 pub fn Model.lend(edit self, new: ModelLoan) -> Bool {
-  above = @way_home(new.parent)
-  if new.borrower == 0 or above.any(at => @loans[at].borrower == new.borrower) { return false }
-  if above.any(at => new.starts < @loans[at].starts) { return false }
-  for figure in new.owed {
-    if above.any(at => not @loans[at].owed.has(figure)) { return false }
-    rivals = @loans.filter(loan => loan.lender == new.lender and loan.owed.has(figure))
-    if rivals.any(loan => max(loan.starts, new.starts) <= min(loan.due, new.due)) { return false }
+  if new.borrower == 0 { return false }
+  for between, at in @way_home(new.parent) {
+    (above, asked, offered) = (@loans[at], @loans[at].conditions, new.conditions)
+    if above.borrower == new.borrower
+        or new.owed.any(figure => not above.owed.has(figure))
+        or between + 1 + offered.onward_links > asked.onward_links
+        or offered.may_perform and not asked.may_perform
+        or asked.forbids.any(kind => not offered.forbids.has(kind))
+        or asked.instructions.any(line => not offered.instructions.has(line)) {
+      return false
+    }
   }
 
-  (added, leaving) = (@loans.size, new.due - new.travel_days)
+  added = @loans.size
   @loans.push(new)
-  is_fair = leaving >= new.starts
-    and new.owed.all(figure => @binding_day_to_leave(added, figure) == leaving)
+  is_fair = @has_fair_days(added) and not @is_recalled(added)
   if not is_fair { _ = @loans.pop() }
+  is_fair
+}
+
+pub fn Model.reschedule(edit self, at: Int, member: Int, after: ModelLoan) -> Bool {
+  before = copy @loans[at]
+  if before.owed.is_empty() or after.starts > before.starts or after.due < before.due {
+    return false
+  }
+
+  is_longer = after.due - after.starts > before.due - before.starts
+  if member != before.lender and (is_longer or after.travel_days < before.travel_days) {
+    return false
+  }
+
+  @loans[at] = after
+  var is_fair = not (is_longer and @is_recalled(at))
+  for other, loan in @loans {
+    if loan.owed.size > 0 and not @has_fair_days(other) { is_fair = false }
+  }
+
+  if not is_fair { @loans[at] = before }
   is_fair
 }
 
