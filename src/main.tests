@@ -24,6 +24,12 @@ fn was_accepted(reply: Reply, should_be: Bool, status: Int = 201) -> Bool {
   should_be
 }
 
+fn Trial.pick_figures(edit self) -> List<Int> {
+  if @rng.below(3) > 0 { [0, 1] } else { [@rng.below(2)] }
+}
+
+fn Trial.ids_of(self, figures: [Int]) -> List<Int> { figures.map(at => @set.figures[at]) }
+
 // Half of the time, this loosens or tightens one of the conditions.
 fn Trial.vary(edit self, usual: Conditions) -> Conditions {
   var varied = copy usual
@@ -63,7 +69,7 @@ fn Trial.lend(edit self) {
 
   starts = first + [0, 0, 0, 0, 0, -1, 6, 12][@rng.below(8)]
   due = last - [0, 1, 2, 2, 3, 10][@rng.below(6)]
-  owed: List<Int> = if @rng.below(2) == 0 { [0, 1] } else { [@rng.below(2)] }
+  owed = @pick_figures()
   (borrower, travel_days) = (@rng.below(@people.size), @rng.below(3))
   usual = parent.map(at => {
     above = @model.loans[at].conditions
@@ -74,7 +80,7 @@ fn Trial.lend(edit self) {
 
   offer = Offer {
     to: @people[borrower].id,
-    figures: owed.map(at => @set.figures[at]),
+    figures: @ids_of(owed),
     starts,
     due,
     travel_days,
@@ -133,20 +139,66 @@ fn Trial.move_a_figure(edit self) {
   }
 }
 
-fn Trial.perform(edit self) {
-  (member, figure) = (@rng.below(@people.size), @rng.below(2))
-  (date, travel_days, is_recalling) =
-    (@model.today - 1 + @rng.below(16), @rng.below(2), @rng.below(4) == 0)
-  kinds = [Kind.paid, :outdoors].filter(_ => @rng.below(3) == 0)
-  reply =
-    @people[member].perform(Show { date, travel_days, kinds, figures: [@set.figures[figure]] })
-  show = ModelShow { member, figure, date, travel_days, kinds, is_recalling }
-  if not was_accepted(reply, @model.perform(show)) { return }
+// Most performances are by one side of an open loan, and many are close to its deadline.
+fn Trial.pick_show(edit self) -> ModelShow {
+  var show = ModelShow {
+    member: @rng.below(@people.size),
+    figures: @pick_figures(),
+    date: @model.today - 1 + @rng.below(16),
+    travel_days: @rng.below(2),
+    kinds: [Kind.paid, :outdoors].filter(_ => @rng.below(3) == 0),
+    is_recalling: false,
+  }
 
-  id = reply.int_at("id")
-  @show_ids.push(id)
-  if is_recalling {
-    expect @people[member].client.put("/performances/{id}/recall", "").status() == 204
+  open = List.filled_by(@loan_ids.size, i => i).filter(i => @model.loans[i].owed.size > 0)
+  if @rng.below(5) > 0 and @rng.choice(open) is some(at) {
+    loan = @model.loans[at]
+    show.member = if @rng.below(3) == 0 { loan.lender } else { loan.borrower }
+    if @rng.below(3) == 0 {
+      show.date = @model.binding_day_to_leave(at, show.figures[0]) - @rng.below(3)
+    }
+  }
+
+  show
+}
+
+fn Trial.request_for(self, show: ModelShow) -> Show {
+  ModelShow { date, travel_days, kinds, .. } = show
+  Show { date, travel_days, kinds, figures: @ids_of(show.figures) }
+}
+
+fn Trial.perform(edit self) {
+  show = @pick_show()
+  reply = @people[show.member].perform(@request_for(show))
+  if not was_accepted(reply, @model.can_perform(show)) { return }
+
+  @model.shows.push(show)
+  @show_ids.push(reply.int_at("id"))
+}
+
+fn Trial.change_a_performance(edit self) {
+  count = @show_ids.size
+  if count == 0 { return }
+  at = count - 1 - @rng.below(min(count, 4))
+  show = copy @model.shows[at]
+  (client, path) = (@people[show.member].client, "/performances/{@show_ids[at]}")
+  match @rng.below(8) {
+    0 => {
+      expect client.delete(path).status() == 204
+      _ = (@model.shows.remove(at), @show_ids.remove(at))
+    }
+    1 => {
+      expect client.delete("{path}/recall").status() == 204
+      @model.shows[at].is_recalling = false
+    }
+    2 | 3 => {
+      moved = ModelShow { ..@pick_show(), member: show.member, is_recalling: show.is_recalling }
+      reply = client.put(path, @request_for(moved).body())
+      if was_accepted(reply, @model.can_perform(moved), 200) { @model.shows[at] = moved }
+    }
+    else => if was_accepted(client.put("{path}/recall", ""), show.date >= @model.today, 204) {
+      @model.shows[at].is_recalling = true
+    }
   }
 }
 
@@ -200,10 +252,10 @@ fn Trial.compare_deadlines(self, member: Int) {
       .map(due => day_of(due.at("deadline").at("back_by")))
       .is_sorted()
     for due in owed.at("returns").items() {
-      for figure_id in due.at("figure_ids").items() {
+      for figure_id in figure_ids_in(due) {
         listed.push(Owing {
           loan_id: owed.at("loan_id").int(),
-          figure_id: figure_id.int(),
+          figure_id,
           leave_by: day_of(due.at("deadline").at("leave_by")),
           back_by: day_of(due.at("deadline").at("back_by")),
           recalled_by: due.at("recalled_by").opt_int(),
@@ -219,41 +271,65 @@ fn Trial.compare_performance(self, show_at: Int) {
   show = @model.shows[show_at]
   (person, path) = (@people[show.member], "/performances/{@show_ids[show_at]}")
   shown = json.parse(person.get(path).body)
-  problems = shown.at("problems").items().map(problem => problem.at("reason").text())
+  problems = shown.at("problems")
+    .items()
+    .map(problem => (problem.at("figure_id").int(), problem.at("reason").text()))
+  expect shown.at("is_recalling").bool() == show.is_recalling
   plan = person.get("{path}/plan")
   if show.date < @model.today {
     expect problems.is_empty() and refusal(plan) == "date_passed"
     return
   }
 
-  expect problems == [show].filter_map(only => @model.problem(only))
+  expect problems
+    == show.figures.filter_map(figure => (@set.figures[figure], try @model.problem(show, figure)))
   @compare_plan(plan, show)
   @compare_returns(plan, show)
 }
 
 fn Trial.compare_returns(self, reply: Reply, need: ModelShow) {
   plan = json.parse(reply.body)
-  soonest = [need.figure].filter_map(figure => @model.soonest_back(need.member, figure))
+  soonest = need.figures.filter_map(figure => @model.soonest_back(need.member, figure))
   expect plan.at("figures_away").items().map(away => day_of(away.at("earliest_return"))) == soonest
   expect plan.at("is_possible").bool() == soonest.all(back => back <= need.date - need.travel_days)
 }
 
+fn figure_ids_in(item: json.Node) -> List<Int> { item.at("figure_ids").items().map(id => id.int()) }
+
 fn Trial.compare_plan(self, reply: Reply, need: ModelShow) {
-  var links = List<(Int, Text)>(), spoiled = List<Int>()
-  for at, id in @loan_ids {
-    if not @model.is_in_the_way(at, need) { continue }
-    links.push((id, "{march(@model.last_day_to_leave(at, [need]))}"))
+  var links = List<(Int, List<Int>, Int, Bool)>(), spoiled = List<(Int, Int, List<Int>)>()
+  for at, loan_id in @loan_ids {
+    needed = @model.needed_from(at, need)
+    if needed.is_empty() { continue }
+    leave_by = @model.last_day_to_leave(at, [need])
+    links.push((loan_id, @ids_of(needed), leave_by, leave_by < @model.last_day_to_leave(at, [])))
+    for show_at, show in @model.shows {
+      lost = @model.lost_by(show, at, need)
+      if not lost.is_empty() { spoiled.push((loan_id, @show_ids[show_at], @ids_of(lost))) }
+    }
   }
 
-  for at, show in @model.shows {
-    if @model.is_spoiled(show, need) { spoiled.push(@show_ids[at]) }
-  }
-
-  planned = List.filled_by(reply.int_at("links.size"), at => {
-    (reply.int_at("links.{at}.loan_id"), reply.text_at("links.{at}.deadline.leave_by"))
+  plan = json.parse(reply.body)
+  planned = plan.at("links").items().map(link => {
+    leave_by = day_of(link.at("deadline").at("leave_by"))
+    (link.at("loan_id").int(), figure_ids_in(link), leave_by, link.at("is_cut_short").bool())
   })
 
-  expect planned.sorted() == links and ids_in(reply, "affected_performances").sorted() == spoiled
+  affected = plan.at("affected_performances")
+    .items()
+    .map(show => (show.at("loan_id").int(), show.at("id").int(), figure_ids_in(show)))
+
+  expect planned.sorted() == links and affected.sorted() == spoiled
+}
+
+// The owner tries a date, without entering a performance.
+fn Trial.compare_idea(edit self) {
+  idea = ModelShow { ..@pick_show(), member: 0, date: @model.today + @rng.below(8) }
+  figures = @ids_of(idea.figures).map(id => "figure_id={id}").join("&")
+  query = "date={march(idea.date)}&travel_days={idea.travel_days}&{figures}"
+  plan = @people[0].get("/sets/{@set.id}/plan?{query}")
+  @compare_plan(plan, idea)
+  @compare_returns(plan, idea)
 }
 
 test "the service agrees with a plain model" (seed: u64) {
@@ -266,10 +342,12 @@ test "the service agrees with a plain model" (seed: u64) {
     for _ in 0..20 {
       trial.lend()
       trial.perform()
+      trial.change_a_performance()
       trial.reschedule()
       for _ in 0..2 { trial.move_a_figure() }
       trial.let_days_pass()
       trial.compare_holders_and_loans()
+      trial.compare_idea()
       member = trial.rng.below(people.size)
       trial.compare_deadlines(member)
       if trial.show_ids.size > 0 {

@@ -16,7 +16,7 @@ pub data ModelLoan {
 
 pub data ModelShow {
   member: Int,
-  figure: Int,
+  figures: List<Int>,
   date: Int,
   travel_days: Int,
   kinds: List<Kind>,
@@ -77,8 +77,13 @@ pub fn Model.soonest_back(self, member: Int, figure: Int) -> Int? {
   none
 }
 
-pub fn Model.is_in_the_way(self, at: Int, show: ModelShow) -> Bool {
-  @loans[at].owed.has(show.figure) and @way_home(at).any(above => {
+// The figures that a performance needs to get back from a loan.
+pub fn Model.needed_from(self, at: Int, show: ModelShow) -> List<Int> {
+  show.figures.filter(figure => @loans[at].owed.has(figure) and @is_in_the_way(at, show))
+}
+
+fn Model.is_in_the_way(self, at: Int, show: ModelShow) -> Bool {
+  @way_home(at).any(above => {
     @loans[above].lender == show.member
       and show.nights().any(night => night >= @loans[above].starts)
   })
@@ -103,7 +108,7 @@ pub fn Model.last_day_to_leave(self, at: Int, shows: [ModelShow]) -> Int {
 }
 
 fn Model.recalls(self, figure: Int) -> List<ModelShow> {
-  @shows.filter(show => show.is_recalling and show.figure == figure and not @is_over(show))
+  @shows.filter(show => show.is_recalling and show.figures.has(figure) and not @is_over(show))
 }
 
 pub fn Model.binding_day_to_leave(self, at: Int, figure: Int) -> Int {
@@ -122,11 +127,11 @@ pub fn Model.recaller(self, at: Int, figure: Int) -> Int? {
   panic("only a recall brings a deadline forward")
 }
 
-pub fn Model.problem(self, show: ModelShow) -> Text? {
+pub fn Model.problem(self, show: ModelShow, figure: Int) -> Text? {
   if show.member == 0 { return none }
   nights = show.nights()
   for at, loan in @loans {
-    if loan.borrower != show.member or not loan.owed.has(show.figure) { continue }
+    if loan.borrower != show.member or not loan.owed.has(figure) { continue }
     if not (loan.starts <= nights[0] <= loan.due) { continue }
     for above in @way_home(at) {
       asked = @loans[above].conditions
@@ -136,23 +141,20 @@ pub fn Model.problem(self, show: ModelShow) -> Text? {
     }
 
     if nights.any(night => night >= @last_day_to_leave(at, [])) { return "loan_ends_too_soon" }
-    if nights.any(night => night >= @binding_day_to_leave(at, show.figure)) { return "recalled" }
+    if nights.any(night => night >= @binding_day_to_leave(at, figure)) { return "recalled" }
     return none
   }
 
   "not_borrowed"
 }
 
-pub fn Model.is_spoiled(self, show: ModelShow, need: ModelShow) -> Bool {
-  if @is_over(show) { return false }
-  for at, loan in @loans {
-    if loan.borrower != show.member or show.figure != need.figure { continue }
-    if not @is_in_the_way(at, need) { continue }
-    gone_from = max(loan.starts, @last_day_to_leave(at, [need]))
-    if show.nights().any(night => gone_from <= night <= loan.due) { return true }
-  }
-
-  false
+// The figures that a borrower's performance would lose, if a loan gave them up for `need`.
+pub fn Model.lost_by(self, show: ModelShow, at: Int, need: ModelShow) -> List<Int> {
+  loan = @loans[at]
+  if @is_over(show) or loan.borrower != show.member { return [] }
+  gone_from = max(loan.starts, @last_day_to_leave(at, [need]))
+  if not show.nights().any(night => gone_from <= night <= loan.due) { return [] }
+  @needed_from(at, need).filter(figure => show.figures.has(figure))
 }
 
 // True if a loan's days fit those of the loans above it, and its lender's other promises.
@@ -218,10 +220,8 @@ pub fn Model.reschedule(edit self, at: Int, member: Int, after: ModelLoan) -> Bo
   is_fair
 }
 
-pub fn Model.perform(edit self, show: ModelShow) -> Bool {
-  if show.date < @today or @problem(show) is not none { return false }
-  @shows.push(show)
-  true
+pub fn Model.can_perform(self, show: ModelShow) -> Bool {
+  show.date >= @today and show.figures.all(figure => @problem(show, figure) is none)
 }
 
 pub fn Model.send(edit self, at: Int, member: Int, figure: Int) -> Bool {
