@@ -145,7 +145,16 @@ LoanFigures is tables.Shared {
   fixed = ["loan_id", "figure_id", "lender_id"]
 }
 
-pub fn loan_figures(caller: Caller) -> sql.Writable<LoanFigures, sql.Everyone> {
+pub fn loan_figures(caller: Caller) -> sql.Rows<LoanFigures> {
+  seen_loan_figures(caller).read_only()
+}
+
+// main.stet says which functions may call this.
+pub fn writable_loan_figures(caller: Caller) -> sql.Writable<LoanFigures, sql.Everyone> {
+  seen_loan_figures(caller)
+}
+
+fn seen_loan_figures(caller: Caller) -> sql.Writable<LoanFigures, sql.Everyone> {
   LoanFigures.rows().restrict_to("loan_id in (select seen.id from {loans(caller)} seen)")
 }
 

@@ -31,18 +31,22 @@ pub data Link is Json, Row {
 
 // The loans that a figure is away under, starting with its owner's. It has none while it's at home.
 pub type Chain { pub readonly owner_id: MemberId, pub readonly links: List<Link> }
-  claim every link in @links { link.stage is :outbound | :borrowed | :homebound }
-  claim if @links.size > 0 {
-    @links[0].lender_id == @owner_id and @links[0].parent_id is none
-  }
-  claim every at in 1..@links.size {
-    @links[at - 1].stage == :borrowed
-      and @links[at].lender_id == @links[at - 1].borrower_id
-      and @links[at].parent_id == @links[at - 1].loan_id
-  }
+  claim is_unbroken(@owner_id, @links)
+
+spec fn is_unbroken(owner_id: MemberId, links: [Link]) -> Bool {
+  every link in links { link.stage is :outbound | :borrowed | :homebound }
+    and (links.size == 0 or links[0].lender_id == owner_id and links[0].parent_id is none)
+    and every at in 1..links.size {
+      links[at - 1].stage == :borrowed
+        and links[at].lender_id == links[at - 1].borrower_id
+        and links[at].parent_id == links[at - 1].loan_id
+        and every earlier in 0..at { links[earlier].loan_id != links[at].loan_id }
+    }
+}
 
 // Returns none if the links don't join up.
 pub fn Chain.of(owner_id: MemberId, links: [Link]) -> Chain? {
+  claim (result is not none) == is_unbroken(owner_id, links)
   claim if result is some(chain) { chain.owner_id == owner_id and chain.links == links }
 
   var chain = Chain { owner_id, links: [] }
@@ -57,11 +61,14 @@ pub fn Chain.of(owner_id: MemberId, links: [Link]) -> Chain? {
 // True if the link's lender has the figure in hand, under the loan that they're lending it from.
 fn Chain.can_continue_with(self, link: Link) -> Bool {
   last = @links.last() else return link.lender_id == @owner_id and link.parent_id is none
+  if @links.any(earlier => earlier.loan_id == link.loan_id) { return false }
   last.stage == :borrowed and link.lender_id == last.borrower_id and link.parent_id == last.loan_id
 }
 
 // Whoever sends a figure is still its holder, until the other side has received it.
 pub fn Chain.holder(self) -> MemberId {
+  claim result == (@links.last_where(link => link.stage != :outbound)?.borrower_id else @owner_id)
+
   last = @links.last() else return @owner_id
   if last.stage == :outbound { last.lender_id } else { last.borrower_id }
 }
@@ -118,6 +125,12 @@ pub fn Chain.record(edit self, link: Link, handover: Handover) {
     if link.stage == :promised and handover.stage() == :borrowed { succeeds }
   }
 
+  // Only this link's row has to be saved.
+  claim if succeeds {
+    @links == with_row(old @links, Link { ..link, stage: handover.stage(), since: handover.day })
+  }
+
+  claim succeeds == may_record(old self, link, handover)
   claim @owner_id == old @owner_id and (succeeds or @links == old @links)
 
   stage = handover.stage()
@@ -131,4 +144,24 @@ pub fn Chain.record(edit self, link: Link, handover: Handover) {
   }
 
   if stage.is_away() { @links.push(Link { ..link, stage, since: handover.day }) }
+}
+
+// True if the side that sends the figure has it in hand, or the side that receives it is next to
+// it.
+pub spec fn may_record(chain: Chain, link: Link, handover: Handover) -> Bool {
+  is_with_lender = link.stage == :promised
+    and is_unbroken(chain.owner_id, chain.links + [Link { ..link, stage: :borrowed }])
+  is_last = chain.links.last() == link
+  match (handover.side, handover.action) {
+    (:lender, :sent) => is_with_lender
+    (:borrower, :received) => is_with_lender or is_last and link.stage != :borrowed
+    (:borrower, :sent) => is_last and link.stage == :borrowed
+    (:lender, :received) => is_last
+  }
+}
+
+// The rows that a figure is away under, once `row` has replaced the one for its loan.
+pub spec fn with_row(away: [Link], row: Link) -> [Link] {
+  others = away.filter(link => link.loan_id != row.loan_id)
+  if row.stage is :outbound | :borrowed | :homebound { others + [row] } else { others }
 }

@@ -7,11 +7,12 @@ import server/http { Created }
 import server/row
 import server/verbs { Verbs }
 import ./access { Caller, FigureId, HandoverId, LoanId, MemberId }
-import ./custody { Action, Handover, Refusal, Side }
+import ./custody { Action, Handover, Side }
 import ./days
 import ./dues
 import ./inputs { FigureIds, Paging }
 import ./ledger { Loan, LoanView }
+import ./moves { Move, Tracked }
 
 pub fn add_routes(edit router: http.Router<MemberId>) {
   router.query("GET /loans/:id/handovers", list_handovers)
@@ -51,19 +52,17 @@ fn record_handover(caller: Caller, edit tx: Tx, id: LoanId, new: NewEntry) -> Cr
     fail error.conflict("The loan hasn't started.", code: "not_started")
   }
 
-  for figure_id, chain in ledger.chains(edit tx, caller, figure_ids) {
-    var moved = copy chain
-    moved.record(links[figure_id], handover) catch refusal { fail explain(refusal, figure_id) }
-  }
+  chains = ledger.chains(edit tx, caller, figure_ids)
+  var figures = figure_ids.map(figure_id => {
+    Tracked { figure_id, chain: chains[figure_id], link: links[figure_id] }
+  })
 
+  move = moves.hand_over(edit figures, id, handover) catch refused { fail explain(refused) }
   check_in_time(edit tx, loan, handover, figure_ids)
   if handover.action == :sent { check_quota(edit tx, caller, id, handover.side) }
 
-  tx.execute("""
-    update {access.loan_figures(caller)} set stage = {handover.stage()}, since = {handover.day}
-    where loan_id = {id} and figure_id = any({figure_ids})
-    """)
-  if handover.stage() == :returned { cancel_promises(edit tx, caller, id, figure_ids) }
+  save_move(edit tx, caller, move)
+  if move.stage == :returned { cancel_promises(edit tx, caller, id, figure_ids) }
 
   Created(row.required(tx.execute_one<Entry>("""
     insert into {access.handovers(caller)} (loan_id, recorded_by, action, figure_ids, note)
@@ -72,9 +71,16 @@ fn record_handover(caller: Caller, edit tx: Tx, id: LoanId, new: NewEntry) -> Cr
     """)))
 }
 
-fn explain(refusal: Refusal, figure_id: FigureId) -> error.Error {
-  figure = figure_id.value
-  match refusal {
+fn save_move(edit tx: Tx, caller: Caller, move: Move) {
+  tx.execute("""
+    update {access.writable_loan_figures(caller)} set stage = {move.stage}, since = {move.since}
+    where loan_id = {move.loan_id} and figure_id = any({move.figure_ids})
+    """)
+}
+
+fn explain(refused: moves.Refused) -> error.Error {
+  figure = refused.figure_id.value
+  match refused.reason {
     :wrong_stage(stage) => error.conflict("Figure {figure} is {stage}.", code: "wrong_stage")
     :not_with_lender =>
       error.conflict("The lender doesn't have figure {figure} in hand.", code: "not_with_lender")
@@ -122,7 +128,7 @@ fn cancel_promises(edit tx: Tx, caller: Caller, id: LoanId, figure_ids: [FigureI
     select id from family
     """)
   tx.execute("""
-    update {access.loan_figures(caller)} set stage = 'canceled', since = {days.today()}
+    update {access.writable_loan_figures(caller)} set stage = 'canceled', since = {days.today()}
     where loan_id = any({family}) and figure_id = any({figure_ids}) and stage = 'promised'
     """)
 }

@@ -147,7 +147,7 @@ fn lend(
   since = days.today()
   promises =
     figure_ids.map(figure_id => Promise { loan_id, figure_id, lender_id: caller.id, since })
-  _ = tx.insert_all(access.loan_figures(caller), promises)
+  _ = tx.insert_all(access.writable_loan_figures(caller), promises)
 
   view = ledger.view(caller, edit tx, loan_id)
   check_recalls(edit tx, view.loan.value, figure_ids)

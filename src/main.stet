@@ -1,6 +1,6 @@
 // A lending service for shadow puppet companies. Any number of copies can share the database.
 //
-// - The rules are pure functions with claims, in conditions, terms, custody and deadlines.
+// - The rules are pure functions with claims, in conditions, terms, custody, moves and deadlines.
 // - database has the tables, access says who may reach their rows, and ledger and dues read them.
 // - Each module that `add_routes` names has the routes of one feature.
 
@@ -15,11 +15,29 @@ import ./access { MemberId, Role }
 import ./accounts
 import ./database
 import ./handovers
+import ./ledger
 import ./loans
 import ./performances
 import ./plans
 import ./recalls
 import ./sets
+
+// A figure's stage in a loan is only written by promising it, moving it or canceling it.
+claim never uses access.writable_loan_figures except [
+  loans.lend,
+  handovers.save_move,
+  handovers.cancel_promises,
+]
+
+// On any route, only a loan's lender can say that a figure has set out or is back, and only its
+// borrower that they have it or have sent it home.
+claim before handovers.save_move(_, caller, move) inside db.change {
+  any ledger.find(_, _, id) returned loan {
+    id == move.loan_id
+      and caller.id
+        == if move.stage is :outbound | :returned { loan.lender_id } else { loan.borrower_id }
+  }
+}
 
 fn add_routes(edit router: http.Router<MemberId>) {
   accounts.add_routes(edit router)
