@@ -5,7 +5,8 @@ import server/db { Tx }
 import ./access { FigureId, LoanId, MemberId }
 import ./days { Day }
 import ./deadlines { Deadline }
-import ./ledger { Loan }
+import ./ledger { Loan, Step }
+import ./terms { Terms }
 
 // Some figures that share a deadline. It's the loan's own, unless a recall has brought it forward.
 pub data Due is Json { figure_ids: List<FigureId>, deadline: Deadline, recalled_by: MemberId? }
@@ -15,26 +16,106 @@ data Need is Row { loan_id: LoanId, needed_on: Day, figure_ids: List<FigureId> }
 
 // Groups these figures of a loan by their earliest deadline, with the most urgent first.
 pub fn of(edit tx: Tx, loan: Loan, figure_ids: [FigureId]) -> List<Due> {
-  agreed = Deadline { leave_by: loan.terms.leave_by(), back_by: loan.terms.due_on }
-  var dues: List<Due> = [Due { figure_ids, deadline: agreed, recalled_by: none }]
-
   path = ledger.path_to(edit tx, loan)
-  chain = path.map(step => step.terms)
-  for need in find_needs(edit tx, path.map(step => step.id), figure_ids) {
-    top = path.find_where(step => step.id == need.loan_id) else panic("a need is on the path")
-    deadline = deadlines.at_end_of(chain[top..], need.needed_on)
-    dues.push(Due { figure_ids: need.figure_ids, deadline, recalled_by: path[top].lender_id })
+  binding(path, find_needs(edit tx, path.map(step => step.id), figure_ids), figure_ids)
+}
+
+// The deadlines of the path's last loan.
+fn binding(path: [Step], needs: [Need], figure_ids: [FigureId]) -> List<Due> {
+  require path.size > 0
+
+  // Each figure has a deadline, which lets down neither its lender nor anyone who has recalled it.
+  spec own = path[path.size - 1].terms
+  claim every id in figure_ids { is_listed(result, id) }
+  claim every due in result { due.suits(own) }
+  claim every need in needs {
+    every id in need.figure_ids { is_due_by(result, id, need.due(path).deadline.back_by) }
   }
+
+  // A figure is only due sooner than was agreed if a recall of it asks for just that day.
+  claim every due in result {
+    every id in due.figure_ids {
+      due.recalled_by is none and due.deadline.back_by == own.due_on
+        or any need in needs { due.comes_from(need.due(path), id) }
+    }
+  }
+
+  agreed = path[path.size - 1].terms
+  deadline = Deadline { leave_by: agreed.leave_by(), back_by: agreed.due_on }
+  var candidates: List<Due> = [Due { figure_ids, deadline, recalled_by: none }]
+  for need in needs { candidates.push(need.due(path)) }
+  keep_earliest(candidates)
+}
+
+// What this recall alone asks of the path's last loan.
+fn Need.due(self, path: [Step]) -> Due {
+  claim result.figure_ids == @figure_ids and result.suits(path[path.size - 1].terms)
+
+  // It's the deadline in that lender's plan, and leaves time for every journey up to them.
+  claim path.find_where(step => step.id == @loan_id) is some(at)
+    and result.recalled_by == path[at].lender_id
+    and result.deadline == deadlines.at_end_of(path[at..].map(step => step.terms), @needed_on)
+    and result.deadline.leave_by.number + path[at..].sum(step => step.terms.travel_days)
+      <= @needed_on.number
+
+  top = path.find_where(step => step.id == @loan_id) else panic("a need is on the path")
+  deadline = deadlines.at_end_of(path[top..].map(step => step.terms), @needed_on)
+  Due { figure_ids: @figure_ids, deadline, recalled_by: path[top].lender_id }
+}
+
+// Leaves each figure in the most urgent of the dues that have it.
+fn keep_earliest(candidates: [Due]) -> List<Due> {
+  claim keeps_all(result, candidates) and adds_nothing(result, candidates)
 
   // The sort is stable, so a recall that only ties with the loan's own deadline doesn't count.
-  dues.sort_by(due => due.deadline.back_by)
-  var seen = Set<FigureId>()
-  for edit due in dues {
-    due.figure_ids.retain(id => not seen.has(id))
-    seen.extend(due.figure_ids)
+  by_urgency = candidates.sorted_by(due => due.deadline.back_by.number)
+  var dues = List<Due>(), seen = Set<FigureId>()
+  for at, due in by_urgency {
+    invariant every id: FigureId { seen.has(id) == is_listed(dues, id) }
+    invariant keeps_all(dues, by_urgency[..at]) and adds_nothing(dues, by_urgency[..at])
+
+    figure_ids = due.figure_ids.filter(id => not seen.has(id))
+    if figure_ids.is_empty() { continue }
+    seen.extend(figure_ids)
+    dues.push(Due { figure_ids, deadline: due.deadline, recalled_by: due.recalled_by })
   }
 
-  dues.filter(due => not due.figure_ids.is_empty())
+  dues
+}
+
+spec fn is_listed(dues: [Due], id: FigureId) -> Bool {
+  any due in dues { due.figure_ids.has(id) }
+}
+
+spec fn is_due_by(dues: [Due], id: FigureId, day: Day) -> Bool {
+  every due in dues {
+    not due.figure_ids.has(id) or due.deadline.back_by.number <= day.number
+  }
+}
+
+spec fn Due.suits(self, loan: Terms) -> Bool {
+  @deadline.leave_by.number + loan.travel_days == @deadline.back_by.number
+    and @deadline.back_by <= loan.due_on
+}
+
+spec fn Due.comes_from(self, source: Due, id: FigureId) -> Bool {
+  source.figure_ids.has(id) and @deadline == source.deadline and @recalled_by == source.recalled_by
+}
+
+spec fn keeps_all(dues: [Due], candidates: [Due]) -> Bool {
+  every source in candidates {
+    every id in source.figure_ids {
+      is_listed(dues, id) and is_due_by(dues, id, source.deadline.back_by)
+    }
+  }
+}
+
+spec fn adds_nothing(dues: [Due], candidates: [Due]) -> Bool {
+  every due in dues {
+    due.figure_ids.size > 0 and every id in due.figure_ids {
+      any source in candidates { due.comes_from(source, id) }
+    }
+  }
 }
 
 // A recall lapses when its performance is over, and spares a loan that only starts after that.

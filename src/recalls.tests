@@ -48,6 +48,18 @@ test "the earliest recall counts, until its performance is over" {
   })
 }
 
+test "a later performance can set the earlier deadline, and a tie goes to the lender above" {
+  with_server(() => {
+    story = lent_story()
+    story.student.recall(Show { date: 10, figures: [story.arjuna] })
+    story.puppeteer.recall(Show { date: 12, figures: [story.arjuna] })
+    expect owed_by(story.friend) == [([story.arjuna], 9, story.puppeteer.id)]
+
+    story.company.recall(Show { date: 14, figures: [story.arjuna] })
+    expect owed_by(story.friend) == [([story.arjuna], 8, story.company.id)]
+  })
+}
+
 test "a recall spares loans that end in time, or start after its performance" {
   with_server(() => {
     story = lent_story()
