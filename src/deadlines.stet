@@ -128,6 +128,17 @@ pub proof fn spared_performances_leave_time(
 
 // Returns the first day that a figure could reach the first link's lender, if everyone hurried.
 pub fn earliest_return(links: [Link], today: Day) -> Day {
+  // Every journey counts. One that's outward has to be finished first, and one that's homeward is
+  // already partly made, but a figure that's late still can't have arrived before today.
+  claim result.number
+    == today.number + links.sum(link => link.travel_days) + match links.last() {
+      some(link) if link.stage == :outbound => link.travel_days - days_traveled(link, today)
+      some(link) if link.stage == :homebound => -days_traveled(link, today)
+      else => 0
+    }
+
+  claim result >= today
+
   last = links.last() else return today
   arrives_on = max(today, last.since.plus(last.travel_days))  // If it's traveling now.
   with_last_lender = match last.stage {
@@ -138,4 +149,27 @@ pub fn earliest_return(links: [Link], today: Day) -> Day {
   }
 
   with_last_lender.plus(links[..links.size - 1].sum(link => link.travel_days))
+}
+
+spec fn days_traveled(link: Link, today: Day) -> Int {
+  min(today.number - link.since.number, link.travel_days)
+}
+
+// A plan never says that a figure in hand is too far away, while its holder's deadline is ahead.
+pub proof fn a_deadline_ahead_is_possible(
+  links: [Link],
+  chain: [Terms],
+  needed_on: Day,
+  today: Day,
+  deadline: Deadline,
+  soonest: Day,
+) {
+  require links.size > 0, links[links.size - 1].stage == :borrowed
+  require links.map(link => link.travel_days) == chain.map(loan => loan.travel_days)
+  require deadline == at_end_of(chain, needed_on), soonest == earliest_return(links, today)
+
+  claim if today <= deadline.leave_by { soonest <= needed_on }
+
+  prove links.sum(link => link.travel_days) == links.map(link => link.travel_days).sum()
+  prove chain.sum(loan => loan.travel_days) == chain.map(loan => loan.travel_days).sum()
 }

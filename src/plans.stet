@@ -8,6 +8,7 @@ import server/db { Tx }
 import server/http
 import server/verbs { Verbs }
 import ./access { Caller, FigureId, LoanId, MemberId, PerformanceId, SetId }
+import ./custody { Chain }
 import ./days { Day, TravelDays }
 import ./deadlines { Deadline, Span }
 import ./inputs { FigureIds }
@@ -77,6 +78,10 @@ fn plan_set(caller: Caller, edit tx: Tx, id: SetId, idea: Idea) -> Plan {
 }
 
 fn make_plan(edit tx: Tx, caller: Caller, span: Span, figure_ids: [FigureId]) -> Plan {
+  claim if succeeds {
+    result.is_possible != result.figures_away.any(figure => figure.earliest_return > span.needed_on)
+  }
+
   var links = List<PlannedLink>(), affected_performances = List<Affected>()
   var chains = Map<LoanId, List<Terms>>(), calendars = Map<MemberId, List<Booked>>()
 
@@ -129,6 +134,27 @@ fn calendar_of(edit tx: Tx, borrower_id: MemberId, figure_ids: [FigureId]) -> Li
 }
 
 fn spoiled(calendar: [Booked], part: LoanPart, deadline: Deadline) -> List<Affected> {
+  // Every figure that a performance would lose is shown.
+  claim every booked in calendar {
+    every id in booked.figure_ids {
+      if part.figure_ids.has(id) and deadline.spoils(booked.span, part.loan.terms) {
+        any shown in result {
+          shown.performance.value.id == booked.id and shown.performance.value.figure_ids.has(id)
+        }
+      }
+    }
+  }
+
+  // No other performance is, and no other figure.
+  claim every shown in result {
+    seen = shown.performance.value
+    shown.loan_id == part.loan.id and seen.figure_ids.size > 0 and any booked in calendar {
+      booked.id == seen.id
+        and deadline.spoils(booked.span, part.loan.terms)
+        and every id in seen.figure_ids { booked.figure_ids.has(id) and part.figure_ids.has(id) }
+    }
+  }
+
   lent = Set.of(part.figure_ids)
   calendar.filter_map(booked => {
     if not deadline.spoils(booked.span, part.loan.terms) { return none }
@@ -143,13 +169,22 @@ fn spoiled(calendar: [Booked], part: LoanPart, deadline: Deadline) -> List<Affec
 
 fn find_away(edit tx: Tx, caller: Caller, figure_ids: [FigureId]) -> List<FigureAway> {
   today = days.today()
-  ledger.chains(edit tx, caller, figure_ids).filter_map((figure_id, chain) => {
-    links = chain.links[try chain.links.find_where(link => link.lender_id == caller.id)..]
-    FigureAway {
-      figure_id,
-      holder_id: chain.holder(),
-      loan_ids: links.map(link => link.loan_id),
-      earliest_return: deadlines.earliest_return(links, today),
-    }
-  })
+  ledger.chains(edit tx, caller, figure_ids)
+    .filter_map((figure_id, chain) => away_from(caller.id, figure_id, chain, today))
+}
+
+// Returns none unless the planner has lent the figure out.
+fn away_from(planner: MemberId, figure_id: FigureId, chain: Chain, today: Day) -> FigureAway? {
+  claim match chain.links.find_where(link => link.lender_id == planner) {
+    some(at) => result?.earliest_return == deadlines.earliest_return(chain.links[at..], today)
+    none => result is none
+  }
+
+  links = chain.links[try chain.links.find_where(link => link.lender_id == planner)..]
+  FigureAway {
+    figure_id,
+    holder_id: chain.holder(),
+    loan_ids: links.map(link => link.loan_id),
+    earliest_return: deadlines.earliest_return(links, today),
+  }
 }

@@ -75,6 +75,7 @@ test "a borrower's plan covers only the links below them" {
     plan = story.student.get("/performances/{id}/plan")
     expect deadlines_in(plan) == [(story.loans[2], 8, 9)]
     expect plan.int_at("figures_away.size") == 1
+    expect plan.json_at("figures_away.0.loan_ids") == "[{story.loans[2]}]"
     expect plan.text_at("figures_away.0.earliest_return") == "2027-03-02"
   })
 }
