@@ -29,6 +29,10 @@ pub fn Conditions.permits(self, performance: [Kind]) -> Bool {
 pub fn Conditions.passed_on(self) -> Conditions? {
   claim (result is none) == (@onward_links == 0)
   claim if result is some(onward) { is_as_strict(onward, self) }
+  claim if result is some(onward) {
+    onward.onward_links + 1 == @onward_links
+      and Conditions { ..onward, onward_links: @onward_links } == self
+  }
 
   if @onward_links == 0 { return none }
   Conditions { ..copy self, onward_links: @onward_links - 1 }

@@ -91,6 +91,13 @@ fn explain(refused: moves.Refused) -> error.Error {
 
 // A receipt is never too late, since it says where the figures really are.
 fn check_in_time(edit tx: Tx, loan: Loan, handover: Handover, figure_ids: [FigureId]) {
+  claim succeeds
+    == (handover.action == :received
+      or handover.side == :borrower
+      or any dues.of(_, _, _) returned found {
+        every due in found { handover.day <= due.deadline.leave_by }
+      })
+
   if handover.stage() != :outbound { return }
   if dues.of(edit tx, loan, figure_ids).any(due => due.deadline.leave_by < handover.day) {
     fail error.conflict("The figures could no longer be back in time.", code: "too_late_to_send")

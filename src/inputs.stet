@@ -16,6 +16,13 @@ pub type FigureIds = List<FigureId> where 1 <= it.size <= max_figures
 
 // Returns the figures that a request names, once each, or all the candidates if it doesn't say.
 pub fn choose(named: FigureIds?, candidates: [FigureId]) -> List<FigureId> {
+  // Nobody lends, hands over or cancels a figure that isn't theirs to, or that they didn't ask to.
+  spec wanted = if named is some(listed) { listed[..] } else { candidates }
+  claim succeeds == (wanted.size > 0 and every id in wanted { candidates.has(id) })
+  claim if succeeds {
+    every id: FigureId { result.has(id) == wanted.has(id) }
+  }
+
   ids = named else {
     if candidates.is_empty() {
       fail error.conflict("There are no figures for that.", code: "no_figures")

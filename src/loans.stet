@@ -197,6 +197,18 @@ fn reschedule(caller: Caller, edit tx: Tx, id: LoanId, new: NewDates) -> LoanVie
 
 // A borrower can't give themselves more time, and a lender only takes time away by a recall.
 fn check_may_change(side: Side, before: Terms, after: Terms) {
+  claim succeeds == match side {
+    :lender => after.starts_on <= before.starts_on and after.due_on >= before.due_on
+    :borrower => after.starts_on == before.starts_on
+      and after.due_on == before.due_on
+      and after.travel_days >= before.travel_days
+  }
+
+  // So nothing that a borrower does lets them keep the figures a day longer.
+  claim if succeeds and side == :borrower {
+    after.due_on.number - after.travel_days <= before.due_on.number - before.travel_days
+  }
+
   if side == :borrower
       and (after.has_days_outside(before) or after.travel_days < before.travel_days) {
     fail error.forbidden("A borrower can only add to the travel days.")
@@ -209,6 +221,10 @@ fn check_may_change(side: Side, before: Terms, after: Terms) {
 
 // Fails if a loan that has just been saved promises more time than a recall leaves.
 fn check_recalls(edit tx: Tx, loan: Loan, figure_ids: [FigureId]) {
+  claim succeeds == any dues.of(_, _, _) returned found {
+    every due in found { due.deadline.back_by >= loan.terms.due_on }
+  }
+
   for due in dues.of(edit tx, loan, figure_ids) {
     excess = loan.terms.due_on.number - due.deadline.back_by.number
     if excess > 0 {

@@ -110,6 +110,17 @@ fn Performance.obstacle(self, loan: Terms, deadline: Deadline) -> Reason? {
     loan.conditions.permits(@kinds) and not deadline.spoils(@span, loan)
   }
 
+  // Nothing else is refused, and a recall is only blamed if the loan itself would have allowed it.
+  spec fits_loan = loan.conditions.permits(@kinds)
+    and @span.free_on.number + loan.travel_days <= loan.due_on.number
+  claim (result is none) == (fits_loan and @span.free_on <= deadline.leave_by)
+  claim (result == :recalled) == (fits_loan and @span.free_on > deadline.leave_by)
+
+  // A borrower is told that it's recalled just when the lender's plan shows it as spoiled.
+  claim if fits_loan and loan.starts_on <= @span.needed_on < @span.free_on {
+    (result == :recalled) == deadline.spoils(@span, loan)
+  }
+
   if not loan.conditions.permits(@kinds) { return :forbidden }
   if @span.free_on > loan.leave_by() { return :loan_ends_too_soon }
   if @span.free_on > deadline.leave_by { return :recalled }
