@@ -195,5 +195,46 @@ pub Migrations is db.Schema {
       "add_recalls",
       "alter table performance add is_recalling boolean not null default false",
     ),
+    db_rules.on_insert(
+      "new_promise_is_free",
+      "loan_figure",
+      """
+        not exists (
+          select 1 from loan own
+            join loan_figure promise on promise.figure_id = new.figure_id
+            join loan rival on rival.id = promise.loan_id
+          where own.id = new.loan_id and rival.id <> own.id
+            and promise.lender_id = new.lender_id and promise.is_open
+            and rival.starts_on <= own.due_on and rival.due_on >= own.starts_on)
+        """,
+    ),
+    db_rules.on_update(
+      "added_days_are_free",
+      "loan",
+      """
+        not exists (
+          select 1 from loan_figure own
+            join loan_figure promise on promise.figure_id = own.figure_id
+            join loan rival on rival.id = promise.loan_id
+          where own.loan_id = new.id and own.is_open and rival.id <> new.id
+            and promise.lender_id = new.lender_id and promise.is_open
+            and rival.starts_on <= new.due_on and rival.due_on >= new.starts_on)
+        """,
+    ),
+    db_rules.on_update(
+      "terms_are_kept",
+      "loan",
+      """
+        new.starts_on <= old.starts_on and new.due_on >= old.due_on
+          and new.onward_links = old.onward_links and new.may_perform = old.may_perform
+          and new.forbids = old.forbids and new.instructions = old.instructions
+        """,
+    ),
+    // Plans and recalls go by a performance's span, and never look at its date.
+    db_rules.always(
+      "span_is_around_date",
+      "performance",
+      "needed_on = performance.date - travel_days and free_on = performance.date + 1 + travel_days",
+    ),
   ]
 }

@@ -1,7 +1,7 @@
 // No route sends these writes. The database has to refuse them anyway, in case one ever does.
 import sql
 import server/scenarios
-import ./scene { Offer, lent_story, promised_story, run_sql, with_server }
+import ./scene { Offer, Show, lent_story, promised_story, run_sql, with_server }
 
 with scenarios
 
@@ -64,5 +64,55 @@ test "the database refuses a second holder, a broken chain and a forgotten figur
     expect_refused("chain_is_unbroken", set_stage(story.loans[0], story.semar, "homebound"))
     expect_refused("open_until_returned", set_stage(story.loans[0], story.bima, "canceled"))
     expect_refused("lent_figure_is_kept", "delete from loan_figure where loan_id = 3")
+  })
+}
+
+test "the database refuses two promises of a figure for one day" {
+  with_server(() => {
+    story = promised_story()
+    offer = Offer {
+      to: story.friend.id,
+      figures: [story.bima],
+      starts: 27,
+      due: 27,
+      travel_days: 0,
+    }
+
+    beside = story.puppeteer.lend_onward(story.loans[0], offer).int_at("id")
+    expect_refused(
+      "new_promise_is_free",
+      """
+        insert into loan_figure (loan_id, figure_id, lender_id, since)
+        values ({beside}, {story.semar}, {story.puppeteer.id}, now())
+        """,
+    )
+
+    later = story.company.lend(story.set, Offer { ..offer, starts: 31, due: 50 }).int_at("id")
+    expect_refused("added_days_are_free", "update loan set due_on = due_on + 1 where id = 1")
+    expect_refused(
+      "added_days_are_free",
+      "update loan set starts_on = starts_on - 1 where id = {later}",
+    )
+  })
+}
+
+test "the database refuses to shorten a loan or change its conditions" {
+  with_server(() => {
+    _ = promised_story()
+    expect_refused("terms_are_kept", "update loan set due_on = due_on - 1 where id = 3")
+    expect_refused("terms_are_kept", "update loan set starts_on = starts_on + 1 where id = 3")
+    expect_refused("terms_are_kept", "update loan set may_perform = false where id = 3")
+    expect_refused("terms_are_kept", "update loan set onward_links = 3 where id = 1")
+    expect_refused("terms_are_kept", "update loan set forbids = array[]::text[] where id = 1")
+    expect_refused("terms_are_kept", "update loan set instructions = array[]::text[] where id = 1")
+  })
+}
+
+test "the database refuses to move a performance and leave its span behind" {
+  with_server(() => {
+    story = promised_story()
+    expect story.company.perform(Show { date: 9, figures: [story.bima] }).status() == 201
+    expect_refused("span_is_around_date", "update performance set date = date + 1")
+    expect_refused("span_is_around_date", "update performance set travel_days = 1")
   })
 }

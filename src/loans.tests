@@ -192,3 +192,23 @@ test "a borrower can only add travel days, and only if their onward loans still 
     expect refusal(patch(student, second, `{"travel_days":27}`)) == "too_short"
   })
 }
+
+test "when a loan is extended and its new days are promised at once, only one of those happens" {
+  with_server(() => {
+    (sari, joko) = (join("sari"), join("joko"))
+    set = sari.add_set(["Arjuna"])
+    loan = sari.lend(set, Offer { to: joko.id }).int_at("id")
+    april = Offer { to: joko.id, starts: 31, due: 50 }
+    statuses = simulate(only: [], () => tasks.map_index(2, i => {
+      reply = if i == 0 {
+        patch(sari, loan, `{"due_on":"2027-03-31"}`)
+      } else {
+        sari.lend(set, april)
+      }
+
+      reply.status()
+    }))
+
+    expect statuses == [200, 409] or statuses == [409, 201]
+  })
+}
