@@ -1,5 +1,5 @@
 import server/scenarios { anonymous }
-import ./scene { admin, join, with_server }
+import ./scene { admin, join, lent_story, with_server }
 
 with scenarios
 
@@ -18,5 +18,18 @@ test "members see each other's names, and nothing more" {
   with_server(() => {
     (sari, _) = (join("sari"), join("joko"))
     expect sari.get("/accounts").json_at("items.2") == `{"id":3,"name":"joko"}`
+  })
+}
+
+test "staff can't see or change other members' loans" {
+  with_server(() => {
+    story = lent_story()
+    loan = "/loans/{story.loans[0]}"
+    for path in [loan, "{loan}/handovers", "/sets/{story.set.id}", "/figures/{story.bima}"] {
+      expect admin().get(path).status() == 404
+    }
+
+    expect admin().get("/loans").int_at("items.size") == 0
+    expect admin().post("{loan}/cancel", `{}`).status() == 404
   })
 }

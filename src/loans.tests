@@ -40,6 +40,33 @@ test "a loan needs another member, figures from the set, and time to return" {
   })
 }
 
+test "a loan's chain, journey and instructions are accepted up to their limits" {
+  with_server(() => {
+    (sari, joko) = (join("sari"), join("joko"))
+    set = sari.add_set(["Arjuna"])
+    for (links, travel_days, lines, bytes, status) in [
+      (21, 365, 50, 500, 400),
+      (20, 366, 50, 500, 400),
+      (20, 365, 51, 500, 400),
+      (20, 365, 50, 501, 400),
+      (20, 365, 50, 500, 201),
+    ] {
+      instructions = List.filled(lines, "x".repeat(bytes))
+      asked = json.object().put("onward_links", links).put("instructions", instructions)
+      body = json.object()
+        .put("borrower_id", joko.id)
+        .put("starts_on", "1900-01-01")
+        .put("due_on", "2999-12-31")
+        .put("travel_days", travel_days)
+        .object("conditions", asked)
+        .finish()
+      expect sari.post("/sets/{set.id}/loans", body).status() == status
+    }
+
+    expect joko.get("/deadlines").text_at("items.0.returns.0.deadline.leave_by") == "2998-12-31"
+  })
+}
+
 test "a figure can be promised to several borrowers, but not for the same day" {
   with_server(() => {
     (sari, joko, wati) = (join("sari"), join("joko"), join("wati"))

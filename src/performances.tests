@@ -33,9 +33,23 @@ test "a borrowed figure performs only within its loan's days and the owner's con
     (friend, figures) = (story.friend, [story.arjuna] + story.friend.add_set(["Petruk"]).figures)
     expect friend.perform(Show { date: 23, kinds: [:paid], figures }).status() == 201
     expect refusal(friend.perform(Show { date: 24, figures })) == "loan_ends_too_soon"
+    expect refusal(friend.perform(Show { date: 25, figures })) == "loan_ends_too_soon"
+    expect refusal(friend.perform(Show { date: 26, figures })) == "not_borrowed"
     expect refusal(friend.perform(Show { date: 1, travel_days: 1, figures })) == "not_borrowed"
     expect refusal(friend.perform(Show { date: 9, kinds: [:outdoors], figures })) == "forbidden"
     expect refusal(friend.perform(Show { date: 9, figures: [story.bima] })) == "not_borrowed"
+  })
+}
+
+test "a performance can't be changed to a kind that's ruled out" {
+  with_server(() => {
+    story = promised_story()
+    show = Show { date: 9, figures: [story.arjuna] }
+    (friend, path) = (story.friend, "/performances/{story.friend.perform(show).int_at("id")}")
+    expect friend.client.put(path, Show { ..show, kinds: [:paid] }.body()).status() == 200
+    expect refusal(friend.client.put(path, Show { ..show, kinds: [:outdoors] }.body()))
+      == "forbidden"
+    expect friend.get(path).json_at("kinds") == `["paid"]`
   })
 }
 
