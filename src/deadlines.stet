@@ -169,7 +169,4 @@ pub proof fn a_deadline_ahead_is_possible(
   require deadline == at_end_of(chain, needed_on), soonest == earliest_return(links, today)
 
   claim if today <= deadline.leave_by { soonest <= needed_on }
-
-  prove links.sum(link => link.travel_days) == links.map(link => link.travel_days).sum()
-  prove chain.sum(loan => loan.travel_days) == chain.map(loan => loan.travel_days).sum()
 }
