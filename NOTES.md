@@ -4,6 +4,7 @@
 - **Whose word moves a figure?** The spec has borrowers record handovers. Here both sides of a loan may, but the holder only changes when the receiver records it. Otherwise a borrower could close a loan just by saying that the figures are back.
 - **May a figure skip links on its way home?** Here it may not. If a student carries one straight to the owner, each lender on the chain still records its receipt, in turn. So a lender who stops answering holds up the record, until staff issue a token for that account.
 - **Does a recalled figure go back to its borrower afterward?** Here a return is final, and lending the figure again takes a new loan. So a plan counts a borrower's later performances under that loan as affected too.
+- **How much should a borrower know of the loans above theirs?** Here they can't see those loans' days, conditions, other figures or notes. But anyone on a figure's chain sees each link's parties, travel days, stage and the day that it reached that stage. A deadline names whoever recalled the figure, and a refused onward loan can show that its borrower is a lender above.
 
 ## Rules that must always hold
 1. Each of my figures has exactly one holder, and an unbroken chain of loans leads from me to them.
@@ -13,21 +14,23 @@
 5. If everyone keeps the deadlines in my plan, my figures are home in time, and nobody has given them up sooner than they had to.
 6. My plan shows every borrower's performance that it would spoil, and no other.
 7. Someone who has no part in my loans can't see or change my sets, loans or performances.
+8. My lenders see only those of my performances that their plans would spoil. My borrowers see none of them, only the deadlines that my recalls set. Nor do they see the loans above theirs, apart from a figure's chain.
 
 ## Other rules
-- Days are Java's (UTC+7), and dates run from 1900 to 2999. A loan may be entered after it has begun, but a performance can't be entered, planned or recalled for a past date.
+- Days are Java's (UTC+7), and dates run from 1900 to 2999. A loan may be entered after it has begun, but a performance can't be entered, planned or recalled for a past date. Its figures have to be back from the venue by the end of 2999.
 - A play runs through the night, so its figures can leave the venue the next day at the earliest.
 - A lender may promise a figure to several borrowers, even while it's away, but no two of those loans may share a day.
 - Nobody borrows a figure from someone below them on its chain.
 - An onward loan has to repeat earlier instructions word for word. The service doesn't judge what an added one means. Conditions never change once a loan is made.
 - A figure in a loan is `promised`, `outbound`, `borrowed`, `homebound`, and then `returned`, or else `canceled`. Recording a sending is optional, and a sender can receive back a figure that wasn't delivered. For a lender, that counts as its return.
-- A handover is recorded for all of its figures or for none, and never before the loan starts. Figures can't be sent out after the day that they'd have to start back, but a receipt is never too late.
+- A handover is recorded for all of its figures or for none, and never before the loan starts. Figures can't be sent out after the day that they'd have to start back, but a receipt is never too late. Once the loan has started, a refused receipt tells its borrower that the lender doesn't have the figure in hand.
 - Returning or canceling a figure cancels it in the onward loans that were only promised it.
 - A lender may add days at either end of a loan and correct its travel days, but can only end it early by a recall. A borrower may only add travel days.
 - A performance may only name figures that the performer owns, or has under a loan whose days, conditions and recalls allow it. It may name figures that they've lent out, and its plan says how to get those back.
 - A borrower who has lent onward can plan and recall as an owner does, for the links below them.
-- A plan covers promised loans too, unless they start after the performance. It shows a lender only the borrowers' performances that it would spoil, and only that lender's figures in them.
+- A plan covers promised loans too, unless they start after the performance. It shows a lender only the borrowers' performances that it would spoil, and only that lender's figures in them. That includes one which the loan's own deadline already rules out. A lender may try any date, so they can find any upcoming performance that uses their figures under their loan.
 - `earliest_return` supposes that everyone sends the figure on at once, and that a borrower who holds it has it at home.
-- A recall follows its performance when that changes, and lapses when it's over or deleted. Until then, new loans, extensions, outward sendings and performances have to fit its deadlines. The earliest recall wins. Nobody is notified: borrowers look at `GET /deadlines`.
+- A recall follows its performance when that changes, and lapses when it's over or deleted. Until then, new loans, extensions, outward sendings and performances have to fit its deadlines. The earliest recall wins. Moving a performance that's over to a new date brings its recall back. Nobody is notified: borrowers look at `GET /deadlines`.
+- Ids are counted across all members, so a gap shows that someone has added something.
 - Staff manage accounts, and see no loans but their own.
 - Quotas: 1,000 sets for an owner; 1,000 figures in a set or a performance; 21 loans in a chain; 365 days for a journey; 50 instructions of 500 bytes; for a lender, 100 open loans of one set and 100,000 loans in all; 2,000 sendings for each side of a loan; and for a member, 500 upcoming performances with 50,000 figures between them.
