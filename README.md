@@ -83,7 +83,7 @@ The proofs stop at the SQL: they don't say which rows a statement finds or chang
 
 **Checked by the database at each commit:** no chain forks, has a gap or starts with anyone but the owner; onward loans end in time and are as strict; no new or extended loan promises a figure twice for one day; a loan never loses days or changes its conditions; a figure that's away stays in its loan until it's returned; and the days that a performance needs its figures match its date. A loan is open while any of its figures is.
 
-**Only tested:** all of the SQL, and the code that passes its rows to the proved functions; so which loans a plan covers, when a recall lapses, and what's saved; quotas; who may see what; and races, crashes and retries.
+**Only tested:** all of the SQL, and the code that calls the proved functions and uses their answers; so which loans a plan covers, when a recall lapses, and what's saved; quotas; who may see what; and races, crashes and retries.
 - src/main.tests compares the service with a plain model as days pass, loans change and recalls come and go. It compares what's accepted, chains, deadlines, problems and plans.
 - src/access.tests tries every route as a stranger.
 - src/privacy.tests plays scenes with and without what's hidden from someone on the same chain, and compares every reply and refusal that they get. It doesn't compare how long those take, or the gaps in ids.
