@@ -102,3 +102,18 @@ test "a recalled figure isn't lent or sent further than it can come back from" {
     expect puppeteer.send(first, [story.semar]).status() == 201
   })
 }
+
+test "no sending leaves a recalled figure too far away for its performance" {
+  with_server(() => {
+    story = promised_story()
+    (company, puppeteer, both) = (story.company, story.puppeteer, [story.arjuna, story.semar])
+    expect puppeteer.receive(story.loans[0], both).status() == 201
+
+    // The student is two days from the puppeteer, who is three from the company.
+    company.recall(Show { date: 8, figures: both })
+    expect puppeteer.send(story.loans[1], [story.arjuna]).status() == 201
+    move_clock(day)
+    expect refusal(puppeteer.send(story.loans[1], [story.semar])) == "too_late_to_send"
+    expect company.get("/sets/{story.set.id}/plan?date={march(8)}").json_at("is_possible") == "true"
+  })
+}
