@@ -7,8 +7,9 @@ import server/http { Created }
 import server/row
 import server/verbs { Verbs }
 import ./access { Caller, FigureId, HandoverId, LoanId, MemberId }
-import ./custody { Action, Handover, Side }
-import ./days
+import ./custody { Action, Handover, Link, Side }
+import ./days { Day }
+import ./deadlines
 import ./dues
 import ./inputs { FigureIds, Paging }
 import ./ledger { Loan, LoanView }
@@ -98,10 +99,32 @@ fn check_in_time(edit tx: Tx, loan: Loan, handover: Handover, figure_ids: [Figur
         every due in found { handover.day <= due.deadline.leave_by }
       })
 
+  // No plan would say of a figure that has just set out that it can't be back by its deadline.
+  claim if succeeds and handover.stage() == :outbound {
+    any dues.of(_, _, _) returned found {
+      every due in found { soonest_back(loan, handover.day) <= due.deadline.back_by }
+    }
+  }
+
   if handover.stage() != :outbound { return }
   if dues.of(edit tx, loan, figure_ids).any(due => due.deadline.leave_by < handover.day) {
     fail error.conflict("The figures could no longer be back in time.", code: "too_late_to_send")
   }
+}
+
+// The `earliest_return` in the lender's plan, for a figure that they've sent out today.
+spec fn soonest_back(loan: Loan, today: Day) -> Day {
+  sent = Link {
+    loan_id: loan.id,
+    parent_id: loan.parent_id,
+    lender_id: loan.lender_id,
+    borrower_id: loan.borrower_id,
+    travel_days: loan.terms.travel_days,
+    stage: :outbound,
+    since: today,
+  }
+
+  deadlines.earliest_return([sent], today)
 }
 
 fn check_quota(edit tx: Tx, caller: Caller, id: LoanId, side: Side) {
