@@ -23,7 +23,7 @@
 - Nobody borrows a figure from someone below them on its chain.
 - An onward loan has to repeat earlier instructions word for word. The service doesn't judge what an added one means. Conditions never change once a loan is made.
 - A figure in a loan is `promised`, `outbound`, `borrowed`, `homebound`, and then `returned`, or else `canceled`. Recording a sending is optional, and a sender can receive back a figure that wasn't delivered. For a lender, that counts as its return.
-- A handover is recorded for all of its figures or for none, and never before the loan starts. Figures can't be sent out after the day that they'd have to start back, but a receipt is never too late. Once the loan has started, a refused receipt tells its borrower that the lender doesn't have the figure in hand.
+- A handover is recorded for all of its figures or for none, and never before the loan starts. Figures can only be sent out while there's time to get there and back, at `travel_days` each way, but a receipt is never too late. Once the loan has started, a refused receipt tells its borrower that the lender doesn't have the figure in hand.
 - Returning or canceling a figure cancels it in the onward loans that were only promised it.
 - A lender may add days at either end of a loan and correct its travel days, but can only end it early by a recall. A borrower may only add travel days.
 - A performance may only name figures that the performer owns, or has under a loan whose days, conditions and recalls allow it. It may name figures that they've lent out, and its plan says how to get those back.

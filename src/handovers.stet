@@ -92,22 +92,17 @@ fn explain(refused: moves.Refused) -> error.Error {
 
 // A receipt is never too late, since it says where the figures really are.
 fn check_in_time(edit tx: Tx, loan: Loan, handover: Handover, figure_ids: [FigureId]) {
+  // A sending is refused just when a plan would then say that a figure can't be back in time.
   claim succeeds
     == (handover.action == :received
       or handover.side == :borrower
       or any dues.of(_, _, _) returned found {
-        every due in found { handover.day <= due.deadline.leave_by }
+        every due in found { soonest_back(loan, handover.day) <= due.deadline.back_by }
       })
 
-  // No plan would say of a figure that has just set out that it can't be back by its deadline.
-  claim if succeeds and handover.stage() == :outbound {
-    any dues.of(_, _, _) returned found {
-      every due in found { soonest_back(loan, handover.day) <= due.deadline.back_by }
-    }
-  }
-
   if handover.stage() != :outbound { return }
-  if dues.of(edit tx, loan, figure_ids).any(due => due.deadline.leave_by < handover.day) {
+  there_and_back = handover.day.plus(2 * loan.terms.travel_days)
+  if dues.of(edit tx, loan, figure_ids).any(due => due.deadline.back_by < there_and_back) {
     fail error.conflict("The figures could no longer be back in time.", code: "too_late_to_send")
   }
 }

@@ -63,10 +63,11 @@ test "figures are only sent out during the loan, but a late receipt or return is
     later = story.company.lend(story.set, april).int_at("id")
     expect refusal(story.friend.receive(later, [story.bima])) == "not_started"
 
-    move_clock(day * 26)  // It's March 27, when the figures have to leave the puppeteer.
+    move_clock(day * 23)  // It's March 24, which just leaves three days there and three back.
     expect story.company.send(story.loans[0], [story.semar]).status() == 201
     move_clock(day)
     expect refusal(story.company.send(story.loans[0], [story.bima])) == "too_late_to_send"
+    move_clock(day * 3)  // They should have left the puppeteer by now.
     expect story.puppeteer.receive(story.loans[0], [story.bima]).status() == 201
 
     move_clock(day * 12)

@@ -228,7 +228,8 @@ pub fn Model.send(edit self, at: Int, member: Int, figure: Int) -> Bool {
   loan = @loans[at]
   is_outward = member == loan.lender
   if not loan.owed.has(figure) or loan.starts > @today { return false }
-  if is_outward and @binding_day_to_leave(at, figure) < @today { return false }
+  arrives_on = @today + loan.travel_days
+  if is_outward and @binding_day_to_leave(at, figure) < arrives_on { return false }
   in_hand = Whereabouts { under: if is_outward { loan.parent } else { at } }
   if @figures[figure] != in_hand { return false }
   @figures[figure] = Whereabouts { ..in_hand, traveling: at, sent_on: @today }
