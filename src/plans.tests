@@ -1,7 +1,10 @@
 import json
 import server/scenarios { Reply, day, move_clock }
+import ./conditions { Conditions, Instruction }
 import ./days { march }
-import ./scene { Offer, Show, ids_in, lent_story, promised_story, refusal, with_server }
+import ./scene {
+  Offer, Show, ids_in, join, lent_story, promised_story, refusal, run_sql, with_server,
+}
 
 with scenarios
 
@@ -77,5 +80,42 @@ test "a borrower's plan covers only the links below them" {
     expect plan.int_at("figures_away.size") == 1
     expect plan.json_at("figures_away.0.loan_ids") == "[{story.loans[2]}]"
     expect plan.text_at("figures_away.0.earliest_return") == "2027-03-02"
+  })
+}
+
+test "an owner can plan, however much their borrowers have written in their onward loans" {
+  set_time_limit(5m)
+  with_server(() => {
+    people = List.filled_by(22, _ => join("dalang"))
+    (owner, set) = (people[0], people[0].add_set(["Arjuna"]))
+    season = Offer { to: people[1].id, due: 200, conditions: Conditions { onward_links: 20 } }
+    var loan = owner.lend(set, season).int_at("id")
+
+    instructions = List.filled_by(50, line => Instruction("{line}".pad_start(500)))
+    for link in 1..=20 {
+      wordy = Conditions { onward_links: 20 - link, instructions }
+      one_day = Offer { to: people[link + 1].id, due: 1, travel_days: 0, conditions: wordy }
+      loan = people[link].lend_onward(loan, one_day).int_at("id")
+    }
+
+    // The same 20 onward loans are made again for each of the next 99 days. Checking the rules on
+    // each would only take time.
+    run_sql("alter table loan disable trigger user")
+    run_sql("""
+      insert into loan (id, parent_id, starts_on, due_on, set_id, lender_ids, lender_id,
+        borrower_id, travel_days, onward_links, may_perform, forbids, instructions)
+      select id + 20 * n, case when parent_id = 1 then 1 else parent_id + 20 * n end,
+        starts_on + n, due_on + n, set_id, lender_ids, lender_id,
+        borrower_id, travel_days, onward_links, may_perform, forbids, instructions
+      from loan, generate_series(1, 99) n where parent_id is not null
+      """)
+    run_sql("alter table loan_figure disable trigger user")
+    run_sql("""
+      insert into loan_figure (loan_id, figure_id, lender_id, since)
+      select id, {set.figures[0]}, lender_id, starts_on from loan where id > {loan}
+      """)
+
+    plan = owner.get("/sets/{set.id}/plan?date={march(150)}")
+    expect plan.status() == 200 and plan.int_at("links.size") == 2001
   })
 }
