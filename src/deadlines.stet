@@ -3,13 +3,13 @@ import json { Json }
 import sql { Row }
 import ./custody { Link }
 import ./days { Day, TravelDays }
-import ./terms { Terms }
+import ./terms { Schedule }
 
 // The last days for the figures to leave a loan's borrower, and to reach its lender.
 pub data Deadline is Json { leave_by: Day, back_by: Day }
 
 // Returns a deadline for each loan. The chain starts with the loan of whoever needs the figures.
-pub fn along(chain: [Terms], needed_on: Day) -> List<Deadline> {
+pub fn along(chain: [Schedule], needed_on: Day) -> List<Deadline> {
   claim is_workable(result, chain, needed_on) and has_no_slack(result, chain, needed_on)
 
   // Any borrower who keeps their deadline leaves time for the whole journey home.
@@ -27,7 +27,7 @@ pub fn along(chain: [Terms], needed_on: Day) -> List<Deadline> {
   deadlines
 }
 
-pub fn at_end_of(chain: [Terms], needed_on: Day) -> Deadline {
+pub fn at_end_of(chain: [Schedule], needed_on: Day) -> Deadline {
   require chain.size > 0
 
   claim along(chain, needed_on).last() == result
@@ -42,7 +42,7 @@ spec fn wanted_at(at: Int, deadlines: [Deadline], needed_on: Day) -> Int {
   if deadlines.get(at - 1) is some(above) { above.leave_by.number } else { needed_on.number }
 }
 
-spec fn is_workable(deadlines: [Deadline], chain: [Terms], needed_on: Day) -> Bool {
+spec fn is_workable(deadlines: [Deadline], chain: [Schedule], needed_on: Day) -> Bool {
   deadlines.size == chain.size and every at in 0..chain.size {
     deadlines[at].leave_by.number + chain[at].travel_days <= deadlines[at].back_by.number
       and deadlines[at].back_by.number <= chain[at].due_on.number
@@ -50,7 +50,7 @@ spec fn is_workable(deadlines: [Deadline], chain: [Terms], needed_on: Day) -> Bo
   }
 }
 
-spec fn has_no_slack(deadlines: [Deadline], chain: [Terms], needed_on: Day) -> Bool {
+spec fn has_no_slack(deadlines: [Deadline], chain: [Schedule], needed_on: Day) -> Bool {
   deadlines.size == chain.size and every at in 0..chain.size {
     deadlines[at].leave_by.number + chain[at].travel_days == deadlines[at].back_by.number
       and (deadlines[at].back_by == chain[at].due_on
@@ -60,7 +60,7 @@ spec fn has_no_slack(deadlines: [Deadline], chain: [Terms], needed_on: Day) -> B
 
 // No other deadlines that work would let any borrower keep the figures a day longer.
 pub proof fn nobody_is_hurried(
-  chain: [Terms],
+  chain: [Schedule],
   needed_on: Day,
   ours: [Deadline],
   other: [Deadline],
@@ -83,7 +83,7 @@ pub fn Span.around(date: Day, travel_days: TravelDays) -> Span {
 }
 
 // True if a borrower can't both keep this deadline and use the loan's figures in the performance.
-pub fn Deadline.spoils(self, performance: Span, loan: Terms) -> Bool {
+pub fn Deadline.spoils(self, performance: Span, loan: Schedule) -> Bool {
   // On some night of the loan, the performance would have figures that should have left.
   claim result == any night: Int {
     is_night_of(performance, loan, night) and night >= @leave_by.number
@@ -95,7 +95,7 @@ pub fn Deadline.spoils(self, performance: Span, loan: Terms) -> Bool {
   first < performance.free_on and first <= loan.due_on
 }
 
-spec fn is_night_of(performance: Span, loan: Terms, night: Int) -> Bool {
+spec fn is_night_of(performance: Span, loan: Schedule, night: Int) -> Bool {
   performance.needed_on.number <= night < performance.free_on.number
     and loan.starts_on.number <= night <= loan.due_on.number
 }
@@ -103,7 +103,7 @@ spec fn is_night_of(performance: Span, loan: Terms, night: Int) -> Bool {
 // A performance that the plan leaves alone is over in time for its figures to travel back from the
 // venue, along the whole chain, and on to the planner's own venue by the planner's date.
 pub proof fn spared_performances_leave_time(
-  chain: [Terms],
+  chain: [Schedule],
   planners_date: Day,
   planners_travel: TravelDays,
   date: Day,
@@ -158,7 +158,7 @@ spec fn days_traveled(link: Link, today: Day) -> Int {
 // A plan never says that a figure in hand is too far away, while its holder's deadline is ahead.
 pub proof fn a_deadline_ahead_is_possible(
   links: [Link],
-  chain: [Terms],
+  chain: [Schedule],
   needed_on: Day,
   today: Day,
   deadline: Deadline,

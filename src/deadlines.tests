@@ -1,6 +1,9 @@
 import ./custody { chain_at }
 import ./days { march }
-import ./terms { in_march }
+
+fn in_march(starts: Int, due: Int, travel_days: TravelDays) -> Schedule {
+  Schedule { starts_on: march(starts), due_on: march(due), travel_days }
+}
 
 fn deadline(leave_by: Int, back_by: Int) -> Deadline {
   Deadline { leave_by: march(leave_by), back_by: march(back_by) }

@@ -107,7 +107,7 @@ fn find_problems(
 // Says why this can't use a figure that's borrowed under these terms, and has this deadline.
 fn Performance.obstacle(self, loan: Terms, deadline: Deadline) -> Reason? {
   claim if result is none {
-    loan.conditions.permits(@kinds) and not deadline.spoils(@span, loan)
+    loan.conditions.permits(@kinds) and not deadline.spoils(@span, loan.schedule())
   }
 
   // Nothing else is refused, and a recall is only blamed if the loan itself would have allowed it.
@@ -118,7 +118,7 @@ fn Performance.obstacle(self, loan: Terms, deadline: Deadline) -> Reason? {
 
   // A borrower is told that it's recalled just when the lender's plan shows it as spoiled.
   claim if fits_loan and loan.starts_on <= @span.needed_on < @span.free_on {
-    (result == :recalled) == deadline.spoils(@span, loan)
+    (result == :recalled) == deadline.spoils(@span, loan.schedule())
   }
 
   if not loan.conditions.permits(@kinds) { return :forbidden }

@@ -11,6 +11,13 @@ pub data Terms is Json, Row {
   conditions: Conditions,
 }
 
+// All that a deadline depends on. It has no text, so a plan can afford one for every link.
+pub data Schedule is Row { starts_on: Day, due_on: Day, travel_days: TravelDays }
+
+pub fn Terms.schedule(self) -> Schedule {
+  Schedule { starts_on: @starts_on, due_on: @due_on, travel_days: @travel_days }
+}
+
 // The last day that the figures can leave the borrower, and still be back when they're due.
 pub fn Terms.leave_by(self) -> Day { @due_on.plus(-@travel_days) }
 
