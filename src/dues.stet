@@ -54,7 +54,8 @@ fn Need.due(self, path: [Step]) -> Due {
   // It's the deadline in that lender's plan, and leaves time for every journey up to them.
   claim path.find_where(step => step.id == @loan_id) is some(at)
     and result.recalled_by == path[at].lender_id
-    and result.deadline == deadlines.at_end_of(path[at..].map(step => step.terms.schedule()), @needed_on)
+    and result.deadline
+      == deadlines.at_end_of(path[at..].map(step => step.terms.schedule()), @needed_on)
     and result.deadline.leave_by.number + path[at..].sum(step => step.terms.travel_days)
       <= @needed_on.number
 

@@ -5,10 +5,10 @@ import json { Json }
 import sql { Row }
 import server/db { Tx }
 import server/row_ids
-import ./access { Caller, FigureId, LoanId, Loans, MemberId, SetId }
+import ./access { Caller, FigureId, LoanId, MemberId, SetId }
 import ./custody { Chain, Link, Side, Stage }
 import ./days { Day }
-import ./terms { Terms }
+import ./terms { Schedule, Terms }
 
 pub data Loan is Json, Row {
   id: LoanId,
@@ -64,25 +64,38 @@ pub fn open_figure_ids(edit tx: Tx, caller: Caller, id: LoanId) -> List<FigureId
     """)
 }
 
-// A loan, with those of the figures that were asked about that are still open in it.
-pub data LoanPart is Row { loan: Loan, figure_ids: List<FigureId> }
+data OpenFigures is Row { loan_id: LoanId, figure_ids: List<FigureId> }
 
-pub fn parts(
-  edit tx: Tx,
-  caller: Caller,
-  among: sql.Rows<Loans>,
-  figure_ids: [FigureId],
-) -> List<LoanPart> {
-  tx.all<LoanPart>("""
-    select loan.*, true as is_open, figure_ids
-    from {among} join (
-      select loan_id, array_agg(figure_id order by figure_id) as figure_ids
-      from {access.loan_figures(caller)} where figure_id = any({figure_ids}) and is_open
-      group by loan_id
-    ) part on loan_id = loan.id
-    order by starts_on, loan.id
+// For each loan, those of these figures that are still open in it.
+fn open_figures(caller: Caller, figure_ids: [FigureId]) -> sql.Rows<OpenFigures> {
+  """
+    select loan_id, array_agg(figure_id order by figure_id) as figure_ids
+    from {access.loan_figures(caller)} where figure_id = any({figure_ids}) and is_open
+    group by loan_id
+    """
+}
+
+// There can be thousands of these below one lender, so they leave out the loans' conditions.
+pub data LoanBelow is Row {
+  id: LoanId,
+  parent_id: LoanId?,
+  lender_id: MemberId,
+  borrower_id: MemberId,
+  schedule: Schedule,
+  figure_ids: List<FigureId>,
+}
+
+// The caller's loans of these figures, and all that come from those. Each comes after its parent.
+pub fn lent_below(edit tx: Tx, caller: Caller, figure_ids: [FigureId]) -> List<LoanBelow> {
+  tx.all<LoanBelow>("""
+    select id, parent_id, lender_id, borrower_id, starts_on, due_on, travel_days, figure_ids
+    from {access.loans_below(caller)} join {open_figures(caller, figure_ids)} part on loan_id = id
+    order by starts_on, id
     """)
 }
+
+// A loan, with those of the figures that were asked about that are still open in it.
+pub data LoanPart is Row { loan: Loan, figure_ids: List<FigureId> }
 
 // The loans that give the caller some of these figures on this day. No figure is in two of them.
 pub fn borrowed_on(
@@ -91,9 +104,12 @@ pub fn borrowed_on(
   day: Day,
   figure_ids: [FigureId],
 ) -> List<LoanPart> {
-  borrowed = access.loans(caller)
-    .where("borrower_id = {caller.id} and starts_on <= {day} and due_on >= {day}")
-  parts(edit tx, caller, borrowed.read_only(), figure_ids)
+  tx.all<LoanPart>("""
+    select loan.*, true as is_open, figure_ids
+    from {access.loans(caller)} join {open_figures(caller, figure_ids)} part on loan_id = id
+    where borrower_id = {caller.id} and starts_on <= {day} and due_on >= {day}
+    order by starts_on, id
+    """)
 }
 
 pub data LentFigure is Json, Row { id: FigureId, name: Text, stage: Stage }

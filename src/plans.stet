@@ -12,10 +12,10 @@ import ./custody { Chain }
 import ./days { Day, TravelDays }
 import ./deadlines { Deadline, Span }
 import ./inputs { FigureIds }
-import ./ledger { LoanPart }
+import ./ledger { LoanBelow }
 import ./performances
 import ./sets
-import ./terms { Terms }
+import ./terms { Schedule }
 
 pub fn add_routes(edit router: http.Router<MemberId>) {
   router.query("GET /performances/:id/plan", plan_performance)
@@ -83,11 +83,10 @@ fn make_plan(edit tx: Tx, caller: Caller, span: Span, figure_ids: [FigureId]) ->
   }
 
   var links = List<PlannedLink>(), affected_performances = List<Affected>()
-  var chains = Map<LoanId, List<Terms>>(), calendars = Map<MemberId, List<Booked>>()
+  var chains = Map<LoanId, List<Schedule>>(), calendars = Map<MemberId, List<Booked>>()
 
-  // These include loans that are only promised so far. Each comes after its parent.
-  for part in ledger.parts(edit tx, caller, access.loans_below(caller), figure_ids) {
-    loan = part.loan
+  // These include loans that are only promised so far.
+  for loan in ledger.lent_below(edit tx, caller, figure_ids) {
     chain = chain_to(loan, caller.id, chains)
     chains[loan.id] = chain
     if chain[0].starts_on >= span.free_on { continue }  // The figures only go out afterward.
@@ -97,16 +96,16 @@ fn make_plan(edit tx: Tx, caller: Caller, span: Span, figure_ids: [FigureId]) ->
       loan_id: loan.id,
       lender_id: loan.lender_id,
       borrower_id: loan.borrower_id,
-      figure_ids: part.figure_ids,
+      figure_ids: loan.figure_ids,
       deadline,
-      is_cut_short: deadline.back_by < loan.terms.due_on,
+      is_cut_short: deadline.back_by < loan.schedule.due_on,
     })
 
     if not calendars.has(loan.borrower_id) {
       calendars[loan.borrower_id] = calendar_of(edit tx, loan.borrower_id, figure_ids)
     }
 
-    affected_performances.append(spoiled(calendars[loan.borrower_id], part, deadline))
+    affected_performances.append(spoiled(calendars[loan.borrower_id], loan, deadline))
   }
 
   figures_away = find_away(edit tx, caller, figure_ids)
@@ -114,11 +113,15 @@ fn make_plan(edit tx: Tx, caller: Caller, span: Span, figure_ids: [FigureId]) ->
   Plan { span, is_possible, figures_away, links, affected_performances }
 }
 
-// The terms of each loan from the planner's own down to this one.
-fn chain_to(loan: ledger.Loan, planner: MemberId, known: Map<LoanId, List<Terms>>) -> List<Terms> {
-  if loan.lender_id == planner { return [loan.terms] }
+// The schedule of each loan from the planner's own down to this one.
+fn chain_to(
+  loan: LoanBelow,
+  planner: MemberId,
+  known: Map<LoanId, List<Schedule>>,
+) -> List<Schedule> {
+  if loan.lender_id == planner { return [loan.schedule] }
   parent_id = loan.parent_id else panic("a loan below the planner's has a parent")
-  known[parent_id] + [loan.terms]
+  known[parent_id] + [loan.schedule]
 }
 
 // A borrower's unfinished performances that have some of these figures, with just those figures.
@@ -133,11 +136,11 @@ fn calendar_of(edit tx: Tx, borrower_id: MemberId, figure_ids: [FigureId]) -> Li
     """)
 }
 
-fn spoiled(calendar: [Booked], part: LoanPart, deadline: Deadline) -> List<Affected> {
+fn spoiled(calendar: [Booked], loan: LoanBelow, deadline: Deadline) -> List<Affected> {
   // Every figure that a performance would lose is shown.
   claim every booked in calendar {
     every id in booked.figure_ids {
-      if part.figure_ids.has(id) and deadline.spoils(booked.span, part.loan.terms) {
+      if loan.figure_ids.has(id) and deadline.spoils(booked.span, loan.schedule) {
         any shown in result {
           shown.performance.value.id == booked.id and shown.performance.value.figure_ids.has(id)
         }
@@ -148,22 +151,19 @@ fn spoiled(calendar: [Booked], part: LoanPart, deadline: Deadline) -> List<Affec
   // No other performance is, and no other figure.
   claim every shown in result {
     seen = shown.performance.value
-    shown.loan_id == part.loan.id and seen.figure_ids.size > 0 and any booked in calendar {
+    shown.loan_id == loan.id and seen.figure_ids.size > 0 and any booked in calendar {
       booked.id == seen.id
-        and deadline.spoils(booked.span, part.loan.terms)
-        and every id in seen.figure_ids { booked.figure_ids.has(id) and part.figure_ids.has(id) }
+        and deadline.spoils(booked.span, loan.schedule)
+        and every id in seen.figure_ids { booked.figure_ids.has(id) and loan.figure_ids.has(id) }
     }
   }
 
-  lent = Set.of(part.figure_ids)
+  lent = Set.of(loan.figure_ids)
   calendar.filter_map(booked => {
-    if not deadline.spoils(booked.span, part.loan.terms) { return none }
+    if not deadline.spoils(booked.span, loan.schedule) { return none }
     figure_ids = booked.figure_ids.filter(id => lent.has(id))
     if figure_ids.is_empty() { return none }
-    some(Affected {
-      performance: Flat(Booked { ..copy booked, figure_ids }),
-      loan_id: part.loan.id,
-    })
+    some(Affected { performance: Flat(Booked { ..copy booked, figure_ids }), loan_id: loan.id })
   })
 }
 
