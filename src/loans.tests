@@ -1,6 +1,9 @@
+import random
 import tasks
 import server/scenarios { Reply }
-import ./scene { Offer, Person, Show, ids_in, join, promised_story, refusal, run_sql, with_server }
+import ./scene {
+  Chest, Offer, Person, Show, ids_in, join, promised_story, refusal, run_sql, with_server,
+}
 
 with scenarios
 
@@ -237,5 +240,88 @@ test "when a loan is extended and its new days are promised at once, only one of
     }))
 
     expect statuses == [200, 409] or statuses == [409, 201]
+  })
+}
+
+// Lends a full set twice, for different days, and returns those loans. The first has already had
+// 49,990 figures promised onward and canceled.
+fn nearly_crowded(owner: Person, borrower: Person, set: Chest) -> (Int, Int) {
+  offer = Offer { to: borrower.id, travel_days: 0, conditions: Conditions { onward_links: 20 } }
+  crowded = owner.lend(set, Offer { ..offer, due: 99 }).int_at("id")
+  later = owner.lend(set, Offer { ..offer, starts: 100, due: 199 }).int_at("id")
+
+  // Checking the rules on each of these would only take time.
+  run_sql("alter table loan_figure disable trigger user")
+  run_sql("""
+    with onward as (
+      insert into loan (set_id, parent_id, lender_ids, lender_id, borrower_id, starts_on, due_on,
+        travel_days, onward_links, may_perform, forbids, instructions)
+      select set_id, id, lender_ids || borrower_id, borrower_id, 1, starts_on, due_on,
+        travel_days, 0, may_perform, forbids, instructions
+      from loan, generate_series(1, 50) where id = {crowded}
+      returning id, lender_id, starts_on)
+    insert into loan_figure (loan_id, figure_id, lender_id, stage, since)
+    select onward.id, figure.id, lender_id, 'canceled', starts_on from onward, figure limit 49990
+    """)
+  run_sql("alter table loan_figure enable trigger user")
+  (crowded, later)
+}
+
+// A loan that can be lent on from. Its borrower is the member at `depth`.
+data Branch { loan: Int, depth: Int, day: Int?, figures: List<Int> }
+
+// An owner's receipt takes time for each of these, whoever promised it and even if it's canceled.
+test "however borrowers lend onward, at most 50,000 figures pile up below one loan" (seed: u64) {
+  set_time_limit(5m)
+  with_server(() => {
+    people = List.filled_by(14, _ => join("dalang"))
+    set = people[0].add_set(List.filled(1000, "Buta"))
+    (crowded, later) = nearly_crowded(people[0], people[1], set)
+    root = Branch { loan: crowded, depth: 1, day: none, figures: set.figures[..3] }
+
+    var rng = random.new(seed), piled_up = 49_990, from = copy root
+    for step in 1..=12 {
+      day = from.day else step
+      figures = from.figures.first_items(1 + rng.below(3))
+      offer = Offer {
+        to: people[from.depth + 1].id,
+        figures,
+        starts: day,
+        due: day,
+        travel_days: 0,
+      }
+
+      reply = people[from.depth].lend_onward(from.loan, offer)
+      if piled_up + figures.size > 50_000 {
+        expect refusal(reply) == "over_quota"
+        from = copy root
+        continue
+      }
+
+      piled_up += figures.size
+      from = Branch { loan: reply.int_at("id"), depth: from.depth + 1, day, figures }
+      if rng.below(3) == 0 {
+        if rng.below(2) == 0 { expect people[from.depth].cancel(from.loan).status() == 200 }
+        from = copy root
+      }
+    }
+
+    beside = Offer { to: people[2].id, figures: root.figures, starts: 100, due: 110 }
+    expect people[1].lend_onward(later, beside).status() == 201
+  })
+}
+
+test "when two onward loans ask for the last of that room at once, only one gets it" {
+  set_time_limit(5m)
+  with_server(() => {
+    (sari, joko, wati) = (join("sari"), join("joko"), join("wati"))
+    set = sari.add_set(List.filled(1000, "Buta"))
+    (crowded, _) = nearly_crowded(sari, joko, set)
+    offers = [set.figures[..10], set.figures[10..20]].map(figures => Offer { to: wati.id, figures })
+    statuses = simulate(only: [], () => {
+      tasks.map_index(2, i => joko.lend_onward(crowded, offers[i]).status())
+    })
+
+    expect statuses.sorted() == [201, 409]
   })
 }
