@@ -33,4 +33,4 @@
 - A recall follows its performance when that changes, and lapses when it's over or deleted. Until then, new loans, extensions, outward sendings and performances have to fit its deadlines. The earliest recall wins. Moving a performance that's over to a new date brings its recall back. Nobody is notified: borrowers look at `GET /deadlines`.
 - Ids are counted across all members, so a gap shows that someone has added something.
 - Staff manage accounts, and see no loans but their own.
-- Quotas: 1,000 sets for an owner; 1,000 figures in a set or a performance; 21 loans in a chain; 365 days for a journey; 50 instructions of 500 bytes; for a lender, 100 open loans of one set and 100,000 loans in all; 2,000 sendings for each side of a loan; and for a member, 500 upcoming performances with 50,000 figures between them.
+- Quotas: 1,000 sets for an owner; 1,000 figures in a set or a performance; 21 loans in a chain; 365 days for a journey; 50 instructions of 500 bytes; for a lender, 100 open loans of one set and 100,000 loans in all; below each of an owner's loans, 50,000 figures in all of its onward loans, counting closed ones; 2,000 sendings for each side of a loan; and for a member, 500 upcoming performances with 50,000 figures between them.

@@ -4,6 +4,7 @@ import format { Flat }
 import json { Json }
 import sql { Row }
 import server/db { Tx }
+import server/row
 import server/row_ids
 import ./access { Caller, FigureId, LoanId, MemberId, SetId }
 import ./custody { Chain, Link, Side, Stage }
@@ -54,6 +55,18 @@ pub fn path_to(edit tx: Tx, last: Loan) -> List<Step> {
       select loan.* from {access.all_loans()} join path on loan.id = path.parent_id)
     select * from path order by cardinality(lender_ids)
     """)
+}
+
+// Counts the figures in every onward loan, open or not, below the owner's loan that this is under.
+pub fn count_lent_onward(edit tx: Tx, under: Loan) -> Int {
+  owners_loan = path_to(edit tx, under)[0]
+  row.required(tx.one<Int>("""
+    with recursive onward as (
+      select id from {access.all_loans()} where parent_id = {owners_loan.id}
+      union all
+      select loan.id from {access.all_loans()} join onward on loan.parent_id = onward.id)
+    select count(*) from {access.all_loan_figures()} where loan_id = any(array(select id from onward))
+    """))
 }
 
 // The loan's figures that haven't been returned or canceled.
@@ -136,7 +149,7 @@ pub fn links_in(edit tx: Tx, caller: Caller, id: LoanId) -> Map<FigureId, Link> 
     from {access.loan_figures(caller)} join {access.loans(caller)} on loan.id = loan_id
     where loan_id = {id} order by figure_id
     """)
-  Map.of(rows, row => (row.figure_id, row.link))
+  Map.of(rows, found => (found.figure_id, found.link))
 }
 
 data OwnedFigure is Row { id: FigureId, owner_id: MemberId }
@@ -153,7 +166,7 @@ pub fn chains(edit tx: Tx, caller: Caller, figure_ids: [FigureId]) -> Map<Figure
     """)
 
   var links = Map.of(figure_ids, id => (id, List<Link>()))
-  for row in away { links[row.figure_id].push(row.link) }
+  for found in away { links[found.figure_id].push(found.link) }
 
   Map.of(figures, figure => {
     (figure.id, Chain.of(figure.owner_id, links[figure.id]) else panic("a stored chain is broken"))

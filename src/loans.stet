@@ -27,6 +27,9 @@ pub fn add_routes(edit router: http.Router<MemberId>) {
 const max_open_loans = 100  // For each lender, of each set.
 const max_loans = 100_000   // For each lender, in all.
 
+// Below each of an owner's loans. The receipt that closes it has to get through them all in time.
+const max_lent_onward = 50_000
+
 data Filter is http.Query { set_id: SetId? = none, is_open: Bool? = none }
 
 fn list_loans(caller: Caller, filter: Filter, paging: Paging) -> Page<Loan> {
@@ -55,16 +58,11 @@ fn NewLoan.terms(self, usual: Conditions) -> Terms {
 }
 
 // What a lender has to lend from. `lender_ids` runs from the owner to this lender.
-data Source {
-  set_id: SetId,
-  parent_id: LoanId?,
-  lender_ids: List<MemberId>,
-  figure_ids: List<FigureId>,
-}
+data Source { set_id: SetId, parent: Loan?, lender_ids: List<MemberId>, figure_ids: List<FigureId> }
 
 fn lend_own(caller: Caller, edit tx: Tx, id: SetId, new: NewLoan) -> Created<LoanView> {
   figure_ids = sets.own_figure_ids(edit tx, caller, id)
-  source = Source { set_id: id, parent_id: none, lender_ids: [caller.id], figure_ids }
+  source = Source { set_id: id, parent: none, lender_ids: [caller.id], figure_ids }
   lend(edit tx, caller, source, new, new.terms(Conditions {}))
 }
 
@@ -82,7 +80,7 @@ fn lend_onward(caller: Caller, edit tx: Tx, id: LoanId, new: NewLoan) -> Created
   )
   source = Source {
     set_id: parent.set_id,
-    parent_id: id,
+    parent,
     lender_ids: earlier_lenders + [caller.id],
     figure_ids: ledger.open_figure_ids(edit tx, caller, id),
   }
@@ -128,6 +126,7 @@ fn lend(
   check_length(agreed)
   check_unpromised(edit tx, caller, figure_ids, agreed, replacing: none)
   check_quotas(edit tx, caller, source.set_id)
+  if source.parent is some(parent) { check_room_below(edit tx, parent, figure_ids.size) }
 
   asked = agreed.conditions
   loan_id = row.required(tx.execute_one<LoanId>("""
@@ -137,7 +136,7 @@ fn lend(
       onward_links, may_perform,
       forbids, instructions)
     values (
-      {source.set_id}, {source.parent_id}, {source.lender_ids}::int8[],
+      {source.set_id}, {source.parent?.id}, {source.lender_ids}::int8[],
       {caller.id}, {new.borrower_id}, {agreed.starts_on}, {agreed.due_on}, {agreed.travel_days},
       {asked.onward_links}, {asked.may_perform},
       {asked.forbids}::text[], {asked.instructions}::text[])
@@ -276,6 +275,15 @@ fn check_quotas(edit tx: Tx, lender: Caller, set_id: SetId) {
   if counts.made >= max_loans or counts.open_of_set >= max_open_loans {
     fail error.conflict(
       "A lender may make {max_loans} loans, and have {max_open_loans} of one set open.",
+      code: "over_quota",
+    )
+  }
+}
+
+fn check_room_below(edit tx: Tx, parent: Loan, added: Size) {
+  if ledger.count_lent_onward(edit tx, parent) > max_lent_onward - added {
+    fail error.conflict(
+      "Figures may be lent onward {max_lent_onward} times under one of their owner's loans.",
       code: "over_quota",
     )
   }

@@ -7,6 +7,7 @@ FIGURES, LINKS, DAYS = 1000, 3, 100
 
 def crowd(ids, tokens, season):
     """Lends the set down every link for one day after another, until that's refused."""
+    made = 0
     for n in range(DAYS):
         loan = season
         for link in range(1, LINKS + 1):
@@ -15,7 +16,8 @@ def crowd(ids, tokens, season):
                 loan = call(tokens[link], "POST /loans/:id/onward-loans", loan, terms)["id"]
             except Refused as refusal:
                 assert "over_quota" in str(refusal), refusal
-                return
+                return made
+            made += 1
 
 
 def play():
@@ -28,7 +30,7 @@ def play():
     season = call(owner, "POST /sets/:id/loans", chest["id"], terms)["id"]
     call(tokens[1], "POST /loans/:id/handovers", season, receipt)
 
-    crowd(ids, tokens, season)
+    assert crowd(ids, tokens, season) * FIGURES == 50_000
 
     assert call(owner, "GET /sets/:id/plan", chest["id"], query=f"?date={day(5)}")["is_possible"]
     call(owner, "POST /loans/:id/handovers", season, receipt)
