@@ -26,6 +26,14 @@ pub fn run_sql(statement: Sql) {
   }
 }
 
+// How much of their replies the database keeps, for repeats of writes that had an idempotency key.
+pub fn bytes_kept() -> Int {
+  rows = test_db.rows("""
+    select coalesce(octet_length(response), 0) + coalesce(octet_length(body), 0) from acted_once
+    """)
+  rows.sum(row => row[0]?.to_int() else panic("it's a number"))
+}
+
 fn with_token(name: Str, token: Str) -> TestClient {
   as_user(name).with_header("authorization", "Bearer {token}")
 }

@@ -1,5 +1,5 @@
 import server/scenarios
-import ./scene { join, lent_story, refusal, run_sql, with_server }
+import ./scene { bytes_kept, join, lent_story, refusal, run_sql, with_server }
 
 with scenarios
 
@@ -56,5 +56,15 @@ test "an owner has at most 1,000 sets" {
     )
     expect sari.post("/sets", `{"name":"Last"}`).status() == 201
     expect refusal(sari.post("/sets", `{"name":"One more"}`)) == "over_quota"
+  })
+}
+
+test "adding no figures under an idempotency key doesn't store the set again" {
+  with_server(() => {
+    sari = join("sari")
+    set = sari.add_set(List.filled(1000, "Buta Cakil"))
+    client = sari.client.with_header("idempotency-key", "nothing new")
+    expect client.post("/sets/{set.id}/figures", `{"figures":[]}`).int_at("figures.size") == 1000
+    expect 0 < bytes_kept() < 1000
   })
 }
