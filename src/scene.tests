@@ -79,7 +79,7 @@ pub data Offer {
   conditions: Conditions? = none,
 }
 
-fn Offer.body(self) -> Text {
+pub fn Offer.body(self) -> Text {
   json.object()
     .put("borrower_id", @to)
     .put("figure_ids", @figures)
