@@ -12,13 +12,14 @@ import ./days { Day }
 import ./deadlines
 import ./dues
 import ./inputs { FigureIds, Paging }
-import ./ledger { Loan, LoanView }
+import ./ledger { Loan }
 import ./moves { Move, Tracked }
+import ./repeats { Saved, saved }
 
 pub fn add_routes(edit router: http.Router<MemberId>) {
   router.query("GET /loans/:id/handovers", list_handovers)
   router.change("POST /loans/:id/handovers", record_handover)
-  router.change("POST /loans/:id/cancel", cancel)
+  router.change_then("POST /loans/:id/cancel", cancel, ledger.view_changed)
 }
 
 const max_sendings = 2000  // For each side of a loan. Receipts have no quota, so a loan can close.
@@ -135,12 +136,12 @@ fn check_quota(edit tx: Tx, caller: Caller, id: LoanId, side: Side) {
 data Cancellation is Json { figure_ids: FigureIds? = none }
 
 // Either side may call off the figures that haven't left the lender.
-fn cancel(caller: Caller, edit tx: Tx, id: LoanId, wanted: Cancellation) -> LoanView {
+fn cancel(caller: Caller, edit tx: Tx, id: LoanId, wanted: Cancellation) -> Saved<LoanId> {
   _ = ledger.find(edit tx, caller, id).side_of(caller)
   links = ledger.links_in(edit tx, caller, id)
   promised = links.keys().filter(figure_id => links[figure_id].stage == :promised)
   cancel_promises(edit tx, caller, id, inputs.choose(wanted.figure_ids, promised))
-  ledger.view(caller, edit tx, id)
+  saved(id)
 }
 
 // Cancels these figures wherever they're only promised, in this loan and in all that come from it.

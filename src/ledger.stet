@@ -5,7 +5,6 @@ import json { Json }
 import sql { Row }
 import server/db { Tx }
 import server/row
-import server/row_ids
 import ./access { Caller, FigureId, LoanId, MemberId, SetId }
 import ./custody { Chain, Link, Side, Stage }
 import ./days { Day }
@@ -20,8 +19,6 @@ pub data Loan is Json, Row {
   is_open: Bool,
   terms: Terms,
 }
-
-pub Loan is row_ids.Searchable { skip terms }  // Their text is in the loan's own row.
 
 // Lenders further up the chain can see a loan, but only its two sides can act on it.
 pub fn Loan.side_of(self, caller: Caller) -> Side {
@@ -136,6 +133,10 @@ pub fn view(caller: Caller, edit tx: Tx, id: LoanId) -> LoanView {
     where loan_id = {id} order by figure.id
     """)
   LoanView { loan: Flat(loan), figures }
+}
+
+pub fn view_changed(caller: Caller, edit tx: Tx, id: LoanId) -> LoanView? {
+  view(caller, edit tx, id)
 }
 
 data FigureLink is Row { figure_id: FigureId, link: Link }

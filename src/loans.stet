@@ -13,15 +13,16 @@ import ./days { Day, TravelDays }
 import ./dues
 import ./inputs { FigureIds, Paging }
 import ./ledger { Loan, LoanView }
+import ./repeats { Saved, saved }
 import ./sets
 import ./terms { Terms }
 
 pub fn add_routes(edit router: http.Router<MemberId>) {
   router.read("GET /loans", list_loans)
   router.query("GET /loans/:id", ledger.view)
-  router.change("POST /sets/:id/loans", lend_own)
-  router.change("POST /loans/:id/onward-loans", lend_onward)
-  router.change("PATCH /loans/:id", reschedule)
+  router.change_then("POST /sets/:id/loans", lend_own, show_created)
+  router.change_then("POST /loans/:id/onward-loans", lend_onward, show_created)
+  router.change_then("PATCH /loans/:id", reschedule, ledger.view_changed)
 }
 
 const max_open_loans = 100  // For each lender, of each set.
@@ -60,13 +61,13 @@ fn NewLoan.terms(self, usual: Conditions) -> Terms {
 // What a lender has to lend from. `lender_ids` runs from the owner to this lender.
 data Source { set_id: SetId, parent: Loan?, lender_ids: List<MemberId>, figure_ids: List<FigureId> }
 
-fn lend_own(caller: Caller, edit tx: Tx, id: SetId, new: NewLoan) -> Created<LoanView> {
+fn lend_own(caller: Caller, edit tx: Tx, id: SetId, new: NewLoan) -> Saved<LoanId> {
   figure_ids = sets.own_figure_ids(edit tx, caller, id)
   source = Source { set_id: id, parent: none, lender_ids: [caller.id], figure_ids }
   lend(edit tx, caller, source, new, new.terms(Conditions {}))
 }
 
-fn lend_onward(caller: Caller, edit tx: Tx, id: LoanId, new: NewLoan) -> Created<LoanView> {
+fn lend_onward(caller: Caller, edit tx: Tx, id: LoanId, new: NewLoan) -> Saved<LoanId> {
   parent = ledger.find(edit tx, caller, id)
   if parent.borrower_id != caller.id { fail error.forbidden("Only the borrower can lend onward.") }
 
@@ -110,13 +111,7 @@ fn check_fit(onward: Terms, earlier: Terms) {
 
 data Promise is Row { loan_id: LoanId, figure_id: FigureId, lender_id: MemberId, since: Day }
 
-fn lend(
-  edit tx: Tx,
-  caller: Caller,
-  source: Source,
-  new: NewLoan,
-  agreed: Terms,
-) -> Created<LoanView> {
+fn lend(edit tx: Tx, caller: Caller, source: Source, new: NewLoan, agreed: Terms) -> Saved<LoanId> {
   borrower = tx.find<Member>(access.members(), new.borrower_id)
   if source.lender_ids.has(error.check_field("borrower_id", borrower, "isn't an account").id) {
     fail error.conflict("That borrower is already in the chain.", code: "already_in_chain")
@@ -148,9 +143,12 @@ fn lend(
     figure_ids.map(figure_id => Promise { loan_id, figure_id, lender_id: caller.id, since })
   _ = tx.insert_all(access.writable_loan_figures(caller), promises)
 
-  view = ledger.view(caller, edit tx, loan_id)
-  check_recalls(edit tx, view.loan.value, figure_ids)
-  Created(view)
+  check_recalls(edit tx, ledger.find(edit tx, caller, loan_id), figure_ids)
+  saved(loan_id)
+}
+
+fn show_created(caller: Caller, edit tx: Tx, id: LoanId) -> Created<LoanView>? {
+  Created(ledger.view(caller, edit tx, id))
 }
 
 data NewDates is Json {
@@ -159,7 +157,7 @@ data NewDates is Json {
   travel_days: TravelDays? = none,
 }
 
-fn reschedule(caller: Caller, edit tx: Tx, id: LoanId, new: NewDates) -> LoanView {
+fn reschedule(caller: Caller, edit tx: Tx, id: LoanId, new: NewDates) -> Saved<LoanId> {
   loan = ledger.find(edit tx, caller, id)
   before = loan.terms
   after = Terms {
@@ -182,16 +180,15 @@ fn reschedule(caller: Caller, edit tx: Tx, id: LoanId, new: NewDates) -> LoanVie
     set starts_on = {after.starts_on}, due_on = {after.due_on}, travel_days = {after.travel_days}
     where id = {id}
     """)
-  view = ledger.view(caller, edit tx, id)
 
   // Only the lender can have added days.
   if after.has_days_outside(before) {
     figure_ids = ledger.open_figure_ids(edit tx, caller, id)
     check_unpromised(edit tx, caller, figure_ids, after, replacing: id)
-    check_recalls(edit tx, view.loan.value, figure_ids)
+    check_recalls(edit tx, Loan { ..copy loan, terms: after }, figure_ids)
   }
 
-  view
+  saved(id)
 }
 
 // A borrower can't give themselves more time, and a lender only takes time away by a recall.

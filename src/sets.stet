@@ -10,12 +10,13 @@ import ./access { Caller, FigureId, MemberId, SetId }
 import ./custody { Link }
 import ./inputs { Name, Paging, max_figures }
 import ./ledger
+import ./repeats { Saved, saved }
 
 pub fn add_routes(edit router: http.Router<MemberId>) {
   router.read("GET /sets", list_sets)
-  router.change("POST /sets", add_set)
+  router.change_then("POST /sets", add_set, show_created)
   router.query("GET /sets/:id", show_set)
-  router.change("POST /sets/:id/figures", add_figures)
+  router.change_then("POST /sets/:id/figures", add_figures, show_created)
   router.query("GET /figures/:id", show_figure)
 }
 
@@ -48,6 +49,10 @@ fn show_set(caller: Caller, edit tx: Tx, id: SetId) -> SetView {
   SetView { id, name: set.name, figures: held }
 }
 
+fn show_created(caller: Caller, edit tx: Tx, id: SetId) -> Created<SetView>? {
+  Created(show_set(caller, edit tx, id))
+}
+
 data FigureView is Json {
   id: FigureId,
   name: Text,
@@ -76,7 +81,7 @@ fn show_figure(caller: Caller, edit tx: Tx, id: FigureId) -> FigureView {
 
 data NewSet is Json { name: Name, figures: List<Name> = [] }
 
-fn add_set(caller: Caller, edit tx: Tx, new: NewSet) -> Created<SetView> {
+fn add_set(caller: Caller, edit tx: Tx, new: NewSet) -> Saved<SetId> {
   sets = access.own_sets(caller)
   if row.required(tx.one<Int>("select count(*) from {sets}")) >= max_sets {
     fail error.conflict("An owner may have {max_sets} sets.", code: "over_quota")
@@ -94,12 +99,12 @@ data NewFigures is Json { figures: List<Name> }
 data FigureRow is Row { set_id: SetId, owner_id: MemberId, name: Text }
 
 // Names may repeat, since a set often has several figures of one character.
-fn add_figures(caller: Caller, edit tx: Tx, id: SetId, new: NewFigures) -> Created<SetView> {
-  if show_set(caller, edit tx, id).figures.size + new.figures.size > max_figures {
+fn add_figures(caller: Caller, edit tx: Tx, id: SetId, new: NewFigures) -> Saved<SetId> {
+  if own_figure_ids(edit tx, caller, id).size + new.figures.size > max_figures {
     fail error.conflict("A set may have {max_figures} figures.", code: "over_quota")
   }
 
   rows = new.figures.map(name => FigureRow { set_id: id, owner_id: caller.id, name })
   _ = tx.insert_all(access.own_figures(caller), rows)
-  Created(show_set(caller, edit tx, id))
+  saved(id)
 }
