@@ -70,7 +70,7 @@ Lists take `limit` and `after`. A request that breaks a rule gets 409, with a `c
 **Proved,** of the functions that make these decisions:
 - A handover leaves a figure's chain unbroken. Only the holder can send a figure, only the receiver's own record makes them its holder, and a loan only leaves the chain by its lender's receipt. A chain accepts every handover that's a next step for the figure, and the stage and day that are passed on to be saved give just the new chain.
 - An onward loan's terms pass exactly when they start no earlier, leave time for the return journey and loosen nothing. If each link passes, then every link leaves time to reach the owner, and no borrower gains a right or loses an instruction. Inherited conditions are the same, with one link fewer.
-- A change to a loan is refused if it takes days away, or if it's the borrower's and does anything but add travel days. That check refuses nothing else.
+- A change to a loan is refused if it starts the loan later or makes it due sooner, or if it's the borrower's and does anything but add travel days. That check refuses nothing else.
 - A chain's deadlines bring a figure home in time, and no others that work would let anyone keep it longer.
 - Each figure's binding deadline is the earliest of its loan's own and those of the recalls that were found. The check on a loan's due date refuses just those that would miss it. An outward sending is refused just when the figure's `earliest_return` would then miss it.
 - A performance may use a borrowed figure exactly when the loan's conditions allow it and it's over by the day that the figure has to leave. Finding the loan that covers its first day is only tested.
@@ -84,7 +84,8 @@ The proofs stop at the SQL: they don't say which rows a statement finds or chang
 **Checked by the database at each commit:** no chain forks, has a gap or starts with anyone but the owner; onward loans end in time and are as strict; no new or extended loan promises a figure twice for one day; a loan never loses days or changes its conditions; a figure that's away stays in its loan until it's returned; and the days that a performance needs its figures match its date. A loan is open while any of its figures is.
 
 **Only tested:** all of the SQL, and the code that calls the proved functions and uses their answers; so which loans a plan covers, when a recall lapses, and what's saved; quotas; who may see what; and races, crashes and retries.
-- src/main.tests compares the service with a plain model as days pass, loans change and recalls come and go. It compares what's accepted, chains, deadlines, problems and plans.
+- src/main.tests compares the service with a plain model as days pass, loans change and recalls come and go. It compares what's accepted, chains, deadlines, problems and plans. It also repeats every write that takes a key, and measures what's kept for that.
 - src/access.tests tries every route as a stranger.
 - src/privacy.tests plays scenes with and without what's hidden from someone on the same chain, and compares every reply and refusal that they get. It doesn't compare how long those take, or the gaps in ids.
 - test/largest.py runs 1,000 figures down a chain of 21 loans.
+- test/crowded.py brings a set home after its borrowers have promised it onward as often as they may.

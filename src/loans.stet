@@ -191,7 +191,7 @@ fn reschedule(caller: Caller, edit tx: Tx, id: LoanId, new: NewDates) -> Saved<L
   saved(id)
 }
 
-// A borrower can't give themselves more time, and a lender only takes time away by a recall.
+// A borrower can't give themselves more time, and a lender only ends a loan early by a recall.
 fn check_may_change(side: Side, before: Terms, after: Terms) {
   claim succeeds == match side {
     :lender => after.starts_on <= before.starts_on and after.due_on >= before.due_on
