@@ -1,17 +1,8 @@
 # Notes
 
 ## Open questions
-- **Whose word moves a figure?** The spec has borrowers record handovers. Here both sides of a loan may, but the holder only changes when the receiver records it. Otherwise a borrower could close a loan just by saying that the figures are back.
-- **May a figure skip links on its way home?** Here it may not. If a student carries one straight to the owner, each lender on the chain still records its receipt, in turn. So a lender who stops answering holds up the record, until staff issue a token for that account.
-- **Does a recalled figure go back to its borrower afterward?** Here a return is final, and lending the figure again takes a new loan. So a plan counts a borrower's later performances under that loan as affected too.
-- **How much should a borrower know of the loans above theirs?** Here they can't see those loans' days, conditions, other figures or notes. But anyone on a figure's chain sees each link's parties, travel days, stage and the day that it reached that stage. A deadline names whoever recalled the figure, and a refused onward loan can show that its borrower is a lender above.
-- **Should a borrower have to agree to a loan?** Here any member can lend to any other. Once the lender records a sending, the borrower can't cancel it, and it stays in their `GET /deadlines` until the lender receives it back.
-- **Should a promise expire?** Here one that's never collected stays open until it's canceled. Even a year after it was due, its borrower can record a receipt and become the holder, which holds up the next borrower until the lender records a return.
-- **Does a loan have to allow for the outward journey?** The spec only names the return. Here a sending and `earliest_return` allow `travel_days` for it, but a loan's length and a borrower's first performance don't, since figures may change hands in person. So a loan that's shorter than both journeys is accepted, and can be received but never sent.
 - **Should a plan allow for a borrower who's away at a venue?** Here `earliest_return` supposes that they have the figure at home. So a plan can be possible for tomorrow while the figure is booked five days' travel from them tonight. That performance is listed as affected.
-- **Should a lender see a borrower's whole calendar?** Here a plan for today lists every upcoming performance that uses the lender's figures, with its title. It could show only dates until there's a recall.
 - **Should a recall come back when a finished performance is given a new date?** Here it does, and binds borrowers at once. It could have to be made again.
-- **May a member book one figure for two performances at once?** Here they may, and neither shows a problem.
 
 ## Rules that must always hold
 1. Each of my figures has exactly one holder, and an unbroken chain of loans leads from me to them.
@@ -28,17 +19,26 @@
 - A play runs through the night, so its figures can leave the venue the next day at the earliest.
 - A lender may promise a figure to several borrowers, even while it's away, but no two of those loans may share a day.
 - Nobody borrows a figure from someone below them on its chain.
+- Any member can lend to any other, without their agreement. Once the lender records a sending, the borrower can't cancel it, and it stays in their `GET /deadlines` until the lender receives it back.
+- A promise that's never collected stays open until it's canceled. A receipt says where a figure really is, so even a year after the loan was due, its borrower can record one and become the holder. That holds up the next borrower until the lender records a return.
+- Figures may change hands in person, so a loan's length and a borrower's first performance needn't allow for the outward journey. A sending and `earliest_return` do, so a loan that's shorter than both journeys can be received but never sent.
 - An onward loan has to repeat earlier instructions word for word. The service doesn't judge what an added one means. Conditions never change once a loan is made.
 - A figure in a loan is `promised`, `outbound`, `borrowed`, `homebound`, and then `returned`, or else `canceled`. Recording a sending is optional, and a sender can receive back a figure that wasn't delivered. For a lender, that counts as its return.
+- Both sides of a loan may record handovers, but the holder only changes when the receiver records one.
+- A figure can't skip links on its way home. If a student carries one straight to the owner, each lender on the chain still records its receipt, in turn. So a lender who stops answering holds up the record, until staff issue a token for that account.
+- A return is final, even after a recall, and lending the figure again takes a new loan. So a plan counts a borrower's later performances under that loan as affected too.
 - A handover is recorded for all of its figures or for none, and never before the loan starts. Figures can only be sent out while there's time to get there and back, at `travel_days` each way, but a receipt is never too late. Once the loan has started, a refused receipt tells its borrower that the lender doesn't have the figure in hand.
 - Returning or canceling a figure cancels it in the onward loans that were only promised it.
 - A lender may add days at either end of a loan and correct its travel days, but can only bring its due date forward by a recall. More travel days do make the figures leave sooner, which can rule out a borrower's performance. A borrower may only add travel days.
 - A performance's `kinds` are the performer's own word, and it has none unless they're given.
 - A performance may only name figures that the performer owns, or has under a loan whose days, conditions and recalls allow it. It may name figures that they've lent out, and its plan says how to get those back.
+- A member may book one figure for two performances at once, as matinees and tours do, and neither shows a problem.
 - A borrower who has lent onward can plan and recall as an owner does, for the links below them.
 - A plan covers promised loans too, unless they start after the performance. It shows a lender only the borrowers' performances that it would spoil, and only that lender's figures in them. That includes one which the loan's own deadline already rules out.
+- A plan for today shows a lender every upcoming performance under the loans that it covers, with its title.
 - `earliest_return` supposes that everyone sends the figure on at once. `is_possible` only looks at figures that the planner has lent out, so a borrower has to look at the performance's `problems` for those that they've lost.
 - A recall follows its performance when that changes, and lapses when it's over or deleted. Until then, new loans, extensions, outward sendings and performances have to fit its deadlines. The earliest recall wins. Nobody is notified: borrowers look at `GET /deadlines`.
+- A borrower can't see the days, conditions, other figures or notes of the loans above theirs. But anyone on a figure's chain sees each link's parties, travel days, stage and the day that it reached that stage. A deadline names whoever recalled the figure, and a refused onward loan can show that its borrower is a lender above.
 - Ids are counted across all members, so a gap shows that someone has added something.
 - Staff manage accounts, and their own tokens show no loans but their own. They can act as any member by replacing that member's token. A token that's issued for the admin's account works beside ADMIN_TOKEN, and outlasts a change to it.
 - The borrowers below an owner's loan share its quota of onward figures, so one can use it up for the others, and a refusal shows that it's full. A new loan from the owner starts afresh.
