@@ -3,7 +3,8 @@ import server/scenarios { Reply, day, move_clock }
 import ./conditions { Conditions, Instruction }
 import ./days { march }
 import ./scene {
-  Offer, Show, ids_in, join, lent_story, promised_story, refusal, run_sql, with_server,
+  Offer, Pair, Show, ids_in, join, lent_pair, lent_story, promised_story, refusal, run_sql,
+  with_server,
 }
 
 with scenarios
@@ -15,6 +16,10 @@ fn deadlines_in(reply: Reply) -> List<(Int, Int, Int)> {
     Deadline { leave_by, back_by } = link.deadline
     (link.loan_id.value, leave_by.number - eve, back_by.number - eve)
   })
+}
+
+fn is_all_clear(plan: Reply) -> Bool {
+  plan.json_at("is_possible") == "true" and plan.json_at("problems") == "[]"
 }
 
 test "a plan has a deadline for every link, and the performances that those would spoil" {
@@ -80,6 +85,24 @@ test "a borrower's plan covers only the links below them" {
     expect plan.int_at("figures_away.size") == 1
     expect plan.json_at("figures_away.0.loan_ids") == "[{story.loans[2]}]"
     expect plan.text_at("figures_away.0.earliest_return") == "2027-03-02"
+  })
+}
+
+test "a borrower's plan isn't possible while its figure is recalled" {
+  with_server(() => {
+    Pair { company, puppeteer, set, arjuna, .. } = lent_pair(starts: 1, due: 61, travel_days: 2)
+    wedding = puppeteer.perform(Show { date: 31, figures: [arjuna] }).int_at("id")
+    festival = company.perform(Show { date: 21, figures: [arjuna] }).int_at("id")
+    expect company.client.put("/performances/{festival}/recall", "").status() == 204
+
+    lost = puppeteer.get("/performances/{wedding}/plan")
+    expect lost.json_at("is_possible") == "false"
+    expect lost.json_at("problems") == "[\{\"figure_id\":{arjuna},\"reason\":\"recalled\"}]"
+    expect is_all_clear(company.get("/performances/{festival}/plan"))
+    expect is_all_clear(company.get("/sets/{set.id}/plan?date={march(21)}"))
+
+    expect company.client.delete("/performances/{festival}/recall").status() == 204
+    expect is_all_clear(puppeteer.get("/performances/{wedding}/plan"))
   })
 }
 

@@ -191,3 +191,21 @@ pub fn lent_story() -> Story {
   expect story.friend.receive(story.loans[2], [story.arjuna]).status() == 201
   story
 }
+
+// A shorter story, in which a company lends just two figures to a puppeteer.
+pub data Pair { company: Person, puppeteer: Person, set: Chest, arjuna: Int, semar: Int, loan: Int }
+
+pub fn promised_pair(starts: Int, due: Int, travel_days: Int) -> Pair {
+  (company, puppeteer) = (join("company"), join("puppeteer"))
+  set = company.add_set(["Arjuna", "Semar"])
+  asked = Conditions { onward_links: 1 }
+  offer = Offer { to: puppeteer.id, starts, due, travel_days, conditions: asked }
+  loan = company.lend(set, offer).int_at("id")
+  Pair { company, puppeteer, set, arjuna: set.figures[0], semar: set.figures[1], loan }
+}
+
+pub fn lent_pair(starts: Int, due: Int, travel_days: Int) -> Pair {
+  pair = promised_pair(starts, due, travel_days)
+  expect pair.puppeteer.receive(pair.loan, pair.set.figures).status() == 201
+  pair
+}
