@@ -267,22 +267,28 @@ fn Trial.compare_deadlines(self, member: Int) {
   expect listed.sorted_by(owing => (owing.loan_id, owing.figure_id)) == expected
 }
 
+fn problems_in(reply: json.Node) -> List<(Int, Text)> {
+  reply.at("problems")
+    .items()
+    .map(problem => (problem.at("figure_id").int(), problem.at("reason").text()))
+}
+
+fn Trial.problems_of(self, show: ModelShow) -> List<(Int, Text)> {
+  show.figures.filter_map(figure => (@set.figures[figure], try @model.problem(show, figure)))
+}
+
 fn Trial.compare_performance(self, show_at: Int) {
   show = @model.shows[show_at]
   (person, path) = (@people[show.member], "/performances/{@show_ids[show_at]}")
   shown = json.parse(person.get(path).body)
-  problems = shown.at("problems")
-    .items()
-    .map(problem => (problem.at("figure_id").int(), problem.at("reason").text()))
   expect shown.at("is_recalling").bool() == show.is_recalling
   plan = person.get("{path}/plan")
   if show.date < @model.today {
-    expect problems.is_empty() and refusal(plan) == "date_passed"
+    expect problems_in(shown.root()).is_empty() and refusal(plan) == "date_passed"
     return
   }
 
-  expect problems
-    == show.figures.filter_map(figure => (@set.figures[figure], try @model.problem(show, figure)))
+  expect problems_in(shown.root()) == @problems_of(show)
   @compare_plan(plan, show)
   @compare_returns(plan, show)
 }
@@ -291,7 +297,11 @@ fn Trial.compare_returns(self, reply: Reply, need: ModelShow) {
   plan = json.parse(reply.body)
   soonest = need.figures.filter_map(figure => @model.soonest_back(need.member, figure))
   expect plan.at("figures_away").items().map(away => day_of(away.at("earliest_return"))) == soonest
-  expect plan.at("is_possible").bool() == soonest.all(back => back <= need.date - need.travel_days)
+
+  problems = @problems_of(need)
+  is_in_time = soonest.all(back => back <= need.date - need.travel_days)
+  expect plan.at("is_possible").bool() == (is_in_time and problems.is_empty())
+  expect problems_in(plan.root()) == problems
 }
 
 fn figure_ids_in(item: json.Node) -> List<Int> { item.at("figure_ids").items().map(id => id.int()) }

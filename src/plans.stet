@@ -58,6 +58,13 @@ data Booked is Json, Row {
 data Affected is Json { performance: Flat<Booked>, loan_id: LoanId }
 
 fn plan_performance(caller: Caller, edit tx: Tx, id: PerformanceId) -> Plan {
+  // Nobody is told to go ahead with a performance that has a problem.
+  claim if succeeds and result.is_possible {
+    any performances.show_performance(_, _, asked) returned view {
+      asked == id and view.problems.is_empty()
+    }
+  }
+
   performance = performances.find(edit tx, caller, id)
   performances.check_upcoming(performance.date)
   make_plan(edit tx, caller, performance.span, performances.figure_ids_of(edit tx, caller, id))
