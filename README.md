@@ -63,6 +63,8 @@ The plan has Arjuna leave the student by June 15 and the puppeteer by June 17, a
 
 A loan's `due_on` is the day that the figures are back with its lender, and `travel_days` is that journey's length. Its `conditions` are `onward_links` (how many more loans may follow in a chain, 0 by default), `may_perform`, the kinds of performance that it `forbids` (`outdoors`, `paid`, `filmed`, `abroad` or `ritual`), and `instructions` in the lender's own words.
 
+A plan has the same `problems` as its performance, and a set's plan has none. It `is_possible` if there are no problems, and every figure that you've lent out can be back in time. A borrower isn't told that a figure is late back from someone else, so their plan can be possible while their lender is still waiting for it.
+
 Lists take `limit` and `after`. A request that breaks a rule gets 409, with a `code`. A write that's repeated with the same `Idempotency-Key` header is only done once, and the repeat shows a set or a loan as it is now. NOTES.md has the finer rules and the quotas.
 
 ## What's proved, checked and tested
@@ -75,7 +77,7 @@ Lists take `limit` and `after`. A request that breaks a rule gets 409, with a `c
 - Each figure's binding deadline is the earliest of its loan's own and those of the recalls that were found. The check on a loan's due date refuses just those that would miss it. An outward sending is refused just when the figure's `earliest_return` would then miss it.
 - A performance may use a borrowed figure exactly when the loan's conditions allow it and it's over by the day that the figure has to leave. Finding the loan that covers its first day is only tested.
 - A deadline counts as spoiling a performance exactly when, on some night of the loan, that would have figures which should have left. One in the loan that's spared leaves time for the whole journey to the owner's venue. Of the performances that were found, each link of a plan lists just the spoiled ones, with just the figures that they'd lose.
-- `earliest_return` counts each journey that's left on the way to the planner, and a plan `is_possible` unless that's too late for a figure that it lists as away.
+- `earliest_return` counts each journey that's left on the way to the planner, and a plan `is_possible` unless that's too late for a figure that it lists as away, or it has a problem. A performance's plan has just the problems that the performance shows.
 
 **Proved for every route:** only a loan's lender records that a figure has set out or is back, and only its borrower that they have it or have sent it home. This trusts the sign-in and the loan that was read. The compiler checks that stages are otherwise only written by the code that lends and the code that cancels.
 

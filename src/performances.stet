@@ -42,7 +42,7 @@ pub fn find(edit tx: Tx, caller: Caller, id: PerformanceId) -> Performance {
   error.found(tx.find<Performance>(access.own_performances(caller), id))
 }
 
-pub fn figure_ids_of(edit tx: Tx, caller: Caller, id: PerformanceId) -> List<FigureId> {
+fn figure_ids_of(edit tx: Tx, caller: Caller, id: PerformanceId) -> List<FigureId> {
   tx.all<FigureId>("""
     select figure_id from {access.own_performance_figures(caller)}
     where performance_id = {id} order by figure_id
@@ -57,22 +57,22 @@ fn list_performances(caller: Caller, filter: Filter, paging: Paging) -> Page<Per
   db.page<Performance>(rows, "date, id", paging.page())
 }
 
-table Reason         | text: Literal {
+pub table Reason         | text: Literal {
   not_borrowed       | "isn't yours or lent to you for that day"
   forbidden          | "is lent on conditions that rule this out"
   loan_ends_too_soon | "has to start its return journey before then"
   recalled           | "has been recalled before then"
 }
 
-data Problem is Json { figure_id: FigureId, reason: Reason }
+pub data Problem is Json { figure_id: FigureId, reason: Reason }
 
-data PerformanceView is Json {
+pub data PerformanceView is Json {
   performance: Flat<Performance>,
   figure_ids: List<FigureId>,
   problems: List<Problem>,  // There are none when it's saved, but its loans may change afterward.
 }
 
-fn show_performance(caller: Caller, edit tx: Tx, id: PerformanceId) -> PerformanceView {
+pub fn show_performance(caller: Caller, edit tx: Tx, id: PerformanceId) -> PerformanceView {
   performance = find(edit tx, caller, id)
   figure_ids = figure_ids_of(edit tx, caller, id)
   var problems = List<Problem>()

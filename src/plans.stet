@@ -13,7 +13,7 @@ import ./days { Day, TravelDays }
 import ./deadlines { Deadline, Span }
 import ./inputs { FigureIds }
 import ./ledger { LoanBelow }
-import ./performances
+import ./performances { Problem }
 import ./sets
 import ./terms { Schedule }
 
@@ -24,7 +24,8 @@ pub fn add_routes(edit router: http.Router<MemberId>) {
 
 data Plan is Json {
   span: Span,
-  is_possible: Bool,  // False if a figure can't be back in time, however everyone hurries.
+  is_possible: Bool,  // False if there's a problem, or a figure can't be back in time.
+  problems: List<Problem>,
   figures_away: List<FigureAway>,
   links: List<PlannedLink>,
   affected_performances: List<Affected>,
@@ -59,15 +60,18 @@ data Affected is Json { performance: Flat<Booked>, loan_id: LoanId }
 
 fn plan_performance(caller: Caller, edit tx: Tx, id: PerformanceId) -> Plan {
   // Nobody is told to go ahead with a performance that has a problem.
-  claim if succeeds and result.is_possible {
+  claim if succeeds {
     any performances.show_performance(_, _, asked) returned view {
-      asked == id and view.problems.is_empty()
+      asked == id
+        and result.problems == view.problems
+        and (view.problems.is_empty() or not result.is_possible)
     }
   }
 
-  performance = performances.find(edit tx, caller, id)
+  view = performances.show_performance(caller, edit tx, id)
+  performance = view.performance.value
   performances.check_upcoming(performance.date)
-  make_plan(edit tx, caller, performance.span, performances.figure_ids_of(edit tx, caller, id))
+  make_plan(edit tx, caller, performance.span, view.figure_ids, view.problems)
 }
 
 // A date to try. Without any `figure_id`, it's for the whole set.
@@ -81,12 +85,19 @@ fn plan_set(caller: Caller, edit tx: Tx, id: SetId, idea: Idea) -> Plan {
   }
 
   performances.check_upcoming(idea.date)
-  make_plan(edit tx, caller, Span.around(idea.date, idea.travel_days), figure_ids)
+  make_plan(edit tx, caller, Span.around(idea.date, idea.travel_days), figure_ids, problems: [])
 }
 
-fn make_plan(edit tx: Tx, caller: Caller, span: Span, figure_ids: [FigureId]) -> Plan {
+fn make_plan(
+  edit tx: Tx,
+  caller: Caller,
+  span: Span,
+  figure_ids: [FigureId],
+  problems: [Problem],
+) -> Plan {
   claim if succeeds {
-    result.is_possible != result.figures_away.any(figure => figure.earliest_return > span.needed_on)
+    is_late = result.figures_away.any(figure => figure.earliest_return > span.needed_on)
+    result.problems == problems and result.is_possible != (is_late or problems.size > 0)
   }
 
   var links = List<PlannedLink>(), affected_performances = List<Affected>()
@@ -116,8 +127,9 @@ fn make_plan(edit tx: Tx, caller: Caller, span: Span, figure_ids: [FigureId]) ->
   }
 
   figures_away = find_away(edit tx, caller, figure_ids)
-  is_possible = figures_away.all(figure => figure.earliest_return <= span.needed_on)
-  Plan { span, is_possible, figures_away, links, affected_performances }
+  is_possible =
+    problems.is_empty() and figures_away.all(figure => figure.earliest_return <= span.needed_on)
+  Plan { span, is_possible, problems, figures_away, links, affected_performances }
 }
 
 // The schedule of each loan from the planner's own down to this one.
