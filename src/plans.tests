@@ -18,6 +18,12 @@ fn deadlines_in(reply: Reply) -> List<(Int, Int, Int)> {
   })
 }
 
+// The day of March by which each figure that's away could be back.
+fn returns_in(reply: Reply) -> List<Int> {
+  json.decode<Plan>(reply.body).figures_away
+    .map(away => away.earliest_return.number - march(0).number)
+}
+
 fn is_all_clear(plan: Reply) -> Bool {
   plan.json_at("is_possible") == "true" and plan.json_at("problems") == "[]"
 }
@@ -103,6 +109,51 @@ test "a borrower's plan isn't possible while its figure is recalled" {
 
     expect company.client.delete("/performances/{festival}/recall").status() == 204
     expect is_all_clear(puppeteer.get("/performances/{wedding}/plan"))
+  })
+}
+
+test "a trip that has begun is finished before its figures start for home" {
+  with_server(() => {
+    Pair { company, puppeteer, set, arjuna, .. } = lent_pair(starts: -9, due: 61, travel_days: 1)
+    tonight = puppeteer.perform(Show { date: 1, travel_days: 5, figures: [arjuna] }).int_at("id")
+
+    too_soon = company.get("/sets/{set.id}/plan?date={march(3)}")
+    expect returns_in(too_soon) == [8, 2] and too_soon.json_at("is_possible") == "false"
+    expect ids_in(too_soon, "affected_performances") == [tonight]
+
+    in_time = company.get("/sets/{set.id}/plan?date={march(8)}")
+    expect returns_in(in_time) == [8, 2] and is_all_clear(in_time)
+    expect ids_in(in_time, "affected_performances").is_empty()
+  })
+}
+
+test "a trip that only sets out today doesn't hold a figure up" {
+  with_server(() => {
+    Pair { company, puppeteer, set, arjuna, .. } = lent_pair(starts: -9, due: 61, travel_days: 1)
+    ahead = puppeteer.perform(Show { date: 6, travel_days: 5, figures: [arjuna] }).int_at("id")
+
+    plan = company.get("/sets/{set.id}/plan?date={march(3)}")
+    expect returns_in(plan) == [2, 2] and is_all_clear(plan)
+    expect ids_in(plan, "affected_performances") == [ahead]
+  })
+}
+
+test "every lender above waits for the holder's trip, until the figure is sent home" {
+  with_server(() => {
+    pair = lent_pair(starts: -9, due: 61, travel_days: 3)
+    (student, figures) = (join("student"), [pair.arjuna])
+    offer = Offer { to: student.id, starts: -9, due: 51, travel_days: 2 }
+    onward = pair.puppeteer.lend_onward(pair.loan, offer).int_at("id")
+    expect student.receive(onward, pair.set.figures).status() == 201
+    expect student.perform(Show { date: 2, travel_days: 2, figures }).status() == 201
+
+    festival = pair.company.perform(Show { date: 21, figures }).int_at("id")
+    wedding = pair.puppeteer.perform(Show { date: 21, figures }).int_at("id")
+    expect returns_in(pair.company.get("/performances/{festival}/plan")) == [10]
+    expect returns_in(pair.puppeteer.get("/performances/{wedding}/plan")) == [7]
+
+    expect student.send(onward, figures).status() == 201
+    expect returns_in(pair.company.get("/performances/{festival}/plan")) == [6]
   })
 }
 
