@@ -19,6 +19,13 @@ data Trial {
   show_ids: List<Int> = [],
 }
 
+fn Trial.new(seed: u64) -> Trial {
+  people = ["sari", "joko", "wati", "agus", "dewi"].map(name => join(name))
+  set = people[0].add_set(["Arjuna", "Semar"])
+  empty = Model { figures: List.filled(2, Whereabouts {}) }
+  Trial { rng: random.new(seed), people, set, model: empty }
+}
+
 fn was_accepted(reply: Reply, should_be: Bool, status: Int = 201) -> Bool {
   expect reply.status() == if should_be { status } else { 409 }
   should_be
@@ -51,6 +58,13 @@ const owners_conditions = Conditions {
   onward_links: 9,
   forbids: [:abroad],
   instructions: ["Keep dry"],
+}
+
+fn Trial.make_offer(self, parent: Int?, offer: Offer) -> Reply {
+  match parent {
+    some(at) => @people[@model.loans[at].borrower].lend_onward(@loan_ids[at], offer)
+    none => @people[0].lend(@set, offer)
+  }
 }
 
 // Most loans come from a recent one, and nearly fill it, so that chains grow and limits are met.
@@ -87,11 +101,7 @@ fn Trial.lend(edit self) {
     conditions: if usual == conditions { none } else { conditions },
   }
 
-  reply = match parent {
-    some(at) => @people[lender].lend_onward(@loan_ids[at], offer)
-    none => @people[0].lend(@set, offer)
-  }
-
+  reply = @make_offer(parent, offer)
   new = ModelLoan { parent, lender, borrower, starts, due, travel_days, conditions, owed }
   if was_accepted(reply, @model.lend(new)) { @loan_ids.push(reply.int_at("id")) }
 }
@@ -167,8 +177,7 @@ fn Trial.request_for(self, show: ModelShow) -> Show {
   Show { date, travel_days, kinds, figures: @ids_of(show.figures) }
 }
 
-fn Trial.perform(edit self) {
-  show = @pick_show()
+fn Trial.perform(edit self, show: ModelShow) {
   reply = @people[show.member].perform(@request_for(show))
   if not was_accepted(reply, @model.can_perform(show)) { return }
 
@@ -345,20 +354,18 @@ fn Trial.compare_idea(edit self) {
 test "the service agrees with a plain model" (seed: u64) {
   set_time_limit(5m)
   with_server(() => {
-    people = ["sari", "joko", "wati", "agus", "dewi"].map(name => join(name))
-    set = people[0].add_set(["Arjuna", "Semar"])
-    empty = Model { figures: List.filled(2, Whereabouts {}) }
-    var trial = Trial { rng: random.new(seed), people, set, model: empty }
+    var trial = Trial(seed)
     for _ in 0..20 {
       trial.lend()
-      trial.perform()
+      show = trial.pick_show()
+      trial.perform(show)
       trial.change_a_performance()
       trial.reschedule()
       for _ in 0..2 { trial.move_a_figure() }
       trial.let_days_pass()
       trial.compare_holders_and_loans()
       trial.compare_idea()
-      member = trial.rng.below(people.size)
+      member = trial.rng.below(trial.people.size)
       trial.compare_deadlines(member)
       if trial.show_ids.size > 0 {
         chosen = trial.rng.below(trial.show_ids.size)
@@ -367,6 +374,41 @@ test "the service agrees with a plain model" (seed: u64) {
     }
 
     for at in 0..trial.show_ids.size { trial.compare_performance(at) }
+  })
+}
+
+// Passes both figures from member 0 to 1, and on to 2, under long loans that began weeks ago.
+fn Trial.lend_for_the_season(edit self) {
+  for lender in 0..2 {
+    (borrower, starts, due, travel_days) = (lender + 1, -20, 90 - 5 * lender, @rng.below(3))
+    conditions = Conditions { onward_links: 1 - lender }
+    offer = Offer { to: @people[borrower].id, starts, due, travel_days, conditions }
+    parent = if lender == 0 { none } else { some(lender - 1) }
+    @loan_ids.push(@make_offer(parent, offer).int_at("id"))
+    new = ModelLoan { parent, lender, borrower, starts, due, travel_days, conditions, owed: [0, 1] }
+    expect @model.lend(new)
+
+    expect @people[borrower].receive(@loan_ids[lender], @set.figures).status() == 201
+    for figure in 0..2 { expect @model.receive(lender, borrower, figure) }
+  }
+}
+
+// Few of the loans above are old enough for a trip to be under way. Here trips often overlap.
+test "the service agrees with the model while everyone on a chain is touring" (seed: u64) {
+  set_time_limit(5m)
+  with_server(() => {
+    var trial = Trial(seed)
+    trial.lend_for_the_season()
+    for _ in 0..8 {
+      date = trial.model.today + trial.rng.below(4)
+      show = ModelShow { ..trial.pick_show(), date, travel_days: trial.rng.below(6) }
+      trial.perform(show)
+      trial.change_a_performance()
+      trial.move_a_figure()
+      trial.let_days_pass()
+      trial.compare_idea()
+      for at in 0..trial.show_ids.size { trial.compare_performance(at) }
+    }
   })
 }
 

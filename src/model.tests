@@ -61,9 +61,17 @@ pub fn Model.stage(self, at: Int, figure: Int) -> Text {
   if place.under == at { "homebound" } else { "outbound" }
 }
 
+// True if a figure's holder has it in hand, and has already left on a trip that takes this night.
+fn Model.is_on_a_trip(self, figure: Int, night: Int) -> Bool {
+  theirs = @shows.filter(show => show.member == @holder(figure) and show.figures.has(figure))
+  @figures[figure].traveling is none
+    and theirs.any(show => show.nights().has(@today - 1) and show.nights().has(night))
+}
+
 // Carries a figure back to a member without a pause. It's none unless they've lent it out.
 pub fn Model.soonest_back(self, member: Int, figure: Int) -> Int? {
   var day = @today
+  while @is_on_a_trip(figure, day) { day += 1 }
   for at in @away_under(figure) {
     loan = @loans[at]
     if @figures[figure].traveling == at and @figures[figure].sent_on is some(sent_on) {
