@@ -1,7 +1,7 @@
 # Notes
 
 ## Open questions
-- **Should a plan allow for a borrower who's away at a venue?** Here `earliest_return` supposes that they have the figure at home. So a plan can be possible for tomorrow while the figure is booked five days' travel from them tonight. That performance is listed as affected.
+- **May a lender learn when a trip ends, if no plan of theirs would list it?** That happens when an overdue holder sets out under a later loan, which is another lender's or has since been canceled. Here the trip still counts, as rule 10 needs, so `earliest_return` gives away the day that it ends, and nothing else about it.
 - **Should a recall come back when a finished performance is given a new date?** Here it does, and binds borrowers at once. It could have to be made again.
 
 ## Rules that must always hold
@@ -12,8 +12,9 @@
 5. If everyone keeps the deadlines in my plan, my figures are home in time, and nobody has given them up sooner than they had to.
 6. My plan shows every borrower's performance that it would spoil, and no other.
 7. Someone who has no part in my loans can't see or change my sets, loans or performances.
-8. My lenders see only those of my performances that their plans would spoil. My borrowers see none of them, only the deadlines that my recalls set. Nor do they see the loans above theirs, apart from a figure's chain.
+8. My lenders see only those of my performances that their plans would spoil, and the day that I'm back from a trip that I've begun with their figure. My borrowers see none of them, only the deadlines that my recalls set. Nor do they see the loans above theirs, apart from a figure's chain.
 9. My plan never says that it's possible while my performance has a problem.
+10. A plan never counts on a figure setting out before its holder is back from a trip with it that has begun.
 
 ## Other rules
 - Days are Java's (UTC+7), and dates run from 1900 to 2999. A loan may be entered after it has begun, but a performance can't be entered, planned or recalled for a past date. Its figures have to be back from the venue by the end of 2999.
@@ -37,7 +38,7 @@
 - A borrower who has lent onward can plan and recall as an owner does, for the links below them.
 - A plan covers promised loans too, unless they start after the performance. It shows a lender only the borrowers' performances that it would spoil, and only that lender's figures in them. That includes one which the loan's own deadline already rules out.
 - A plan for today shows a lender every upcoming performance under the loans that it covers, with its title.
-- `earliest_return` supposes that everyone sends the figure on at once.
+- A trip that has begun delays `earliest_return` even if its performance has a problem.
 - A recall follows its performance when that changes, and lapses when it's over or deleted. Until then, new loans, extensions, outward sendings and performances have to fit its deadlines. The earliest recall wins. Nobody is notified: borrowers look at `GET /deadlines`.
 - A borrower can't see the days, conditions, other figures or notes of the loans above theirs. But anyone on a figure's chain sees each link's parties, travel days, stage and the day that it reached that stage. A deadline names whoever recalled the figure, and a refused onward loan can show that its borrower is a lender above.
 - Ids are counted across all members, so a gap shows that someone has added something.

@@ -65,6 +65,8 @@ A loan's `due_on` is the day that the figures are back with its lender, and `tra
 
 A plan has the same `problems` as its performance, and a set's plan has none. It `is_possible` if there are no problems, and every figure that you've lent out can be back in time. A borrower isn't told that a figure is late back from someone else, so their plan can be possible while their lender is still waiting for it.
 
+A figure's `earliest_return` supposes that everyone sends it on at once, but **a trip that has begun is finished first.** If the last link of its chain is `borrowed`, the trips that count are its holder's own performances that name it, and whose `needed_on` is before today. The way home starts on the latest of their `free_on` days, or today if that's later. Lenders above may learn that day. It doesn't change deadlines, affected performances or the check on a sending.
+
 Lists take `limit` and `after`. A request that breaks a rule gets 409, with a `code`. A write that's repeated with the same `Idempotency-Key` header is only done once, and the repeat shows a set or a loan as it is now. NOTES.md has the finer rules and the quotas.
 
 ## What's proved, checked and tested
@@ -78,6 +80,7 @@ Lists take `limit` and `after`. A request that breaks a rule gets 409, with a `c
 - A performance may use a borrowed figure exactly when the loan's conditions allow it and it's over by the day that the figure has to leave. Finding the loan that covers its first day is only tested.
 - A deadline counts as spoiling a performance exactly when, on some night of the loan, that would have figures which should have left. One in the loan that's spared leaves time for the whole journey to the owner's venue. Of the performances that were found, each link of a plan lists just the spoiled ones, with just the figures that they'd lose.
 - `earliest_return` counts each journey that's left on the way to the planner, and a plan `is_possible` unless that's too late for a figure that it lists as away, or it has a problem. A performance's plan has just the problems that the performance shows.
+- Of the performances that were found, a borrowed figure's `earliest_return` waits for each trip that its holder has begun with it. Finding the holder's performances is only tested.
 
 **Proved for every route:** only a loan's lender records that a figure has set out or is back, and only its borrower that they have it or have sent it home. This trusts the sign-in and the loan that was read. The compiler checks that stages are otherwise only written by the code that lends and the code that cancels.
 
@@ -86,7 +89,7 @@ The proofs stop at the SQL: they don't say which rows a statement finds or chang
 **Checked by the database at each commit:** no chain forks, has a gap or starts with anyone but the owner; onward loans end in time and are as strict; no new or extended loan promises a figure twice for one day; a loan never loses days or changes its conditions; a figure that's away stays in its loan until it's returned; and the days that a performance needs its figures match its date. A loan is open while any of its figures is.
 
 **Only tested:** all of the SQL, and the code that calls the proved functions and uses their answers; so which loans a plan covers, when a recall lapses, and what's saved; quotas; who may see what; and races, crashes and retries.
-- src/main.tests compares the service with a plain model as days pass, loans change and recalls come and go. It compares what's accepted, chains, deadlines, problems and plans. It also repeats every write that takes a key, and measures what's kept for that.
+- src/main.tests compares the service with a plain model as days pass, loans change, trips overlap and recalls come and go. It compares what's accepted, chains, deadlines, problems and plans. It also repeats every write that takes a key, and measures what's kept for that.
 - src/access.tests tries every route as a stranger.
 - src/privacy.tests plays scenes with and without what's hidden from someone on the same chain, and compares every reply and refusal that they get. It doesn't compare how long those take, or the gaps in ids.
 - test/largest.py runs 1,000 figures down a chain of 21 loans.

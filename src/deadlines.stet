@@ -127,14 +127,16 @@ pub proof fn spared_performances_leave_time(
 }
 
 // Returns the first day that a figure could reach the first link's lender, if everyone hurried.
-pub fn earliest_return(links: [Link], today: Day) -> Day {
+// `trip_end` is when its holder is back with it, if they've begun a trip.
+pub fn earliest_return(links: [Link], today: Day, trip_end: Day?) -> Day {
   // Every journey counts. One that's outward has to be finished first, and one that's homeward is
   // already partly made, but a figure that's late still can't have arrived before today.
   claim result.number
     == today.number + links.sum(link => link.travel_days) + match links.last() {
       some(link) if link.stage == :outbound => link.travel_days - days_traveled(link, today)
       some(link) if link.stage == :homebound => -days_traveled(link, today)
-      else => 0
+      some(_) => max((trip_end else today).number - today.number, 0)
+      none => 0
     }
 
   claim result >= today
@@ -144,7 +146,7 @@ pub fn earliest_return(links: [Link], today: Day) -> Day {
   with_last_lender = match last.stage {
     :homebound => arrives_on
     :outbound => arrives_on.plus(last.travel_days)
-    :borrowed => today.plus(last.travel_days)
+    :borrowed => max(today, trip_end else today).plus(last.travel_days)
     :promised | :returned | :canceled => panic("a chain's links are all away")
   }
 
@@ -155,18 +157,20 @@ spec fn days_traveled(link: Link, today: Day) -> Int {
   min(today.number - link.since.number, link.travel_days)
 }
 
-// A plan never says that a figure in hand is too far away, while its holder's deadline is ahead.
+// A plan never says that a figure in hand is too far away, while its holder's deadline is ahead and
+// they'll be back from any trip by then.
 pub proof fn a_deadline_ahead_is_possible(
   links: [Link],
   chain: [Schedule],
   needed_on: Day,
   today: Day,
+  trip_end: Day?,
   deadline: Deadline,
   soonest: Day,
 ) {
   require links.size > 0, links[links.size - 1].stage == :borrowed
   require links.map(link => link.travel_days) == chain.map(loan => loan.travel_days)
-  require deadline == at_end_of(chain, needed_on), soonest == earliest_return(links, today)
+  require deadline == at_end_of(chain, needed_on), soonest == earliest_return(links, today, trip_end)
 
-  claim if today <= deadline.leave_by { soonest <= needed_on }
+  claim if max(today, trip_end else today) <= deadline.leave_by { soonest <= needed_on }
 }

@@ -38,9 +38,16 @@ test is_spoiled {
 
 test "the earliest return counts the part of a journey that's already made" {
   // Each link takes three days, and the last journey began on March 1.
-  expect earliest_return(chain_at([]).links, march(2)) == march(2)
-  expect earliest_return(chain_at([:borrowed, :borrowed]).links, march(2)) == march(8)
-  expect earliest_return(chain_at([:borrowed, :homebound]).links, march(2)) == march(7)
-  expect earliest_return(chain_at([:borrowed, :homebound]).links, march(9)) == march(12)
-  expect earliest_return(chain_at([:borrowed, :outbound]).links, march(2)) == march(10)
+  expect earliest_return(chain_at([]).links, march(2), none) == march(2)
+  expect earliest_return(chain_at([:borrowed, :borrowed]).links, march(2), none) == march(8)
+  expect earliest_return(chain_at([:borrowed, :homebound]).links, march(2), none) == march(7)
+  expect earliest_return(chain_at([:borrowed, :homebound]).links, march(9), none) == march(12)
+  expect earliest_return(chain_at([:borrowed, :outbound]).links, march(2), none) == march(10)
+}
+
+test "a trip only holds up a figure that's in hand, and only until it ends" {
+  expect earliest_return(chain_at([:borrowed, :borrowed]).links, march(2), march(5)) == march(11)
+  expect earliest_return(chain_at([:borrowed, :borrowed]).links, march(2), march(1)) == march(8)
+  expect earliest_return(chain_at([:borrowed, :homebound]).links, march(2), march(5)) == march(7)
+  expect earliest_return(chain_at([:borrowed, :outbound]).links, march(2), march(5)) == march(10)
 }

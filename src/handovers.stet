@@ -120,7 +120,7 @@ spec fn soonest_back(loan: Loan, today: Day) -> Day {
     since: today,
   }
 
-  deadlines.earliest_return([sent], today)
+  deadlines.earliest_return([sent], today, trip_end: none)
 }
 
 fn check_quota(edit tx: Tx, caller: Caller, id: LoanId, side: Side) {

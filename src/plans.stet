@@ -126,7 +126,9 @@ fn make_plan(
     affected_performances.append(spoiled(calendars[loan.borrower_id], loan, deadline))
   }
 
-  figures_away = find_away(edit tx, caller, figure_ids)
+  // A holder's loan has started, so their calendar was read above.
+  whereabouts = ledger.chains(edit tx, caller, figure_ids)
+  figures_away = list_away(caller.id, whereabouts, calendars, days.today())
   is_possible =
     problems.is_empty() and figures_away.all(figure => figure.earliest_return <= span.needed_on)
   Plan { span, is_possible, problems, figures_away, links, affected_performances }
@@ -186,17 +188,107 @@ fn spoiled(calendar: [Booked], loan: LoanBelow, deadline: Deadline) -> List<Affe
   })
 }
 
-fn find_away(edit tx: Tx, caller: Caller, figure_ids: [FigureId]) -> List<FigureAway> {
-  today = days.today()
-  ledger.chains(edit tx, caller, figure_ids)
-    .filter_map((figure_id, chain) => away_from(caller.id, figure_id, chain, today))
+fn list_away(
+  planner: MemberId,
+  chains: Map<FigureId, Chain>,
+  calendars: Map<MemberId, List<Booked>>,
+  today: Day,
+) -> List<FigureAway> {
+  // No figure is counted on to start for home before its holder is back with it.
+  claim every away in result {
+    chains.get(away.figure_id)?.links.last() is some(last)
+      and if last.stage == :borrowed and calendars.get(last.borrower_id) is some(calendar) {
+        every booked in calendar {
+          if booked.has_left_with(away.figure_id, today) {
+            away.earliest_return.number >= booked.span.free_on.number + last.travel_days
+          }
+        }
+      }
+  }
+
+  ends = Map.of(calendars.keys(), member_id => (member_id, trip_ends(calendars[member_id], today)))
+  prove every member_id, calendar in calendars {
+    ends.get(member_id) is some(theirs) and waits_for(theirs, calendar, today)
+  }
+
+  var figures_away = List<FigureAway>()
+  for id, chain in chains {
+    holder_id = chain.holder()
+    prove if chain.links.last() is some(last) and last.stage == :borrowed {
+      holder_id == last.borrower_id
+    }
+
+    trip_end = ends.get(holder_id)?.get(id)
+    figures_away.push(away_from(planner, id, chain, today, trip_end) else continue)
+  }
+
+  figures_away
+}
+
+// The day that a member is back with each figure, from all the trips that they've begun.
+fn trip_ends(calendar: [Booked], today: Day) -> Map<FigureId, Day> {
+  claim waits_for(result, calendar, today)
+
+  // Nothing else holds a figure up.
+  claim every id, end in result {
+    any booked in calendar {
+      booked.has_left_with(id, today) and end == booked.span.free_on
+    }
+  }
+
+  var ends = Map<FigureId, Day>()
+  for at, booked in calendar {
+    invariant waits_for(ends, calendar[..at], today)
+
+    Span { needed_on, free_on } = booked.span
+    if needed_on >= today { continue }
+    for done, id in booked.figure_ids {
+      invariant waits_for(ends, calendar[..at], today)
+      invariant every seen in booked.figure_ids[..done] {
+        ends.get(seen) is some(end) and end >= free_on
+      }
+
+      ends[id] = max(ends.get(id) else free_on, free_on)
+    }
+  }
+
+  ends
+}
+
+spec fn waits_for(ends: Map<FigureId, Day>, calendar: [Booked], today: Day) -> Bool {
+  every booked in calendar {
+    every id: FigureId {
+      if booked.has_left_with(id, today) {
+        ends.get(id) is some(end) and end >= booked.span.free_on
+      }
+    }
+  }
+}
+
+spec fn Booked.has_left_with(self, id: FigureId, today: Day) -> Bool {
+  @figure_ids.has(id) and @span.needed_on < today
 }
 
 // Returns none unless the planner has lent the figure out.
-fn away_from(planner: MemberId, figure_id: FigureId, chain: Chain, today: Day) -> FigureAway? {
+fn away_from(
+  planner: MemberId,
+  figure_id: FigureId,
+  chain: Chain,
+  today: Day,
+  trip_end: Day?,
+) -> FigureAway? {
   claim match chain.links.find_where(link => link.lender_id == planner) {
-    some(at) => result?.earliest_return == deadlines.earliest_return(chain.links[at..], today)
+    some(at) =>
+      result?.earliest_return == deadlines.earliest_return(chain.links[at..], today, trip_end)
     none => result is none
+  }
+
+  claim if result is some(away) {
+    away.figure_id == figure_id
+      and chain.links.last() is some(last)
+      and if last.stage == :borrowed and trip_end is some(end) {
+        away.earliest_return.number >= end.number + last.travel_days
+      }
   }
 
   links = chain.links[try chain.links.find_where(link => link.lender_id == planner)..]
@@ -204,6 +296,6 @@ fn away_from(planner: MemberId, figure_id: FigureId, chain: Chain, today: Day) -
     figure_id,
     holder_id: chain.holder(),
     loan_ids: links.map(link => link.loan_id),
-    earliest_return: deadlines.earliest_return(links, today),
+    earliest_return: deadlines.earliest_return(links, today, trip_end),
   }
 }

@@ -157,6 +157,18 @@ test "every lender above waits for the holder's trip, until the figure is sent h
   })
 }
 
+test "a trip counts even if its holder is overdue, and the loan that allowed it is gone" {
+  with_server(() => {
+    Pair { company, puppeteer, set, arjuna, .. } = lent_pair(starts: -9, due: -5, travel_days: 1)
+    next = company.lend(set, Offer { to: puppeteer.id, starts: -4 }).int_at("id")
+    expect puppeteer.perform(Show { date: 1, travel_days: 5, figures: [arjuna] }).status() == 201
+    expect company.cancel(next).status() == 200
+
+    plan = company.get("/sets/{set.id}/plan?date={march(1)}")
+    expect returns_in(plan) == [8, 2] and ids_in(plan, "affected_performances").is_empty()
+  })
+}
+
 test "an owner can plan, however much their borrowers have written in their onward loans" {
   set_time_limit(5m)
   with_server(() => {
