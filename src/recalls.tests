@@ -1,7 +1,9 @@
 import json
 import server/scenarios { day, move_clock }
 import ./days { march }
-import ./scene { Offer, Person, Show, lent_story, promised_story, refusal, with_server }
+import ./scene {
+  Offer, Pair, Person, Show, lent_pair, lent_story, promised_story, refusal, with_server,
+}
 
 with scenarios
 
@@ -115,5 +117,44 @@ test "no sending leaves a recalled figure too far away for its performance" {
     move_clock(day)
     expect refusal(puppeteer.send(story.loans[1], [story.semar])) == "too_late_to_send"
     expect company.get("/sets/{story.set.id}/plan?date={march(8)}").json_at("is_possible") == "true"
+  })
+}
+
+test "a recall that has lapsed stays so under a new date, until it's made again" {
+  with_server(() => {
+    Pair { company, puppeteer, arjuna, semar, .. } = lent_pair(starts: 1, due: 91, travel_days: 2)
+    show = Show { date: 6, figures: [arjuna] }
+    path = "/performances/{company.perform(show).int_at("id")}"
+    expect company.client.put("{path}/recall", "").status() == 204
+    move_clock(day * 5)
+    expect company.get(path).json_at("is_recalling") == "true"
+
+    move_clock(day)
+    expect company.get(path).json_at("is_recalling") == "false"
+    expect company.get("/performances").json_at("items.0.is_recalling") == "false"
+
+    wedding = "/performances/{puppeteer.perform(Show { ..show, date: 41 }).int_at("id")}"
+    moved = company.client.put(path, Show { ..show, date: 31 }.body())
+    expect moved.json_at("is_recalling") == "false"
+    expect puppeteer.get(wedding).json_at("problems") == "[]"
+    expect owed_by(puppeteer) == [([arjuna, semar], 89, none)]
+
+    expect company.client.put("{path}/recall", "").status() == 204
+    expect owed_by(puppeteer) == [([arjuna], 29, company.id), ([semar], 89, none)]
+    expect puppeteer.get(wedding).text_at("problems.0.reason") == "recalled"
+  })
+}
+
+test "a performance keeps its recall if it's changed before its figures are free" {
+  with_server(() => {
+    Pair { company, puppeteer, arjuna, semar, .. } = lent_pair(starts: 1, due: 91, travel_days: 2)
+    show = Show { date: 6, travel_days: 2, figures: [arjuna] }
+    path = "/performances/{company.perform(show).int_at("id")}"
+    expect company.client.put("{path}/recall", "").status() == 204
+
+    move_clock(day * 7)
+    moved = company.client.put(path, Show { ..show, date: 31 }.body())
+    expect moved.json_at("is_recalling") == "true"
+    expect owed_by(puppeteer) == [([arjuna], 27, company.id), ([semar], 89, none)]
   })
 }
