@@ -201,20 +201,30 @@ fn Trial.change_a_performance(edit self) {
       @model.shows[at].is_recalling = false
     }
     2 | 3 => {
-      moved = ModelShow { ..@pick_show(), member: show.member, is_recalling: show.is_recalling }
-      reply = client.put(path, @request_for(moved).body())
-      if was_accepted(reply, @model.can_perform(moved), 200) { @model.shows[at] = moved }
+      new = @pick_show()
+      @replace_show(at, new)
     }
-    else => if was_accepted(client.put("{path}/recall", ""), show.date >= @model.today, 204) {
-      @model.shows[at].is_recalling = true
-    }
+    else => @recall(at)
   }
+}
+
+fn Trial.replace_show(edit self, at: Int, new: ModelShow) {
+  ModelShow { member, is_recalling, .. } = @model.shows[at]
+  moved = ModelShow { ..copy new, member, is_recalling }
+  reply = @people[member].client.put("/performances/{@show_ids[at]}", @request_for(moved).body())
+  if was_accepted(reply, @model.can_perform(moved), 200) { @model.shows[at] = moved }
+}
+
+fn Trial.recall(edit self, at: Int) {
+  ModelShow { member, date, .. } = @model.shows[at]
+  reply = @people[member].client.put("/performances/{@show_ids[at]}/recall", "")
+  if was_accepted(reply, date >= @model.today, 204) { @model.shows[at].is_recalling = true }
 }
 
 fn Trial.let_days_pass(edit self) {
   passed = [0, 0, 0, 1, 1, 1, 2, 7][@rng.below(8)]
   move_clock(day * passed)
-  @model.today += passed
+  @model.let_days_pass(passed)
 }
 
 fn Trial.compare_holders_and_loans(self) {
@@ -300,6 +310,15 @@ fn Trial.compare_performance(self, show_at: Int) {
   expect problems_in(shown.root()) == @problems_of(show)
   @compare_plan(plan, show)
   @compare_returns(plan, show)
+}
+
+fn Trial.compare_listed_recalls(self, member: Int) {
+  page = json.parse(@people[member].get("/performances").body)
+  listed =
+    page.at("items").items().map(show => (show.at("id").int(), show.at("is_recalling").bool()))
+  for at, show in @model.shows {
+    if show.member == member { expect listed.has((@show_ids[at], show.is_recalling)) }
+  }
 }
 
 fn Trial.compare_returns(self, reply: Reply, need: ModelShow) {
@@ -408,6 +427,32 @@ test "the service agrees with the model while everyone on a chain is touring" (s
       trial.let_days_pass()
       trial.compare_idea()
       for at in 0..trial.show_ids.size { trial.compare_performance(at) }
+    }
+  })
+}
+
+test "the service agrees with the model as recalls lapse and their performances move" (seed: u64) {
+  set_time_limit(5m)
+  with_server(() => {
+    var trial = Trial(seed)
+    trial.lend_for_the_season()
+    for lender in 0..2 {
+      show = ModelShow { ..trial.pick_show(), member: lender, date: 1 + trial.rng.below(3) }
+      trial.perform(show)
+    }
+
+    for _ in 0..8 {
+      lender = trial.rng.below(2)  // It's also the position of their performance.
+      if trial.rng.below(2) == 0 { trial.recall(lender) }
+      trial.let_days_pass()
+      if trial.rng.below(3) > 0 {
+        again = ModelShow { ..trial.pick_show(), date: trial.model.today - 1 + trial.rng.below(4) }
+        trial.replace_show(lender, again)
+      }
+
+      trial.compare_deadlines(2)
+      trial.compare_performance(lender)
+      trial.compare_listed_recalls(lender)
     }
   })
 }

@@ -39,6 +39,13 @@ fn ModelShow.nights(self) -> List<Int> {
 
 fn Model.is_over(self, show: ModelShow) -> Bool { show.nights().all(night => night < @today) }
 
+pub fn Model.let_days_pass(edit self, passed: Int) {
+  @today += passed
+  for at in 0..@shows.size {
+    if @is_over(@shows[at]) { @shows[at].is_recalling = false }
+  }
+}
+
 // This loan, and each one from there to the owner.
 fn Model.way_home(self, from: Int?) -> List<Int> {
   at = from else return []
@@ -116,7 +123,7 @@ pub fn Model.last_day_to_leave(self, at: Int, shows: [ModelShow]) -> Int {
 }
 
 fn Model.recalls(self, figure: Int) -> List<ModelShow> {
-  @shows.filter(show => show.is_recalling and show.figures.has(figure) and not @is_over(show))
+  @shows.filter(show => show.is_recalling and show.figures.has(figure))
 }
 
 pub fn Model.binding_day_to_leave(self, at: Int, figure: Int) -> Int {
