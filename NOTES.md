@@ -2,7 +2,6 @@
 
 ## Open questions
 - **May a lender learn when a trip ends, if no plan of theirs would list it?** That happens when an overdue holder sets out under a later loan, which is another lender's or has since been canceled. Here the trip still counts, as rule 10 needs, so `earliest_return` gives away the day that it ends, and nothing else about it.
-- **Should a recall come back when a finished performance is given a new date?** Here it does, and binds borrowers at once. It could have to be made again.
 
 ## Rules that must always hold
 1. Each of my figures has exactly one holder, and an unbroken chain of loans leads from me to them.
@@ -15,6 +14,7 @@
 8. My lenders see only those of my performances that their plans would spoil, and the day that I'm back from a trip that I've begun with their figure. My borrowers see none of them, only the deadlines that my recalls set. Nor do they see the loans above theirs, apart from a figure's chain.
 9. My plan never says that it's possible while my performance has a problem.
 10. A plan never counts on a figure setting out before its holder is back from a trip with it that has begun.
+11. A recall that has lapsed binds nobody until I make it again.
 
 ## Other rules
 - Days are Java's (UTC+7), and dates run from 1900 to 2999. A loan may be entered after it has begun, but a performance can't be entered, planned or recalled for a past date. Its figures have to be back from the venue by the end of 2999.
@@ -39,7 +39,8 @@
 - A plan covers promised loans too, unless they start after the performance. It shows a lender only the borrowers' performances that it would spoil, and only that lender's figures in them. That includes one which the loan's own deadline already rules out.
 - A plan for today shows a lender every upcoming performance under the loans that it covers, with its title.
 - A trip that has begun delays `earliest_return` even if its performance has a problem.
-- A recall follows its performance when that changes, and lapses when it's over or deleted. Until then, new loans, extensions, outward sendings and performances have to fit its deadlines. The earliest recall wins. Nobody is notified: borrowers look at `GET /deadlines`.
+- A recall follows its performance when that changes, and ends for good on its `free_on` day, or when it's deleted. Until then, new loans, extensions, outward sendings and performances have to fit its deadlines. The earliest recall wins. Nobody is notified: borrowers look at `GET /deadlines`.
+- A repeat of a write to a performance, under the same idempotency key, gets the first reply, with the `is_recalling` and `problems` that it had then.
 - A borrower can't see the days, conditions, other figures or notes of the loans above theirs. But anyone on a figure's chain sees each link's parties, travel days, stage and the day that it reached that stage. A deadline names whoever recalled the figure, and a refused onward loan can show that its borrower is a lender above.
 - Ids are counted across all members, so a gap shows that someone has added something.
 - Staff manage accounts, and their own tokens show no loans but their own. They can act as any member by replacing that member's token. A token that's issued for the admin's account works beside ADMIN_TOKEN, and outlasts a change to it.

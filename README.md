@@ -67,6 +67,8 @@ A plan has the same `problems` as its performance, and a set's plan has none. It
 
 A figure's `earliest_return` supposes that everyone sends it on at once, but **a trip that has begun is finished first.** If the last link of its chain is `borrowed`, the trips that count are its holder's own performances that name it, and whose `needed_on` is before today. The way home starts on the latest of their `free_on` days, or today if that's later. Lenders above may learn that day. It doesn't change deadlines, affected performances or the check on a sending.
 
+A recall ends for good on its performance's `free_on` day. From then `is_recalling` is false, even under a new date, until you recall again. A performance that's changed before that day keeps its recall.
+
 Lists take `limit` and `after`. A request that breaks a rule gets 409, with a `code`. A write that's repeated with the same `Idempotency-Key` header is only done once, and the repeat shows a set or a loan as it is now. NOTES.md has the finer rules and the quotas.
 
 ## What's proved, checked and tested

@@ -38,8 +38,17 @@ pub data Performance is Json, Row {
   is_recalling: Bool,
 }
 
+// A recall lapses on its performance's `free_on` day, though nothing clears the stored flag then.
+fn as_of_today(caller: Caller) -> sql.Rows<Performance> {
+  """
+    select id, title, date, travel_days, kinds, needed_on, free_on,
+      is_recalling and free_on > {days.today()} as is_recalling
+    from {access.own_performances(caller)}
+    """
+}
+
 pub fn find(edit tx: Tx, caller: Caller, id: PerformanceId) -> Performance {
-  error.found(tx.find<Performance>(access.own_performances(caller), id))
+  error.found(tx.find<Performance>(as_of_today(caller), id))
 }
 
 fn figure_ids_of(edit tx: Tx, caller: Caller, id: PerformanceId) -> List<FigureId> {
@@ -52,7 +61,7 @@ fn figure_ids_of(edit tx: Tx, caller: Caller, id: PerformanceId) -> List<FigureI
 data Filter is http.Query { from: Day? = none }
 
 fn list_performances(caller: Caller, filter: Filter, paging: Paging) -> Page<Performance> {
-  var rows = access.own_performances(caller)
+  var rows = as_of_today(caller)
   if filter.from is some(first) { rows = rows.where("date >= {first}") }
   db.page<Performance>(rows, "date, id", paging.page())
 }
@@ -163,17 +172,16 @@ fn replace_performance(
   id: PerformanceId,
   new: NewPerformance,
 ) -> PerformanceView {
-  before = find(edit tx, caller, id)
-  after = Performance {
-    ..copy before,
-    title: new.title,
-    date: new.date,
-    travel_days: new.travel_days,
-    kinds: new.kinds,
-    span: new.span(),
-  }
-
-  tx.save(access.own_performances(caller), before, after)
+  // The flag is written too, or the new date would revive a recall that has lapsed.
+  is_recalling = find(edit tx, caller, id).is_recalling
+  span = new.span()
+  tx.must_change("""
+    update {access.own_performances(caller)}
+    set title = {new.title}, date = {new.date}, travel_days = {new.travel_days},
+      kinds = {new.kinds}::text[], needed_on = {span.needed_on}, free_on = {span.free_on},
+      is_recalling = {is_recalling}
+    where id = {id}
+    """)
   tx.execute("delete from {access.own_performance_figures(caller)} where performance_id = {id}")
   cast_and_check(edit tx, caller, id, new)
 }
