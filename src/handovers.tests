@@ -1,6 +1,9 @@
 import tasks
 import server/scenarios { day, move_clock }
-import ./scene { Offer, Person, lent_story, promised_story, refusal, run_sql, with_server }
+import ./scene {
+  Offer, Pair, Person, Show, join, lent_story, promised_pair, promised_story, refusal, run_sql,
+  with_server,
+}
 
 with scenarios
 
@@ -74,6 +77,37 @@ test "figures are only sent out during the loan, but a late receipt or return is
     expect refusal(story.friend.receive(later, [story.bima])) == "not_with_lender"
     expect story.company.receive(story.loans[0], [story.bima]).status() == 201
     expect story.friend.receive(later, [story.bima]).status() == 201
+  })
+}
+
+test "one recalled figure stops a whole sending, in either order" {
+  with_server(() => {
+    Pair { company, arjuna, semar, loan, .. } = promised_pair(starts: 1, due: 61, travel_days: 2)
+    company.recall(Show { date: 4, figures: [semar] })
+    for figures in [[arjuna, semar], [semar, arjuna]] {
+      expect refusal(company.send(loan, figures)) == "too_late_to_send"
+      expect company.stages(loan) == ["promised", "promised"]
+    }
+
+    expect company.send(loan, [arjuna]).status() == 201
+  })
+}
+
+test "a recall is found wherever its figure comes in the largest sending" {
+  set_time_limit(120s)
+  with_server(() => {
+    (sari, joko) = (join("sari"), join("joko"))
+    set = sari.add_set(List.filled(1000, "Buta"))
+    loan = sari.lend(set, Offer { to: joko.id }).int_at("id")
+    sari.recall(Show { date: 20, figures: set.figures })  // This one leaves time.
+    for at in [0, 1, 500, 999] {
+      id = sari.perform(Show { date: 4, figures: [set.figures[at]] }).int_at("id")
+      expect sari.client.put("/performances/{id}/recall", "").status() == 204
+      expect refusal(sari.send(loan, set.figures)) == "too_late_to_send"
+      expect sari.client.delete("/performances/{id}").status() == 204
+    }
+
+    expect sari.send(loan, set.figures).status() == 201
   })
 }
 
