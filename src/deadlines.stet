@@ -170,7 +170,8 @@ pub proof fn a_deadline_ahead_is_possible(
 ) {
   require links.size > 0, links[links.size - 1].stage == :borrowed
   require links.map(link => link.travel_days) == chain.map(loan => loan.travel_days)
-  require deadline == at_end_of(chain, needed_on), soonest == earliest_return(links, today, trip_end)
+  require deadline == at_end_of(chain, needed_on),
+    soonest == earliest_return(links, today, trip_end)
 
   claim if max(today, trip_end else today) <= deadline.leave_by { soonest <= needed_on }
 }

@@ -66,7 +66,7 @@ fn list_performances(caller: Caller, filter: Filter, paging: Paging) -> Page<Per
   db.page<Performance>(rows, "date, id", paging.page())
 }
 
-pub table Reason         | text: Literal {
+pub table Reason     | text: Literal {
   not_borrowed       | "isn't yours or lent to you for that day"
   forbidden          | "is lent on conditions that rule this out"
   loan_ends_too_soon | "has to start its return journey before then"
