@@ -15,6 +15,7 @@
 9. My plan never says that it's possible while my performance has a problem.
 10. A plan never counts on a figure setting out before its holder is back from a trip with it that has begun.
 11. A recall that has lapsed binds nobody until I make it again.
+12. Figures are only sent out while every one of them can be back in time.
 
 ## Other rules
 - Days are Java's (UTC+7), and dates run from 1900 to 2999. A loan may be entered after it has begun, but a performance can't be entered, planned or recalled for a past date. Its figures have to be back from the venue by the end of 2999.

@@ -16,6 +16,15 @@ data Need is Row { loan_id: LoanId, needed_on: Day, figure_ids: List<FigureId> }
 
 // Groups these figures of a loan by their earliest deadline, with the most urgent first.
 pub fn of(edit tx: Tx, loan: Loan, figure_ids: [FigureId]) -> List<Due> {
+  // Recalls are looked for among all of the figures, and none that's found is dropped.
+  claim if succeeds {
+    any ledger.path_to(_, last) returned path {
+      last == loan and any find_needs(_, _, searched) returned needs {
+        searched == figure_ids and result == binding(path, needs, figure_ids)
+      }
+    }
+  }
+
   path = ledger.path_to(edit tx, loan)
   binding(path, find_needs(edit tx, path.map(step => step.id), figure_ids), figure_ids)
 }

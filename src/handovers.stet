@@ -97,14 +97,21 @@ fn check_in_time(edit tx: Tx, loan: Loan, handover: Handover, figure_ids: [Figur
   claim succeeds
     == (handover.action == :received
       or handover.side == :borrower
-      or any dues.of(_, _, _) returned found {
-        every due in found { soonest_back(loan, handover.day) <= due.deadline.back_by }
-      })
+      or can_all_be_back(loan, figure_ids, handover.day))
 
   if handover.stage() != :outbound { return }
   there_and_back = handover.day.plus(2 * loan.terms.travel_days)
   if dues.of(edit tx, loan, figure_ids).any(due => due.deadline.back_by < there_and_back) {
     fail error.conflict("The figures could no longer be back in time.", code: "too_late_to_send")
+  }
+}
+
+// True if the deadlines of all these figures were looked up, and each allows for sending it today.
+pub spec fn can_all_be_back(loan: Loan, figure_ids: [FigureId], today: Day) -> Bool {
+  any dues.of(_, checked_loan, checked_ids) returned found {
+    checked_loan == loan
+      and checked_ids == figure_ids
+      and every due in found { soonest_back(loan, today) <= due.deadline.back_by }
   }
 }
 

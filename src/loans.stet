@@ -217,8 +217,10 @@ fn check_may_change(side: Side, before: Terms, after: Terms) {
 
 // Fails if a loan that has just been saved promises more time than a recall leaves.
 fn check_recalls(edit tx: Tx, loan: Loan, figure_ids: [FigureId]) {
-  claim succeeds == any dues.of(_, _, _) returned found {
-    every due in found { due.deadline.back_by >= loan.terms.due_on }
+  claim succeeds == any dues.of(_, checked_loan, checked_ids) returned found {
+    checked_loan == loan
+      and checked_ids == figure_ids
+      and every due in found { due.deadline.back_by >= loan.terms.due_on }
   }
 
   for due in dues.of(edit tx, loan, figure_ids) {

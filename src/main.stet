@@ -39,6 +39,13 @@ claim before handovers.save_move(_, caller, move) inside db.change {
   }
 }
 
+// On any route, figures are only sent out while every one of them can be back in time.
+claim before handovers.save_move(_, _, move) inside db.change {
+  move.stage != :outbound or any ledger.find(_, _, id) returned loan {
+    id == move.loan_id and handovers.can_all_be_back(loan, move.figure_ids, move.since)
+  }
+}
+
 fn add_routes(edit router: http.Router<MemberId>) {
   accounts.add_routes(edit router)
   sets.add_routes(edit router)

@@ -24,6 +24,7 @@ pub fn hand_over(edit figures: List<Tracked>, loan_id: LoanId, handover: Handove
   claim if succeeds {
     result.loan_id == loan_id
       and result.stage == handover.stage()
+      and result.since == handover.day
       and result.figure_ids == (old figures).map(figure => figure.figure_id)
   }
 
