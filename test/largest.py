@@ -18,7 +18,7 @@ def play():
 
     loans = []
     for n in range(LINKS):
-        terms = {"borrower_id": ids[n + 1], "starts_on": day(0), "due_on": day(200 - n), "travel_days": 1}
+        terms = {"borrower_id": ids[n + 1], "starts_on": day(-1), "due_on": day(200 - n), "travel_days": 1}
         if loans:
             loan = call(tokens[n], "POST /loans/:id/onward-loans", loans[-1], terms)
         else:
@@ -28,10 +28,12 @@ def play():
         loans.append(loan["id"])
         call(tokens[n + 1], "POST /loans/:id/handovers", loan["id"], receipt)
 
+    last_show = {}
     for token in reversed(tokens[1:]):
         for n in range(SHOWS_EACH):
             id = call(token, "POST /performances", body={**show, "date": day(100 + n)})["id"]
             call(token, "PUT /performances/:id/recall", id)
+            last_show[token] = id
 
     festival = {**show, "date": day(50)}
     id = call(owner, "POST /performances", body=festival)["id"]
@@ -48,6 +50,11 @@ def play():
     assert due["figure_ids"] == figure_ids and due["deadline"]["leave_by"] == day(50 - LINKS)
     assert len(call(holder, "GET /figures/:id", figure_ids[0])["chain"]) == LINKS
     assert {f["holder_id"] for f in call(owner, "GET /sets/:id", chest["id"])["figures"]} == {ids[-1]}
+
+    call(holder, "PUT /performances/:id", last_show[holder], {**show, "date": day(5), "travel_days": 6})
+    lost = call(tokens[1], "GET /performances/:id/plan", last_show[tokens[1]])
+    assert not lost["is_possible"] and [problem["figure_id"] for problem in lost["problems"]] == figure_ids
+    assert [figure["earliest_return"] for figure in lost["figures_away"]] == [day(12 + LINKS - 1)] * FIGURES
 
     for n in reversed(range(LINKS)):
         call(tokens[n], "POST /loans/:id/handovers", loans[n], receipt)
