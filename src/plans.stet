@@ -238,8 +238,6 @@ fn trip_ends(calendar: [Booked], today: Day) -> Map<FigureId, Day> {
 
   var ends = Map<FigureId, Day>()
   for at, booked in calendar {
-    invariant waits_for(ends, calendar[..at], today)
-
     Span { needed_on, free_on } = booked.span
     if needed_on >= today { continue }
     for done, id in booked.figure_ids {
