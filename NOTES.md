@@ -11,7 +11,7 @@
 5. If everyone keeps the deadlines in my plan, my figures are home in time, and nobody has given them up sooner than they had to.
 6. My plan shows every borrower's performance that it would spoil, and no other.
 7. Someone who has no part in my loans can't see or change my sets, loans or performances.
-8. My lenders see only those of my performances that their plans would spoil, and the day that I'm back from a trip that I've begun with their figure. My borrowers see none of them, only the deadlines that my recalls set. Nor do they see the loans above theirs, apart from a figure's chain.
+8. My lenders see only those of my performances that their plans would spoil, and the day that I'm back from a trip that I've begun with their figure. My borrowers see none of my performances, only the deadlines that my recalls set. Nor do they see the loans above theirs, apart from a figure's chain.
 9. My plan never says that it's possible while my performance has a problem.
 10. A plan never counts on a figure setting out before its holder is back from a trip with it that has begun.
 11. A recall that has lapsed binds nobody until I make it again.

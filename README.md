@@ -82,7 +82,7 @@ Lists take `limit` and `after`. A request that breaks a rule gets 409, with a `c
 - A performance may use a borrowed figure exactly when the loan's conditions allow it and it's over by the day that the figure has to leave. Finding the loan that covers its first day is only tested.
 - A deadline counts as spoiling a performance exactly when, on some night of the loan, that would have figures which should have left. One in the loan that's spared leaves time for the whole journey to the owner's venue. Of the performances that were found, each link of a plan lists just the spoiled ones, with just the figures that they'd lose.
 - `earliest_return` counts each journey that's left on the way to the planner, and a plan `is_possible` unless that's too late for a figure that it lists as away, or it has a problem. A performance's plan has just the problems that the performance shows.
-- Of the performances that were found, a borrowed figure's `earliest_return` waits for each trip that its holder has begun with it. Finding the holder's performances is only tested.
+- Of the performances that were found, a borrowed figure's `earliest_return` waits for each trip that its holder has begun with it. Finding the holder's performances, and waiting for nobody else's, are only tested.
 
 **Proved for every route:** only a loan's lender records that a figure has set out or is back, and only its borrower that they have it or have sent it home. Figures are only sent out if every one of them can be back by its deadline. This trusts the sign-in, and the loans and recalls that were read. The compiler checks that stages are otherwise only written by the code that lends and the code that cancels.
 
