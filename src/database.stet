@@ -236,5 +236,9 @@ pub Migrations is db.Schema {
       "performance",
       "needed_on = performance.date - travel_days and free_on = performance.date + 1 + travel_days",
     ),
+    db.step(
+      "add_lends_back",
+      "alter table performance add lends_back boolean not null default false",
+    ),
   ]
 }

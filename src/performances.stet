@@ -35,13 +35,14 @@ pub data Performance is Json, Row {
   travel_days: TravelDays,  // Each way, between the performer's home and the venue.
   kinds: Kinds,
   span: Span,
+  lends_back: Bool,  // True if the figures go back down their chains afterward.
   is_recalling: Bool,
 }
 
 // A recall lapses on its performance's `free_on` day, though nothing clears the stored flag then.
 fn as_of_today(caller: Caller) -> sql.Rows<Performance> {
   """
-    select id, title, date, travel_days, kinds, needed_on, free_on,
+    select id, title, date, travel_days, kinds, needed_on, free_on, lends_back,
       is_recalling and free_on > {days.today()} as is_recalling
     from {access.own_performances(caller)}
     """
@@ -142,6 +143,7 @@ data NewPerformance is Json {
   travel_days: TravelDays = 0,
   kinds: Kinds = [],
   figure_ids: FigureIds,
+  lends_back: Bool = false,
 }
 
 // The span is saved too, and a day that's out of range couldn't be read back.
@@ -158,9 +160,9 @@ fn add_performance(caller: Caller, edit tx: Tx, new: NewPerformance) -> Created<
   span = new.span()
   id = row.required(tx.execute_one<PerformanceId>("""
     insert into {access.own_performances(caller)}
-      (member_id, title, date, travel_days, kinds, needed_on, free_on)
+      (member_id, title, date, travel_days, kinds, needed_on, free_on, lends_back)
     values ({caller.id}, {new.title}, {new.date}, {new.travel_days}, {new.kinds}::text[],
-      {span.needed_on}, {span.free_on})
+      {span.needed_on}, {span.free_on}, {new.lends_back})
     returning id
     """))
   Created(cast_and_check(edit tx, caller, id, new))
@@ -179,7 +181,7 @@ fn replace_performance(
     update {access.own_performances(caller)}
     set title = {new.title}, date = {new.date}, travel_days = {new.travel_days},
       kinds = {new.kinds}::text[], needed_on = {span.needed_on}, free_on = {span.free_on},
-      is_recalling = {is_recalling}
+      lends_back = {new.lends_back}, is_recalling = {is_recalling}
     where id = {id}
     """)
   tx.execute("delete from {access.own_performance_figures(caller)} where performance_id = {id}")

@@ -1,6 +1,11 @@
+import server/db { Schema }
 import server/scenarios { day, move_clock }
+import ./database
 import ./days { march }
-import ./scene { Offer, Show, ids_in, join, lent_story, promised_story, refusal, with_server }
+import ./scene {
+  Offer, Show, admin, ids_in, join, lent_story, promised_story, refusal, with_server,
+  with_server_from,
+}
 
 with scenarios
 
@@ -123,5 +128,31 @@ test "a performance has to be over by the calendar's last day" {
     earliest = Show { ..latest, date: first_day, travel_days: 365 }
     expect refusal(sari.perform(earliest)) == "date_passed"
     expect refusal(sari.client.put("/performances/{id}", earliest.body())) == "date_passed"
+  })
+}
+
+test "a performance only lends back if it says so" {
+  with_server(() => {
+    sari = join("sari")
+    plain = Show { date: 9, figures: sari.add_set(["Arjuna"]).figures }
+    lending = Show { ..plain, lends_back: true }
+    path = "/performances/{sari.perform(lending).int_at("id")}"
+    expect sari.get(path).json_at("lends_back") == "true"
+    expect sari.get("/performances").json_at("items.0.lends_back") == "true"
+
+    expect sari.client.put(path, plain.body()).json_at("lends_back") == "false"
+    expect sari.client.put(path, lending.body()).json_at("lends_back") == "true"
+    expect sari.perform(plain).json_at("lends_back") == "false"
+  })
+}
+
+test "a performance that an older build saved doesn't lend back" {
+  before_lends_back = database.Migrations.steps[..21]
+  festival: Sql = """
+    insert into performance (member_id, title, date, travel_days, kinds, needed_on, free_on)
+    values (1, 'Festival', '2027-03-09', 0, array[]::text[], '2027-03-09', '2027-03-10')
+    """
+  with_server_from(before_lends_back, [festival], () => {
+    expect admin().get("/performances").json_at("items.0.lends_back") == "false"
   })
 }

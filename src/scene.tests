@@ -15,8 +15,13 @@ const admin_token: Str = "the admin's token for tests"
 pub fn with_server(scene: fn()) { with_server_after([], scene) }
 
 pub fn with_server_after(inserts: [Sql], scene: fn()) {
+  with_server_from(database.Migrations.steps, inserts, scene)
+}
+
+// The database has only had these migrations, and the server runs the rest.
+pub fn with_server_from(steps: [db.Step], inserts: [Sql], scene: fn()) {
   token = "ADMIN_TOKEN={admin_token}"
-  test_db.run(main.main, database.Migrations.steps, settings: [token], inserts: inserts, scene)
+  test_db.run(main.main, steps, settings: [token], inserts: inserts, scene)
 }
 
 // Writes to the scene's database, behind the server's back.
@@ -130,16 +135,17 @@ pub data Show {
   travel_days: Int = 0,
   kinds: List<Kind> = [],
   figures: List<Int>,
+  lends_back: Bool = false,
 }
 
 pub fn Show.body(self) -> Text {
-  json.object()
+  fields = json.object()
     .put("title", @title)
     .put("date", march(@date))
     .put("travel_days", @travel_days)
     .put("kinds", @kinds)
     .put("figure_ids", @figures)
-    .finish()
+  if @lends_back { fields.put("lends_back", true).finish() } else { fields.finish() }
 }
 
 pub fn Person.perform(self, show: Show) -> Reply { @post("/performances", show.body()) }
