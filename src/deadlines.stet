@@ -1,4 +1,5 @@
-// Works out when each link of a chain has to give a figure up, for it to be home on a given day.
+// Works out when each link of a chain has to give a figure up, for it to be home on a given day,
+// and when each has it again if it's lent back.
 import json { Json }
 import sql { Row }
 import ./custody { Link }
@@ -82,16 +83,58 @@ pub fn Span.around(date: Day, travel_days: TravelDays) -> Span {
   Span { needed_on: date.plus(-travel_days), free_on: date.plus(1 + travel_days) }
 }
 
+// What becomes of a loan whose figures are brought home.
+pub type Fate =
+  | untouched     // It only starts once they're on their way down again.
+  | resumes(Day)  // It has a break, and its borrower has them again on this day.
+  | ends
+
+pub fn Fate.resumes_on(self) -> Day? {
+  if self is :resumes(day) { day } else { none }
+}
+
+// The fate of the chain's last loan, if its first lender sends the figures back down on `free_on`.
+pub fn lent_back(chain: [Schedule], free_on: Day) -> Fate {
+  require chain.size > 0
+
+  spec own = chain[chain.size - 1]
+  spec arrival = free_on.number + chain.sum(loan => loan.travel_days)
+  claim (result == :untouched) == any at in 0..chain.size {
+    chain[at].starts_on.number >= free_on.number + chain[..at].sum(loan => loan.travel_days)
+  }
+
+  // A figure is promised back for the day that it can get there, and only if it can come home
+  // again.
+  claim if result is :resumes(day) {
+    day.number == arrival and arrival + own.travel_days <= own.due_on.number
+  }
+
+  claim if result == :ends { arrival + own.travel_days > own.due_on.number }
+
+  var in_hand_on = free_on
+  for loan in chain {
+    if loan.starts_on >= in_hand_on { return :untouched }
+    in_hand_on = in_hand_on.plus(loan.travel_days)
+  }
+
+  last = chain[chain.size - 1]
+  if in_hand_on <= last.due_on.plus(-last.travel_days) { :resumes(in_hand_on) } else { :ends }
+}
+
 // True if a borrower can't both keep this deadline and use the loan's figures in the performance.
-pub fn Deadline.spoils(self, performance: Span, loan: Schedule) -> Bool {
-  // On some night of the loan, the performance would have figures that should have left.
+// Without `resumes_on`, they don't get the figures again.
+pub fn Deadline.spoils(self, performance: Span, loan: Schedule, resumes_on: Day? = none) -> Bool {
+  // On some night of the loan, the performance would have figures that should be away.
   claim result == any night: Int {
-    is_night_of(performance, loan, night) and night >= @leave_by.number
+    is_night_of(performance, loan, night)
+      and night >= @leave_by.number
+      and if resumes_on is some(end) { night < end.number }
   }
 
   first = max(max(performance.needed_on, loan.starts_on), @leave_by)
   prove is_night_of(performance, loan, first.number)
     == (first < performance.free_on and first <= loan.due_on)
+  if resumes_on is some(day) and first >= day { return false }
   first < performance.free_on and first <= loan.due_on
 }
 

@@ -36,6 +36,33 @@ test is_spoiled {
   3, 0, 2   => false  // It's under an earlier one.
 }
 
+// Here the borrower has the figures again, four days after they leave.
+fn is_spoiled_by_break(date: Int, travel_days: TravelDays, leave_by: Int) -> Bool {
+  performance = Span.around(march(date), travel_days)
+  deadline(leave_by, leave_by + 1).spoils(performance, in_march(5, 30, 1), march(leave_by + 4))
+}
+
+test is_spoiled_by_break {
+  16, 0, 17 => false
+  17, 0, 17 => true
+  20, 0, 17 => true
+  21, 0, 17 => false  // They're back that day.
+  21, 1, 17 => true
+  18, 9, 17 => true   // Its trip takes in the whole break.
+  4, 0, 3   => false  // It's under an earlier loan.
+  5, 0, 3   => true
+}
+
+test "a loan resumes if its figures can get there and back, and what starts later is untouched" {
+  (season, free_on) = (in_march(1, 90, 2), march(10))
+  expect lent_back([season], free_on) == :resumes(march(12))
+  expect lent_back([season, in_march(11, 18, 3)], free_on) == :resumes(march(15))
+  expect lent_back([season, in_march(11, 17, 3)], free_on) == :ends
+  expect lent_back([season, in_march(12, 50, 3)], free_on) == :untouched
+  expect lent_back([season, in_march(12, 50, 3), in_march(12, 40, 1)], free_on) == :untouched
+  expect lent_back([season], march(300_000)) == :ends
+}
+
 test "the earliest return counts the part of a journey that's already made" {
   // Each link takes three days, and the last journey began on March 1.
   expect earliest_return(chain_at([]).links, march(2), none) == march(2)

@@ -10,7 +10,7 @@ import server/verbs { Verbs }
 import ./access { Caller, FigureId, LoanId, MemberId, PerformanceId, SetId }
 import ./custody { Chain }
 import ./days { Day, TravelDays }
-import ./deadlines { Deadline, Span }
+import ./deadlines { Deadline, Fate, Span }
 import ./inputs { FigureIds }
 import ./ledger { LoanBelow }
 import ./performances { Problem }
@@ -44,6 +44,7 @@ data PlannedLink is Json {
   borrower_id: MemberId,
   figure_ids: List<FigureId>,
   deadline: Deadline,
+  resumes_on: Day?,  // When the borrower has the figures again, if the loan only has a break.
   is_cut_short: Bool,
 }
 
@@ -71,11 +72,23 @@ fn plan_performance(caller: Caller, edit tx: Tx, id: PerformanceId) -> Plan {
   view = performances.show_performance(caller, edit tx, id)
   performance = view.performance.value
   performances.check_upcoming(performance.date)
-  make_plan(edit tx, caller, performance.span, view.figure_ids, view.problems)
+  make_plan(
+    edit tx,
+    caller,
+    performance.span,
+    performance.lends_back,
+    view.figure_ids,
+    view.problems,
+  )
 }
 
 // A date to try. Without any `figure_id`, it's for the whole set.
-data Idea is http.Query { date: Day, travel_days: TravelDays = 0, figure_id: List<FigureId> = [] }
+data Idea is http.Query {
+  date: Day,
+  travel_days: TravelDays = 0,
+  figure_id: List<FigureId> = [],
+  lends_back: Bool = false,
+}
 
 fn plan_set(caller: Caller, edit tx: Tx, id: SetId, idea: Idea) -> Plan {
   var figure_ids = sets.own_figure_ids(edit tx, caller, id)
@@ -85,13 +98,15 @@ fn plan_set(caller: Caller, edit tx: Tx, id: SetId, idea: Idea) -> Plan {
   }
 
   performances.check_upcoming(idea.date)
-  make_plan(edit tx, caller, Span.around(idea.date, idea.travel_days), figure_ids, problems: [])
+  span = Span.around(idea.date, idea.travel_days)
+  make_plan(edit tx, caller, span, idea.lends_back, figure_ids, problems: [])
 }
 
 fn make_plan(
   edit tx: Tx,
   caller: Caller,
   span: Span,
+  lends_back: Bool,
   figure_ids: [FigureId],
   problems: [Problem],
 ) -> Plan {
@@ -109,13 +124,17 @@ fn make_plan(
     chains[loan.id] = chain
     if chain[0].starts_on >= span.free_on { continue }  // The figures only go out afterward.
 
-    deadline = deadlines.at_end_of(chain, span.needed_on)
+    fate = if lends_back { deadlines.lent_back(chain, span.free_on) } else { Fate.ends }
+    if fate == :untouched { continue }
+
+    (deadline, resumes_on) = (deadlines.at_end_of(chain, span.needed_on), fate.resumes_on())
     links.push(PlannedLink {
       loan_id: loan.id,
       lender_id: loan.lender_id,
       borrower_id: loan.borrower_id,
       figure_ids: loan.figure_ids,
       deadline,
+      resumes_on,
       is_cut_short: deadline.back_by < loan.schedule.due_on,
     })
 
@@ -123,7 +142,7 @@ fn make_plan(
       calendars[loan.borrower_id] = calendar_of(edit tx, loan.borrower_id, figure_ids)
     }
 
-    affected_performances.append(spoiled(calendars[loan.borrower_id], loan, deadline))
+    affected_performances.append(spoiled(calendars[loan.borrower_id], loan, deadline, resumes_on))
   }
 
   // A holder's loan has started, so their calendar was read above.
@@ -157,11 +176,16 @@ fn calendar_of(edit tx: Tx, borrower_id: MemberId, figure_ids: [FigureId]) -> Li
     """)
 }
 
-fn spoiled(calendar: [Booked], loan: LoanBelow, deadline: Deadline) -> List<Affected> {
+fn spoiled(
+  calendar: [Booked],
+  loan: LoanBelow,
+  deadline: Deadline,
+  resumes_on: Day?,
+) -> List<Affected> {
   // Every figure that a performance would lose is shown.
   claim every booked in calendar {
     every id in booked.figure_ids {
-      if loan.figure_ids.has(id) and deadline.spoils(booked.span, loan.schedule) {
+      if loan.figure_ids.has(id) and deadline.spoils(booked.span, loan.schedule, resumes_on) {
         any shown in result {
           shown.performance.value.id == booked.id and shown.performance.value.figure_ids.has(id)
         }
@@ -174,14 +198,14 @@ fn spoiled(calendar: [Booked], loan: LoanBelow, deadline: Deadline) -> List<Affe
     seen = shown.performance.value
     shown.loan_id == loan.id and seen.figure_ids.size > 0 and any booked in calendar {
       booked.id == seen.id
-        and deadline.spoils(booked.span, loan.schedule)
+        and deadline.spoils(booked.span, loan.schedule, resumes_on)
         and every id in seen.figure_ids { booked.figure_ids.has(id) and loan.figure_ids.has(id) }
     }
   }
 
   lent = Set.of(loan.figure_ids)
   calendar.filter_map(booked => {
-    if not deadline.spoils(booked.span, loan.schedule) { return none }
+    if not deadline.spoils(booked.span, loan.schedule, resumes_on) { return none }
     figure_ids = booked.figure_ids.filter(id => lent.has(id))
     if figure_ids.is_empty() { return none }
     some(Affected { performance: Flat(Booked { ..copy booked, figure_ids }), loan_id: loan.id })
