@@ -2,7 +2,7 @@
 import json
 import server/scenarios { Reply, day, move_clock }
 import ./days { Day, march }
-import ./scene { Chest, Offer, Pair, Person, Show, join, lent_pair, with_server }
+import ./scene { Chest, Offer, Pair, Person, Show, join, lent_pair, refusal, with_server }
 
 with scenarios
 
@@ -50,6 +50,10 @@ fn Season.show(self, date: Int, travel_days: Int = 0) -> Show {
 
 fn Season.plan(self) -> Reply { @company.get("{@festival}/plan") }
 
+fn Season.recall(self) {
+  expect @company.client.put("{@festival}/recall", "").status() == 204
+}
+
 // Returns the performance's path.
 fn book(performer: Person, show: Show) -> Text {
   "/performances/{performer.perform(show).int_at("id")}"
@@ -78,6 +82,29 @@ fn affected_in(reply: Reply) -> List<(Int, Int)> {
   plan.at("affected_performances")
     .items()
     .map(show => (show.at("borrower_id").int(), day_at(show, "date")))
+}
+
+// One of the lists in a borrower's deadlines. They have to have just one loan.
+fn owed_by(borrower: Person, list: Str) -> List<(List<Int>, Days, Int?)> {
+  page = json.parse(borrower.get("/deadlines").body)
+  expect page.at("items").items().count() == 1
+  page.at("items").item(0).at(list).items().map(group => {
+    figures = group.at("figure_ids").items().map(id => id.int())
+    (figures, days_of(group), group.at("recalled_by").opt_int())
+  })
+}
+
+// Each break's figures and days, and who recalled them.
+fn breaks_of(borrower: Person) -> List<(List<Int>, Days, Int?)> { owed_by(borrower, "breaks") }
+
+// Each group of figures that goes back for good, and the day that it leaves by.
+fn returns_of(borrower: Person) -> List<(List<Int>, Int)> {
+  owed_by(borrower, "returns").map(((figures, (leave_by, _, _), _)) => (figures, leave_by))
+}
+
+fn problems_of(performer: Person, path: Str) -> List<Text> {
+  shown = json.parse(performer.get(path).body)
+  shown.at("problems").items().map(problem => problem.at("reason").text())
 }
 
 test "a plan that lends back only affects the performances in each loan's break" {
@@ -120,5 +147,145 @@ test "a plan leaves out a loan that starts once its lender has the figures again
     expect season.offer_arjuna(34, 40).status() == 201
     _ = book(season.student, season.show(34))
     expect links_in(season.plan()) == [(27, 29, 34)] and affected_in(season.plan()).is_empty()
+  })
+}
+
+test "a recall that lends back only rules out the performances in each loan's break" {
+  with_server(() => {
+    season = Season()
+    Season { puppeteer, student, semar, .. } = season
+    _ = season.lend_to_student()
+    puppeteers = [26, 27, 33, 34].map(date => book(puppeteer, season.show(date)))
+    students = [25, 26, 34, 35].map(date => book(student, season.show(date)))
+    season.recall()
+
+    the_middle_two: List<List<Text>> = [[], ["recalled"], ["recalled"], []]
+    expect puppeteers.map(path => problems_of(puppeteer, path)) == the_middle_two
+    expect students.map(path => problems_of(student, path)) == the_middle_two
+    expect student.perform(season.show(36, travel_days: 1)).status() == 201
+    expect refusal(student.perform(season.show(36, travel_days: 2))) == "recalled"
+    expect student.perform(Show { date: 30, figures: [semar] }).status() == 201
+  })
+}
+
+test "a break is listed apart from the returns, and follows its performance" {
+  with_server(() => {
+    season = Season()
+    Season { company, student, arjuna, semar, festival, .. } = season
+    _ = season.lend_to_student()
+    season.recall()
+    expect returns_of(student) == [([arjuna, semar], 79)]
+    expect breaks_of(student) == [([arjuna], (26, 27, 35), company.id)]
+
+    moved = Show { ..festival_of(arjuna), date: 40 }
+    expect company.client.put(festival, moved.body()).status() == 200
+    expect breaks_of(student) == [([arjuna], (36, 37, 45), company.id)]
+
+    expect company.client.put(festival, Show { ..moved, lends_back: false }.body()).status() == 200
+    expect breaks_of(student).is_empty() and returns_of(student) == [([arjuna], 36), ([semar], 79)]
+  })
+}
+
+test "a loan that's due too soon for a break ends as under a plain recall" {
+  with_server(() => {
+    season = Season()
+    Season { company, student, arjuna, semar, .. } = season
+    _ = season.lend_to_student(due: 35)
+    season.recall()
+    expect breaks_of(student).is_empty() and returns_of(student) == [([arjuna], 26), ([semar], 34)]
+
+    company.recall(Show {
+      date: 31,
+      travel_days: 2,
+      figures: [semar],
+      lends_back: each(false, true),
+    })
+
+    expect returns_of(student) == [([arjuna, semar], 26)]
+  })
+}
+
+test "a new loan is only refused if the recall would end it early" {
+  with_server(() => {
+    season = Season()
+    Season { company, puppeteer, student, arjuna, .. } = season
+    season.recall()
+    for due in [28, 35] { expect refusal(season.offer_arjuna(0, due)) == "recalled" }
+    for due in [27, 36] {
+      made = season.offer_arjuna(0, due)
+      expect made.status() == 201 and puppeteer.cancel(made.int_at("id")).status() == 200
+    }
+
+    in_the_break = season.offer_arjuna(33, 40).int_at("id")
+    expect links_in(season.plan()) == [(27, 29, 34), (26, 27, 35)]
+    expect breaks_of(student) == [([arjuna], (26, 27, 35), company.id)]
+    expect puppeteer.cancel(in_the_break).status() == 200
+
+    expect season.offer_arjuna(34, 40).status() == 201
+    expect links_in(season.plan()) == [(27, 29, 34)]
+    expect breaks_of(student).is_empty() and returns_of(student) == [([arjuna], 39)]
+  })
+}
+
+test "a loan can be extended past a recall, if that's far enough for a break" {
+  with_server(() => {
+    season = Season()
+    season.recall()
+    (client, path) = (season.puppeteer.client, "/loans/{season.offer_arjuna(0, 27).int_at("id")}")
+    expect refusal(client.patch(path, json.object().put("due_on", march(35)).finish()))
+      == "recalled"
+    expect client.patch(path, json.object().put("due_on", march(36)).finish()).status() == 200
+  })
+}
+
+test "a borrower keeps the breaks of every lender above them" {
+  with_server(() => {
+    season = Season()
+    Season { company, puppeteer, student, arjuna, .. } = season
+    _ = season.lend_to_student()
+    season.recall()
+    puppeteer.recall(Show { ..season.show(50), lends_back: true })
+
+    expect breaks_of(student)
+      == [([arjuna], (26, 27, 35), company.id), ([arjuna], (49, 50, 52), puppeteer.id)]
+    expect breaks_of(puppeteer) == [([arjuna], (27, 29, 34), company.id)]
+    for date in [48, 52] { expect student.perform(season.show(date)).status() == 201 }
+    for date in [49, 51] {
+      expect refusal(student.perform(season.show(date))) == "recalled"
+    }
+  })
+}
+
+test "breaks with the same days and lender are listed as one, and the rest in order" {
+  with_server(() => {
+    season = Season()
+    Season { company, puppeteer, student, arjuna, semar, .. } = season
+    _ = season.lend_to_student()
+    puppeteer.recall(Show { date: 30, travel_days: 3, figures: [semar], lends_back: true })
+    puppeteer.recall(Show { date: 27, figures: [semar], lends_back: true })
+    company.recall(Show { ..festival_of(arjuna), figures: [arjuna, semar] })
+    season.recall()
+
+    expect breaks_of(student) == [
+      ([semar], (26, 27, 29), puppeteer.id),
+      ([arjuna, semar], (26, 27, 35), company.id),
+      ([semar], (26, 27, 35), puppeteer.id),
+    ]
+  })
+}
+
+test "a sending has to leave time to be back for a break" {
+  with_server(() => {
+    season = Season()
+    onward = season.offer_arjuna(0, 80).int_at("id")
+    season.recall()
+    today = each(25, 26)
+    move_clock(day * today)
+    sent = season.puppeteer.send(onward, [season.arjuna])
+    if today == 25 {
+      expect sent.status() == 201
+    } else {
+      expect refusal(sent) == "too_late_to_send"
+    }
   })
 }

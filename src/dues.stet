@@ -4,32 +4,99 @@ import sql { Row }
 import server/db { Tx }
 import ./access { FigureId, LoanId, MemberId }
 import ./days { Day }
-import ./deadlines { Deadline }
+import ./deadlines { Deadline, Fate, Span }
 import ./ledger { Loan, Step }
-import ./terms { Terms }
+import ./terms { Schedule, Terms }
 
 // Some figures that share a deadline. It's the loan's own, unless a recall has brought it forward.
 pub data Due is Json { figure_ids: List<FigureId>, deadline: Deadline, recalled_by: MemberId? }
 
-// The first day that a loan's lender has recalled these figures for.
-data Need is Row { loan_id: LoanId, needed_on: Day, figure_ids: List<FigureId> }
+// Some figures that a recall takes from a loan's borrower for a while.
+pub data Break is Json {
+  figure_ids: List<FigureId>,
+  deadline: Deadline,
+  resumes_on: Day,
+  recalled_by: MemberId,
+}
 
-// Groups these figures of a loan by their earliest deadline, with the most urgent first.
-pub fn of(edit tx: Tx, loan: Loan, figure_ids: [FigureId]) -> List<Due> {
+// Each figure is in one of the `returns`, which say when it goes back for good, and in any number
+// of `breaks`. Both have the most urgent first.
+pub data Dues is Json { returns: List<Due>, breaks: List<Break> }
+
+// A day that a loan's lender has recalled these figures for, and any day that they're lent back.
+data Need is Row { loan_id: LoanId, needed_on: Day, lent_back_on: Day?, figure_ids: List<FigureId> }
+
+pub fn of(edit tx: Tx, loan: Loan, figure_ids: [FigureId]) -> Dues {
   // Recalls are looked for among all of the figures, and none that's found is dropped.
   claim if succeeds {
     any ledger.path_to(_, last) returned path {
       last == loan and any find_needs(_, _, searched) returned needs {
-        searched == figure_ids and result == binding(path, needs, figure_ids)
+        searched == figure_ids
+          and result.returns == binding(path, ending(path, needs), figure_ids)
+          and result.breaks == list_breaks(path, needs)
       }
     }
   }
 
   path = ledger.path_to(edit tx, loan)
-  binding(path, find_needs(edit tx, path.map(step => step.id), figure_ids), figure_ids)
+  needs = find_needs(edit tx, path.map(step => step.id), figure_ids)
+  Dues { returns: binding(path, ending(path, needs), figure_ids), breaks: list_breaks(path, needs) }
 }
 
-// The deadlines of the path's last loan.
+// The figures that a break would keep from this performance.
+pub fn Dues.away_during(self, performance: Span, loan: Schedule) -> Set<FigureId> {
+  claim every id: FigureId {
+    result.has(id) == any gap in @breaks {
+      gap.figure_ids.has(id) and gap.deadline.spoils(performance, loan, gap.resumes_on)
+    }
+  }
+
+  var away = Set<FigureId>()
+  for gap in @breaks {
+    if gap.deadline.spoils(performance, loan, gap.resumes_on) { away.extend(gap.figure_ids) }
+  }
+
+  away
+}
+
+// The recalls that the path's last loan doesn't get its figures back from.
+fn ending(path: [Step], needs: [Need]) -> List<Need> {
+  needs.filter(need => need.fate(path) == :ends)
+}
+
+fn list_breaks(path: [Step], needs: [Need]) -> List<Break> {
+  // Each recall is worked out by itself, so none hides another's break.
+  claim every need in needs {
+    if need.break_in(path) is some(gap) { result.has(gap) }
+  }
+
+  claim every gap in result {
+    any need in needs { need.break_in(path) == gap }
+  }
+
+  var breaks = needs.filter_map(need => need.break_in(path))
+  breaks.sort_by(gap => (gap.deadline.leave_by, gap.resumes_on, gap.recalled_by.value))
+  breaks
+}
+
+// The position of the loan that was made by whoever needs the figures.
+fn Need.top(self, path: [Step]) -> Int {
+  path.find_where(step => step.id == @loan_id) else panic("a need is on the path")
+}
+
+// What this recall alone does to the path's last loan.
+fn Need.fate(self, path: [Step]) -> Fate {
+  free_on = @lent_back_on else return :ends
+  deadlines.lent_back(path[@top(path)..].map(step => step.terms.schedule()), free_on)
+}
+
+fn Need.break_in(self, path: [Step]) -> Break? {
+  resumes_on = try @fate(path).resumes_on()
+  Due { figure_ids, deadline, .. } = @due(path)
+  Break { figure_ids, deadline, resumes_on, recalled_by: path[@top(path)].lender_id }
+}
+
+// The deadlines of the path's last loan, under recalls that end it.
 fn binding(path: [Step], needs: [Need], figure_ids: [FigureId]) -> List<Due> {
   require path.size > 0
 
@@ -68,7 +135,7 @@ fn Need.due(self, path: [Step]) -> Due {
     and result.deadline.leave_by.number + path[at..].sum(step => step.terms.travel_days)
       <= @needed_on.number
 
-  top = path.find_where(step => step.id == @loan_id) else panic("a need is on the path")
+  top = @top(path)
   deadline = deadlines.at_end_of(path[top..].map(step => step.terms.schedule()), @needed_on)
   Due { figure_ids: @figure_ids, deadline, recalled_by: path[top].lender_id }
 }
@@ -84,9 +151,18 @@ fn keep_earliest(candidates: [Due]) -> List<Due> {
     invariant every id: FigureId { seen.has(id) == is_listed(dues, id) }
     invariant keeps_all(dues, by_urgency[..at]) and adds_nothing(dues, by_urgency[..at])
 
-    figure_ids = due.figure_ids.filter(id => not seen.has(id))
+    var figure_ids = due.figure_ids.filter(id => not seen.has(id))
     if figure_ids.is_empty() { continue }
     seen.extend(figure_ids)
+
+    // A lender's recalls for one day are listed as one, even if they'd lend back on different days.
+    if dues.last() is some(last)
+        and last.deadline == due.deadline
+        and last.recalled_by == due.recalled_by {
+      figure_ids = (last.figure_ids + figure_ids).sorted_by(id => id.value)
+      _ = dues.pop()
+    }
+
     dues.push(Due { figure_ids, deadline: due.deadline, recalled_by: due.recalled_by })
   }
 
@@ -128,19 +204,21 @@ spec fn adds_nothing(dues: [Due], candidates: [Due]) -> Bool {
   }
 }
 
-// A recall lapses when its performance is over, and spares a loan that only starts after that.
+// A recall lapses when its performance is over, and spares a loan that only starts after that. Of a
+// lender's plain recalls of a figure, only the first matters, but each that lends it back does.
 fn find_needs(edit tx: Tx, loan_ids: [LoanId], figure_ids: [FigureId]) -> List<Need> {
   tx.all<Need>("""
-    select loan_id, needed_on, array_agg(figure_id order by figure_id) as figure_ids
+    select loan_id, needed_on, lent_back_on, array_agg(figure_id order by figure_id) as figure_ids
     from (
-      select loan.id as loan_id, figure_id, min(needed_on) as needed_on
+      select loan.id as loan_id, figure_id, min(needed_on) as needed_on,
+        case when lends_back then free_on end as lent_back_on
       from {access.all_loans()}
         join {access.all_performances()} on member_id = lender_id
         join {access.all_performance_figures()} on performance_id = performance.id
       where loan.id = any({loan_ids}) and figure_id = any({figure_ids})
         and is_recalling and free_on > {days.today()} and free_on > starts_on
-      group by loan.id, figure_id
+      group by loan.id, figure_id, lent_back_on, case when lends_back then needed_on end
     ) need
-    group by loan_id, needed_on order by loan_id, needed_on
+    group by loan_id, needed_on, lent_back_on order by loan_id, needed_on, lent_back_on
     """)
 }

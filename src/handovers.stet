@@ -101,7 +101,9 @@ fn check_in_time(edit tx: Tx, loan: Loan, handover: Handover, figure_ids: [Figur
 
   if handover.stage() != :outbound { return }
   there_and_back = handover.day.plus(2 * loan.terms.travel_days)
-  if dues.of(edit tx, loan, figure_ids).any(due => due.deadline.back_by < there_and_back) {
+  owed = dues.of(edit tx, loan, figure_ids)
+  if owed.returns.any(due => due.deadline.back_by < there_and_back)
+      or owed.breaks.any(gap => gap.deadline.back_by < there_and_back) {
     fail error.conflict("The figures could no longer be back in time.", code: "too_late_to_send")
   }
 }
@@ -111,7 +113,8 @@ pub spec fn can_all_be_back(loan: Loan, figure_ids: [FigureId], today: Day) -> B
   any dues.of(_, checked_loan, checked_ids) returned found {
     checked_loan == loan
       and checked_ids == figure_ids
-      and every due in found { soonest_back(loan, today) <= due.deadline.back_by }
+      and every due in found.returns { soonest_back(loan, today) <= due.deadline.back_by }
+      and every gap in found.breaks { soonest_back(loan, today) <= gap.deadline.back_by }
   }
 }
 

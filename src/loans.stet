@@ -215,15 +215,16 @@ fn check_may_change(side: Side, before: Terms, after: Terms) {
   }
 }
 
-// Fails if a loan that has just been saved promises more time than a recall leaves.
+// Fails if a loan that has just been saved promises more time than a recall leaves. It may have
+// breaks.
 fn check_recalls(edit tx: Tx, loan: Loan, figure_ids: [FigureId]) {
   claim succeeds == any dues.of(_, checked_loan, checked_ids) returned found {
     checked_loan == loan
       and checked_ids == figure_ids
-      and every due in found { due.deadline.back_by >= loan.terms.due_on }
+      and every due in found.returns { due.deadline.back_by >= loan.terms.due_on }
   }
 
-  for due in dues.of(edit tx, loan, figure_ids) {
+  for due in dues.of(edit tx, loan, figure_ids).returns {
     excess = loan.terms.due_on.number - due.deadline.back_by.number
     if excess > 0 {
       fail error.conflict(

@@ -105,17 +105,21 @@ fn find_problems(
   for id in owned { reasons[id] = none }
 
   for part in ledger.borrowed_on(edit tx, caller, performance.span.needed_on, figure_ids) {
-    for due in dues.of(edit tx, part.loan, part.figure_ids) {
-      reason = performance.obstacle(part.loan.terms, due.deadline)
-      for id in due.figure_ids { reasons[id] = reason }
+    owed = dues.of(edit tx, part.loan, part.figure_ids)
+    away = owed.away_during(performance.span, part.loan.terms.schedule())
+    for due in owed.returns {
+      for id in due.figure_ids {
+        reasons[id] = performance.obstacle(part.loan.terms, due.deadline, away.has(id))
+      }
     }
   }
 
   reasons.filter_map((figure_id, reason) => Problem { figure_id, reason: try reason })
 }
 
-// Says why this can't use a figure that's borrowed under these terms, and has this deadline.
-fn Performance.obstacle(self, loan: Terms, deadline: Deadline) -> Reason? {
+// Says why this can't use a figure that's borrowed under these terms, and goes back for good
+// by this deadline.
+fn Performance.obstacle(self, loan: Terms, deadline: Deadline, is_in_a_break: Bool) -> Reason? {
   claim if result is none {
     loan.conditions.permits(@kinds) and not deadline.spoils(@span, loan.schedule())
   }
@@ -123,17 +127,18 @@ fn Performance.obstacle(self, loan: Terms, deadline: Deadline) -> Reason? {
   // Nothing else is refused, and a recall is only blamed if the loan itself would have allowed it.
   spec fits_loan = loan.conditions.permits(@kinds)
     and @span.free_on.number + loan.travel_days <= loan.due_on.number
-  claim (result is none) == (fits_loan and @span.free_on <= deadline.leave_by)
-  claim (result == :recalled) == (fits_loan and @span.free_on > deadline.leave_by)
+  claim (result is none) == (fits_loan and @span.free_on <= deadline.leave_by and not is_in_a_break)
+  claim (result == :recalled)
+    == (fits_loan and (@span.free_on > deadline.leave_by or is_in_a_break))
 
   // A borrower is told that it's recalled just when the lender's plan shows it as spoiled.
   claim if fits_loan and loan.starts_on <= @span.needed_on < @span.free_on {
-    (result == :recalled) == deadline.spoils(@span, loan.schedule())
+    (result == :recalled) == (deadline.spoils(@span, loan.schedule()) or is_in_a_break)
   }
 
   if not loan.conditions.permits(@kinds) { return :forbidden }
   if @span.free_on > loan.leave_by() { return :loan_ends_too_soon }
-  if @span.free_on > deadline.leave_by { return :recalled }
+  if @span.free_on > deadline.leave_by or is_in_a_break { return :recalled }
   none
 }
 

@@ -1,11 +1,12 @@
 // A recall makes a performance's plan binding. It follows the performance if that's changed.
+import format { Flat }
 import json { Json }
 import server/db { Page, Tx }
 import server/http
 import server/owned
 import server/verbs { Verbs }
 import ./access { Caller, LoanId, MemberId, PerformanceId }
-import ./dues { Due }
+import ./dues { Dues }
 import ./ledger { Loan }
 import ./performances
 
@@ -26,7 +27,7 @@ fn withdraw(caller: Caller, edit tx: Tx, id: PerformanceId) {
   )
 }
 
-data Owed is Json { loan_id: LoanId, lender_id: MemberId, returns: List<Due> }
+data Owed is Json { loan_id: LoanId, lender_id: MemberId, dues: Flat<Dues> }
 
 // What the caller has to give back, and when. Its pages are short, since each loan takes several
 // statements.
@@ -38,7 +39,7 @@ fn list_deadlines(caller: Caller, edit tx: Tx, paging: owned.Wanted<20>) -> Page
     Owed {
       loan_id: loan.id,
       lender_id: loan.lender_id,
-      returns: dues.of(edit tx, loan, figure_ids),
+      dues: Flat(dues.of(edit tx, loan, figure_ids)),
     }
   })
 

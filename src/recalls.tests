@@ -10,7 +10,7 @@ with scenarios
 // Each group of figures that someone owes, the day of March that it leaves by, and who recalled it.
 fn owed_by(borrower: Person) -> List<(List<Int>, Int, Int?)> {
   page = json.decode<Page<Owed>>(borrower.get("/deadlines").body)
-  page.items.flat_map(owed => owed.returns).map(due => {
+  page.items.flat_map(owed => owed.dues.value.returns).map(due => {
     leave_by = due.deadline.leave_by.number - march(0).number
     (due.figure_ids.map(id => id.value), leave_by, due.recalled_by?.value)
   })
