@@ -1,5 +1,6 @@
 // Figures that come home for one performance, and are lent back. These scenes start on day 0.
 import json
+import tasks
 import server/scenarios { Reply, day, move_clock }
 import ./days { Day, march }
 import ./scene { Chest, Offer, Pair, Person, Show, join, lent_pair, refusal, with_server }
@@ -287,5 +288,126 @@ test "a sending has to leave time to be back for a break" {
     } else {
       expect refusal(sent) == "too_late_to_send"
     }
+  })
+}
+
+test "a figure comes home for one night, and goes back down under the same loans" {
+  with_server(() => {
+    season = Season()
+    Season { company, puppeteer, student, arjuna, semar, loan, .. } = season
+    onward = season.lend_to_student()
+    exam = book(student, season.show(35))
+    season.recall()
+    expect problems_of(student, exam).is_empty()
+
+    move_clock(day * 27)
+    expect puppeteer.receive(onward, [arjuna, semar]).json_at("figure_ids") == "[{arjuna},{semar}]"
+    expect student.stages(onward) == ["promised", "returned"] and student.sees_open(onward)
+    expect problems_of(student, exam).is_empty()
+
+    move_clock(day * 2)
+    expect company.receive(loan, [arjuna]).status() == 201
+    expect [loan, onward].map(id => company.stages(id)[0]) == ["promised", "promised"]
+    expect company.get("/figures/{arjuna}").int_at("holder_id") == company.id
+
+    move_clock(day * 2)
+    expect refusal(company.send(loan, [arjuna])) == "too_late_to_send"
+    expect problems_of(student, exam).is_empty()
+    move_clock(day)
+    expect company.send(loan, [arjuna]).status() == 201 and breaks_of(student).is_empty()
+
+    move_clock(day * 2)
+    expect puppeteer.receive(loan, [arjuna]).status() == 201
+    expect puppeteer.send(onward, [arjuna]).status() == 201
+    move_clock(day)
+    expect student.receive(onward, [arjuna]).status() == 201
+
+    figure = json.parse(student.get("/figures/{arjuna}").body)
+    expect figure.at("chain").items().map(link => link.at("loan_id").int()) == [loan, onward]
+    expect problems_of(student, exam).is_empty()
+  })
+}
+
+test "a receipt is final in a loan that's due too soon for a break" {
+  with_server(() => {
+    season = Season()
+    (due, stage) = each((36, "promised"), (35, "returned"))
+    onward = season.lend_to_student(due)
+    season.recall()
+    expect season.puppeteer.receive(onward, [season.arjuna]).status() == 201
+    expect season.student.stages(onward)[0] == stage
+  })
+}
+
+test "a receipt is final if another recall takes the figure for good before its break is over" {
+  with_server(() => {
+    season = Season()
+    Season { company, puppeteer, student, arjuna, semar, .. } = season
+    onward = season.lend_to_student()
+    season.recall()
+    (date, leave_by, stage) =
+      each((60, 57, "promised"), (38, 35, "promised"), (37, 34, "returned"), (20, 17, "returned"))
+    company.recall(season.show(date))
+    expect returns_of(student) == [([arjuna], leave_by), ([semar], 79)]
+    expect breaks_of(student) == [([arjuna], (26, 27, 35), company.id)]
+
+    if each(false, true) { company.recall(Show { ..festival_of(arjuna), date: 70 }) }
+    expect puppeteer.receive(onward, [arjuna]).status() == 201
+    expect student.stages(onward)[0] == stage
+  })
+}
+
+test "breaks end with their recall, and a figure that's promised again stays so" {
+  with_server(() => {
+    season = Season()
+    Season { company, puppeteer, student, arjuna, loan, festival, .. } = season
+    onward = season.lend_to_student()
+    season.recall()
+    expect puppeteer.receive(onward, [arjuna]).status() == 201
+
+    match each(0..3) {
+      0 => expect company.client.delete("{festival}/recall").status() == 204
+      1 => expect company.client.delete(festival).status() == 204
+      else => move_clock(day * 32)
+    }
+
+    expect breaks_of(puppeteer).is_empty() and breaks_of(student).is_empty()
+    expect student.stages(onward)[0] == "promised"
+    expect student.perform(season.show(33)).status() == 201
+
+    expect company.receive(loan, [arjuna]).status() == 201
+    expect [loan, onward].map(id => company.stages(id)[0]) == ["returned", "canceled"]
+  })
+}
+
+test "a figure that's promised again keeps its days, until either side cancels it" {
+  with_server(() => {
+    season = Season()
+    Season { company, puppeteer, student, set, arjuna, loan, .. } = season
+    season.recall()
+    expect company.receive(loan, [arjuna]).status() == 201
+
+    rival = Offer { to: student.id, figures: [arjuna], starts: 40, due: 50 }
+    expect refusal(company.lend(set, rival)) == "already_promised"
+    expect [company, puppeteer][each(0..2)].cancel(loan).status() == 200
+    expect company.stages(loan) == ["canceled", "borrowed"]
+    expect company.lend(set, rival).status() == 201
+  })
+}
+
+test "when a recall is withdrawn as its figure is received, both loans keep it or neither does" {
+  with_server(() => {
+    season = Season()
+    Season { company, arjuna, loan, festival, .. } = season
+    onward = season.offer_arjuna(0, 80).int_at("id")
+    season.recall()
+    statuses = simulate(only: [], () => tasks.map_index(2, i => {
+      if i == 0 { return company.receive(loan, [arjuna]).status() }
+      company.client.delete("{festival}/recall").status()
+    }))
+
+    stages = [loan, onward].map(id => company.stages(id)[0])
+    expect statuses == [201, 204]
+    expect stages == ["promised", "promised"] or stages == ["returned", "canceled"]
   })
 }

@@ -6,11 +6,11 @@ import ./days { Day, TravelDays }
 
 // How far one figure has come in one loan.
 pub type Stage =
-  | promised   // It hasn't left the lender.
+  | promised   // It hasn't left the lender, or is back with them for a break.
   | outbound   // The lender has sent it.
   | borrowed   // The borrower has received it, and may have lent it on.
   | homebound  // The borrower has sent it back.
-  | returned   // The lender has received it.
+  | returned   // The lender has received it for good.
   | canceled   // It never left the lender, and now won't.
 
 pub Stage is Json
@@ -84,6 +84,7 @@ pub Side is Row
 // What one side of a loan says that they did.
 pub data Handover { side: Side, action: Action, day: Day }
 
+// A chain is the same after any receipt by a lender. `Move.split` says which of those are final.
 pub fn Handover.stage(self) -> Stage {
   match (@side, @action) {
     (:lender, :sent) => :outbound

@@ -67,6 +67,22 @@ test "the database refuses a second holder, a broken chain and a forgotten figur
   })
 }
 
+test "the database only lets a figure be promised again for a recall that lends it back" {
+  with_server(() => {
+    story = lent_story()
+    again = set_stage(story.loans[0], story.bima, "promised")
+    festival = Show { date: 9, figures: [story.bima], lends_back: true }
+    expect story.company.perform(festival).status() == 201
+    story.puppeteer.recall(festival)
+    story.company.recall(Show { ..festival, lends_back: false })
+    story.company.recall(Show { ..festival, figures: [story.semar] })
+    expect_refused("open_until_returned_or_lent_back", again)
+
+    story.company.recall(festival)
+    run_sql(again)
+  })
+}
+
 test "the database refuses two promises of a figure for one day" {
   with_server(() => {
     story = promised_story()

@@ -59,6 +59,48 @@ pub fn Dues.away_during(self, performance: Span, loan: Schedule) -> Set<FigureId
   away
 }
 
+// The figures that would go out again, if the lender received them now.
+pub fn Dues.resuming(self) -> Set<FigureId> {
+  claim every id: FigureId { result.has(id) == @resumes(id) }
+
+  soonest = first_resumptions(@breaks)
+  var resuming = Set<FigureId>()
+  for due in @returns {
+    leave_by = due.deadline.leave_by
+    resuming.extend(due.figure_ids.filter(id => soonest.get(id) is some(day) and day <= leave_by))
+  }
+
+  resuming
+}
+
+// True if a figure has a break that's over by the day that it has to leave for good.
+pub spec fn Dues.resumes(self, id: FigureId) -> Bool {
+  any due in @returns {
+    due.figure_ids.has(id) and any gap in @breaks {
+      gap.figure_ids.has(id) and gap.resumes_on <= due.deadline.leave_by
+    }
+  }
+}
+
+fn first_resumptions(breaks: [Break]) -> Map<FigureId, Day> {
+  claim every gap in breaks {
+    every id in gap.figure_ids { result.get(id) is some(day) and day <= gap.resumes_on }
+  }
+
+  claim every id, day in result {
+    any gap in breaks { gap.figure_ids.has(id) and gap.resumes_on == day }
+  }
+
+  var soonest = Map<FigureId, Day>()
+  for gap in breaks {
+    for id in gap.figure_ids {
+      soonest[id] = min(soonest.get(id) else gap.resumes_on, gap.resumes_on)
+    }
+  }
+
+  soonest
+}
+
 // The recalls that the path's last loan doesn't get its figures back from.
 fn ending(path: [Step], needs: [Need]) -> List<Need> {
   needs.filter(need => need.fate(path) == :ends)

@@ -63,14 +63,37 @@ fn record_handover(caller: Caller, edit tx: Tx, id: LoanId, new: NewEntry) -> Cr
   check_in_time(edit tx, loan, handover, figure_ids)
   if handover.action == :sent { check_quota(edit tx, caller, id, handover.side) }
 
-  save_move(edit tx, caller, move)
-  if move.stage == :returned { cancel_promises(edit tx, caller, id, figure_ids) }
+  if move.stage == :returned {
+    take_back(edit tx, caller, loan, move)
+  } else {
+    save_move(edit tx, caller, move)
+  }
 
   Created(row.required(tx.execute_one<Entry>("""
     insert into {access.handovers(caller)} (loan_id, recorded_by, action, figure_ids, note)
     values ({id}, {handover.side}, {new.action}, {figure_ids}::int8[], {new.note})
     returning *
     """)))
+}
+
+// A figure that's only back for a break stays in its loan, and in the onward ones.
+fn take_back(edit tx: Tx, caller: Caller, loan: Loan, receipt: Move) {
+  (promised, returned) = receipt.split(dues.of(edit tx, loan, receipt.figure_ids).resuming())
+  if not promised.figure_ids.is_empty() { save_move(edit tx, caller, promised) }
+  if not returned.figure_ids.is_empty() {
+    save_move(edit tx, caller, returned)
+    cancel_promises(edit tx, caller, loan.id, returned.figure_ids)
+  }
+}
+
+// True if the breaks of all the move's figures were looked up, and it promises just those that
+// resume.
+pub spec fn follows_breaks(loan: Loan, move: Move) -> Bool {
+  any dues.of(_, checked_loan, checked_ids) returned found {
+    checked_loan == loan and every id in move.figure_ids {
+      checked_ids.has(id) and (move.stage == :promised) == found.resumes(id)
+    }
+  }
 }
 
 fn save_move(edit tx: Tx, caller: Caller, move: Move) {

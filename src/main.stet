@@ -35,7 +35,11 @@ claim before handovers.save_move(_, caller, move) inside db.change {
   any ledger.find(_, _, id) returned loan {
     id == move.loan_id
       and caller.id
-        == if move.stage is :outbound | :returned { loan.lender_id } else { loan.borrower_id }
+        == if move.stage is :outbound | :returned | :promised {
+          loan.lender_id
+        } else {
+          loan.borrower_id
+        }
   }
 }
 
@@ -43,6 +47,13 @@ claim before handovers.save_move(_, caller, move) inside db.change {
 claim before handovers.save_move(_, _, move) inside db.change {
   move.stage != :outbound or any ledger.find(_, _, id) returned loan {
     id == move.loan_id and handovers.can_all_be_back(loan, move.figure_ids, move.since)
+  }
+}
+
+// On any route, a lender's receipt promises a figure again just if it has a break to resume from.
+claim before handovers.save_move(_, _, move) inside db.change {
+  move.stage.is_away() or any ledger.find(_, _, id) returned loan {
+    id == move.loan_id and handovers.follows_breaks(loan, move)
   }
 }
 

@@ -6,7 +6,7 @@ import ./days { Day }
 // A figure as it's stored, with its link in the loan that a handover is for.
 pub data Tracked { figure_id: FigureId, chain: Chain, link: Link }
 
-// The new stage of some figures in one loan. Only `hand_over` makes one, and `save_move` takes
+// The new stage of some figures in one loan. Each comes from `hand_over`, and `save_move` takes
 // nothing else, so a handover can't save what their chains haven't allowed.
 pub type Move {
   pub readonly loan_id: LoanId,
@@ -45,4 +45,21 @@ pub fn hand_over(edit figures: List<Tracked>, loan_id: LoanId, handover: Handove
 
   figure_ids = figures.map(figure => figure.figure_id)
   Move { loan_id, figure_ids, stage: handover.stage(), since: handover.day }
+}
+
+// Splits a lender's receipt into the figures that are promised again, and those that are returned.
+pub fn Move.split(self, resuming: Set<FigureId>) -> (Move, Move) {
+  require @stage == :returned
+
+  // Neither stage is away, so saving both leaves the chains that saving the receipt would.
+  claim result.0 == Move { ..self, figure_ids: result.0.figure_ids, stage: :promised }
+  claim result.1 == Move { ..self, figure_ids: result.1.figure_ids }
+  claim every id: FigureId {
+    result.0.figure_ids.has(id) == (@figure_ids.has(id) and resuming.has(id))
+      and result.1.figure_ids.has(id) == (@figure_ids.has(id) and not resuming.has(id))
+  }
+
+  again = @figure_ids.filter(id => resuming.has(id))
+  for_good = @figure_ids.filter(id => not resuming.has(id))
+  (Move { ..self, figure_ids: again, stage: :promised }, Move { ..self, figure_ids: for_good })
 }
