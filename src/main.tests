@@ -157,6 +157,7 @@ fn Trial.pick_show(edit self) -> ModelShow {
     date: @model.today - 1 + @rng.below(16),
     travel_days: @rng.below(2),
     kinds: [Kind.paid, :outdoors].filter(_ => @rng.below(3) == 0),
+    lends_back: @rng.below(2) == 0,
     is_recalling: false,
   }
 
@@ -173,8 +174,8 @@ fn Trial.pick_show(edit self) -> ModelShow {
 }
 
 fn Trial.request_for(self, show: ModelShow) -> Show {
-  ModelShow { date, travel_days, kinds, .. } = show
-  Show { date, travel_days, kinds, figures: @ids_of(show.figures) }
+  ModelShow { date, travel_days, kinds, lends_back, .. } = show
+  Show { date, travel_days, kinds, lends_back, figures: @ids_of(show.figures) }
 }
 
 fn Trial.perform(edit self, show: ModelShow) {
@@ -284,6 +285,26 @@ fn Trial.compare_deadlines(self, member: Int) {
   }
 
   expect listed.sorted_by(owing => (owing.loan_id, owing.figure_id)) == expected
+  for owed in page.at("items").items() { @compare_breaks(owed) }
+}
+
+fn Trial.compare_breaks(self, owed: json.Node) {
+  at = @loan_ids.find(owed.at("loan_id").int()) else panic("the model has every loan")
+  var expected = Map<(Int, Int, Int), List<Int>>()
+  for figure in @model.loans[at].owed {
+    for gap in @model.breaks(at, figure) {
+      key = (gap.leave_by, gap.resumes_on, @people[gap.member].id)
+      _ = expected.get_or_insert(key, []).push_unique(@set.figures[figure])
+    }
+  }
+
+  listed = owed.at("breaks").items().map(gap => {
+    leave_by = day_of(gap.at("deadline").at("leave_by"))
+    expect day_of(gap.at("deadline").at("back_by")) == leave_by + @model.loans[at].travel_days
+    ((leave_by, day_of(gap.at("resumes_on")), gap.at("recalled_by").int()), figure_ids_in(gap))
+  })
+
+  expect listed == expected.map((key, figure_ids) => (key, copy figure_ids)).sorted()
 }
 
 fn problems_in(reply: json.Node) -> List<(Int, Text)> {
@@ -335,12 +356,13 @@ fn Trial.compare_returns(self, reply: Reply, need: ModelShow) {
 fn figure_ids_in(item: json.Node) -> List<Int> { item.at("figure_ids").items().map(id => id.int()) }
 
 fn Trial.compare_plan(self, reply: Reply, need: ModelShow) {
-  var links = List<(Int, List<Int>, Int, Bool)>(), spoiled = List<(Int, Int, List<Int>)>()
+  var links = List<(Int, List<Int>, Int, Bool, Int?)>(), spoiled = List<(Int, Int, List<Int>)>()
   for at, loan_id in @loan_ids {
     needed = @model.needed_from(at, need)
     if needed.is_empty() { continue }
     leave_by = @model.last_day_to_leave(at, [need])
-    links.push((loan_id, @ids_of(needed), leave_by, leave_by < @model.last_day_to_leave(at, [])))
+    is_cut_short = leave_by < @model.last_day_to_leave(at, [])
+    links.push((loan_id, @ids_of(needed), leave_by, is_cut_short, @model.resumes_on(at, need)))
     for show_at, show in @model.shows {
       lost = @model.lost_by(show, at, need)
       if not lost.is_empty() { spoiled.push((loan_id, @show_ids[show_at], @ids_of(lost))) }
@@ -350,14 +372,16 @@ fn Trial.compare_plan(self, reply: Reply, need: ModelShow) {
   plan = json.parse(reply.body)
   planned = plan.at("links").items().map(link => {
     leave_by = day_of(link.at("deadline").at("leave_by"))
-    (link.at("loan_id").int(), figure_ids_in(link), leave_by, link.at("is_cut_short").bool())
+    is_cut_short = link.at("is_cut_short").bool()
+    resumes_on = link.at("resumes_on").opt_text().map(_ => day_of(link.at("resumes_on")))
+    (link.at("loan_id").int(), figure_ids_in(link), leave_by, is_cut_short, resumes_on)
   })
 
   affected = plan.at("affected_performances")
     .items()
     .map(show => (show.at("loan_id").int(), show.at("id").int(), figure_ids_in(show)))
 
-  expect planned.sorted() == links and affected.sorted() == spoiled
+  expect planned.sorted_by(link => link.0) == links and affected.sorted() == spoiled
 }
 
 // The owner tries a date, without entering a performance.
@@ -365,7 +389,7 @@ fn Trial.compare_idea(edit self) {
   idea = ModelShow { ..@pick_show(), member: 0, date: @model.today + @rng.below(8) }
   figures = @ids_of(idea.figures).map(id => "figure_id={id}").join("&")
   query = "date={march(idea.date)}&travel_days={idea.travel_days}&{figures}"
-  plan = @people[0].get("/sets/{@set.id}/plan?{query}")
+  plan = @people[0].get("/sets/{@set.id}/plan?{query}&lends_back={idea.lends_back}")
   @compare_plan(plan, idea)
   @compare_returns(plan, idea)
 }
@@ -453,6 +477,43 @@ test "the service agrees with the model as recalls lapse and their performances 
       trial.compare_deadlines(2)
       trial.compare_performance(lender)
       trial.compare_listed_recalls(lender)
+    }
+  })
+}
+
+// Takes a figure one link toward its owner, or toward the end of the season's chain.
+fn Trial.pass_along(edit self) {
+  figure = @rng.below(2)
+  holder = @model.holder(figure)
+  member = if holder == 1 { 2 * @rng.below(2) } else { 1 }
+  at = min(holder, member)
+  (id, figures) = (@loan_ids[at], [@set.figures[figure]])
+  if @rng.below(2) == 0 {
+    _ = was_accepted(@people[holder].send(id, figures), @model.send(at, holder, figure))
+  }
+
+  _ = was_accepted(@people[member].receive(id, figures), @model.receive(at, member, figure))
+}
+
+// The season's loans are nearly over, so some recalls give them a break and others end them.
+test "the service agrees with the model as figures come home and are lent back" (seed: u64) {
+  set_time_limit(5m)
+  with_server(() => {
+    var trial = Trial(seed)
+    trial.lend_for_the_season()
+    move_clock(day * 66)
+    trial.model.let_days_pass(66)
+    for _ in 0..8 {
+      (member, lends_back) = (trial.rng.below(3), trial.rng.below(6) > 0)
+      show = ModelShow { ..trial.pick_show(), member, lends_back }
+      added = trial.show_ids.size
+      trial.perform(show)
+      if trial.show_ids.size > added { trial.recall(added) }
+      for _ in 0..2 { trial.pass_along() }
+      trial.let_days_pass()
+      trial.compare_holders_and_loans()
+      for borrower in 1..=2 { trial.compare_deadlines(borrower) }
+      for at in 0..trial.show_ids.size { trial.compare_performance(at) }
     }
   })
 }

@@ -20,6 +20,7 @@ pub data ModelShow {
   date: Int,
   travel_days: Int,
   kinds: List<Kind>,
+  lends_back: Bool,
   is_recalling: Bool,
 }
 
@@ -98,10 +99,31 @@ pub fn Model.needed_from(self, at: Int, show: ModelShow) -> List<Int> {
 }
 
 fn Model.is_in_the_way(self, at: Int, show: ModelShow) -> Bool {
-  @way_home(at).any(above => {
+  not @is_untouched(at, show) and @way_home(at).any(above => {
     @loans[above].lender == show.member
       and show.nights().any(night => night >= @loans[above].starts)
   })
+}
+
+// Carries a performance's figures back down to a loan's lender, if it lends back from above them.
+fn Model.back_with_lender(self, at: Int, show: ModelShow) -> Int? {
+  if not show.lends_back { return none }
+  if @loans[at].lender == show.member { return show.nights().max().map(night => night + 1) }
+  above = try @loans[at].parent
+  @back_with_lender(above, show).map(day => day + @loans[above].travel_days)
+}
+
+fn Model.is_untouched(self, at: Int, show: ModelShow) -> Bool {
+  @way_home(at).any(above => {
+    @back_with_lender(above, show) is some(day) and @loans[above].starts >= day
+  })
+}
+
+// It's none unless the performance gives this loan a break.
+pub fn Model.resumes_on(self, at: Int, show: ModelShow) -> Int? {
+  if not @is_in_the_way(at, show) { return none }
+  arrival = (try @back_with_lender(at, show)) + @loans[at].travel_days
+  if @is_in_time(at, arrival, []) { arrival } else { none }
 }
 
 // Carries a figure home from a loan's borrower, and says whether anyone would be let down.
@@ -126,8 +148,21 @@ fn Model.recalls(self, figure: Int) -> List<ModelShow> {
   @shows.filter(show => show.is_recalling and show.figures.has(figure))
 }
 
+fn Model.final_recalls(self, at: Int, figure: Int) -> List<ModelShow> {
+  @recalls(figure).filter(show => @is_in_the_way(at, show) and @resumes_on(at, show) is none)
+}
+
+pub data ModelBreak { leave_by: Int, resumes_on: Int, member: Int }
+
+pub fn Model.breaks(self, at: Int, figure: Int) -> List<ModelBreak> {
+  @recalls(figure).filter_map(show => {
+    resumes_on = try @resumes_on(at, show)
+    ModelBreak { leave_by: @last_day_to_leave(at, [show]), resumes_on, member: show.member }
+  })
+}
+
 pub fn Model.binding_day_to_leave(self, at: Int, figure: Int) -> Int {
-  @last_day_to_leave(at, @recalls(figure))
+  @last_day_to_leave(at, @final_recalls(at, figure))
 }
 
 // Whose recall has brought a deadline forward. In a tie, it's whoever is nearest to the owner.
@@ -135,7 +170,7 @@ pub fn Model.recaller(self, at: Int, figure: Int) -> Int? {
   binding = @binding_day_to_leave(at, figure)
   if binding == @last_day_to_leave(at, []) { return none }
   for above in @way_home(at).reversed() {
-    theirs = @recalls(figure).filter(show => show.member == @loans[above].lender)
+    theirs = @final_recalls(at, figure).filter(show => show.member == @loans[above].lender)
     if @last_day_to_leave(at, theirs) == binding { return @loans[above].lender }
   }
 
@@ -157,6 +192,10 @@ pub fn Model.problem(self, show: ModelShow, figure: Int) -> Text? {
 
     if nights.any(night => night >= @last_day_to_leave(at, [])) { return "loan_ends_too_soon" }
     if nights.any(night => night >= @binding_day_to_leave(at, figure)) { return "recalled" }
+    for gap in @breaks(at, figure) {
+      if nights.any(night => gap.leave_by <= night < gap.resumes_on) { return "recalled" }
+    }
+
     return none
   }
 
@@ -168,7 +207,8 @@ pub fn Model.lost_by(self, show: ModelShow, at: Int, need: ModelShow) -> List<In
   loan = @loans[at]
   if @is_over(show) or loan.borrower != show.member { return [] }
   gone_from = max(loan.starts, @last_day_to_leave(at, [need]))
-  if not show.nights().any(night => gone_from <= night <= loan.due) { return [] }
+  gone_until = @resumes_on(at, need) else (loan.due + 1)
+  if not show.nights().any(night => gone_from <= night < gone_until) { return [] }
   @needed_from(at, need).filter(figure => show.figures.has(figure))
 }
 
@@ -245,6 +285,7 @@ pub fn Model.send(edit self, at: Int, member: Int, figure: Int) -> Bool {
   if not loan.owed.has(figure) or loan.starts > @today { return false }
   arrives_on = @today + loan.travel_days
   if is_outward and @binding_day_to_leave(at, figure) < arrives_on { return false }
+  if is_outward and @breaks(at, figure).any(gap => gap.leave_by < arrives_on) { return false }
   in_hand = Whereabouts { under: if is_outward { loan.parent } else { at } }
   if @figures[figure] != in_hand { return false }
   @figures[figure] = Whereabouts { ..in_hand, traveling: at, sent_on: @today }
@@ -261,7 +302,9 @@ pub fn Model.receive(edit self, at: Int, member: Int, figure: Int) -> Bool {
   }
 
   @figures[figure] = Whereabouts { under: to }
-  if is_return { @settle(at, figure) }
+  leave_by = @binding_day_to_leave(at, figure)
+  goes_out_again = @breaks(at, figure).any(gap => gap.resumes_on <= leave_by)
+  if is_return and not goes_out_again { @settle(at, figure) }
   true
 }
 

@@ -145,6 +145,31 @@ test "a borrower learns nothing of a lender's performances but the deadline that
   })
 }
 
+test "a borrower learns nothing of a performance that lends back but its break" {
+  set_time_limit(10m)
+  two_worlds.run(with_server, worlds => {
+    (sari, joko) = (join("sari"), join("joko"))
+    set = sari.add_set(["Arjuna", "Semar"])
+    arjuna = [set.figures[0]]
+    loan = sari.lend(set, Offer { to: joko.id, figures: arjuna }).int_at("id")
+    expect joko.receive(loan, arjuna).status() == 201
+    festival = Show { date: 10, figures: arjuna, lends_back: true }
+    sari.recall(festival)
+    sari.recall(Show { date: 27, figures: arjuna })
+
+    _ = worlds.secretly(owner: sari.client, outsiders: [joko.client], () => {
+      sari.recall(Show { ..festival, title: "Gala", figures: set.figures })  // It's the same break.
+      sari.recall(Show { ..festival, date: 29, travel_days: 2 })  // It's the same return.
+      all_accepted([sari.perform(Show { ..festival, date: 20 })])  // It isn't recalled.
+    })
+
+    skip_ids()
+
+    expect refusal(joko.perform(Show { date: 12, figures: arjuna })) == "recalled"
+    expect joko.perform(Show { date: 20, figures: arjuna }).status() == 201
+  })
+}
+
 test "until a loan starts, its borrower can't tell whether the figures are with someone else" {
   set_time_limit(10m)
   two_worlds.run(with_server, worlds => {
