@@ -250,17 +250,42 @@ spec fn adds_nothing(dues: [Due], candidates: [Due]) -> Bool {
 // lender's plain recalls of a figure, only the first matters, but each that lends it back does.
 fn find_needs(edit tx: Tx, loan_ids: [LoanId], figure_ids: [FigureId]) -> List<Need> {
   tx.all<Need>("""
-    select loan_id, needed_on, lent_back_on, array_agg(figure_id order by figure_id) as figure_ids
+    with recall as not materialized (
+      select loan.id as loan_id, performance.id, needed_on, free_on, lends_back
+      from {access.all_loans()} join {access.all_performances()} on member_id = lender_id
+      where loan.id = any({loan_ids})
+        and is_recalling and free_on > {days.today()} and free_on > starts_on)
+    select loan_id, needed_on, null::date as lent_back_on,
+      array_agg(figure_id order by figure_id) as figure_ids
     from (
-      select loan.id as loan_id, figure_id, min(needed_on) as needed_on,
-        case when lends_back then free_on end as lent_back_on
-      from {access.all_loans()}
-        join {access.all_performances()} on member_id = lender_id
-        join {access.all_performance_figures()} on performance_id = performance.id
-      where loan.id = any({loan_ids}) and figure_id = any({figure_ids})
-        and is_recalling and free_on > {days.today()} and free_on > starts_on
-      group by loan.id, figure_id, lent_back_on, case when lends_back then needed_on end
+      select loan_id, figure_id, min(needed_on) as needed_on
+      from recall join {access.all_performance_figures()} on performance_id = recall.id
+      where not lends_back and figure_id = any({figure_ids})
+      group by loan_id, figure_id
     ) need
-    group by loan_id, needed_on, lent_back_on order by loan_id, needed_on, lent_back_on
+    group by loan_id, needed_on
+    union all
+    select loan_id, needed_on, free_on, figure_ids
+    from (
+      select loan_id, needed_on, free_on, array_agg(id) as ids
+      from recall where lends_back group by loan_id, needed_on, free_on
+    ) span, lateral (
+      select array_agg(distinct figure_id order by figure_id) as figure_ids
+      from {access.all_performance_figures()}
+      where performance_id = any(span.ids) and figure_id = any({figure_ids})
+      having count(*) > 0
+    ) part
+    order by loan_id, needed_on, lent_back_on
     """)
+}
+
+// False if no lender above has a recall that lends back. It's far cheaper than finding the breaks.
+pub fn may_have_breaks(edit tx: Tx, loan: Loan) -> Bool {
+  found = tx.one<Int>("""
+    select 1
+    from {access.all_loans()} join {access.all_performances()} on member_id = any(lender_ids)
+    where loan.id = {loan.id} and is_recalling and lends_back and free_on > {days.today()}
+    limit 1
+    """)
+  found is not none
 }

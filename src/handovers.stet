@@ -78,7 +78,12 @@ fn record_handover(caller: Caller, edit tx: Tx, id: LoanId, new: NewEntry) -> Cr
 
 // A figure that's only back for a break stays in its loan, and in the onward ones.
 fn take_back(edit tx: Tx, caller: Caller, loan: Loan, receipt: Move) {
-  (promised, returned) = receipt.split(dues.of(edit tx, loan, receipt.figure_ids).resuming())
+  var resuming = Set<FigureId>()
+  if dues.may_have_breaks(edit tx, loan) {
+    resuming = dues.of(edit tx, loan, receipt.figure_ids).resuming()
+  }
+
+  (promised, returned) = receipt.split(resuming)
   if not promised.figure_ids.is_empty() { save_move(edit tx, caller, promised) }
   if not returned.figure_ids.is_empty() {
     save_move(edit tx, caller, returned)
@@ -86,10 +91,11 @@ fn take_back(edit tx: Tx, caller: Caller, loan: Loan, receipt: Move) {
   }
 }
 
-// True if the breaks of all the move's figures were looked up, and it promises just those that
-// resume.
+// True if the move promises just those of its figures that resume. Either the loan was found to
+// have no breaks, or those of all the figures were looked up.
 pub spec fn follows_breaks(loan: Loan, move: Move) -> Bool {
-  any dues.of(_, checked_loan, checked_ids) returned found {
+  has_none = any dues.may_have_breaks(_, asked) returned answer { asked == loan and not answer }
+  has_none and move.stage == :returned or any dues.of(_, checked_loan, checked_ids) returned found {
     checked_loan == loan and every id in move.figure_ids {
       checked_ids.has(id) and (move.stage == :promised) == found.resumes(id)
     }
