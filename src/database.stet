@@ -240,18 +240,24 @@ pub Migrations is db.Schema {
       "add_lends_back",
       "alter table performance add lends_back boolean not null default false",
     ),
-    // This replaces the rule that's dropped below, which let no figure be promised again.
+    db.step(
+      "index_recalls_that_lend_back",
+      """
+        create index concurrently if not exists performance_lending_back
+        on performance (member_id, free_on) where is_recalling and lends_back
+        """,
+    ),
+    // This replaces the rule that's dropped below, which let no figure be promised again. It
+    // doesn't ask which figures a recall has, since a search for each one can outlast a large
+    // receipt.
     db_rules.on_update(
       "open_until_returned_or_lent_back",
       "loan_figure",
       """
         old.is_open and (not old.is_away or new.is_away or new.stage = 'returned'
           or new.stage = 'promised' and exists (
-            select 1 from loan
-              join performance on performance.member_id = any (loan.lender_ids)
-              join performance_figure needed on needed.performance_id = performance.id
-            where loan.id = new.loan_id and needed.figure_id = new.figure_id
-              and performance.is_recalling and performance.lends_back
+            select 1 from loan join performance on performance.member_id = any (loan.lender_ids)
+            where loan.id = new.loan_id and performance.is_recalling and performance.lends_back
               and performance.free_on > new.since))
         """,
     ),

@@ -67,7 +67,7 @@ test "the database refuses a second holder, a broken chain and a forgotten figur
   })
 }
 
-test "the database only lets a figure be promised again for a recall that lends it back" {
+test "the database only lets a figure be promised again under a recall that lends back" {
   with_server(() => {
     story = lent_story()
     again = set_stage(story.loans[0], story.bima, "promised")
@@ -75,7 +75,6 @@ test "the database only lets a figure be promised again for a recall that lends 
     expect story.company.perform(festival).status() == 201
     story.puppeteer.recall(festival)
     story.company.recall(Show { ..festival, lends_back: false })
-    story.company.recall(Show { ..festival, figures: [story.semar] })
     expect_refused("open_until_returned_or_lent_back", again)
 
     story.company.recall(festival)

@@ -5,7 +5,16 @@ import os
 from harness import call, day, join, run
 
 FIGURES, LINKS = 1000, 21
-SHOWS_EACH = int(os.environ.get("SHOWS_EACH", 2))  # 50 fills each member's quota.
+# 49 shows of the whole set and 451 others fill each member's quotas.
+SHOWS_EACH = int(os.environ.get("SHOWS_EACH", 2))
+OTHERS_EACH = int(os.environ.get("OTHERS_EACH", 10))
+
+
+def recall(token, figure_ids, date):
+    show = {"title": "Bharatayuda", "date": day(date), "figure_ids": figure_ids, "lends_back": True}
+    id = call(token, "POST /performances", body=show)["id"]
+    call(token, "PUT /performances/:id/recall", id)
+    return id
 
 
 def play():
@@ -23,11 +32,12 @@ def play():
         loans.append(call(tokens[n], route, source, terms)["id"])
         call(tokens[n + 1], "POST /loans/:id/handovers", loans[n], receipt)
 
-    show = {"title": "Bharatayuda", "figure_ids": figure_ids, "lends_back": True}
-    for member in reversed(range(LINKS)):
+    for token in reversed(tokens[:LINKS]):
+        [own] = call(token, "POST /sets", body={"name": "Kotak", "figures": ["Petruk"]})["figures"]
+        for n in range(OTHERS_EACH):
+            recall(token, [own["id"]], 50 + n)
         for n in range(SHOWS_EACH):
-            id = call(tokens[member], "POST /performances", body={**show, "date": day(100 + n)})["id"]
-            call(tokens[member], "PUT /performances/:id/recall", id)
+            id = recall(token, figure_ids, 100 + n)
 
     plan = call(owner, "GET /performances/:id/plan", id)
     free_on = 100 + SHOWS_EACH
@@ -36,7 +46,7 @@ def play():
 
     [owed] = call(holder, "GET /deadlines")["items"]
     assert [gap["figure_ids"] for gap in owed["breaks"]] == [figure_ids] * LINKS * SHOWS_EACH
-    call(holder, "POST /performances", body={**show, "date": day(free_on + LINKS)})
+    call(holder, "POST /performances", body={"title": "Exam", "date": day(free_on + LINKS), "figure_ids": figure_ids})
     for n in range(LINKS):
         call(tokens[n], "PATCH /loans/:id", loans[n], {"due_on": day(301 - n)})
 
