@@ -169,6 +169,45 @@ pub proof fn spared_performances_leave_time(
   }
 }
 
+// A performance that a break spares is over in time for its figures to reach the planner, or only
+// needs them once they've come back down the whole chain.
+pub proof fn a_break_lets_nobody_down(
+  chain: [Schedule],
+  planners: Span,
+  borrowers: Span,
+  deadline: Deadline,
+  resumes_on: Day,
+) {
+  require chain.size > 0, borrowers.needed_on < borrowers.free_on
+  require deadline == at_end_of(chain, planners.needed_on)
+  require planners.needed_on < planners.free_on
+  require lent_back(chain, planners.free_on) == :resumes(resumes_on)
+
+  loan = chain[chain.size - 1]
+  journey = chain.sum(link => link.travel_days)
+  is_in_loan = loan.starts_on <= borrowers.needed_on <= loan.due_on
+  claim if is_in_loan and not deadline.spoils(borrowers, loan, resumes_on) {
+    borrowers.free_on.number + journey <= planners.needed_on.number
+      or planners.free_on.number + journey <= borrowers.needed_on.number
+  }
+
+  prove if is_in_loan and deadline.leave_by < borrowers.free_on {
+    is_night_of(borrowers, loan, max(borrowers.needed_on.number, deadline.leave_by.number))
+  }
+}
+
+// Nobody is promised figures that their own lender won't have again, in time to send them on.
+pub proof fn the_loan_above_resumes_too(chain: [Schedule], free_on: Day, below: Fate, above: Fate) {
+  require chain.size > 1
+  require below == lent_back(chain, free_on), above == lent_back(chain[..chain.size - 1], free_on)
+
+  (parent, loan) = (chain[chain.size - 2], chain[chain.size - 1])
+  ends_in_time = loan.due_on.number + parent.travel_days <= parent.due_on.number
+  claim if ends_in_time and below is :resumes(day) {
+    above is :resumes(earlier) and earlier.number + loan.travel_days == day.number
+  }
+}
+
 // Returns the first day that a figure could reach the first link's lender, if everyone hurried.
 // `trip_end` is when its holder is back with it, if they've begun a trip.
 pub fn earliest_return(links: [Link], today: Day, trip_end: Day?) -> Day {

@@ -65,8 +65,16 @@ pub fn Dues.resuming(self) -> Set<FigureId> {
 
   soonest = first_resumptions(@breaks)
   var resuming = Set<FigureId>()
-  for due in @returns {
+  for at, due in @returns {
+    invariant every id: FigureId {
+      resuming.has(id) == any done in @returns[..at] { done.outlasts_a_break(@breaks, id) }
+    }
+
     leave_by = due.deadline.leave_by
+    prove every id in due.figure_ids {
+      (soonest.get(id) is some(day) and day <= leave_by) == due.outlasts_a_break(@breaks, id)
+    }
+
     resuming.extend(due.figure_ids.filter(id => soonest.get(id) is some(day) and day <= leave_by))
   }
 
@@ -75,10 +83,12 @@ pub fn Dues.resuming(self) -> Set<FigureId> {
 
 // True if a figure has a break that's over by the day that it has to leave for good.
 pub spec fn Dues.resumes(self, id: FigureId) -> Bool {
-  any due in @returns {
-    due.figure_ids.has(id) and any gap in @breaks {
-      gap.figure_ids.has(id) and gap.resumes_on <= due.deadline.leave_by
-    }
+  any due in @returns { due.outlasts_a_break(@breaks, id) }
+}
+
+spec fn Due.outlasts_a_break(self, breaks: [Break], id: FigureId) -> Bool {
+  @figure_ids.has(id) and any gap in breaks {
+    gap.figure_ids.has(id) and gap.resumes_on <= @deadline.leave_by
   }
 }
 
@@ -103,6 +113,9 @@ fn first_resumptions(breaks: [Break]) -> Map<FigureId, Day> {
 
 // The recalls that the path's last loan doesn't get its figures back from.
 fn ending(path: [Step], needs: [Need]) -> List<Need> {
+  claim every need in needs { result.has(need) == (need.fate(path) == :ends) }
+  claim every need in result { needs.has(need) }
+
   needs.filter(need => need.fate(path) == :ends)
 }
 
@@ -128,11 +141,29 @@ fn Need.top(self, path: [Step]) -> Int {
 
 // What this recall alone does to the path's last loan.
 fn Need.fate(self, path: [Step]) -> Fate {
+  // It's the fate in that lender's plan.
+  claim match @lent_back_on {
+    some(day) => path.find_where(step => step.id == @loan_id) is some(at)
+      and result == deadlines.lent_back(path[at..].map(step => step.terms.schedule()), day)
+    none => result == :ends
+  }
+
   free_on = @lent_back_on else return :ends
   deadlines.lent_back(path[@top(path)..].map(step => step.terms.schedule()), free_on)
 }
 
 fn Need.break_in(self, path: [Step]) -> Break? {
+  claim (result is none) == (@fate(path) is :untouched | :ends)
+
+  // A break has the figures and the deadline that a plain recall would.
+  claim if result is some(gap) {
+    plain = @due(path)
+    @fate(path) == :resumes(gap.resumes_on)
+      and gap.figure_ids == @figure_ids
+      and gap.deadline == plain.deadline
+      and gap.recalled_by == plain.recalled_by
+  }
+
   resumes_on = try @fate(path).resumes_on()
   Due { figure_ids, deadline, .. } = @due(path)
   Break { figure_ids, deadline, resumes_on, recalled_by: path[@top(path)].lender_id }
@@ -162,7 +193,7 @@ fn binding(path: [Step], needs: [Need], figure_ids: [FigureId]) -> List<Due> {
   deadline = Deadline { leave_by: agreed.leave_by(), back_by: agreed.due_on }
   var candidates: List<Due> = [Due { figure_ids, deadline, recalled_by: none }]
   for need in needs { candidates.push(need.due(path)) }
-  keep_earliest(candidates)
+  join_alike(keep_earliest(candidates))
 }
 
 // What this recall alone asks of the path's last loan.
@@ -193,22 +224,46 @@ fn keep_earliest(candidates: [Due]) -> List<Due> {
     invariant every id: FigureId { seen.has(id) == is_listed(dues, id) }
     invariant keeps_all(dues, by_urgency[..at]) and adds_nothing(dues, by_urgency[..at])
 
-    var figure_ids = due.figure_ids.filter(id => not seen.has(id))
+    figure_ids = due.figure_ids.filter(id => not seen.has(id))
     if figure_ids.is_empty() { continue }
     seen.extend(figure_ids)
-
-    // A lender's recalls for one day are listed as one, even if they'd lend back on different days.
-    if dues.last() is some(last)
-        and last.deadline == due.deadline
-        and last.recalled_by == due.recalled_by {
-      figure_ids = (last.figure_ids + figure_ids).sorted_by(id => id.value)
-      _ = dues.pop()
-    }
-
     dues.push(Due { figure_ids, deadline: due.deadline, recalled_by: due.recalled_by })
   }
 
   dues
+}
+
+// A lender's recalls for one day are listed as one, even if they'd lend back on different days.
+fn join_alike(dues: [Due]) -> List<Due> {
+  claim has_all_of(result, dues) and has_all_of(dues, result)
+  claim every due in result {
+    any source in dues { due.deadline == source.deadline }
+  }
+
+  var joined = List<Due>()
+  for at, due in dues {
+    invariant has_all_of(joined, dues[..at]) and has_all_of(dues, joined)
+
+    var next = copy due
+    if joined.last() is some(last)
+        and last.deadline == due.deadline
+        and last.recalled_by == due.recalled_by {
+      next.figure_ids = (last.figure_ids + due.figure_ids).sorted_by(id => id.value)
+      _ = joined.pop()
+    }
+
+    joined.push(next)
+  }
+
+  joined
+}
+
+spec fn has_all_of(dues: [Due], others: [Due]) -> Bool {
+  every other in others {
+    every id in other.figure_ids {
+      any due in dues { other.comes_from(due, id) }
+    }
+  }
 }
 
 spec fn is_listed(dues: [Due], id: FigureId) -> Bool {
