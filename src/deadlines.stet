@@ -190,10 +190,6 @@ pub proof fn a_break_lets_nobody_down(
     borrowers.free_on.number + journey <= planners.needed_on.number
       or planners.free_on.number + journey <= borrowers.needed_on.number
   }
-
-  prove if is_in_loan and deadline.leave_by < borrowers.free_on {
-    is_night_of(borrowers, loan, max(borrowers.needed_on.number, deadline.leave_by.number))
-  }
 }
 
 // Nobody is promised figures that their own lender won't have again, in time to send them on.

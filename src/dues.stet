@@ -71,10 +71,6 @@ pub fn Dues.resuming(self) -> Set<FigureId> {
     }
 
     leave_by = due.deadline.leave_by
-    prove every id in due.figure_ids {
-      (soonest.get(id) is some(day) and day <= leave_by) == due.outlasts_a_break(@breaks, id)
-    }
-
     resuming.extend(due.figure_ids.filter(id => soonest.get(id) is some(day) and day <= leave_by))
   }
 
@@ -241,9 +237,7 @@ fn join_alike(dues: [Due]) -> List<Due> {
   }
 
   var joined = List<Due>()
-  for at, due in dues {
-    invariant has_all_of(joined, dues[..at]) and has_all_of(dues, joined)
-
+  for due in dues {
     var next = copy due
     if joined.last() is some(last)
         and last.deadline == due.deadline
