@@ -148,10 +148,11 @@ test "a borrower learns nothing of a lender's performances but the deadline that
 test "a borrower learns nothing of a performance that lends back but its break" {
   set_time_limit(10m)
   two_worlds.run(with_server, worlds => {
-    (sari, joko) = (join("sari"), join("joko"))
+    (sari, joko, wati) = (join("sari"), join("joko"), join("wati"))
     set = sari.add_set(["Arjuna", "Semar"])
     arjuna = [set.figures[0]]
-    loan = sari.lend(set, Offer { to: joko.id, figures: arjuna }).int_at("id")
+    season = Offer { to: joko.id, figures: arjuna, conditions: Conditions { onward_links: 1 } }
+    loan = sari.lend(set, season).int_at("id")
     expect joko.receive(loan, arjuna).status() == 201
     festival = Show { date: 10, figures: arjuna, lends_back: true }
     sari.recall(festival)
@@ -165,8 +166,14 @@ test "a borrower learns nothing of a performance that lends back but its break" 
 
     skip_ids()
 
-    expect refusal(joko.perform(Show { date: 12, figures: arjuna })) == "recalled"
-    expect joko.perform(Show { date: 20, figures: arjuna }).status() == 201
+    show = Show { date: 20, figures: arjuna }
+    path = "/performances/{joko.perform(show).int_at("id")}"
+    expect refusal(joko.client.put(path, Show { ..show, date: 12 }.body())) == "recalled"
+    expect joko.client.put(path, show.body()).status() == 200
+
+    expect refusal(joko.lend_onward(loan, Offer { to: wati.id, due: 16 })) == "recalled"
+    with_a_break = joko.lend_onward(loan, Offer { to: wati.id, due: 17 }).int_at("id")
+    expect joko.cancel(with_a_break).status() == 200
   })
 }
 
