@@ -1,6 +1,6 @@
 # Puppets Lent Onward
 
-A lending service for Javanese shadow puppet companies. It follows each figure through onward loans and handovers. When an owner needs figures for a performance, it works out a return deadline for every link of their chains, and shows which borrowers' performances that would spoil. It's a JSON API on Postgres.
+A lending service for Javanese shadow puppet companies. It follows each figure through onward loans and handovers. When an owner needs figures for a performance, it works out a return deadline for every link of their chains, and shows which borrowers' performances that would spoil. The figures can go back down afterward, under the same loans. It's a JSON API on Postgres.
 
 ## Running it
 
@@ -53,13 +53,13 @@ The plan has Arjuna leave the student by June 15 and the puppeteer by June 17, a
 | `GET /loans`, `GET /loans/:id` | Your loans, and every loan below one that you made. Filter by `set_id` or `is_open` |
 | `PATCH /loans/:id` | Change `starts_on`, `due_on` or `travel_days` |
 | `POST /loans/:id/handovers`, and `GET` | Record that you've `sent` or `received` some `figure_ids`, with a `note` if you like |
-| `POST /loans/:id/cancel` | Call off `figure_ids` that haven't left the lender, or all of those with `{}` |
-| `POST /performances`, and `GET` | Enter a `title`, a `date`, `figure_ids`, any `kinds`, and the `travel_days` each way to the venue. List them `from` a date |
+| `POST /loans/:id/cancel` | Call off `figure_ids` that are only `promised`, or all of those with `{}` |
+| `POST /performances`, and `GET` | Enter a `title`, a `date`, `figure_ids`, any `kinds`, the `travel_days` each way to the venue, and whether it `lends_back`. List them `from` a date |
 | `GET /performances/:id`, and `PUT` or `DELETE` | One performance, with `problems` for figures that it can no longer have |
 | `GET /performances/:id/plan` | The deadlines that would bring its figures back to you, what they'd spoil, and whether it `is_possible` |
-| `GET /sets/:id/plan?date=…` | The same for a date that you're considering, with any `travel_days` and `figure_id`s |
+| `GET /sets/:id/plan?date=…` | The same for a date that you're considering, with any `travel_days`, `figure_id`s and `lends_back=true` |
 | `PUT /performances/:id/recall`, and `DELETE` | Make that plan binding, or withdraw it |
-| `GET /deadlines` | What you have to give back and when, counting recalls |
+| `GET /deadlines` | What you have to give back and when, counting recalls: for good in `returns`, and for a while in `breaks` |
 
 A loan's `due_on` is the day that the figures are back with its lender, and `travel_days` is that journey's length. Its `conditions` are `onward_links` (how many more loans may follow in a chain, 0 by default), `may_perform`, the kinds of performance that it `forbids` (`outdoors`, `paid`, `filmed`, `abroad` or `ritual`), and `instructions` in the lender's own words.
 
@@ -71,6 +71,22 @@ A recall ends for good on its performance's `free_on` day. From then `is_recalli
 
 Lists take `limit` and `after`. A request that breaks a rule gets 409, with a `code`. A write that's repeated with the same `Idempotency-Key` header is only done once, and the repeat shows a set or a loan as it is now. NOTES.md has the finer rules and the quotas.
 
+## Lending back
+
+A plain recall takes figures back for good. If its performance has `"lends_back": true`, they go back down the chain afterward. You have them again on `free_on`, and each borrower has them `travel_days` after their lender does. Its plan and its recall treat each loan in one of three ways:
+
+| If the loan | Then |
+|-|-|
+| Starts on or after the day that its lender has them again, or is below one that does | It's untouched. The plan leaves it out, and the recall doesn't bind it |
+| Otherwise gets them to its borrower by `due_on` less `travel_days` | It has a *break*, and its link shows that day as `resumes_on`. Only performances on the nights from `leave_by` to the day before that are spoiled |
+| Does neither | It ends, as under a plain recall |
+
+In `GET /deadlines`, each of a loan's `breaks` has `figure_ids`, a `deadline`, `resumes_on` and `recalled_by`. A borrower has to keep them all, and a sending has to leave time to be back for each. A new loan or an extension may have a break.
+
+When a lender receives a figure that has a break, it's `promised` again, and its onward promises stand. It then goes out by ordinary handovers, or either side cancels it. But the receipt is final if `returns` has the figure leave before the earliest `resumes_on` of its breaks.
+
+**Breaks end with their recall,** when it lapses on `free_on`, is withdrawn or is deleted. Figures that are `promised` again stay so, but a later receipt is final, unless another recall gives a break. From then **the service doesn't hold borrowers to `resumes_on`,** since figures may change hands in person. So it accepts a performance, and shows no problem, on a night when its figures may still be traveling down.
+
 ## What's proved, checked and tested
 
 **Proved,** of the functions that make these decisions:
@@ -78,21 +94,24 @@ Lists take `limit` and `after`. A request that breaks a rule gets 409, with a `c
 - An onward loan's terms pass exactly when they start no earlier, leave time for the return journey and loosen nothing. If each link passes, then every link leaves time to reach the owner, and no borrower gains a right or loses an instruction. Inherited conditions are the same, with one link fewer.
 - A change to a loan is refused if it starts the loan later or makes it due sooner, or if it's the borrower's and does anything but add travel days. That check refuses nothing else.
 - A chain's deadlines bring a figure home in time, and no others that work would let anyone keep it longer.
-- Each figure's binding deadline is the earliest of its loan's own and those of the recalls that were found. The check on a loan's due date refuses just those that would miss it. An outward sending is refused just when a figure's `earliest_return` would then miss it. Both checks look for recalls of all the figures that they're given.
-- A performance may use a borrowed figure exactly when the loan's conditions allow it and it's over by the day that the figure has to leave. Finding the loan that covers its first day is only tested.
-- A deadline counts as spoiling a performance exactly when, on some night of the loan, that would have figures which should have left. One in the loan that's spared leaves time for the whole journey to the owner's venue. Of the performances that were found, each link of a plan lists just the spoiled ones, with just the figures that they'd lose.
+- When figures are lent back, a loan is untouched, has a break or ends just as the table above says. So `resumes_on` counts every journey down, and leaves time for the loan's journey back. If an onward loan has a break, so does the loan above it, up to the planner's.
+- Of the recalls that were found, each that gives a loan a break is listed, with the days that its lender's chain gives. There are no other breaks. Their grouping and order are only tested.
+- Each figure's binding deadline is the earliest of its loan's own and those of the recalls that were found to end the loan. The check on a loan's due date refuses just those that would miss it. An outward sending is refused just when a figure's `earliest_return` would then miss it, or a break's deadline. Both checks look for recalls of all the figures that they're given.
+- A performance may use a borrowed figure exactly when the loan's conditions allow it, it's over by the day that the figure has to leave for good, and no break spoils it. Finding the loan that covers its first day, and giving that check the loan's deadlines and breaks, are only tested.
+- A deadline counts as spoiling a performance exactly when, on some night of the loan, that would have figures which should have left, and aren't yet back from a break. One in the loan that's spared leaves time for the whole journey to the owner's venue. If it begins within the loan and a break spares it, it either does that or waits for the whole journey back down. Of the performances that were found, each link of a plan lists just the spoiled ones, with just the figures that they'd lose.
 - `earliest_return` counts each journey that's left on the way to the planner, and a plan `is_possible` unless that's too late for a figure that it lists as away, or it has a problem. A performance's plan has just the problems that the performance shows.
 - Of the performances that were found, a borrowed figure's `earliest_return` waits for each trip that its holder has begun with it. Finding the holder's performances, and waiting for nobody else's, are only tested.
 
-**Proved for every route:** only a loan's lender records that a figure has set out or is back, and only its borrower that they have it or have sent it home. Figures are only sent out if every one of them can be back by its deadline. This trusts the sign-in, and the loans and recalls that were read. The compiler checks that stages are otherwise only written by the code that lends and the code that cancels.
+**Proved for every route:** only a loan's lender records that a figure has set out or is back, and only its borrower that they have it or have sent it home. Figures are only sent out if every one of them can be back by its deadline, and for each of its breaks. A lender's receipt promises a figure again just if it has a break that's over by the day it leaves for good. This trusts the sign-in, and the loans and recalls that were read. The compiler checks that stages are otherwise only written by the code that lends and the code that cancels.
 
 The proofs stop at the SQL: they don't say which rows a statement finds or changes. Nor do they cover a call that panics, which gets a 500 and saves nothing.
 
-**Checked by the database at each commit:** no chain forks, has a gap or starts with anyone but the owner; onward loans end in time and are as strict; no new or extended loan promises a figure twice for one day; a loan never loses days or changes its conditions; a figure that's away stays in its loan until it's returned; and the days that a performance needs its figures match its date. A loan is open while any of its figures is.
+**Checked by the database at each commit:** no chain forks, has a gap or starts with anyone but the owner; onward loans end in time and are as strict; no new or extended loan promises a figure twice for one day; a loan never loses days or changes its conditions; a figure that's away stays in its loan until it's returned, and is only promised again while a lender above it has some recall that lends back; and the days that a performance needs its figures match its date. A loan is open while any of its figures is.
 
 **Only tested:** all of the SQL, and the code that calls the proved functions and uses their answers; so which loans a plan covers, when a recall lapses, and what's saved; quotas; who may see what; and races, crashes and retries.
-- src/main.tests compares the service with a plain model as days pass, loans change, trips overlap and recalls come and go. It compares what's accepted, chains, deadlines, problems and plans. It also repeats every write that takes a key, and measures what's kept for that.
+- src/main.tests compares the service with a plain model as days pass, loans change, trips overlap, recalls come and go, and figures are lent back. It compares what's accepted, chains, deadlines, problems and plans. It also repeats every write that takes a key, and measures what's kept for that.
 - src/access.tests tries every route as a stranger.
 - src/privacy.tests plays scenes with and without what's hidden from someone on the same chain, and compares every reply and refusal that they get. It doesn't compare how long those take, or the gaps in ids.
 - test/largest.py runs 1,000 figures down a chain of 21 loans.
+- test/lent_back.py brings those home for a break and sends them down again, while every lender has recalls.
 - test/crowded.py brings a set home after its borrowers have promised it onward as often as they may.
