@@ -298,6 +298,7 @@ spec fn adds_nothing(dues: [Due], candidates: [Due]) -> Bool {
 // A recall lapses when its performance is over, and spares a loan that only starts after that. Of a
 // lender's plain recalls of a figure, only the first matters, but each that lends it back does.
 fn find_needs(edit tx: Tx, loan_ids: [LoanId], figure_ids: [FigureId]) -> List<Need> {
+  // With `is true`, Postgres hashes the figures, and doesn't search each performance for every one.
   tx.all<Need>("""
     with recall as not materialized (
       select loan.id as loan_id, performance.id, needed_on, free_on, lends_back
@@ -321,7 +322,8 @@ fn find_needs(edit tx: Tx, loan_ids: [LoanId], figure_ids: [FigureId]) -> List<N
     ) span, lateral (
       select array_agg(distinct figure_id order by figure_id) as figure_ids
       from {access.all_performance_figures()}
-      where performance_id = any(span.ids) and figure_id = any({figure_ids})
+      where performance_id = any(span.ids)
+        and (figure_id in (select unnest({figure_ids}::int8[]))) is true
       having count(*) > 0
     ) part
     order by loan_id, needed_on, lent_back_on
