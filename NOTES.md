@@ -1,8 +1,7 @@
 # Notes
 
 ## Open questions
-- **Should a borrower's receipt be refused during a break, or after the loan is due?** Here it isn't, even for a figure that's promised again, since a receipt says where a figure really is. So rule 15 is kept for the days by refusing sendings.
-- **Should a borrower's receipts have a quota?** During a break, a loan's two sides can receive a figure in turn as often as they like, and each receipt is kept. The ticket gives no limit, so there's none.
+- **Should a clash list performances that rules 7 and 8 hide?** The ticket on double bookings asks for every other performance, whoever's it is, but doesn't lift those rules. So they win: you see your own, and those of your borrowers that this performance's plan would spoil. A borrower isn't warned of a lender's booking, nor of another borrower's who isn't below them. Nor is a lender warned of one whose loan of that figure is returned or canceled.
 
 ## Rules that must always hold
 1. Each of my figures has exactly one holder, and an unbroken chain of loans leads from me to them.
@@ -20,6 +19,10 @@
 13. A plan never promises a figure back to a borrower sooner than it can travel down the chain, or too late for it to come home again.
 14. If everyone keeps a break's days, I have my figures for my performance, and every borrower has them for each performance that the break spares.
 15. A figure only goes back down the chain under the loans, days and conditions that were agreed.
+16. A borrower's receipt is still accepted during a break, or after the loan is due, since it says where a figure really is. So rule 15's days are kept by refusing sendings.
+17. Every clash that's listed is real: both performances need each of its figures on its `first_night`.
+18. No clash between two of my own performances goes unlisted.
+19. No quota keeps a lender from recording that a figure is back.
 
 ## Other rules
 - Days are Java's (UTC+7), and dates run from 1900 to 2999. A loan may be entered after it has begun, but a performance can't be entered, planned or recalled for a past date. Its figures have to be back from the venue by the end of 2999.
@@ -42,7 +45,8 @@
 - A lender may add days at either end of a loan and correct its travel days, but can only bring its due date forward by a recall. More travel days do make the figures leave sooner, which can rule out a borrower's performance. A borrower may only add travel days.
 - A performance's `kinds` are the performer's own word, and it has none unless they're given.
 - A performance may only name figures that the performer owns, or has under a loan whose days, conditions and recalls allow it. It may name figures that they've lent out, and its plan says how to get those back.
-- A member may book one figure for two performances at once, as matinees and tours do, and neither shows a problem.
+- A member may book one figure for two performances at once, as matinees and tours do, and neither shows a problem. Each lists the other as a clash, which is only a warning.
+- A clash with a borrower's performance has just the shared figures that this performance's plan would take from it, and its `first_night` needn't be in the loan. Problems in either performance don't matter. Clashes are listed until `free_on`, though the plan is refused once the date has passed.
 - A borrower who has lent onward can plan and recall as an owner does, for the links below them.
 - A plan covers promised loans too, unless they start after the performance. It shows a lender only the borrowers' performances that it would spoil, and only that lender's figures in them. Unless the loan has a break, that includes one which the loan's own deadline already rules out.
 - A plan for today shows a lender every upcoming performance under the loans that it covers, with its title.
@@ -54,4 +58,5 @@
 - Ids are counted across all members, so a gap shows that someone has added something.
 - Staff manage accounts, and their own tokens show no loans but their own. They can act as any member by replacing that member's token. A token that's issued for the admin's account works beside ADMIN_TOKEN, and outlasts a change to it.
 - The borrowers below an owner's loan share its quota of onward figures, so one can use it up for the others, and a refusal shows that it's full. A new loan from the owner starts afresh.
-- Quotas: 1 MiB for a request's body; 1,000 sets for an owner; 1,000 figures in a set or a performance; 21 loans in a chain; 365 days for a journey; 50 instructions of 500 bytes; for a lender, 100 open loans of one set and 100,000 loans in all; below each of an owner's loans, 50,000 figures in all of its onward loans, counting closed ones; 2,000 sendings for each side of a loan; and for a member, 500 upcoming performances with 50,000 figures between them.
+- A receipt counts once toward its quota, however many figures it has. Figures can still be sent to a borrower who has none left, and then stay `outbound` until the lender receives them back.
+- Quotas: 1 MiB for a request's body; 1,000 sets for an owner; 1,000 figures in a set or a performance; 21 loans in a chain; 365 days for a journey; 50 instructions of 500 bytes; for a lender, 100 open loans of one set and 100,000 loans in all; below each of an owner's loans, 50,000 figures in all of its onward loans, counting closed ones; 2,000 sendings for each side of a loan, and 5,000 receipts for its borrower; and for a member, 500 upcoming performances with 50,000 figures between them.
