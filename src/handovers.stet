@@ -22,7 +22,8 @@ pub fn add_routes(edit router: http.Router<MemberId>) {
   router.change_then("POST /loans/:id/cancel", cancel, ledger.view_changed)
 }
 
-const max_sendings = 2000  // For each side of a loan. Receipts have no quota, so a loan can close.
+const max_sendings = 2000  // For each side of a loan.
+const max_receipts = 5000  // For its borrower. The lender's have no quota, so a loan can close.
 
 data Entry is Json, Row {
   id: HandoverId,
@@ -61,7 +62,7 @@ fn record_handover(caller: Caller, edit tx: Tx, id: LoanId, new: NewEntry) -> Cr
 
   move = moves.hand_over(edit figures, id, handover) catch refused { fail explain(refused) }
   check_in_time(edit tx, loan, handover, figure_ids)
-  if handover.action == :sent { check_quota(edit tx, caller, id, handover.side) }
+  check_quota(edit tx, caller, id, handover)
 
   if move.stage == :returned {
     take_back(edit tx, caller, loan, move)
@@ -162,13 +163,22 @@ spec fn soonest_back(loan: Loan, today: Day) -> Day {
   deadlines.earliest_return([sent], today, trip_end: none)
 }
 
-fn check_quota(edit tx: Tx, caller: Caller, id: LoanId, side: Side) {
-  sendings = row.required(tx.one<Int>("""
+fn check_quota(edit tx: Tx, caller: Caller, id: LoanId, handover: Handover) {
+  // A lender can always record that a figure is back.
+  claim if handover.stage() == :returned { succeeds }
+
+  Handover { side, action, .. } = handover
+  if side == :lender and action == :received { return }
+  recorded = row.required(tx.one<Int>("""
     select count(*) from {access.handovers(caller)}
-    where loan_id = {id} and recorded_by = {side} and action = 'sent'
+    where loan_id = {id} and recorded_by = {side} and action = {action}
     """))
-  if sendings >= max_sendings {
+  if action == :sent and recorded >= max_sendings {
     fail error.conflict("Each side may record {max_sendings} sendings.", code: "over_quota")
+  }
+
+  if action == :received and recorded >= max_receipts {
+    fail error.conflict("A borrower may record {max_receipts} receipts.", code: "over_quota")
   }
 }
 

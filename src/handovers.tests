@@ -1,8 +1,8 @@
 import tasks
 import server/scenarios { day, move_clock }
 import ./scene {
-  Offer, Pair, Person, Show, join, lent_story, promised_pair, promised_story, refusal, run_sql,
-  with_server,
+  Offer, Pair, Person, Show, join, lent_pair, lent_story, promised_pair, promised_story, refusal,
+  run_sql, with_server,
 }
 
 with scenarios
@@ -176,5 +176,78 @@ test "a figure can come home even when its loan has no sendings left" {
       """)
     expect refusal(story.puppeteer.send(story.loans[0], [story.bima])) == "over_quota"
     expect story.company.receive(story.loans[0], [story.bima]).status() == 201
+  })
+}
+
+// Adds to a loan's history, without moving any figures.
+fn add_entries(loan: Int, side: Str, action: Str, count: Int) {
+  run_sql("""
+    insert into handover (loan_id, recorded_by, action, figure_ids, note)
+    select {loan}, {side}, {action}, array[1], '' from generate_series(1, {count})
+    """)
+}
+
+test "a borrower may record 5,000 receipts in a loan, and its lender any number" {
+  with_server(() => {
+    move_clock(day * -1)
+    Pair { company, puppeteer, arjuna, semar, loan, .. } =
+      lent_pair(starts: 0, due: 60, travel_days: 2)
+    company.recall(Show { date: 30, figures: [arjuna], lends_back: true })
+    for side in ["lender", "borrower"] { add_entries(loan, side, "received", 4998) }
+    expect company.receive(loan, [arjuna]).status() == 201
+    expect puppeteer.receive(loan, [arjuna]).status() == 201
+
+    expect company.receive(loan, [arjuna]).status() == 201
+    expect refusal(puppeteer.receive(loan, [arjuna])) == "over_quota"
+    expect company.stages(loan) == ["promised", "borrowed"]
+    expect company.receive(loan, [semar]).status() == 201
+  })
+}
+
+test "a borrower with no receipts left can still send, and take figures back from their own" {
+  with_server(() => {
+    story = lent_story()
+    (company, puppeteer, student) = (story.company, story.puppeteer, story.student)
+    (first, second) = (story.loans[0], story.loans[1])
+    company.recall(Show { date: 15, figures: [story.semar], lends_back: true })
+    add_entries(first, "borrower", "received", 4999)
+    add_entries(second, "borrower", "sent", 2000)
+
+    expect puppeteer.receive(second, [story.semar]).status() == 201
+    expect student.receive(second, [story.semar]).status() == 201  // Neither count is this one's.
+    expect puppeteer.receive(second, [story.semar]).status() == 201
+    expect puppeteer.send(first, [story.semar]).status() == 201
+    expect company.receive(first, [story.semar]).status() == 201
+
+    // A figure that they can't sign for isn't stranded.
+    expect company.send(first, [story.semar]).status() == 201
+    expect refusal(puppeteer.receive(first, [story.semar])) == "over_quota"
+    expect company.receive(first, [story.semar]).status() == 201
+  })
+}
+
+test "of two receipts at once, only one takes the last of the quota" {
+  with_server(() => {
+    Pair { puppeteer, set, loan, .. } = promised_pair(starts: 1, due: 60, travel_days: 2)
+    add_entries(loan, "borrower", "received", 4999)
+    statuses = simulate(only: [], () => {
+      tasks.map_index(2, i => puppeteer.receive(loan, [set.figures[i]]).status())
+    })
+
+    stages = puppeteer.stages(loan)
+    expect statuses == [201, 409] and stages == ["borrowed", "promised"]
+      or statuses == [409, 201] and stages == ["promised", "borrowed"]
+  })
+}
+
+test "a borrower's receipt is accepted during a break, and after the loan is due" {
+  with_server(() => {
+    Pair { company, puppeteer, arjuna, semar, loan, .. } =
+      promised_pair(starts: 1, due: 60, travel_days: 2)
+    company.recall(Show { date: 30, figures: [arjuna], lends_back: true })
+    move_clock(day * 29)
+    expect puppeteer.receive(loan, [arjuna]).status() == 201
+    move_clock(day * 31)
+    expect puppeteer.receive(loan, [semar]).status() == 201
   })
 }
