@@ -83,6 +83,21 @@ pub fn Span.around(date: Day, travel_days: TravelDays) -> Span {
   Span { needed_on: date.plus(-travel_days), free_on: date.plus(1 + travel_days) }
 }
 
+// The earliest night from today on that two performances both need their figures.
+pub fn Span.first_shared_night(self, other: Span, today: Day) -> Day? {
+  claim if result is some(night) { night >= today and @has(night) and other.has(night) }
+  claim every night: Day {
+    if night >= today and @has(night) and other.has(night) {
+      result is some(earliest) and earliest <= night
+    }
+  }
+
+  first = max(max(@needed_on, other.needed_on), today)
+  if first < min(@free_on, other.free_on) { first } else { none }
+}
+
+spec fn Span.has(self, night: Day) -> Bool { @needed_on.number <= night.number < @free_on.number }
+
 // What becomes of a loan whose figures are brought home.
 pub type Fate =
   | untouched     // It only starts once they're on their way down again.

@@ -13,6 +13,7 @@ import server/db { Db, Tx }
 import server/http
 import ./access { MemberId, Role }
 import ./accounts
+import ./clashes
 import ./database
 import ./handovers
 import ./ledger
@@ -64,6 +65,7 @@ fn add_routes(edit router: http.Router<MemberId>) {
   handovers.add_routes(edit router)
   performances.add_routes(edit router)
   plans.add_routes(edit router)
+  clashes.add_routes(edit router)
   recalls.add_routes(edit router)
   router.health("/healthz", () => true)
 }

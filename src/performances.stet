@@ -52,7 +52,7 @@ pub fn find(edit tx: Tx, caller: Caller, id: PerformanceId) -> Performance {
   error.found(tx.find<Performance>(as_of_today(caller), id))
 }
 
-fn figure_ids_of(edit tx: Tx, caller: Caller, id: PerformanceId) -> List<FigureId> {
+pub fn figure_ids_of(edit tx: Tx, caller: Caller, id: PerformanceId) -> List<FigureId> {
   tx.all<FigureId>("""
     select figure_id from {access.own_performance_figures(caller)}
     where performance_id = {id} order by figure_id

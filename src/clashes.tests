@@ -1,0 +1,152 @@
+// Figures that are double booked. These scenes start on day 0.
+import json
+import tasks
+import server/scenarios { Reply, day, move_clock }
+import ./days { march }
+import ./scene { Chest, Offer, Person, Show, ids_in, join, with_server }
+
+with scenarios
+
+data Company { person: Person, set: Chest, arjuna: Int, semar: Int, bima: Int }
+
+fn Company.new() -> Company {
+  move_clock(day * -1)
+  person = join("company")
+  set = person.add_set(["Arjuna", "Semar", "Bima"])
+  Company { person, set, arjuna: set.figures[0], semar: set.figures[1], bima: set.figures[2] }
+}
+
+// Lends Arjuna and Semar for days 0 to 60, with 2 travel days. Returns the loan.
+fn Company.lend_to(self, borrower: Person) -> Int {
+  figures = [@arjuna, @semar]
+  loan = @person.lend(@set, Offer { to: borrower.id, figures, starts: 0, due: 60 }).int_at("id")
+  expect borrower.receive(loan, figures).status() == 201
+  loan
+}
+
+fn Person.book(self, figures: [Int], date: Int, travel_days: Int = 0) -> Int {
+  reply = @perform(Show { date, travel_days, figures })
+  expect reply.status() == 201 and reply.int_at("problems.size") == 0
+  reply.int_at("id")
+}
+
+fn Person.rebook(self, id: Int, figures: [Int], date: Int, travel_days: Int = 0) {
+  body = Show { date, travel_days, figures }.body()
+  expect @client.put("/performances/{id}", body).status() == 200
+}
+
+// Each clash's `id`, `figure_ids` and `first_night`.
+fn Person.clashes(self, id: Int) -> List<(Int, List<Int>, Int)> {
+  page = json.parse(@get("/performances/{id}/clashes").body)
+  page.at("items").items().map(item => {
+    first_night = item.at("first_night").decode<Day>().number - march(0).number
+    (item.at("id").int(), item.at("figure_ids").decode<List<Int>>(), first_night)
+  })
+}
+
+// Each of the two lists just the other.
+fn Person.expect_clash(self, one: Int, other: Int, figures: List<Int>, night: Int) {
+  expect @clashes(one) == [(other, figures, night)] and @clashes(other) == [(one, figures, night)]
+}
+
+test "a clash needs both a figure and a night in common" {
+  with_server(() => {
+    Company { person, arjuna, semar, bima, .. } = Company()
+    first = person.book([arjuna, semar], 10, travel_days: 2)
+    second = person.book([semar, bima], 12)
+    others = [person.book([arjuna], 13), person.book([bima], 10)]
+    person.expect_clash(first, second, [semar], night: 12)
+    for id in others { expect person.clashes(id).is_empty() }
+
+    expect person.get("/performances/{second}/clashes").json_at("items.0")
+      == json.object()
+        .put("id", first)
+        .put("member_id", person.id)
+        .put("title", "Dewa Ruci")
+        .put("date", march(10))
+        .put("figure_ids", [semar])
+        .put("first_night", march(12))
+        .finish()
+  })
+}
+
+test "clashes are listed by date and then id, a page at a time" {
+  with_server(() => {
+    Company { person, arjuna, semar, .. } = Company()
+    first = person.book([arjuna], 20, travel_days: 3)
+    ids = [(22, 0), (18, 0), (22, 0), (15, 2), (16, 0)].map(
+      ((date, travel_days)) => person.book([arjuna], date, travel_days)
+    )
+    expect person.clashes(first) == [
+      (ids[3], [arjuna], 17),
+      (ids[1], [arjuna], 18),
+      (ids[0], [arjuna], 22),
+      (ids[2], [arjuna], 22),
+    ]
+
+    _ = person.book([semar], 19)  // It takes up no room on a page.
+    path = "/performances/{first}/clashes?limit=3"
+    page = person.get(path)
+    expect ids_in(page, "items") == [ids[3], ids[1], ids[0]]
+    last = person.get("{path}&after={page.text_at("next")}")
+    expect ids_in(last, "items") == [ids[2]] and json.parse(last.body).at("next").opt_text() is none
+  })
+}
+
+test "clashes follow every change at once" {
+  with_server(() => {
+    Company { person, arjuna, semar, bima, .. } = Company()
+    (first, second) = (person.book([arjuna], 10), person.book([arjuna], 10))
+    person.expect_clash(first, second, [arjuna], night: 10)
+    person.rebook(second, [arjuna], 11)
+    for id in [first, second] { expect person.clashes(id).is_empty() }
+    person.rebook(second, [arjuna], 11, travel_days: 1)
+    person.expect_clash(first, second, [arjuna], night: 10)
+
+    for id in [first, second] { person.rebook(id, [bima, arjuna, semar], 10) }
+    expect person.clashes(first) == [(second, [arjuna, semar, bima], 10)]
+
+    expect person.client.delete("/performances/{second}").status() == 204
+    expect person.clashes(first).is_empty()
+    expect person.get("/performances/{second}/clashes").status() == 404
+  })
+}
+
+test "only nights from today on count, even once a performance's date has passed" {
+  with_server(() => {
+    Company { person, arjuna, .. } = Company()
+    ids = [9, 10].map(date => person.book([arjuna], date, travel_days: 2))
+    for (passed, night) in [(0, 8), (11, 11)] {
+      move_clock(day * passed)
+      person.expect_clash(ids[0], ids[1], [arjuna], night)
+    }
+
+    move_clock(day)
+    for id in ids { expect person.clashes(id).is_empty() }
+  })
+}
+
+test "a borrower's own clashes are listed, even once their loan is gone, and only to them" {
+  with_server(() => {
+    (company, puppeteer) = (Company(), join("puppeteer"))
+    (loan, arjuna) = (company.lend_to(puppeteer), company.arjuna)
+    ids = [puppeteer.book([arjuna], 20), puppeteer.book([arjuna], 20)]
+    puppeteer.expect_clash(ids[0], ids[1], [arjuna], night: 20)
+    for other in [join("stranger"), company.person] {
+      for id in ids {
+        expect other.get("/performances/{id}/clashes").status() == 404
+      }
+    }
+
+    expect company.person.receive(loan, [arjuna]).status() == 201
+    puppeteer.expect_clash(ids[0], ids[1], [arjuna], night: 20)
+  })
+}
+
+test "two bookings at once are both accepted, and each lists the other" {
+  with_server(() => {
+    Company { person, arjuna, .. } = Company()
+    ids = simulate(only: [], () => tasks.map_index(2, _ => person.book([arjuna], 10)))
+    person.expect_clash(ids[0], ids[1], [arjuna], night: 10)
+  })
+}
