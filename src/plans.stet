@@ -116,18 +116,9 @@ fn make_plan(
   }
 
   var links = List<PlannedLink>(), affected_performances = List<Affected>()
-  var chains = Map<LoanId, List<Schedule>>(), calendars = Map<MemberId, List<Booked>>()
-
-  // These include loans that are only promised so far.
-  for loan in ledger.lent_below(edit tx, caller, figure_ids) {
-    chain = chain_to(loan, caller.id, chains)
-    chains[loan.id] = chain
-    if chain[0].starts_on >= span.free_on { continue }  // The figures only go out afterward.
-
-    fate = if lends_back { deadlines.lent_back(chain, span.free_on) } else { Fate.ends }
-    if fate == :untouched { continue }
-
-    (deadline, resumes_on) = (deadlines.at_end_of(chain, span.needed_on), fate.resumes_on())
+  var calendars = Map<MemberId, List<Booked>>()
+  for covered in covered_loans(edit tx, caller, span, lends_back, figure_ids) {
+    Covered { loan, deadline, resumes_on } = covered
     links.push(PlannedLink {
       loan_id: loan.id,
       lender_id: loan.lender_id,
@@ -151,6 +142,32 @@ fn make_plan(
   is_possible =
     problems.is_empty() and figures_away.all(figure => figure.earliest_return <= span.needed_on)
   Plan { span, is_possible, problems, figures_away, links, affected_performances }
+}
+
+pub data Covered { loan: LoanBelow, deadline: Deadline, resumes_on: Day? }
+
+// The loans that a plan takes figures back from. These include loans that are only promised so far.
+pub fn covered_loans(
+  edit tx: Tx,
+  caller: Caller,
+  span: Span,
+  lends_back: Bool,
+  figure_ids: [FigureId],
+) -> List<Covered> {
+  var covered = List<Covered>(), chains = Map<LoanId, List<Schedule>>()
+  for loan in ledger.lent_below(edit tx, caller, figure_ids) {
+    chain = chain_to(loan, caller.id, chains)
+    chains[loan.id] = chain
+    if chain[0].starts_on >= span.free_on { continue }  // The figures only go out afterward.
+
+    fate = if lends_back { deadlines.lent_back(chain, span.free_on) } else { Fate.ends }
+    if fate == :untouched { continue }
+
+    deadline = deadlines.at_end_of(chain, span.needed_on)
+    covered.push(Covered { loan, deadline, resumes_on: fate.resumes_on() })
+  }
+
+  covered
 }
 
 // The schedule of each loan from the planner's own down to this one.
