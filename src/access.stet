@@ -203,8 +203,8 @@ pub fn own_performance_figures(caller: Caller) -> sql.Writable<PerformanceFigure
     .restrict_to("performance_id in (select own.id from {own_performances(caller)} own)")
 }
 
-// A plan reads the borrowers' calendars, and a deadline reads the lenders'. package.stet says who
-// may call these two.
+// Plans and clashes read the borrowers' calendars, and a deadline reads the lenders'. package.stet
+// says who may call these two.
 pub fn all_performances() -> sql.Rows<Performances> { Performances.rows().read_only() }
 
 pub fn all_performance_figures() -> sql.Rows<PerformanceFigures> {

@@ -3,7 +3,7 @@ import json
 import tasks
 import server/scenarios { Reply, day, move_clock }
 import ./days { march }
-import ./scene { Chest, Offer, Person, Show, ids_in, join, with_server }
+import ./scene { Chest, Offer, Person, Show, ids_in, join, promised_story, with_server }
 
 with scenarios
 
@@ -148,5 +148,103 @@ test "two bookings at once are both accepted, and each lists the other" {
     Company { person, arjuna, .. } = Company()
     ids = simulate(only: [], () => tasks.map_index(2, _ => person.book([arjuna], 10)))
     person.expect_clash(ids[0], ids[1], [arjuna], night: 10)
+  })
+}
+
+test "a lender is warned of a borrower's booking, but only on a night that they share" {
+  with_server(() => {
+    (company, puppeteer) = (Company(), join("puppeteer"))
+    Company { person, arjuna, semar, bima, .. } = company
+    _ = company.lend_to(puppeteer)
+    (theirs, own) = (puppeteer.book([arjuna, semar], 30), person.book([arjuna, bima], 30))
+    expect person.clashes(own) == [(theirs, [arjuna], 30)]
+    expect person.get("/performances/{own}/clashes").int_at("items.0.member_id") == puppeteer.id
+    expect puppeteer.clashes(theirs).is_empty()  // A borrower sees none of a lender's performances.
+
+    puppeteer.rebook(theirs, [arjuna, semar], 29)
+    expect ids_in(person.get("/performances/{own}/plan"), "affected_performances") == [theirs]
+    expect person.clashes(own).is_empty()
+  })
+}
+
+test "each member of a chain is warned of the bookings below them, and of none above" {
+  with_server(() => {
+    story = promised_story()
+    people = [story.company, story.puppeteer, story.student, story.friend]
+    figures: List<Int> = [story.arjuna]
+    ids = people.map(person => person.book(figures, 10, travel_days: 1))
+    for (passed, night) in [(0, 9), (10, 11)] {  // By then it's too late for a plan.
+      move_clock(day * passed)
+      for at, person in people {
+        expect person.clashes(ids[at]) == ids[at + 1..].map(id => (id, figures, night))
+      }
+    }
+  })
+}
+
+test "a clash only shows a borrower's figures while they're in a loan that the plan covers" {
+  with_server(() => {
+    (company, puppeteer) = (Company(), join("puppeteer"))
+    Company { person, set, arjuna, semar, .. } = company
+    loan = company.lend_to(puppeteer)
+    theirs = puppeteer.book([arjuna, semar], 30, travel_days: 3)
+    own = person.book([arjuna, semar], 28)
+    expect person.clashes(own) == [(theirs, [arjuna, semar], 28)]
+    expect person.receive(loan, [semar]).status() == 201
+    expect person.clashes(own) == [(theirs, [arjuna], 28)]
+    expect person.receive(loan, [arjuna]).status() == 201
+
+    // The booking runs from day 27 to day 33.
+    for (starts, due, is_shown) in [
+      (0, 26, false),
+      (0, 27, true),
+      (28, 40, true),
+      (29, 40, false),
+    ] {
+      again = person.lend(set, Offer { to: puppeteer.id, starts, due }).int_at("id")
+      expect ids_in(person.get("/performances/{own}/clashes"), "items").has(theirs) == is_shown
+      plan = person.get("/performances/{own}/plan")
+      expect ids_in(plan, "affected_performances").has(theirs) == is_shown
+      expect person.cancel(again).status() == 200
+    }
+  })
+}
+
+test "a performance is listed once, with its figures from every loan" {
+  with_server(() => {
+    Company { person, set, arjuna, semar, .. } = Company()
+    puppeteer = join("puppeteer")
+    for figure in [semar, arjuna] {
+      expect person.lend(set, Offer { to: puppeteer.id, figures: [figure] }).status() == 201
+    }
+
+    theirs = puppeteer.book([arjuna, semar], 10)
+    expect person.clashes(person.book(set.figures, 10)) == [(theirs, [arjuna, semar], 10)]
+  })
+}
+
+test "two members who lend to each other are each only shown the figure that they lent" {
+  with_server(() => {
+    (company, puppeteer) = (Company(), join("puppeteer"))
+    _ = company.lend_to(puppeteer)
+    chest = puppeteer.add_set(["Petruk"])
+    expect puppeteer.lend(chest, Offer { to: company.person.id }).status() == 201
+
+    both = [company.arjuna] + chest.figures
+    (own, theirs) = (company.person.book(both, 10), puppeteer.book(both, 10))
+    expect company.person.clashes(own) == [(theirs, [company.arjuna], 10)]
+    expect puppeteer.clashes(theirs) == [(own, chest.figures, 10)]
+  })
+}
+
+test "a borrower isn't shown the booking of another who has the figure from the same lender" {
+  with_server(() => {
+    (company, puppeteer, student) = (Company(), join("puppeteer"), join("student"))
+    (loan, arjuna) = (company.lend_to(puppeteer), company.arjuna)
+    stale = puppeteer.book([arjuna], 20)
+    expect company.person.receive(loan, [arjuna, company.semar]).status() == 201
+    _ = company.lend_to(student)
+    fresh = student.book([arjuna], 20)
+    expect puppeteer.clashes(stale).is_empty() and student.clashes(fresh).is_empty()
   })
 }
