@@ -322,6 +322,7 @@ fn Trial.compare_performance(self, show_at: Int) {
   (person, path) = (@people[show.member], "/performances/{@show_ids[show_at]}")
   shown = json.parse(person.get(path).body)
   expect shown.at("is_recalling").bool() == show.is_recalling
+  @compare_clashes(show_at)
   plan = person.get("{path}/plan")
   if show.date < @model.today {
     expect problems_in(shown.root()).is_empty() and refusal(plan) == "date_passed"
@@ -331,6 +332,23 @@ fn Trial.compare_performance(self, show_at: Int) {
   expect problems_in(shown.root()) == @problems_of(show)
   @compare_plan(plan, show)
   @compare_returns(plan, show)
+}
+
+fn Trial.compare_clashes(self, show_at: Int) {
+  reply = @people[@model.shows[show_at].member].get("/performances/{@show_ids[show_at]}/clashes")
+  listed = json.parse(reply.body).at("items").items().map(item => {
+    (
+      item.at("id").int(),
+      item.at("member_id").int(),
+      figure_ids_in(item),
+      day_of(item.at("first_night")),
+    )
+  })
+
+  expect listed == @model.clashes(show_at).map(clash => {
+    member_id = @people[@model.shows[clash.other].member].id
+    (@show_ids[clash.other], member_id, @ids_of(clash.figures), clash.first_night)
+  })
 }
 
 fn Trial.compare_listed_recalls(self, member: Int) {
@@ -516,6 +534,56 @@ test "the service agrees with the model as figures come home and are lent back" 
       for at in 0..trial.show_ids.size { trial.compare_performance(at) }
     }
   })
+}
+
+// A figure leaves the season's loans halfway, and may be lent again around the bookings that
+// remain.
+test "the service agrees with the model as bookings clash and outlive their loans" (seed: u64) {
+  set_time_limit(5m)
+  with_server(() => {
+    var trial = Trial(seed)
+    trial.lend_for_the_season()
+    for _ in 0..8 {
+      (member, date) = (trial.rng.below(3), 2 + trial.rng.below(10))
+      show = ModelShow { ..trial.pick_show(), member, date, travel_days: trial.rng.below(5) }
+      trial.perform(show)
+    }
+
+    for at in reverse 0..2 {
+      expect trial.people[at].receive(trial.loan_ids[at], trial.ids_of([0])).status() == 201
+      expect trial.model.receive(at, at, 0)
+    }
+
+    for _ in 0..3 {
+      trial.lend_again()
+      for at in 0..trial.show_ids.size { trial.compare_clashes(at) }
+      trial.let_days_pass()
+    }
+  })
+}
+
+// Promises the first figure down the season's chain again, for a few days.
+fn Trial.lend_again(edit self) {
+  var parent: Int? = none, starts = @rng.below(12)
+  due = starts + 1 + @rng.below(5)
+  for lender in 0..2 {
+    (borrower, conditions) = (lender + 1, Conditions { onward_links: 1 - lender })
+    offer = Offer {
+      to: @people[borrower].id,
+      figures: @ids_of([0]),
+      starts,
+      due,
+      travel_days: 0,
+      conditions,
+    }
+
+    reply = @make_offer(parent, offer)
+    new = ModelLoan { parent, lender, borrower, starts, due, travel_days: 0, conditions, owed: [0] }
+    if not was_accepted(reply, @model.lend(new)) { return }
+    parent = @loan_ids.size
+    @loan_ids.push(reply.int_at("id"))
+    starts += @rng.below(3)
+  }
 }
 
 // Sends a write twice under a new key. The repeat has to be answered as the first was.

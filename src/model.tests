@@ -212,6 +212,25 @@ pub fn Model.lost_by(self, show: ModelShow, at: Int, need: ModelShow) -> List<In
   @needed_from(at, need).filter(figure => show.figures.has(figure))
 }
 
+pub data ModelClash { other: Int, figures: List<Int>, first_night: Int }
+
+// Of someone else's performance, a member only sees the figures that their plan would take from it.
+pub fn Model.clashes(self, at: Int) -> List<ModelClash> {
+  own = @shows[at]
+  var clashes = List<ModelClash>()
+  for other, show in @shows {
+    nights = show.nights().filter(night => night >= @today and own.nights().has(night))
+    lost = List.filled_by(@loans.size, loan => @lost_by(show, loan, own))
+    figures = show.figures
+      .filter(figure => own.figures.has(figure))
+      .filter(figure => show.member == own.member or lost.any(some_lost => some_lost.has(figure)))
+    if other == at or nights.is_empty() or figures.is_empty() { continue }
+    clashes.push(ModelClash { other, figures, first_night: nights[0] })
+  }
+
+  clashes.sorted_by(clash => (@shows[clash.other].date, clash.other))
+}
+
 // True if a loan's days fit those of the loans above it, and its lender's other promises.
 fn Model.has_fair_days(self, at: Int) -> Bool {
   loan = @loans[at]

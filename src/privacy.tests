@@ -130,6 +130,8 @@ test "a borrower learns nothing of a lender's performances but the deadline that
       company.recall(Show { date: 30, figures: [arjuna] })  // It's due back by then anyway.
       all_accepted([
         company.perform(Show { date: 10, figures: [arjuna, semar] }),  // It isn't recalled.
+        company.perform(Show { date: 14, figures: [arjuna] }),  // It clashes with the student's.
+        story.puppeteer.perform(Show { date: 14, figures: [semar] }),  // So does this.
         company.client.put("/performances/{id}", farther.body()),
       ])
     })
