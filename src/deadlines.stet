@@ -207,6 +207,27 @@ pub proof fn a_break_lets_nobody_down(
   }
 }
 
+// Take a loan that a plan covers, and a borrower's performance that shares a night with the
+// planner's. The plan spoils it just if it has a night of the loan, so a clash only asks that.
+pub proof fn a_clash_shows_what_the_plan_does(
+  chain: [Schedule],
+  planners: Span,
+  borrowers: Span,
+  night: Day,
+  deadline: Deadline,
+  fate: Fate,
+) {
+  require chain.size > 0, planners.has(night), borrowers.has(night)
+  require deadline == at_end_of(chain, planners.needed_on)
+  require fate == :ends or fate == lent_back(chain, planners.free_on)
+
+  loan = chain[chain.size - 1]
+  claim if fate != :untouched and loan.starts_on <= loan.due_on {
+    deadline.spoils(borrowers, loan, fate.resumes_on())
+      == (loan.starts_on < borrowers.free_on and loan.due_on >= borrowers.needed_on)
+  }
+}
+
 // Nobody is promised figures that their own lender won't have again, in time to send them on.
 pub proof fn the_loan_above_resumes_too(chain: [Schedule], free_on: Day, below: Fate, above: Fate) {
   require chain.size > 1
