@@ -84,9 +84,10 @@ fn rivals(
       from {access.all_performance_figures()}
       where performance_id = other.id
         and (figure_id in (select unnest({figure_ids}::int8[]))) is true
-        and (member_id = {caller.id} or figure_id in (
+        and (other.member_id = {caller.id} or figure_id in (
           select unnest(lent.figure_ids) from lent
-          where borrower_id = member_id and starts_on < free_on and due_on >= needed_on))
+          where borrower_id = other.member_id
+            and starts_on < other.free_on and due_on >= other.needed_on))
       having count(*) > 0
     ) shared
     order by date, id
