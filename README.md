@@ -57,6 +57,7 @@ The plan has Arjuna leave the student by June 15 and the puppeteer by June 17, a
 | `POST /performances`, and `GET` | Enter a `title`, a `date`, `figure_ids`, any `kinds`, the `travel_days` each way to the venue, and whether it `lends_back`. List them `from` a date |
 | `GET /performances/:id`, and `PUT` or `DELETE` | One performance, with `problems` for figures that it can no longer have |
 | `GET /performances/:id/plan` | The deadlines that would bring its figures back to you, what they'd spoil, and whether it `is_possible` |
+| `GET /performances/:id/clashes` | Other performances that need one of its figures on one of the same nights |
 | `GET /sets/:id/plan?date=…` | The same for a date that you're considering, with any `travel_days`, `figure_id`s and `lends_back=true` |
 | `PUT /performances/:id/recall`, and `DELETE` | Make that plan binding, or withdraw it |
 | `GET /deadlines` | What you have to give back and when, counting recalls: for good in `returns`, and for a while in `breaks` |
@@ -70,6 +71,14 @@ A figure's `earliest_return` supposes that everyone sends it on at once, but **a
 A recall ends for good on its performance's `free_on` day. From then `is_recalling` is false, even under a new date, until you recall again. A performance that's changed before that day keeps its recall.
 
 Lists take `limit` and `after`. A request that breaks a rule gets 409, with a `code`. A write that's repeated with the same `Idempotency-Key` header is only done once, and the repeat shows a set or a loan as it is now. NOTES.md has the finer rules and the quotas.
+
+## Double bookings
+
+A performance's nights run from `needed_on` to the day before `free_on`. Two performances *clash* if they need the same figure on the same night, from today on. That's only a warning, and both are accepted.
+
+Each clash has the other performance's `id`, `member_id`, `title` and `date`, the `figure_ids` that they share, and the `first_night` that counts. They're in order of `date`, and then `id`.
+
+You see every clash with your own performances. **Of other people's, you only see what this performance's plan would spoil,** with just the figures that it would take from them. So a lender is warned of a borrower's booking, but the borrower isn't warned of the lender's, unless a recall gives their performance a problem.
 
 ## Lending back
 
@@ -101,6 +110,9 @@ When a lender receives a figure that has a break, it's `promised` again, and its
 - A deadline counts as spoiling a performance exactly when, on some night of the loan, that would have figures which should have left, and aren't yet back from a break. One in the loan that's spared leaves time for the whole journey to the owner's venue. If it begins within the loan and a break spares it, it either does that or waits for the whole journey back down. Of the performances that were found, each link of a plan lists just the spoiled ones, with just the figures that they'd lose.
 - `earliest_return` counts each journey that's left on the way to the planner, and a plan `is_possible` unless that's too late for a figure that it lists as away, or it has a problem. A performance's plan has just the problems that the performance shows.
 - Of the performances that were found, a borrowed figure's `earliest_return` waits for each trip that its holder has begun with it. Finding the holder's performances, and waiting for nobody else's, are only tested.
+- A clash's `first_night` is the earliest night from today on that both performances have, and that they have one is checked on every call. Finding the performances, and the figures that they share, is only tested.
+- If a borrower's performance shares a night with the planner's, a loan that the plan covers spoils it exactly when it has a night of that loan. That the list of clashes asks just this, and so shows no more than the plan, is only tested.
+- The check on a handover's quota never refuses a lender's receipt.
 
 **Proved for every route:** only a loan's lender records that a figure has set out or is back, and only its borrower that they have it or have sent it home. Figures are only sent out if every one of them can be back by its deadline, and for each of its breaks. A lender's receipt promises a figure again just if it has a break that's over by the day it leaves for good. This trusts the sign-in, and the loans and recalls that were read. The compiler checks that stages are otherwise only written by the code that lends and the code that cancels.
 
@@ -109,9 +121,11 @@ The proofs stop at the SQL: they don't say which rows a statement finds or chang
 **Checked by the database at each commit:** no chain forks, has a gap or starts with anyone but the owner; onward loans end in time and are as strict; no new or extended loan promises a figure twice for one day; a loan never loses days or changes its conditions; a figure that's away stays in its loan until it's returned, and is only promised again while a lender above it has some recall that lends back; and the days that a performance needs its figures match its date. A loan is open while any of its figures is.
 
 **Only tested:** all of the SQL, and the code that calls the proved functions and uses their answers; so which loans a plan covers, when a recall lapses, and what's saved; quotas; who may see what; and races, crashes and retries.
-- src/main.tests compares the service with a plain model as days pass, loans change, trips overlap, recalls come and go, and figures are lent back. It compares what's accepted, chains, deadlines, problems and plans. It also repeats every write that takes a key, and measures what's kept for that.
+- src/main.tests compares the service with a plain model as days pass, loans change, trips overlap, recalls come and go, and figures are lent back. It compares what's accepted, chains, deadlines, problems, plans and clashes. It also repeats every write that takes a key, and measures what's kept for that.
 - src/access.tests tries every route as a stranger.
 - src/privacy.tests plays scenes with and without what's hidden from someone on the same chain, and compares every reply and refusal that they get. It doesn't compare how long those take, or the gaps in ids.
 - test/largest.py runs 1,000 figures down a chain of 21 loans.
 - test/lent_back.py brings those home for a break and sends them down again, while every lender has recalls.
 - test/crowded.py brings a set home after its borrowers have promised it onward as often as they may.
+- test/double_booked.py pages through the clashes of a full set that everyone on that chain has booked.
+- slow/receipts.py records all 5,000 of a borrower's receipts. It takes two minutes, so `stet test` doesn't run it.
