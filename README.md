@@ -98,29 +98,42 @@ When a lender receives a figure that has a break, it's `promised` again, and its
 
 ## What's proved, checked and tested
 
-**Proved,** of the functions that make these decisions:
-- A handover leaves a figure's chain unbroken. Only the holder can send a figure, only the receiver's own record makes them its holder, and a loan only leaves the chain by its lender's receipt. A chain accepts every handover that's a next step for the figure, and the stage and day that are passed on to be saved give just the new chain.
-- An onward loan's terms pass exactly when they start no earlier, leave time for the return journey and loosen nothing. If each link passes, then every link leaves time to reach the owner, and no borrower gains a right or loses an instruction. Inherited conditions are the same, with one link fewer.
+**The proofs cover the functions that make each decision, and not the code around them.** Finding the right loans, recalls and performances, passing them to those functions, and saving or showing the answers are only tested. So it isn't proved that a whole plan is right, or that every request is checked. Nor do the proofs cover a call that panics, which gets a 500 and saves nothing.
+
+**Proved, of handovers:**
+- A handover leaves a figure's chain unbroken, and every proper next step is allowed. Only the holder can send a figure, and only the receiver's own record makes them its holder. A loan only leaves the chain by its lender's receipt.
+- A lender's sending is refused as too late just when the figure couldn't get there and back by its deadline, or for one of its breaks. A receipt is never refused as too late, so figures can still go out in person.
+- The quota on handovers never refuses a lender's receipt.
+
+**Proved, of loans:**
+- An onward loan's terms pass just when they start no earlier, leave time for the return journey and loosen nothing. Then every link leaves time to reach the owner, and no borrower gains a right or loses an instruction. Inherited conditions are the same, with one link fewer.
 - A change to a loan is refused if it starts the loan later or makes it due sooner, or if it's the borrower's and does anything but add travel days. That check refuses nothing else.
-- A chain's deadlines bring a figure home in time, and no others that work would let anyone keep it longer.
-- When figures are lent back, a loan is untouched, has a break or ends just as the table above says. So `resumes_on` counts every journey down, and leaves time for the loan's journey back. If an onward loan has a break, so does the loan above it, up to the planner's.
-- Of the recalls that were found, each that gives a loan a break is listed, with the days that its lender's chain gives. There are no other breaks. Their grouping and order are only tested.
-- Each figure's binding deadline is the earliest of its loan's own and those of the recalls that were found to end the loan. The check on a loan's due date refuses just those that would miss it. An outward sending is refused just when a figure's `earliest_return` would then miss it, or a break's deadline. Both checks look for recalls of all the figures that they're given.
-- A performance may use a borrowed figure exactly when the loan's conditions allow it, it's over by the day that the figure has to leave for good, and no break spoils it. Finding the loan that covers its first day, and giving that check the loan's deadlines and breaks, are only tested.
-- A deadline counts as spoiling a performance exactly when, on some night of the loan, that would have figures which should have left, and aren't yet back from a break. One in the loan that's spared leaves time for the whole journey to the owner's venue. If it begins within the loan and a break spares it, it either does that or waits for the whole journey back down. Of the performances that were found, each link of a plan lists just the spoiled ones, with just the figures that they'd lose.
-- `earliest_return` counts each journey that's left on the way to the planner, and a plan `is_possible` unless that's too late for a figure that it lists as away, or it has a problem. A performance's plan has just the problems that the performance shows.
-- Of the performances that were found, a borrowed figure's `earliest_return` waits for each trip that its holder has begun with it. Finding the holder's performances, and waiting for nobody else's, are only tested.
-- A clash's `first_night` is the earliest night from today on that both performances have, and that they have one is checked on every call. Finding the performances, and the figures that they share, is only tested.
-- If a borrower's performance shares a night with the planner's, a loan that the plan covers spoils it exactly when it has a night of that loan. That the list of clashes asks just this, and so shows no more than the plan, is only tested.
-- The check on a handover's quota never refuses a lender's receipt.
+- A due date is refused for a recall just when the recall would end the loan sooner.
 
-**Proved for every route:** only a loan's lender records that a figure has set out or is back, and only its borrower that they have it or have sent it home. Figures are only sent out if every one of them can be back by its deadline, and for each of its breaks. A lender's receipt promises a figure again just if it has a break that's over by the day it leaves for good. This trusts the sign-in, and the loans and recalls that were read. The compiler checks that stages are otherwise only written by the code that lends and the code that cancels.
+**Proved, of deadlines and breaks:**
+- A chain's deadlines bring a figure home by the day that's asked for, and nobody could keep it a day longer.
+- A figure goes back for good by the earliest deadline of its loan and of the recalls that end that loan.
+- When figures are lent back, a loan is untouched, has a break or ends just as the table above says. If an onward loan has a break, so does the loan above it, up to the planner's.
+- A borrower's breaks are just those that the recalls give, with the days that the chain gives. Their grouping and order are only tested.
 
-The proofs stop at the SQL: they don't say which rows a statement finds or changes. Nor do they cover a call that panics, which gets a 500 and saves nothing.
+**Proved, of performances and plans:**
+- A performance that begins within a loan may use its figure just when the loan's conditions allow it, it's over by the day that the figure has to leave for good, and no break spoils it.
+- A deadline spoils a borrower's performance just when that needs the figures on a night of the loan when they should be away. Each link of a plan lists just the spoiled performances, with just the figures that they'd lose.
+- A performance within the loan that's spared leaves time for the whole journey to the planner's venue, or else comes after a break and the whole journey back down.
+- `earliest_return` counts each journey that's left on the way to the planner, and waits for each trip that a borrower who holds the figure has begun with it. That it waits for nobody else's trips is only tested.
+- A plan has the same problems as its performance. It `is_possible` just when it has none, and everything in `figures_away` can be back in time. **That `figures_away` lists every figure you've lent out is only tested.**
+- A clash's `first_night` is the earliest night from today on that both performances need. That they share a night is checked on every call. Which clashes are listed, with which figures, and who sees them are only tested.
+- If a borrower's performance clashes with yours and has a night in a loan that your plan covers, the plan spoils it. If it has no night in that loan, that link doesn't.
+
+**Proved for every route,** trusting the sign-in, today's date and what the database says of loans and recalls:
+- Only a loan's lender records that a figure has set out or is back, and only its borrower that they have it or have sent it home.
+- A lender's sending is only saved if every figure in it can be back by its deadline, and for each of its breaks.
+- A lender's receipt promises a figure again just if it has a break that's over by the day it leaves for good. Breaks are only looked up after a quick search for any recall that lends back, and that search is only tested.
+- Apart from handovers, only lending and canceling can write a figure's stage. The compiler checks that.
 
 **Checked by the database at each commit:** no chain forks, has a gap or starts with anyone but the owner; onward loans end in time and are as strict; no new or extended loan promises a figure twice for one day; a loan never loses days or changes its conditions; a figure that's away stays in its loan until it's returned, and is only promised again while a lender above it has some recall that lends back; and the days that a performance needs its figures match its date. A loan is open while any of its figures is.
 
-**Only tested:** all of the SQL, and the code that calls the proved functions and uses their answers; so which loans a plan covers, when a recall lapses, and what's saved; quotas; who may see what; and races, crashes and retries.
+**Only tested:** everything else. That includes all of the SQL; which loans a plan covers, and which day it works their deadlines back from; when a recall lapses; quotas; who may see what; and races, crashes and retries.
 - src/main.tests compares the service with a plain model as days pass, loans change, trips overlap, recalls come and go, and figures are lent back. It compares what's accepted, chains, deadlines, problems, plans and clashes. It also repeats every write that takes a key, and measures what's kept for that.
 - src/access.tests tries every route as a stranger.
 - src/privacy.tests plays scenes with and without what's hidden from someone on the same chain, and compares every reply and refusal that they get. It doesn't compare how long those take, or the gaps in ids.
