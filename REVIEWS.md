@@ -30,3 +30,38 @@ In a scratch copy, `stet prove` still passed with all four of these slips, so on
 - A plan works its deadlines back from `free_on`, and not from `needed_on`.
 - A performance for today isn't checked for problems.
 - `may_have_breaks` gives the opposite answer, so a receipt during a break is final.
+
+## 2027-01-08, at 49c39c3
+
+**One bug found,** with a large set. No wrong answer or lost data was found. This looked where the review above didn't, on the running server with Postgres 15.
+
+### Bug: a plan that takes 0.2 s sometimes takes 25 s, or gets 504
+**Input.** Start on an empty database, with a company, five puppeteers and five students. All of this is within the quotas.
+1. The company catalogs a set of 1,000 figures, and books them all for day 800.
+2. For each n from 0 to 99, it lends the whole set to the next puppeteer in turn, for days 7n to 7n + 6, with 1 travel day and `onward_links` of 5. That puppeteer lends it all to their student, for days 7n to 7n + 5, with 1 travel day.
+3. The company asks for `GET /performances/1/plan` eight times in a row, and does that again every 20 s.
+
+**Right answer.** 200 and the plan, each time. Nothing changes between the calls, and most of them take 0.2 s.
+
+**What it did.** The first six calls took 0.2 s or less, and the seventh got 504 "the request took too long" after 30 s. The next call got 504 too, 20 s later. There were two more in the next two minutes, among quick answers, and then no more in two minutes. Nobody else was calling.
+
+It comes and goes, and it doesn't need the largest set or a full quota:
+- With 500 figures, 100 loans that were each lent on, and 1,100 performances, five plans took about 0.5 s. The next two took 25 s each, and `GET /performances/:id/clashes` then took 24 s to return an empty list. It was quick again after `analyze`. Two other runs with 500 figures never took over 1 s.
+- With 1,000 figures, a plan once took 15 s at 60 loans that were each lent on, and once 20 s at 80. Both came just after `analyze`.
+- It wasn't seen in a database that also had 4,200 small loans of other members.
+
+**To see it on demand,** do steps 1 and 2, let Postgres analyze the tables, and start the server with `options=-c%20plan_cache_mode%3Dforce_generic_plan` in DATABASE_URL. On both databases that were tried, the performance's plan and `GET /sets/1/plan` for day 3 then got 504, and the clashes got 504 or took 29.5 s. Loans, receipts, canceling and `GET /deadlines` still took under 1 s. The results above were without that setting.
+
+### What else was tried
+- Two copies of the server on one database, with eight callers making about 100,000 requests for the same eight figures. A copy was killed, or the database's connections were cut, 36 times. Writes were retried under their keys, on either copy. None was lost or doubled, and every figure could still be brought home. One write got 500 "it may have been done", and had been saved.
+- An upgrade from 6e2a8d2, with a chain, a recall and kept replies in the database. Days and repeats were the same afterward, and the old recall could then lend back.
+- Instructions such as `NULL`, `{"x"}`, a backslash and both spellings of "é". Each was inherited exactly, and none could be dropped. Also 365 travel days at both ends of the calendar.
+- A real midnight still wasn't tried.
+
+### For the owner to decide
+These are in addition to the eight above, and start from the same loan. Each was seen, and none is counted as a bug.
+
+9. **A plan that lends back can promise a figure that won't come back.** The company has a plain recall for day 10. Its plan for day 30 with `lends_back` gives `resumes_on` day 33 and spares the puppeteer's booking for day 40, though Arjuna goes home for good on day 10. Likewise, a plan for day 10 gives day 13 while the company's own tour has him from day 11 to day 17. NOTES.md says that each break is worked out by itself, but rules 13 and 14 read as if they covered this.
+10. **Renaming a performance can turn its break into a plain recall.** A `PUT` with a new `title` that leaves out `lends_back` gets 200, keeps the recall and sets `lends_back` to false. The puppeteer's booking for day 40 is then `recalled`. Should a change that takes more from borrowers need a new recall?
+11. **A lender can't undo a slip.** After a `due_on` in 2207 is typed for 2027, changing it back gets `cannot_shorten` for either side, and a later loan gets `already_promised`. A receipt for the wrong figure makes it `returned`, and the borrower who still has it gets `wrong_stage`. Either way, the figure needs a new loan.
+12. **Lending over your own booking gives no warning.** The company books Arjuna for day 10, and only then makes the loan. That gets 201, and the performance has no problem and no clash. The company has to think of asking for its plan.
