@@ -1,4 +1,5 @@
 """Starts the built server for a script, and calls it."""
+import contextlib
 import datetime
 import json
 import os
@@ -52,13 +53,30 @@ def join(name):
     return id, call(ADMIN_TOKEN, "POST /accounts/:id/token", id)["token"]
 
 
-def run(play):
-    server = subprocess.Popen([os.environ["PROGRAM"]], env={**os.environ, "ADMIN_TOKEN": ADMIN_TOKEN})
+def sql(statements):
+    """Runs these on the server's database, behind its back."""
+    command = ["psql", "-X", "-q", "-v", "ON_ERROR_STOP=1", os.environ["DATABASE_URL"]]
+    subprocess.run(command, input=statements, text=True, check=True)
+
+
+@contextlib.contextmanager
+def server(plan_cache_mode=None):
+    url = os.environ["DATABASE_URL"]
+    if plan_cache_mode:
+        url += f"{'&' if '?' in url else '?'}options=-c%20plan_cache_mode%3D{plan_cache_mode}"
+    env = {**os.environ, "ADMIN_TOKEN": ADMIN_TOKEN, "DATABASE_URL": url}
+    process = subprocess.Popen([os.environ["PROGRAM"]], env=env)
     try:
         wait_for_server()
-        play()
+        yield
     finally:
-        server.terminate()
-        server.wait()
+        process.terminate()
+        process.wait()
         for route, seconds in slowest.items():
             print(f"{seconds:6.2f} s  {route}")
+        slowest.clear()
+
+
+def run(play):
+    with server():
+        play()
