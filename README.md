@@ -141,4 +141,6 @@ When a lender receives a figure that has a break, it's `promised` again, and its
 - test/lent_back.py brings those home for a break and sends them down again, while every lender has recalls.
 - test/crowded.py brings a set home after its borrowers have promised it onward as often as they may.
 - test/double_booked.py pages through the clashes of a full set that everyone on that chain has booked.
+- test/query_plans.py times the reads of a full set that's lent out for 100 weeks, with and without Postgres's statistics and reused plans. It doesn't time writes.
+- slow/weekly_loans.py makes those loans through the routes, and keeps asking for the plan. It takes three minutes, so `stet test` doesn't run it.
 - slow/receipts.py records all 5,000 of a borrower's receipts. It takes two minutes, so `stet test` doesn't run it.

@@ -299,6 +299,8 @@ spec fn adds_nothing(dues: [Due], candidates: [Due]) -> Bool {
 // lender's plain recalls of a figure, only the first matters, but each that lends it back does.
 fn find_needs(edit tx: Tx, loan_ids: [LoanId], figure_ids: [FigureId]) -> List<Need> {
   // With `is true`, Postgres hashes the figures, and doesn't search each performance for every one.
+  // With `offset 0`, it looks up each performance's figures, and doesn't read them all for each
+  // span.
   tx.all<Need>("""
     with recall as not materialized (
       select loan.id as loan_id, performance.id, needed_on, free_on, lends_back
@@ -310,7 +312,7 @@ fn find_needs(edit tx: Tx, loan_ids: [LoanId], figure_ids: [FigureId]) -> List<N
     from (
       select loan_id, figure_id, min(needed_on) as needed_on
       from recall join {access.all_performance_figures()} on performance_id = recall.id
-      where not lends_back and figure_id = any({figure_ids})
+      where not lends_back and (figure_id in (select unnest({figure_ids}::int8[]))) is true
       group by loan_id, figure_id
     ) need
     group by loan_id, needed_on
@@ -321,9 +323,11 @@ fn find_needs(edit tx: Tx, loan_ids: [LoanId], figure_ids: [FigureId]) -> List<N
       from recall where lends_back group by loan_id, needed_on, free_on
     ) span, lateral (
       select array_agg(distinct figure_id order by figure_id) as figure_ids
-      from {access.all_performance_figures()}
-      where performance_id = any(span.ids)
-        and (figure_id in (select unnest({figure_ids}::int8[]))) is true
+      from unnest(span.ids) recalled (id), lateral (
+        select figure_id from {access.all_performance_figures()}
+        where performance_id = recalled.id offset 0
+      ) named
+      where (figure_id in (select unnest({figure_ids}::int8[]))) is true
       having count(*) > 0
     ) part
     order by loan_id, needed_on, lent_back_on

@@ -74,17 +74,6 @@ pub fn open_figure_ids(edit tx: Tx, caller: Caller, id: LoanId) -> List<FigureId
     """)
 }
 
-data OpenFigures is Row { loan_id: LoanId, figure_ids: List<FigureId> }
-
-// For each loan, those of these figures that are still open in it.
-fn open_figures(caller: Caller, figure_ids: [FigureId]) -> sql.Rows<OpenFigures> {
-  """
-    select loan_id, array_agg(figure_id order by figure_id) as figure_ids
-    from {access.loan_figures(caller)} where figure_id = any({figure_ids}) and is_open
-    group by loan_id
-    """
-}
-
 // There can be thousands of these below one lender, so they leave out the loans' conditions.
 pub data LoanBelow is Row {
   id: LoanId,
@@ -97,9 +86,15 @@ pub data LoanBelow is Row {
 
 // The caller's loans of these figures, and all that come from those. Each comes after its parent.
 pub fn lent_below(edit tx: Tx, caller: Caller, figure_ids: [FigureId]) -> List<LoanBelow> {
+  // With `limit`, Postgres has to group the figures once, and then look up each loan. In a join, it
+  // may expect just one loan, and go through all the figures again for each that it finds.
   tx.all<LoanBelow>("""
     select id, parent_id, lender_id, borrower_id, starts_on, due_on, travel_days, figure_ids
-    from {access.loans_below(caller)} join {open_figures(caller, figure_ids)} part on loan_id = id
+    from (
+      select loan_id, array_agg(figure_id order by figure_id) as figure_ids
+      from {access.all_loan_figures()} where figure_id = any({figure_ids}) and is_open
+      group by loan_id
+    ) part, lateral (select * from {access.loans_below(caller)} where id = part.loan_id limit 1) loan
     order by starts_on, id
     """)
 }
@@ -114,9 +109,16 @@ pub fn borrowed_on(
   day: Day,
   figure_ids: [FigureId],
 ) -> List<LoanPart> {
+  // With `lateral` and `is true`, Postgres reads each loan's figures once, whatever it expects.
   tx.all<LoanPart>("""
     select loan.*, true as is_open, figure_ids
-    from {access.loans(caller)} join {open_figures(caller, figure_ids)} part on loan_id = id
+    from {access.loans(caller)}, lateral (
+      select array_agg(figure_id order by figure_id) as figure_ids
+      from {access.all_loan_figures()}
+      where loan_id = loan.id and is_open
+        and (figure_id in (select unnest({figure_ids}::int8[]))) is true
+      having count(*) > 0
+    ) part
     where borrower_id = {caller.id} and starts_on <= {day} and due_on >= {day}
     order by starts_on, id
     """)

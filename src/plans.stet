@@ -183,12 +183,17 @@ fn chain_to(
 
 // A borrower's unfinished performances that have some of these figures, with just those figures.
 fn calendar_of(edit tx: Tx, borrower_id: MemberId, figure_ids: [FigureId]) -> List<Booked> {
+  // With `is true`, Postgres hashes the figures, and doesn't search each performance for every one.
   tx.all<Booked>("""
-    select id, member_id as borrower_id, title, date, needed_on, free_on,
-      array_agg(figure_id order by figure_id) as figure_ids
-    from {access.all_performances()} join {access.all_performance_figures()} on performance_id = id
-    where member_id = {borrower_id} and free_on > {days.today()} and figure_id = any({figure_ids})
-    group by id, member_id, title, date, needed_on, free_on
+    select id, member_id as borrower_id, title, date, needed_on, free_on, figure_ids
+    from {access.all_performances()}, lateral (
+      select array_agg(figure_id order by figure_id) as figure_ids
+      from {access.all_performance_figures()}
+      where performance_id = performance.id
+        and (figure_id in (select unnest({figure_ids}::int8[]))) is true
+      having count(*) > 0
+    ) part
+    where member_id = {borrower_id} and free_on > {days.today()}
     order by date, id
     """)
 }
