@@ -1,7 +1,7 @@
 # Notes
 
 ## Open questions
-- **Should a clash list performances that rules 7 and 8 hide?** The ticket on double bookings asks for every other performance, whoever's it is, but doesn't lift those rules. So they win: you see your own, and those of your borrowers that this performance's plan would spoil. A borrower isn't warned of a lender's booking, nor of another borrower's who isn't below them. Nor is a lender warned of one whose loan of that figure is returned or canceled.
+None.
 
 ## Rules that must always hold
 1. Each of my figures has exactly one holder, and an unbroken chain of loans leads from me to them.
@@ -46,6 +46,7 @@
 - A performance's `kinds` are the performer's own word, and it has none unless they're given.
 - A performance may only name figures that the performer owns, or has under a loan whose days, conditions and recalls allow it. It may name figures that they've lent out, and its plan says how to get those back.
 - A member may book one figure for two performances at once, as matinees and tours do, and neither shows a problem. Each lists the other as a clash, which is only a warning.
+- Clashes don't list what rules 7 and 8 hide. So a borrower isn't warned of a lender's booking, nor of another borrower's who isn't below them. Nor is a lender warned of one whose loan of that figure is returned or canceled.
 - A clash with a borrower's performance has just the shared figures that this performance's plan would take from it, and its `first_night` needn't be in the loan. Problems in either performance don't matter. Clashes are listed until `free_on`, though the plan is refused once the date has passed.
 - A borrower who has lent onward can plan and recall as an owner does, for the links below them.
 - A plan covers promised loans too, unless they start after the performance. It shows a lender only the borrowers' performances that it would spoil, and only that lender's figures in them. Unless the loan has a break, that includes one which the loan's own deadline already rules out.
