@@ -24,11 +24,17 @@ fn festival_of(arjuna: Int) -> Show {
   Show { date: 30, travel_days: 1, figures: [arjuna], lends_back: true }
 }
 
-fn Season.new() -> Season {
+fn Season.new() -> Season { Season.with_festival(festival_of, due: 90) }
+
+// A shorter season, whose festival is at home on day 10. Its recall lapses on day 11.
+fn Season.short(due: Int = 60, lends_back: Bool = true) -> Season {
+  Season.with_festival(arjuna => Show { date: 10, figures: [arjuna], lends_back }, due)
+}
+
+fn Season.with_festival(show_of: fn(Int) -> Show, due: Int) -> Season {
   move_clock(day * -1)
-  Pair { company, puppeteer, set, arjuna, semar, loan } =
-    lent_pair(starts: 0, due: 90, travel_days: 2)
-  festival = book(company, festival_of(arjuna))
+  Pair { company, puppeteer, set, arjuna, semar, loan } = lent_pair(starts: 0, due, travel_days: 2)
+  festival = book(company, show_of(arjuna))
   Season { company, puppeteer, student: join("student"), set, arjuna, semar, loan, festival }
 }
 
@@ -409,5 +415,96 @@ test "when a recall is withdrawn as its figure is received, both loans keep it o
     stages = [loan, onward].map(id => company.stages(id)[0])
     expect statuses == [201, 204]
     expect stages == ["promised", "promised"] or stages == ["returned", "canceled"]
+  })
+}
+
+test "a receipt in the week after a recall lapses keeps the loan and its onward promises" {
+  with_server(() => {
+    season = Season.short()
+    Season { company, puppeteer, student, arjuna, loan, festival, .. } = season
+    onward = season.offer_arjuna(20, 50).int_at("id")
+    (exam, wedding) = (book(student, season.show(30)), book(puppeteer, season.show(40)))
+    season.recall()
+    move_clock(day * 8)
+    expect puppeteer.send(loan, [arjuna]).status() == 201
+
+    today = each(11, 17, 18)
+    move_clock(day * (today - 8))
+    expect company.get(festival).json_at("is_recalling") == "false"
+    expect breaks_of(puppeteer).is_empty() and breaks_of(student).is_empty()
+    expect problems_of(puppeteer, wedding).is_empty() and problems_of(student, exam).is_empty()
+
+    expect company.receive(loan, [arjuna]).status() == 201
+    stages = [loan, onward].map(id => company.stages(id)[0])
+    if today == 18 {
+      expect stages == ["returned", "canceled"]
+    } else {
+      expect stages == ["promised", "promised"]
+      expect problems_of(puppeteer, wedding).is_empty() and problems_of(student, exam).is_empty()
+      expect company.send(loan, [arjuna]).status() == 201
+    }
+  })
+}
+
+test "every lender on a chain may record their receipt after the recall has lapsed" {
+  with_server(() => {
+    season = Season.short()
+    Season { company, puppeteer, arjuna, semar, loan, .. } = season
+    onward = season.lend_to_student(due: 50)
+    season.recall()
+    move_clock(day * 11)
+    expect puppeteer.receive(onward, [arjuna, semar]).status() == 201
+    expect company.receive(loan, [arjuna, semar]).status() == 201
+    for id in [loan, onward] { expect company.stages(id) == ["promised", "returned"] }
+    expect company.get("/figures/{arjuna}").int_at("holder_id") == company.id
+  })
+}
+
+test "a late receipt is final once there's no time for the figure to go down again" {
+  with_server(() => {
+    // Either way, Arjuna has to leave for good by day 14.
+    is_recalled_for_good = each(false, true)
+    season = Season.short(due: if is_recalled_for_good { 60 } else { 16 })
+    if is_recalled_for_good { season.company.recall(season.show(16)) }
+    season.recall()
+
+    (today, stage) = each((12, "promised"), (13, "returned"))
+    move_clock(day * today)
+    expect season.company.receive(season.loan, [season.arjuna]).status() == 201
+    expect season.company.stages(season.loan)[0] == stage
+  })
+}
+
+test "a late receipt is final if the recall was withdrawn, deleted or moved, or never lent back" {
+  with_server(() => {
+    change = each(0..4)
+    season = Season.short(lends_back: change < 3)
+    Season { company, arjuna, loan, festival, .. } = season
+    season.recall()
+    move_clock(day * 11)
+    moved = Show { ..season.show(30), lends_back: true }
+    match change {
+      0 => expect company.client.delete("{festival}/recall").status() == 204
+      1 => expect company.client.delete(festival).status() == 204
+      2 => expect company.client.put(festival, moved.body()).status() == 200
+      else => {}
+    }
+
+    expect company.receive(loan, [arjuna]).status() == 201
+    expect company.stages(loan)[0] == "returned"
+  })
+}
+
+test "a recall that would have ended the loan doesn't make a receipt final once it has lapsed" {
+  with_server(() => {
+    season = Season.short(due: 20)
+    Season { company, arjuna, loan, .. } = season
+    season.recall()
+    company.recall(Show { ..season.show(12, travel_days: 3), lends_back: each(false, true) })
+    expect returns_of(season.puppeteer)[0] == ([arjuna], 7)
+
+    move_clock(day * 16)
+    expect company.receive(loan, [arjuna]).status() == 201
+    expect company.stages(loan)[0] == "promised"
   })
 }
