@@ -200,6 +200,7 @@ fn Trial.change_a_performance(edit self) {
     1 => {
       expect client.delete("{path}/recall").status() == 204
       @model.shows[at].is_recalling = false
+      @model.shows[at].has_lapsed = false
     }
     2 | 3 => {
       new = @pick_show()
@@ -222,8 +223,9 @@ fn Trial.recall(edit self, at: Int) {
   if was_accepted(reply, date >= @model.today, 204) { @model.shows[at].is_recalling = true }
 }
 
-fn Trial.let_days_pass(edit self) {
-  passed = [0, 0, 0, 1, 1, 1, 2, 7][@rng.below(8)]
+fn Trial.let_days_pass(edit self) { @skip_days([0, 0, 0, 1, 1, 1, 2, 7][@rng.below(8)]) }
+
+fn Trial.skip_days(edit self, passed: Int) {
   move_clock(day * passed)
   @model.let_days_pass(passed)
 }
@@ -519,8 +521,7 @@ test "the service agrees with the model as figures come home and are lent back" 
   with_server(() => {
     var trial = Trial(seed)
     trial.lend_for_the_season()
-    move_clock(day * 66)
-    trial.model.let_days_pass(66)
+    trial.skip_days(66)
     for _ in 0..8 {
       (member, lends_back) = (trial.rng.below(3), trial.rng.below(6) > 0)
       show = ModelShow { ..trial.pick_show(), member, lends_back }
@@ -532,6 +533,35 @@ test "the service agrees with the model as figures come home and are lent back" 
       trial.compare_holders_and_loans()
       for borrower in 1..=2 { trial.compare_deadlines(borrower) }
       for at in 0..trial.show_ids.size { trial.compare_performance(at) }
+    }
+  })
+}
+
+// Makes two recalls for the next few days, by either of the season's lenders. Most lend back.
+fn Trial.recall_soon(edit self) {
+  for _ in 0..2 {
+    (member, date, lends_back) = (@rng.below(2), @model.today + @rng.below(3), @rng.below(6) > 0)
+    added = @show_ids.size
+    @perform(ModelShow { ..@pick_show(), member, date, lends_back })
+    if @show_ids.size > added { @recall(added) }
+  }
+}
+
+// The week after a recall often runs into the season's last days.
+test "the service agrees with the model as receipts are recorded late" (seed: u64) {
+  set_time_limit(5m)
+  with_server(() => {
+    var trial = Trial(seed)
+    trial.lend_for_the_season()
+    trial.skip_days(66 + trial.rng.below(12))
+    trial.recall_soon()
+    trial.skip_days(2)
+    for _ in 0..6 {
+      trial.skip_days(1 + trial.rng.below(2))
+      if trial.rng.below(6) == 0 { trial.change_a_performance() }
+      for _ in 0..2 { trial.pass_along() }
+      trial.compare_holders_and_loans()
+      for borrower in 1..=2 { trial.compare_deadlines(borrower) }
     }
   })
 }

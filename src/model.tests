@@ -22,6 +22,7 @@ pub data ModelShow {
   kinds: List<Kind>,
   lends_back: Bool,
   is_recalling: Bool,
+  has_lapsed: Bool = false,  // Its recall ran its course, and nothing was changed afterward.
 }
 
 // The loan that a figure's holder has it under, and the one that it's traveling along.
@@ -43,7 +44,10 @@ fn Model.is_over(self, show: ModelShow) -> Bool { show.nights().all(night => nig
 pub fn Model.let_days_pass(edit self, passed: Int) {
   @today += passed
   for at in 0..@shows.size {
-    if @is_over(@shows[at]) { @shows[at].is_recalling = false }
+    if @is_over(@shows[at]) and @shows[at].is_recalling {
+      @shows[at].is_recalling = false
+      @shows[at].has_lapsed = true
+    }
   }
 }
 
@@ -163,6 +167,19 @@ pub fn Model.breaks(self, at: Int, figure: Int) -> List<ModelBreak> {
 
 pub fn Model.binding_day_to_leave(self, at: Int, figure: Int) -> Int {
   @last_day_to_leave(at, @final_recalls(at, figure))
+}
+
+// True if the figure would stay in the loan, if its lender received it today.
+fn Model.goes_out_again(self, at: Int, figure: Int) -> Bool {
+  leave_by = @binding_day_to_leave(at, figure)
+  has_time = @today + @loans[at].travel_days <= leave_by
+  @shows.any(show => {
+    is_recent = show.has_lapsed and show.nights().any(night => night >= @today - 7)
+    (show.is_recalling or is_recent and has_time)
+      and show.figures.has(figure)
+      and @resumes_on(at, show) is some(day)
+      and day <= leave_by
+  })
 }
 
 // Whose recall has brought a deadline forward. In a tie, it's whoever is nearest to the owner.
@@ -321,9 +338,7 @@ pub fn Model.receive(edit self, at: Int, member: Int, figure: Int) -> Bool {
   }
 
   @figures[figure] = Whereabouts { under: to }
-  leave_by = @binding_day_to_leave(at, figure)
-  goes_out_again = @breaks(at, figure).any(gap => gap.resumes_on <= leave_by)
-  if is_return and not goes_out_again { @settle(at, figure) }
+  if is_return and not @goes_out_again(at, figure) { @settle(at, figure) }
   true
 }
 
