@@ -23,6 +23,7 @@ None.
 17. Every clash that's listed is real: both performances need each of its figures on its `first_night`.
 18. No clash between two of my own performances goes unlisted.
 19. No quota keeps a lender from recording that a figure is back.
+20. A figure that's back for a break keeps its loan and its onward promises if I record it within a week of the recall's lapsing, while there's time for it to go down again.
 
 ## Other rules
 - Days are Java's (UTC+7), and dates run from 1900 to 2999. A loan may be entered after it has begun, but a performance can't be entered, planned or recalled for a past date. Its figures have to be back from the venue by the end of 2999.
@@ -39,7 +40,7 @@ None.
 - A lender's receipt makes a figure `promised` again if any of its breaks in that loan resumes by its `leave_by` in `returns`, however far off that break is. Any other is final, and lending the figure again takes a new loan. So where a loan has no break, a plan counts its borrower's later performances as affected too.
 - A performance that `lends_back` leaves a loan untouched if that loan, or one between it and the planner, starts once its lender has the figures again. Any other has a break if its borrower would have them again by `due_on` less `travel_days`, and otherwise ends as under a plain recall.
 - A break spoils just the performances that need one of its figures on a night of the loan from `leave_by` to the day before `resumes_on`. Its link still `is_cut_short`, since the figures have to be back before `due_on`.
-- Breaks end with their recall, and figures that are `promised` again stay so. So a lender who only records a receipt on `free_on` or later ends the loan of that figure, and its onward promises.
+- In the week after a recall lapses, its breaks are worked out from the loans as they are at the receipt. So they also count for a loan that was entered or extended after it lapsed, and for a figure that has been down again since.
 - A handover is recorded for all of its figures or for none, and never before the loan starts. Figures can only be sent out while there's time to get there and back, at `travel_days` each way, but a receipt is never too late. Once the loan has started, a refused receipt tells its borrower that the lender doesn't have the figure in hand.
 - Returning or canceling a figure cancels it in the onward loans that were only promised it.
 - A lender may add days at either end of a loan and correct its travel days, but can only bring its due date forward by a recall. More travel days do make the figures leave sooner, which can rule out a borrower's performance. A borrower may only add travel days.

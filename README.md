@@ -94,7 +94,13 @@ In `GET /deadlines`, each of a loan's `breaks` has `figure_ids`, a `deadline`, `
 
 When a lender receives a figure that has a break, it's `promised` again, and its onward promises stand. It then goes out by ordinary handovers, or either side cancels it. But the receipt is final if `returns` has the figure leave before the earliest `resumes_on` of its breaks.
 
-**Breaks end with their recall,** when it lapses on `free_on`, is withdrawn or is deleted. Figures that are `promised` again stay so, but a later receipt is final, unless another recall gives a break. From then **the service doesn't hold borrowers to `resumes_on`,** since figures may change hands in person. So it accepts a performance, and shows no problem, on a night when its figures may still be traveling down.
+**Breaks end with their recall,** when it lapses on `free_on`, is withdrawn or is deleted. Figures that are `promised` again stay so. From then **the service doesn't hold borrowers to `resumes_on`,** since figures may change hands in person. So it accepts a performance, and shows no problem, on a night when its figures may still be traveling down.
+
+**A lender has a week to record the receipt.** For that alone, a lapsed recall's breaks still count on its `free_on` day and the six days after. It binds nobody and lists no breaks, and `is_recalling` is false. The limits are:
+- Today plus the loan's `travel_days` has to be no later than the figure's `leave_by` in `returns`.
+- Withdrawing the recall, or moving or deleting its performance, ends the week at once.
+- After the week, a receipt is final, unless another recall gives a break. The service can't know when the figure really arrived.
+- Nor can it know why it came. One that's sent home for good in that week is `promised` again too, and either side can then cancel it.
 
 ## What's proved, checked and tested
 
@@ -128,13 +134,13 @@ When a lender receives a figure that has a break, it's `promised` again, and its
 **Proved for every route,** trusting the sign-in, today's date and what the database says of loans and recalls:
 - Only a loan's lender records that a figure has set out or is back, and only its borrower that they have it or have sent it home.
 - A lender's sending is only saved if every figure in it can be back by its deadline, and for each of its breaks.
-- A lender's receipt promises a figure again just if it has a break that's over by the day it leaves for good. Breaks are only looked up after a quick search for any recall that lends back, and that search is only tested.
+- A lender's receipt promises a figure again just if it has a break that's over by the day it leaves for good, and could still reach the borrower by that day. Breaks are only looked up after a quick search for any recall that lends back. That search, and which lapsed recalls are found, are only tested.
 - Apart from handovers, only lending and canceling can write a figure's stage. The compiler checks that.
 
-**Checked by the database at each commit:** no chain forks, has a gap or starts with anyone but the owner; onward loans end in time and are as strict; no new or extended loan promises a figure twice for one day; a loan never loses days or changes its conditions; a figure that's away stays in its loan until it's returned, and is only promised again while a lender above it has some recall that lends back; and the days that a performance needs its figures match its date. A loan is open while any of its figures is.
+**Checked by the database at each commit:** no chain forks, has a gap or starts with anyone but the owner; onward loans end in time and are as strict; no new or extended loan promises a figure twice for one day; a loan never loses days or changes its conditions; a figure that's away stays in its loan until it's returned, and is only promised again while a lender above it has some recall that lends back, or one that lapsed within the week; and the days that a performance needs its figures match its date. A loan is open while any of its figures is.
 
 **Only tested:** everything else. That includes all of the SQL; which loans a plan covers, and which day it works their deadlines back from; when a recall lapses; quotas; who may see what; and races, crashes and retries.
-- src/main.tests compares the service with a plain model as days pass, loans change, trips overlap, recalls come and go, and figures are lent back. It compares what's accepted, chains, deadlines, problems, plans and clashes. It also repeats every write that takes a key, and measures what's kept for that.
+- src/main.tests compares the service with a plain model as days pass, loans change, trips overlap, recalls come and go, figures are lent back, and receipts are recorded late. It compares what's accepted, chains, deadlines, problems, plans and clashes. It also repeats every write that takes a key, and measures what's kept for that.
 - src/access.tests tries every route as a stranger.
 - src/privacy.tests plays scenes with and without what's hidden from someone on the same chain, and compares every reply and refusal that they get. It doesn't compare how long those take, or the gaps in ids.
 - test/largest.py runs 1,000 figures down a chain of 21 loans.

@@ -371,7 +371,8 @@ test "breaks end with their recall, and a figure that's promised again stays so"
     season.recall()
     expect puppeteer.receive(onward, [arjuna]).status() == 201
 
-    match each(0..3) {
+    ending = each(0..3)
+    match ending {
       0 => expect company.client.delete("{festival}/recall").status() == 204
       1 => expect company.client.delete(festival).status() == 204
       else => move_clock(day * 32)
@@ -381,6 +382,7 @@ test "breaks end with their recall, and a figure that's promised again stays so"
     expect student.stages(onward)[0] == "promised"
     expect student.perform(season.show(33)).status() == 201
 
+    if ending == 2 { move_clock(day * 7) }  // Until then, a lapsed recall counts for a receipt.
     expect company.receive(loan, [arjuna]).status() == 201
     expect [loan, onward].map(id => company.stages(id)[0]) == ["returned", "canceled"]
   })
@@ -497,14 +499,15 @@ test "a late receipt is final if the recall was withdrawn, deleted or moved, or 
 
 test "a recall that would have ended the loan doesn't make a receipt final once it has lapsed" {
   with_server(() => {
-    season = Season.short(due: 20)
-    Season { company, arjuna, loan, .. } = season
+    season = Season.short()
+    Season { company, puppeteer, student, arjuna, .. } = season
+    onward = season.lend_to_student(due: 19)
     season.recall()
     company.recall(Show { ..season.show(12, travel_days: 3), lends_back: each(false, true) })
-    expect returns_of(season.puppeteer)[0] == ([arjuna], 7)
+    expect returns_of(student)[0] == ([arjuna], 6)
 
     move_clock(day * 16)
-    expect company.receive(loan, [arjuna]).status() == 201
-    expect company.stages(loan)[0] == "promised"
+    expect puppeteer.receive(onward, [arjuna]).status() == 201
+    expect student.stages(onward)[0] == "promised"
   })
 }

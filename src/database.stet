@@ -262,5 +262,18 @@ pub Migrations is db.Schema {
         """,
     ),
     db_rules.drop("open_until_returned"),
+    // This replaces that rule in turn, since a receipt may come in the week after a recall.
+    db_rules.on_update(
+      "open_until_returned_or_in_a_break",
+      "loan_figure",
+      """
+        old.is_open and (not old.is_away or new.is_away or new.stage = 'returned'
+          or new.stage = 'promised' and exists (
+            select 1 from loan join performance on performance.member_id = any (loan.lender_ids)
+            where loan.id = new.loan_id and performance.is_recalling and performance.lends_back
+              and performance.free_on > new.since - 7))
+        """,
+    ),
+    db_rules.drop("open_until_returned_or_lent_back"),
   ]
 }

@@ -1,6 +1,7 @@
 // No route sends these writes. The database has to refuse them anyway, in case one ever does.
 import sql
 import server/scenarios
+import ./days { march }
 import ./scene { Offer, Show, lent_story, promised_story, run_sql, with_server }
 
 with scenarios
@@ -75,10 +76,26 @@ test "the database only lets a figure be promised again under a recall that lend
     expect story.company.perform(festival).status() == 201
     story.puppeteer.recall(festival)
     story.company.recall(Show { ..festival, lends_back: false })
-    expect_refused("open_until_returned_or_lent_back", again)
+    expect_refused("open_until_returned_or_in_a_break", again)
 
     story.company.recall(festival)
     run_sql(again)
+  })
+}
+
+fn promise_again(loan: Int, figure: Int, since: Int) -> Sql {
+  """
+    update loan_figure set stage = 'promised', since = {march(since)}
+    where loan_id = {loan} and figure_id = {figure}
+    """
+}
+
+test "the database only lets a figure be promised again for a week after its recall lapses" {
+  with_server(() => {
+    story = lent_story()
+    story.company.recall(Show { date: 9, figures: [story.bima], lends_back: true })
+    expect_refused("or_in_a_break", promise_again(story.loans[0], story.bima, since: 17))
+    run_sql(promise_again(story.loans[0], story.bima, since: 16))
   })
 }
 

@@ -79,11 +79,7 @@ fn record_handover(caller: Caller, edit tx: Tx, id: LoanId, new: NewEntry) -> Cr
 
 // A figure that's only back for a break stays in its loan, and in the onward ones.
 fn take_back(edit tx: Tx, caller: Caller, loan: Loan, receipt: Move) {
-  var resuming = Set<FigureId>()
-  if dues.may_have_breaks(edit tx, loan) {
-    resuming = dues.of(edit tx, loan, receipt.figure_ids).resuming()
-  }
-
+  resuming = dues.resuming(edit tx, loan, receipt.figure_ids, receipt.since)
   (promised, returned) = receipt.split(resuming)
   if not promised.figure_ids.is_empty() { save_move(edit tx, caller, promised) }
   if not returned.figure_ids.is_empty() {
@@ -95,10 +91,13 @@ fn take_back(edit tx: Tx, caller: Caller, loan: Loan, receipt: Move) {
 // True if the move promises just those of its figures that resume. Either the loan was found to
 // have no breaks, or those of all the figures were looked up.
 pub spec fn follows_breaks(loan: Loan, move: Move) -> Bool {
-  has_none = any dues.may_have_breaks(_, asked) returned answer { asked == loan and not answer }
-  has_none and move.stage == :returned or any dues.of(_, checked_loan, checked_ids) returned found {
-    checked_loan == loan and every id in move.figure_ids {
-      checked_ids.has(id) and (move.stage == :promised) == found.resumes(id)
+  has_none = any dues.may_have_breaks(_, asked, day) returned answer {
+    asked == loan and day == move.since and not answer
+  }
+
+  has_none and move.stage == :returned or any dues.outlook(_, asked, ids, day) returned found {
+    asked == loan and day == move.since and every id in move.figure_ids {
+      ids.has(id) and (move.stage == :promised) == found.resumes(id)
     }
   }
 }
