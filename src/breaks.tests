@@ -434,7 +434,8 @@ test "a receipt in the week after a recall lapses keeps the loan and its onward 
     move_clock(day * (today - 8))
     expect company.get(festival).json_at("is_recalling") == "false"
     expect breaks_of(puppeteer).is_empty() and breaks_of(student).is_empty()
-    expect problems_of(puppeteer, wedding).is_empty() and problems_of(student, exam).is_empty()
+    expect problems_of(puppeteer, wedding) == if today == 18 { ["sent_home"] } else { [] }
+    expect problems_of(student, exam).is_empty()
 
     expect company.receive(loan, [arjuna]).status() == 201
     stages = [loan, onward].map(id => company.stages(id)[0])
@@ -509,5 +510,54 @@ test "a recall that would have ended the loan doesn't make a receipt final once 
     move_clock(day * 16)
     expect puppeteer.receive(onward, [arjuna]).status() == 201
     expect student.stages(onward)[0] == "promised"
+  })
+}
+
+test "a figure that's sent home for good can't be performed with, until it's received back" {
+  with_server(() => {
+    season = Season.short()
+    Season { puppeteer, arjuna, semar, loan, .. } = season
+    wedding = book(puppeteer, Show { date: 20, figures: [arjuna, semar] })
+    expect puppeteer.send(loan, [arjuna]).status() == 201
+
+    problems = "[\{\"figure_id\":{arjuna},\"reason\":\"sent_home\"}]"
+    plan = puppeteer.get("{wedding}/plan")
+    expect puppeteer.get(wedding).json_at("problems") == problems
+    expect plan.json_at("problems") == problems and plan.json_at("is_possible") == "false"
+    expect refusal(puppeteer.perform(season.show(1))) == "sent_home"
+    expect refusal(puppeteer.perform(season.show(59))) == "loan_ends_too_soon"
+
+    expect puppeteer.receive(loan, [arjuna]).status() == 201
+    expect problems_of(puppeteer, wedding).is_empty()
+  })
+}
+
+test "a figure that's sent home under a recall has just the problem that the recall gives" {
+  with_server(() => {
+    lends_back = each(true, false)
+    season = Season.short(lends_back: lends_back)
+    wedding = book(season.puppeteer, season.show(20))
+    season.recall()
+
+    problems: List<Text> = if lends_back { [] } else { ["recalled"] }
+    expect problems_of(season.puppeteer, wedding) == problems
+    expect season.puppeteer.send(season.loan, [season.arjuna]).status() == 201
+    expect problems_of(season.puppeteer, wedding) == problems
+  })
+}
+
+test "sending a figure home leaves other loans' performances, and the lender's plan, as they were" {
+  with_server(() => {
+    season = Season.short()
+    Season { company, puppeteer, student, set, arjuna, loan, festival, .. } = season
+    expect season.offer_arjuna(20, 50).status() == 201
+    expect company.lend(set, Offer { to: puppeteer.id, starts: 61, due: 90 }).status() == 201
+    (exam, next_season) = (book(student, season.show(30)), book(puppeteer, season.show(70)))
+    _ = book(puppeteer, season.show(10))
+    expect puppeteer.send(loan, [arjuna]).status() == 201
+
+    expect problems_of(student, exam).is_empty() and problems_of(puppeteer, next_season).is_empty()
+    expect affected_in(season.plan()) == [(puppeteer.id, 10)]
+    expect company.get("{festival}/clashes").int_at("items.size") == 1
   })
 }
