@@ -180,7 +180,10 @@ fn Trial.request_for(self, show: ModelShow) -> Show {
 
 fn Trial.perform(edit self, show: ModelShow) {
   reply = @people[show.member].perform(@request_for(show))
-  if not was_accepted(reply, @model.can_perform(show)) { return }
+  if not was_accepted(reply, @model.can_perform(show)) {
+    if show.date >= @model.today { expect refusal(reply) == @problems_of(show)[0].1 }
+    return
+  }
 
   @model.shows.push(show)
   @show_ids.push(reply.int_at("id"))
@@ -562,6 +565,44 @@ test "the service agrees with the model as receipts are recorded late" (seed: u6
       for _ in 0..2 { trial.pass_along() }
       trial.compare_holders_and_loans()
       for borrower in 1..=2 { trial.compare_deadlines(borrower) }
+    }
+  })
+}
+
+// For each of a member's performances, the figures that it's told it can't have.
+fn Trial.figures_lost_by(self, member: Int) -> List<List<Int>> {
+  theirs = List.filled_by(@show_ids.size, i => i).filter(at => @model.shows[at].member == member)
+  theirs.map(at => {
+    shown = json.parse(@people[member].get("/performances/{@show_ids[at]}").body)
+    problems_in(shown.root()).map(((figure_id, _)) => figure_id)
+  })
+}
+
+// Each holder in turn sends both figures home, and their lender takes a while to say so.
+test "a borrower who has sent a figure home loses nothing more when it's received" (seed: u64) {
+  set_time_limit(5m)
+  with_server(() => {
+    var trial = Trial(seed)
+    trial.lend_for_the_season()
+    trial.skip_days(58 + trial.rng.below(12))
+    for member in [1, 2, 1, 2] {
+      date = trial.model.today + 6 + trial.rng.below(14)
+      trial.perform(ModelShow { ..trial.pick_show(), member, date })
+    }
+
+    trial.recall_soon()
+    for at in reverse 0..2 {
+      (lender, borrower, id) = (at, at + 1, trial.loan_ids[at])
+      expect trial.people[borrower].send(id, trial.set.figures).status() == 201
+      for figure in 0..2 { expect trial.model.send(at, borrower, figure) }
+      trial.skip_days(trial.rng.below(8))
+      trial.perform(ModelShow { ..trial.pick_show(), member: borrower })
+
+      before = trial.figures_lost_by(borrower)
+      for show_at in 0..trial.show_ids.size { trial.compare_performance(show_at) }
+      expect trial.people[lender].receive(id, trial.set.figures).status() == 201
+      for figure in 0..2 { expect trial.model.receive(at, lender, figure) }
+      expect trial.figures_lost_by(borrower) == before
     }
   })
 }

@@ -213,6 +213,7 @@ pub fn Model.problem(self, show: ModelShow, figure: Int) -> Text? {
       if nights.any(night => gap.leave_by <= night < gap.resumes_on) { return "recalled" }
     }
 
+    if @stage(at, figure) == "homebound" and not @goes_out_again(at, figure) { return "sent_home" }
     return none
   }
 
