@@ -24,6 +24,7 @@ None.
 18. No clash between two of my own performances goes unlisted.
 19. No quota keeps a lender from recording that a figure is back.
 20. A figure that's back for a break keeps its loan and its onward promises if I record it within a week of the recall's lapsing, while there's time for it to go down again.
+21. My plan never counts on a loan of a figure that I've sent home for good.
 
 ## Other rules
 - Days are Java's (UTC+7), and dates run from 1900 to 2999. A loan may be entered after it has begun, but a performance can't be entered, planned or recalled for a past date. Its figures have to be back from the venue by the end of 2999.
@@ -46,6 +47,7 @@ None.
 - A lender may add days at either end of a loan and correct its travel days, but can only bring its due date forward by a recall. More travel days do make the figures leave sooner, which can rule out a borrower's performance. A borrower may only add travel days.
 - A performance's `kinds` are the performer's own word, and it has none unless they're given.
 - A performance may only name figures that the performer owns, or has under a loan whose days, conditions and recalls allow it. It may name figures that they've lent out, and its plan says how to get those back.
+- A performance that has a problem, such as `sent_home`, can't be replaced until that's mended or the figure is left out. Whether it has `sent_home` can tell a borrower that a lapsed recall has been withdrawn.
 - A member may book one figure for two performances at once, as matinees and tours do, and neither shows a problem. Each lists the other as a clash, which is only a warning.
 - Clashes don't list what rules 7 and 8 hide. So a borrower isn't warned of a lender's booking, nor of another borrower's who isn't below them. Nor is a lender warned of one whose loan of that figure is returned or canceled.
 - A clash with a borrower's performance has just the shared figures that this performance's plan would take from it, and its `first_night` needn't be in the loan. Problems in either performance don't matter. Clashes are listed until `free_on`, though the plan is refused once the date has passed.

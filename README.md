@@ -64,6 +64,8 @@ The plan has Arjuna leave the student by June 15 and the puppeteer by June 17, a
 
 A loan's `due_on` is the day that the figures are back with its lender, and `travel_days` is that journey's length. Its `conditions` are `onward_links` (how many more loans may follow in a chain, 0 by default), `may_perform`, the kinds of performance that it `forbids` (`outdoors`, `paid`, `filmed`, `abroad` or `ritual`), and `instructions` in the lender's own words.
 
+A performance has the problem `sent_home` while its figure is `homebound` in the loan that it's under, and the lender's receipt today would be final. A new one gets 409 with that code. Any other reason comes first, and it's no problem for anyone else's performances.
+
 A plan has the same `problems` as its performance, and a set's plan has none. It `is_possible` if there are no problems, and every figure that you've lent out can be back in time. A borrower isn't told that a figure is late back from someone else, so their plan can be possible while their lender is still waiting for it.
 
 A figure's `earliest_return` supposes that everyone sends it on at once, but **a trip that has begun is finished first.** If the last link of its chain is `borrowed`, the trips that count are its holder's own performances that name it, and whose `needed_on` is before today. The way home starts on the latest of their `free_on` days, or today if that's later. Lenders above may learn that day. It doesn't change deadlines, affected performances or the check on a sending.
@@ -123,7 +125,7 @@ When a lender receives a figure that has a break, it's `promised` again, and its
 - A borrower's breaks are just those that the recalls give, with the days that the chain gives. Their grouping and order are only tested.
 
 **Proved, of performances and plans:**
-- A performance that begins within a loan may use its figure just when the loan's conditions allow it, it's over by the day that the figure has to leave for good, and no break spoils it.
+- A performance that begins within a loan may use its figure just when the loan's conditions allow it, it's over by the day that the figure has to leave for good, no break spoils it, and the figure hasn't been sent home for good. That's asked of the function that decides a lender's receipt. Finding which figures are `homebound` is only tested.
 - A deadline spoils a borrower's performance just when that needs the figures on a night of the loan when they should be away. Each link of a plan lists just the spoiled performances, with just the figures that they'd lose.
 - A performance within the loan that's spared leaves time for the whole journey to the planner's venue, or else comes after a break and the whole journey back down.
 - `earliest_return` counts each journey that's left on the way to the planner, and waits for each trip that a borrower who holds the figure has begun with it. That it waits for nobody else's trips is only tested.

@@ -60,8 +60,8 @@ pub fn Dues.away_during(self, performance: Span, loan: Schedule) -> Set<FigureId
   away
 }
 
-// For a lender's receipt, a recall's breaks still count on the day that it lapses and the six after.
-// The database's rule on promising a figure again has the same number.
+// For a lender's receipt, a recall's breaks still count on the day that it lapses and the six
+// after. The database's rule on promising a figure again has the same number.
 const grace_days = 7
 
 // Those of the figures that would go out again, if the loan's lender received them today.

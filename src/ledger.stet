@@ -100,7 +100,11 @@ pub fn lent_below(edit tx: Tx, caller: Caller, figure_ids: [FigureId]) -> List<L
 }
 
 // A loan, with those of the figures that were asked about that are still open in it.
-pub data LoanPart is Row { loan: Loan, figure_ids: List<FigureId> }
+pub data LoanPart is Row {
+  loan: Loan,
+  figure_ids: List<FigureId>,
+  homebound_ids: List<FigureId>,  // Those of them that the borrower has sent back.
+}
 
 // The loans that give the caller some of these figures on this day. No figure is in two of them.
 pub fn borrowed_on(
@@ -111,9 +115,11 @@ pub fn borrowed_on(
 ) -> List<LoanPart> {
   // With `lateral` and `is true`, Postgres reads each loan's figures once, whatever it expects.
   tx.all<LoanPart>("""
-    select loan.*, true as is_open, figure_ids
+    select loan.*, true as is_open, figure_ids, homebound_ids
     from {access.loans(caller)}, lateral (
-      select array_agg(figure_id order by figure_id) as figure_ids
+      select array_agg(figure_id order by figure_id) as figure_ids,
+        coalesce(array_agg(figure_id) filter (where stage = 'homebound'), array[]::int8[])
+          as homebound_ids
       from {access.all_loan_figures()}
       where loan_id = loan.id and is_open
         and (figure_id in (select unnest({figure_ids}::int8[]))) is true

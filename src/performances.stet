@@ -13,7 +13,7 @@ import ./days { Day, TravelDays }
 import ./deadlines { Deadline, Span }
 import ./dues
 import ./inputs { FigureIds, Name, Paging }
-import ./ledger
+import ./ledger { LoanPart }
 import ./terms { Terms }
 
 pub fn add_routes(edit router: http.Router<MemberId>) {
@@ -72,6 +72,7 @@ pub table Reason     | text: Literal {
   forbidden          | "is lent on conditions that rule this out"
   loan_ends_too_soon | "has to start its return journey before then"
   recalled           | "has been recalled before then"
+  sent_home          | "has been sent home for good"
 }
 
 pub data Problem is Json { figure_id: FigureId, reason: Reason }
@@ -107,9 +108,11 @@ fn find_problems(
   for part in ledger.borrowed_on(edit tx, caller, performance.span.needed_on, figure_ids) {
     owed = dues.of(edit tx, part.loan, part.figure_ids)
     away = owed.away_during(performance.span, part.loan.terms.schedule())
+    gone = sent_for_good(edit tx, part)
     for due in owed.returns {
       for id in due.figure_ids {
-        reasons[id] = performance.obstacle(part.loan.terms, due.deadline, away.has(id))
+        reasons[id] =
+          performance.obstacle(part.loan.terms, due.deadline, away.has(id), gone.has(id))
       }
     }
   }
@@ -117,19 +120,46 @@ fn find_problems(
   reasons.filter_map((figure_id, reason) => Problem { figure_id, reason: try reason })
 }
 
+// The figures that are on their way home, and whose lender's receipt today would be final.
+fn sent_for_good(edit tx: Tx, part: LoanPart) -> Set<FigureId> {
+  // It asks just what that receipt would.
+  claim if succeeds {
+    part.homebound_ids.is_empty() and result.is_empty()
+      or any dues.resuming(_, loan, ids, _) returned again {
+        loan == part.loan
+          and ids == part.homebound_ids
+          and every id: FigureId { result.has(id) == (ids.has(id) and not again.has(id)) }
+      }
+  }
+
+  if part.homebound_ids.is_empty() { return Set() }
+  resuming = dues.resuming(edit tx, part.loan, part.homebound_ids, days.today())
+  Set.of(part.homebound_ids.filter(id => not resuming.has(id)))
+}
+
 // Says why this can't use a figure that's borrowed under these terms, and goes back for good
 // by this deadline.
-fn Performance.obstacle(self, loan: Terms, deadline: Deadline, is_in_a_break: Bool) -> Reason? {
+fn Performance.obstacle(
+  self,
+  loan: Terms,
+  deadline: Deadline,
+  is_in_a_break: Bool,
+  is_sent_for_good: Bool,
+) -> Reason? {
   claim if result is none {
-    loan.conditions.permits(@kinds) and not deadline.spoils(@span, loan.schedule())
+    loan.conditions.permits(@kinds)
+      and not deadline.spoils(@span, loan.schedule())
+      and not is_sent_for_good
   }
 
   // Nothing else is refused, and a recall is only blamed if the loan itself would have allowed it.
+  // A sending is only blamed if nothing else is.
   spec fits_loan = loan.conditions.permits(@kinds)
     and @span.free_on.number + loan.travel_days <= loan.due_on.number
-  claim (result is none) == (fits_loan and @span.free_on <= deadline.leave_by and not is_in_a_break)
-  claim (result == :recalled)
-    == (fits_loan and (@span.free_on > deadline.leave_by or is_in_a_break))
+  spec fits_recalls = @span.free_on <= deadline.leave_by and not is_in_a_break
+  claim (result is none) == (fits_loan and fits_recalls and not is_sent_for_good)
+  claim (result == :recalled) == (fits_loan and not fits_recalls)
+  claim (result == :sent_home) == (fits_loan and fits_recalls and is_sent_for_good)
 
   // A borrower is told that it's recalled just when the lender's plan shows it as spoiled.
   claim if fits_loan and loan.starts_on <= @span.needed_on < @span.free_on {
@@ -139,6 +169,7 @@ fn Performance.obstacle(self, loan: Terms, deadline: Deadline, is_in_a_break: Bo
   if not loan.conditions.permits(@kinds) { return :forbidden }
   if @span.free_on > loan.leave_by() { return :loan_ends_too_soon }
   if @span.free_on > deadline.leave_by or is_in_a_break { return :recalled }
+  if is_sent_for_good { return :sent_home }
   none
 }
 
