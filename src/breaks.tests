@@ -561,3 +561,23 @@ test "sending a figure home leaves other loans' performances, and the lender's p
     expect company.get("{festival}/clashes").int_at("items.size") == 1
   })
 }
+
+test "renaming a performance leaves its break as it was" {
+  with_server(() => {
+    season = Season.short()
+    Season { company, puppeteer, arjuna, festival, .. } = season
+    wedding = book(puppeteer, season.show(40))
+    season.recall()
+
+    renamed = Show { ..season.show(10), title: "Gala" }
+    reply = company.client.put(festival, renamed.body())
+    expect reply.json_at("lends_back") == "true" and reply.json_at("is_recalling") == "true"
+    expect breaks_of(puppeteer) == [([arjuna], (8, 10, 13), company.id)]
+    expect problems_of(puppeteer, wedding).is_empty()
+
+    expect company.client.put(festival, Show { ..renamed, lends_back: false }.body()).status()
+      == 200
+    expect problems_of(puppeteer, wedding) == ["recalled"]
+    expect company.client.put(festival, renamed.body()).json_at("lends_back") == "false"
+  })
+}

@@ -140,9 +140,14 @@ test "a performance only lends back if it says so" {
     expect sari.get(path).json_at("lends_back") == "true"
     expect sari.get("/performances").json_at("items.0.lends_back") == "true"
 
-    expect sari.client.put(path, plain.body()).json_at("lends_back") == "false"
+    keeping = Show { ..plain, lends_back: false }
+    expect sari.client.put(path, keeping.body()).json_at("lends_back") == "false"
     expect sari.client.put(path, lending.body()).json_at("lends_back") == "true"
     expect sari.perform(plain).json_at("lends_back") == "false"
+
+    with_null = lending.body().replace("true", "null")
+    expect sari.post("/performances", with_null).status() == 400
+    expect sari.client.put(path, with_null).status() == 400
   })
 }
 

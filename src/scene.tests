@@ -135,7 +135,7 @@ pub data Show {
   travel_days: Int = 0,
   kinds: List<Kind> = [],
   figures: List<Int>,
-  lends_back: Bool = false,
+  lends_back: Bool? = none,  // With none, the field is left out.
 }
 
 pub fn Show.body(self) -> Text {
@@ -145,7 +145,8 @@ pub fn Show.body(self) -> Text {
     .put("travel_days", @travel_days)
     .put("kinds", @kinds)
     .put("figure_ids", @figures)
-  if @lends_back { fields.put("lends_back", true).finish() } else { fields.finish() }
+  lends_back = @lends_back else return fields.finish()
+  fields.put("lends_back", lends_back).finish()
 }
 
 pub fn Person.perform(self, show: Show) -> Reply { @post("/performances", show.body()) }
