@@ -214,9 +214,11 @@ fn Trial.change_a_performance(edit self) {
 }
 
 fn Trial.replace_show(edit self, at: Int, new: ModelShow) {
-  ModelShow { member, is_recalling, .. } = @model.shows[at]
-  moved = ModelShow { ..copy new, member, is_recalling }
-  reply = @people[member].client.put("/performances/{@show_ids[at]}", @request_for(moved).body())
+  ModelShow { member, is_recalling, lends_back, .. } = @model.shows[at]
+  given = if @rng.below(2) == 0 { some(new.lends_back) } else { none }
+  moved = ModelShow { ..copy new, member, is_recalling, lends_back: given else lends_back }
+  request = Show { ..@request_for(moved), lends_back: given }
+  reply = @people[member].client.put("/performances/{@show_ids[at]}", request.body())
   if was_accepted(reply, @model.can_perform(moved), 200) { @model.shows[at] = moved }
 }
 
@@ -327,6 +329,7 @@ fn Trial.compare_performance(self, show_at: Int) {
   (person, path) = (@people[show.member], "/performances/{@show_ids[show_at]}")
   shown = json.parse(person.get(path).body)
   expect shown.at("is_recalling").bool() == show.is_recalling
+  expect shown.at("lends_back").bool() == show.lends_back
   @compare_clashes(show_at)
   plan = person.get("{path}/plan")
   if show.date < @model.today {
