@@ -25,6 +25,7 @@ None.
 19. No quota keeps a lender from recording that a figure is back.
 20. A figure that's back for a break keeps its loan and its onward promises if I record it within a week of the recall's lapsing, while there's time for it to go down again.
 21. My plan never counts on a loan of a figure that I've sent home for good.
+22. A performance's `lends_back` only changes when I give it a new value.
 
 ## Other rules
 - Days are Java's (UTC+7), and dates run from 1900 to 2999. A loan may be entered after it has begun, but a performance can't be entered, planned or recalled for a past date. Its figures have to be back from the venue by the end of 2999.

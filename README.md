@@ -55,7 +55,7 @@ The plan has Arjuna leave the student by June 15 and the puppeteer by June 17, a
 | `POST /loans/:id/handovers`, and `GET` | Record that you've `sent` or `received` some `figure_ids`, with a `note` if you like |
 | `POST /loans/:id/cancel` | Call off `figure_ids` that are only `promised`, or all of those with `{}` |
 | `POST /performances`, and `GET` | Enter a `title`, a `date`, `figure_ids`, any `kinds`, the `travel_days` each way to the venue, and whether it `lends_back`. List them `from` a date |
-| `GET /performances/:id`, and `PUT` or `DELETE` | One performance, with `problems` for figures that it can no longer have |
+| `GET /performances/:id`, and `PUT` or `DELETE` | One performance, with `problems` for figures that it can no longer have. A `PUT` replaces every field, but keeps `lends_back` if that's left out |
 | `GET /performances/:id/plan` | The deadlines that would bring its figures back to you, what they'd spoil, and whether it `is_possible` |
 | `GET /performances/:id/clashes` | Other performances that need one of its figures on one of the same nights |
 | `GET /sets/:id/plan?date=…` | The same for a date that you're considering, with any `travel_days`, `figure_id`s and `lends_back=true` |

@@ -173,14 +173,17 @@ fn Performance.obstacle(
   none
 }
 
-data NewPerformance is Json {
+data NewPerformance {
   title: Name,
   date: Day,
   travel_days: TravelDays = 0,
   kinds: Kinds = [],
   figure_ids: FigureIds,
-  lends_back: Bool = false,
+  // If it's left out, a performance keeps what it has, or starts without.
+  lends_back: Bool? = none,
 }
+
+NewPerformance is Json { null_is_none = false }
 
 // The span is saved too, and a day that's out of range couldn't be read back.
 fn NewPerformance.span(self) -> Span {
@@ -198,7 +201,7 @@ fn add_performance(caller: Caller, edit tx: Tx, new: NewPerformance) -> Created<
     insert into {access.own_performances(caller)}
       (member_id, title, date, travel_days, kinds, needed_on, free_on, lends_back)
     values ({caller.id}, {new.title}, {new.date}, {new.travel_days}, {new.kinds}::text[],
-      {span.needed_on}, {span.free_on}, {new.lends_back})
+      {span.needed_on}, {span.free_on}, {new.lends_back else false})
     returning id
     """))
   Created(cast_and_check(edit tx, caller, id, new))
@@ -210,14 +213,14 @@ fn replace_performance(
   id: PerformanceId,
   new: NewPerformance,
 ) -> PerformanceView {
-  // The flag is written too, or the new date would revive a recall that has lapsed.
-  is_recalling = find(edit tx, caller, id).is_recalling
+  // `is_recalling` is written too, or the new date would revive a recall that has lapsed.
+  Performance { is_recalling, lends_back, .. } = find(edit tx, caller, id)
   span = new.span()
   tx.must_change("""
     update {access.own_performances(caller)}
     set title = {new.title}, date = {new.date}, travel_days = {new.travel_days},
       kinds = {new.kinds}::text[], needed_on = {span.needed_on}, free_on = {span.free_on},
-      lends_back = {new.lends_back}, is_recalling = {is_recalling}
+      lends_back = {new.lends_back else lends_back}, is_recalling = {is_recalling}
     where id = {id}
     """)
   tx.execute("delete from {access.own_performance_figures(caller)} where performance_id = {id}")
