@@ -24,6 +24,13 @@ fn returns_in(reply: Reply) -> List<Int> {
     .map(away => away.earliest_return.number - march(0).number)
 }
 
+// Who holds each figure that's away, under how many loans, and the day that it could be back.
+fn away_in(reply: Reply) -> List<(Int, Int, Int)> {
+  json.decode<Plan>(reply.body).figures_away.map(away => {
+    (away.holder_id.value, away.loan_ids.size, away.earliest_return.number - march(0).number)
+  })
+}
+
 fn is_all_clear(plan: Reply) -> Bool {
   plan.json_at("is_possible") == "true" and plan.json_at("problems") == "[]"
 }
@@ -166,6 +173,48 @@ test "a trip counts even if its holder is overdue, and the loan that allowed it 
 
     plan = company.get("/sets/{set.id}/plan?date={march(1)}")
     expect returns_in(plan) == [8, 2] and ids_in(plan, "affected_performances").is_empty()
+  })
+}
+
+test "a plan at home waits for the owner's own tour, and a plan with travel days doesn't" {
+  with_server(() => {
+    move_clock(day * -1)
+    company = join("company")
+    set = company.add_set(["Arjuna", "Semar"])
+    figures = [set.figures[0]]
+    booked = [6, 0].map(travel_days => company.perform(Show { date: 4, travel_days, figures }))
+    for reply in booked {
+      expect reply.status() == 201 and reply.json_at("problems") == "[]"
+    }
+
+    at_home = company.get("/performances/{booked[1].int_at("id")}/plan")
+    expect away_in(at_home) == [(company.id, 0, 11)] and at_home.json_at("is_possible") == "false"
+    expect at_home.int_at("figures_away.0.figure_id") == figures[0]
+    afterward = company.get("/sets/{set.id}/plan?date={march(11)}")
+    expect away_in(afterward) == [(company.id, 0, 11)] and is_all_clear(afterward)
+
+    tour = company.get("/performances/{booked[0].int_at("id")}/plan")
+    next_stop = company.get("/sets/{set.id}/plan?date={march(5)}&travel_days=6")
+    for plan in [tour, next_stop] { expect away_in(plan).is_empty() and is_all_clear(plan) }
+  })
+}
+
+test "a borrower's plan waits for their own trip, from the day after it sets out" {
+  with_server(() => {
+    move_clock(day * -1)
+    Pair { puppeteer, arjuna, loan, .. } = lent_pair(starts: 0, due: 60, travel_days: 2)
+    expect puppeteer.perform(Show { date: 4, travel_days: 3, figures: [arjuna] }).status() == 201
+    path =
+      "/performances/{puppeteer.perform(Show { date: 5, figures: [arjuna] }).int_at("id")}/plan"
+
+    move_clock(day)
+    expect away_in(puppeteer.get(path)).is_empty() and is_all_clear(puppeteer.get(path))
+    move_clock(day)
+    plan = puppeteer.get(path)
+    expect away_in(plan) == [(puppeteer.id, 0, 8)] and plan.json_at("is_possible") == "false"
+
+    expect puppeteer.send(loan, [arjuna]).status() == 201
+    expect away_in(puppeteer.get(path)).is_empty()
   })
 }
 
