@@ -370,11 +370,17 @@ fn Trial.compare_listed_recalls(self, member: Int) {
 
 fn Trial.compare_returns(self, reply: Reply, need: ModelShow) {
   plan = json.parse(reply.body)
-  soonest = need.figures.filter_map(figure => @model.soonest_back(need.member, figure))
-  expect plan.at("figures_away").items().map(away => day_of(away.at("earliest_return"))) == soonest
+  expected = need.figures.filter_map(figure => {
+    back = try @model.soonest_back(need, figure)
+    (@set.figures[figure], @people[@model.holder(figure)].id, back)
+  })
+
+  expect expected == plan.at("figures_away").items().map(away => {
+    (away.at("figure_id").int(), away.at("holder_id").int(), day_of(away.at("earliest_return")))
+  })
 
   problems = @problems_of(need)
-  is_in_time = soonest.all(back => back <= need.date - need.travel_days)
+  is_in_time = expected.all(((_, _, back)) => back <= need.date - need.travel_days)
   expect plan.at("is_possible").bool() == (is_in_time and problems.is_empty())
   expect problems_in(plan.root()) == problems
 }
@@ -473,6 +479,29 @@ test "the service agrees with the model while everyone on a chain is touring" (s
       show = ModelShow { ..trial.pick_show(), date, travel_days: trial.rng.below(6) }
       trial.perform(show)
       trial.change_a_performance()
+      trial.move_a_figure()
+      trial.let_days_pass()
+      trial.compare_idea()
+      for at in 0..trial.show_ids.size { trial.compare_performance(at) }
+    }
+  })
+}
+
+// Whoever holds a figure books it both on the road and at home, as it moves along the chain.
+test "the service agrees with the model as holders plan around their own tours" (seed: u64) {
+  set_time_limit(5m)
+  with_server(() => {
+    var trial = Trial(seed)
+    trial.lend_for_the_season()
+    trial.recall_soon()
+    for _ in 0..4 {
+      for _ in 0..2 { trial.pass_along() }
+      member = trial.model.holder(trial.rng.below(2))
+      for travel_days in [1 + trial.rng.below(4), 0] {
+        date = trial.model.today + trial.rng.below(6)
+        trial.perform(ModelShow { ..trial.pick_show(), member, date, travel_days })
+      }
+
       trial.move_a_figure()
       trial.let_days_pass()
       trial.compare_idea()

@@ -80,10 +80,13 @@ fn Model.is_on_a_trip(self, figure: Int, night: Int) -> Bool {
     and theirs.any(show => show.nights().has(@today - 1) and show.nights().has(night))
 }
 
-// Carries a figure back to a member without a pause. It's none unless they've lent it out.
-pub fn Model.soonest_back(self, member: Int, figure: Int) -> Int? {
+// Carries a figure back to a performer without a pause. It's none unless they've lent it out, or
+// need it at home while they're on the road with it.
+pub fn Model.soonest_back(self, need: ModelShow, figure: Int) -> Int? {
+  member = need.member
   var day = @today
   while @is_on_a_trip(figure, day) { day += 1 }
+  if @holder(figure) == member and day > @today and need.travel_days == 0 { return day }
   for at in @away_under(figure) {
     loan = @loans[at]
     if @figures[figure].traveling == at and @figures[figure].sent_on is some(sent_on) {
