@@ -13,7 +13,7 @@ None.
 7. Someone who has no part in my loans can't see or change my sets, loans or performances.
 8. My lenders see only those of my performances that their plans would spoil, and the day that I'm back from any trip that I've begun with their figure, even one that no plan of theirs lists. My borrowers see none of my performances, only the deadlines and breaks that my recalls set. Nor do they see the loans above theirs, apart from a figure's chain.
 9. My plan never says that it's possible while my performance has a problem.
-10. A plan never counts on a figure setting out before its holder is back from a trip with it that has begun.
+10. A plan never counts on a figure setting out before its holder is back from a trip with it that has begun. That includes my own trips, unless the plan has travel days, when it may be another stop on the same tour.
 11. A recall that has lapsed binds nobody until I make it again.
 12. Figures are only sent out while every one of them can be back in time, for every break as for any deadline.
 13. A plan never promises a figure back to a borrower sooner than it can travel down the chain, or too late for it to come home again.
@@ -49,7 +49,7 @@ None.
 - A performance's `kinds` are the performer's own word, and it has none unless they're given.
 - A performance may only name figures that the performer owns, or has under a loan whose days, conditions and recalls allow it. It may name figures that they've lent out, and its plan says how to get those back.
 - A performance that has a problem, such as `sent_home`, can't be replaced until that's mended or the figure is left out. Whether it has `sent_home` can tell a borrower that a lapsed recall has been withdrawn.
-- A member may book one figure for two performances at once, as matinees and tours do, and neither shows a problem. Each lists the other as a clash, which is only a warning.
+- A member may book one figure for two performances at once, as matinees and tours do, and neither shows a problem, though the plan of one at home isn't possible once the other's trip has begun. Each lists the other as a clash, which is only a warning.
 - Clashes don't list what rules 7 and 8 hide. So a borrower isn't warned of a lender's booking, nor of another borrower's who isn't below them. Nor is a lender warned of one whose loan of that figure is returned or canceled.
 - A clash with a borrower's performance has just the shared figures that this performance's plan would take from it, and its `first_night` needn't be in the loan. Problems in either performance don't matter. Clashes are listed until `free_on`, though the plan is refused once the date has passed.
 - A borrower who has lent onward can plan and recall as an owner does, for the links below them.

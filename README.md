@@ -66,9 +66,14 @@ A loan's `due_on` is the day that the figures are back with its lender, and `tra
 
 A performance has the problem `sent_home` while its figure is `homebound` in the loan that it's under, and the lender's receipt today would be final. A new one gets 409 with that code. Any other reason comes first, and it's no problem for anyone else's performances.
 
-A plan has the same `problems` as its performance, and a set's plan has none. It `is_possible` if there are no problems, and every figure that you've lent out can be back in time. A borrower isn't told that a figure is late back from someone else, so their plan can be possible while their lender is still waiting for it.
+A plan has the same `problems` as its performance, and a set's plan has none. It `is_possible` if there are no problems, and everything in its `figures_away` can be back in time. A borrower isn't told that a figure is late back from someone else, so their plan can be possible while their lender is still waiting for it.
 
 A figure's `earliest_return` supposes that everyone sends it on at once, but **a trip that has begun is finished first.** If the last link of its chain is `borrowed`, the trips that count are its holder's own performances that name it, and whose `needed_on` is before today. The way home starts on the latest of their `free_on` days, or today if that's later. Lenders above may learn that day. It doesn't change deadlines, affected performances or the check on a sending.
+
+**A plan with no travel days waits for your own trips too.** If you hold a figure and haven't sent it anywhere, and an unfinished performance of yours names it and has its `needed_on` before today, it's in `figures_away`. You're its holder, `loan_ids` is empty, and `earliest_return` is the latest `free_on` of those trips. The limits are:
+- A plan with travel days ignores your own trips, since it may be another stop on that tour. So it can be possible when the two venues are far apart.
+- A trip that sets out today or later doesn't count. Only the clashes show it.
+- Both bookings are still accepted, and neither has a problem.
 
 A recall ends for good on its performance's `free_on` day. From then `is_recalling` is false, even under a new date, until you recall again. A performance that's changed before that day keeps its recall.
 
@@ -129,6 +134,7 @@ When a lender receives a figure that has a break, it's `promised` again, and its
 - A deadline spoils a borrower's performance just when that needs the figures on a night of the loan when they should be away. Each link of a plan lists just the spoiled performances, with just the figures that they'd lose.
 - A performance within the loan that's spared leaves time for the whole journey to the planner's venue, or else comes after a break and the whole journey back down.
 - `earliest_return` counts each journey that's left on the way to the planner, and waits for each trip that a borrower who holds the figure has begun with it. That it waits for nobody else's trips is only tested.
+- A plan with no travel days isn't possible while you'd still be on a trip that you've begun with a figure in your hands. Such a figure is listed until the last of those trips ends, and no longer. That a plan with travel days ignores them is only tested.
 - A plan has the same problems as its performance. It `is_possible` just when it has none, and everything in `figures_away` can be back in time. **That `figures_away` lists every figure you've lent out is only tested.**
 - A clash's `first_night` is the earliest night from today on that both performances need. That they share a night is checked on every call. Which clashes are listed, with which figures, and who sees them are only tested.
 - If a borrower's performance clashes with yours and has a night in a loan that your plan covers, the plan spoils it. If it has no night in that loan, that link doesn't.

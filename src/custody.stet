@@ -73,6 +73,14 @@ pub fn Chain.holder(self) -> MemberId {
   if last.stage == :outbound { last.lender_id } else { last.borrower_id }
 }
 
+// True if the member holds the figure, and hasn't sent it anywhere.
+pub fn Chain.is_in_hand_of(self, member_id: MemberId) -> Bool {
+  claim result == (@holder() == member_id and every link in @links { link.stage == :borrowed })
+
+  last = @links.last() else return @owner_id == member_id
+  last.stage == :borrowed and last.borrower_id == member_id
+}
+
 pub type Action = sent | received
 pub Action is Json
 pub Action is Row

@@ -83,6 +83,12 @@ pub fn Span.around(date: Day, travel_days: TravelDays) -> Span {
   Span { needed_on: date.plus(-travel_days), free_on: date.plus(1 + travel_days) }
 }
 
+pub fn Span.is_at_home(self) -> Bool { @free_on.number - @needed_on.number == 1 }
+
+pub proof fn at_home_means_no_travel(date: Day, travel_days: TravelDays) {
+  claim if Span.around(date, travel_days) returns span { span.is_at_home() == (travel_days == 0) }
+}
+
 // The earliest night from today on that two performances both need their figures.
 pub fn Span.first_shared_night(self, other: Span, today: Day) -> Day? {
   claim if result is some(night) { night >= today and @has(night) and other.has(night) }

@@ -34,7 +34,7 @@ data Plan is Json {
 data FigureAway is Json {
   figure_id: FigureId,
   holder_id: MemberId,
-  loan_ids: List<LoanId>,  // From the planner to the holder.
+  loan_ids: List<LoanId>,  // From the planner to the holder, who may be the planner on a trip.
   earliest_return: Day,
 }
 
@@ -115,6 +115,23 @@ fn make_plan(
     result.problems == problems and result.is_possible != (is_late or problems.size > 0)
   }
 
+  // Nobody is told that they can play at home with a figure that they'll still have on the road.
+  claim if succeeds and result.is_possible and span.is_at_home() {
+    any ledger.chains(_, _, located) returned chains {
+      located == figure_ids and any calendar_of(_, member_id, searched) returned calendar {
+        member_id == caller.id and searched == figure_ids and any days.today() returned day {
+          every booked in calendar {
+            every id, chain in chains {
+              if chain.is_in_hand_of(caller.id) and booked.has_left_with(id, day) {
+                booked.span.free_on <= span.needed_on
+              }
+            }
+          }
+        }
+      }
+    }
+  }
+
   var links = List<PlannedLink>(), affected_performances = List<Affected>()
   var calendars = Map<MemberId, List<Booked>>()
   for covered in covered_loans(edit tx, caller, span, lends_back, figure_ids) {
@@ -138,7 +155,16 @@ fn make_plan(
 
   // A holder's loan has started, so their calendar was read above.
   whereabouts = ledger.chains(edit tx, caller, figure_ids)
-  figures_away = list_away(caller.id, whereabouts, calendars, days.today())
+  today = days.today()
+  var figures_away = list_away(caller.id, whereabouts, calendars, today)
+
+  // A plan with travel days may be another stop on the planner's own tour.
+  if span.is_at_home() {
+    own_calendar = calendar_of(edit tx, caller.id, figure_ids)
+    figures_away.append(list_touring(caller.id, whereabouts, own_calendar, today))
+    figures_away.sort_by(away => away.figure_id.value)
+  }
+
   is_possible =
     problems.is_empty() and figures_away.all(figure => figure.earliest_return <= span.needed_on)
   Plan { span, is_possible, problems, figures_away, links, affected_performances }
@@ -181,8 +207,8 @@ fn chain_to(
   known[parent_id] + [loan.schedule]
 }
 
-// A borrower's unfinished performances that have some of these figures, with just those figures.
-fn calendar_of(edit tx: Tx, borrower_id: MemberId, figure_ids: [FigureId]) -> List<Booked> {
+// A member's unfinished performances that have some of these figures, with just those figures.
+fn calendar_of(edit tx: Tx, member_id: MemberId, figure_ids: [FigureId]) -> List<Booked> {
   // With `is true`, Postgres hashes the figures, and doesn't search each performance for every one.
   tx.all<Booked>("""
     select id, member_id as borrower_id, title, date, needed_on, free_on, figure_ids
@@ -193,7 +219,7 @@ fn calendar_of(edit tx: Tx, borrower_id: MemberId, figure_ids: [FigureId]) -> Li
         and (figure_id in (select unnest({figure_ids}::int8[]))) is true
       having count(*) > 0
     ) part
-    where member_id = {borrower_id} and free_on > {days.today()}
+    where member_id = {member_id} and free_on > {days.today()}
     order by date, id
     """)
 }
@@ -269,6 +295,46 @@ fn list_away(
   }
 
   figures_away
+}
+
+// The figures that the planner has in hand, but has taken on a trip.
+fn list_touring(
+  planner: MemberId,
+  chains: Map<FigureId, Chain>,
+  calendar: [Booked],
+  today: Day,
+) -> List<FigureAway> {
+  // Each waits for every trip that has begun with it.
+  claim every id, chain in chains {
+    every booked in calendar {
+      if chain.is_in_hand_of(planner) and booked.has_left_with(id, today) {
+        any away in result {
+          away.figure_id == id and away.earliest_return >= booked.span.free_on
+        }
+      }
+    }
+  }
+
+  // No other figure is listed, and none waits any longer.
+  claim every away in result {
+    away.holder_id == planner
+      and away.loan_ids.is_empty()
+      and chains.get(away.figure_id) is some(chain)
+      and chain.is_in_hand_of(planner)
+      and any booked in calendar {
+        booked.has_left_with(away.figure_id, today) and away.earliest_return == booked.span.free_on
+      }
+  }
+
+  ends = trip_ends(calendar, today)
+  var touring = List<FigureAway>()
+  for figure_id, chain in chains {
+    if chain.is_in_hand_of(planner) and ends.get(figure_id) is some(earliest_return) {
+      touring.push(FigureAway { figure_id, holder_id: planner, loan_ids: [], earliest_return })
+    }
+  }
+
+  touring
 }
 
 // The day that a member is back with each figure, from all the trips that they've begun.
