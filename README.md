@@ -64,7 +64,7 @@ The plan has Arjuna leave the student by June 15 and the puppeteer by June 17, a
 
 A loan's `due_on` is the day that the figures are back with its lender, and `travel_days` is that journey's length. Its `conditions` are `onward_links` (how many more loans may follow in a chain, 0 by default), `may_perform`, the kinds of performance that it `forbids` (`outdoors`, `paid`, `filmed`, `abroad` or `ritual`), and `instructions` in the lender's own words.
 
-A performance has the problem `sent_home` while its figure is `homebound` in the loan that it's under, and the lender's receipt today would be final. A new one gets 409 with that code. Any other reason comes first, and it's no problem for anyone else's performances.
+A performance has the problem `sent_home` while its figure is `homebound` in the loan that it's under, and the lender's receipt today would be final. A new one gets 409 with that code. Any other reason comes first, and a refusal even prefers another figure's. It's no problem for anyone else's performances.
 
 A plan has the same `problems` as its performance, and a set's plan has none. It `is_possible` if there are no problems, and everything in its `figures_away` can be back in time. A borrower isn't told that a figure is late back from someone else, so their plan can be possible while their lender is still waiting for it.
 

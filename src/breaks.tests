@@ -546,6 +546,16 @@ test "a figure that's sent home under a recall has just the problem that the rec
   })
 }
 
+test "a booking is only refused as sent_home if none of its figures has another problem" {
+  with_server(() => {
+    Season { company, puppeteer, arjuna, semar, loan, .. } = Season.short()
+    company.recall(Show { date: 10, figures: [semar] })
+    expect puppeteer.send(loan, [arjuna]).status() == 201
+    expect refusal(puppeteer.perform(Show { date: 5, figures: [arjuna, semar] })) == "sent_home"
+    expect refusal(puppeteer.perform(Show { date: 20, figures: [arjuna, semar] })) == "recalled"
+  })
+}
+
 test "sending a figure home leaves other loans' performances, and the lender's plan, as they were" {
   with_server(() => {
     season = Season.short()

@@ -181,7 +181,9 @@ fn Trial.request_for(self, show: ModelShow) -> Show {
 fn Trial.perform(edit self, show: ModelShow) {
   reply = @people[show.member].perform(@request_for(show))
   if not was_accepted(reply, @model.can_perform(show)) {
-    if show.date >= @model.today { expect refusal(reply) == @problems_of(show)[0].1 }
+    reasons = @problems_of(show).map(((_, reason)) => reason)
+    code = reasons.first_where(reason => reason != "sent_home") else "sent_home"
+    expect refusal(reply) == if show.date < @model.today { "date_passed" } else { code }
     return
   }
 

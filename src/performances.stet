@@ -242,7 +242,9 @@ fn cast_and_check(
   check_quotas(edit tx, caller)
 
   view = show_performance(caller, edit tx, id)
-  if view.problems.first() is some(Problem { figure_id, reason }) {
+  first =
+    view.problems.first_where(problem => problem.reason != :sent_home) else view.problems.first()
+  if first is some(Problem { figure_id, reason }) {
     fail error.conflict("Figure {figure_id.value} {reason.text}.", code: "{reason}")
   }
 
