@@ -28,11 +28,12 @@ def play():
         loans.append(loan["id"])
         call(tokens[n + 1], "POST /loans/:id/handovers", loan["id"], receipt)
 
-    last_show = {}
+    first_show, last_show = {}, {}
     for token in reversed(tokens[1:]):
         for n in range(SHOWS_EACH):
             id = call(token, "POST /performances", body={**show, "date": day(100 + n)})["id"]
             call(token, "PUT /performances/:id/recall", id)
+            first_show.setdefault(token, id)
             last_show[token] = id
 
     festival = {**show, "date": day(50)}
@@ -55,6 +56,15 @@ def play():
     lost = call(tokens[1], "GET /performances/:id/plan", last_show[tokens[1]])
     assert not lost["is_possible"] and [problem["figure_id"] for problem in lost["problems"]] == figure_ids
     assert [figure["earliest_return"] for figure in lost["figures_away"]] == [day(12 + LINKS - 1)] * FIGURES
+
+    at_home = call(holder, "PUT /performances/:id", first_show[holder], {**show, "date": day(8)})["id"]
+    touring = call(holder, "GET /performances/:id/plan", at_home)
+    assert not touring["is_possible"]
+    assert [figure["earliest_return"] for figure in touring["figures_away"]] == [day(12)] * FIGURES
+
+    call(holder, "POST /loans/:id/handovers", loans[-1], {**receipt, "action": "sent"})
+    sent = call(holder, "GET /performances/:id/plan", at_home)
+    assert [problem["reason"] for problem in sent["problems"]] == ["sent_home"] * FIGURES
 
     for n in reversed(range(LINKS)):
         call(tokens[n], "POST /loans/:id/handovers", loans[n], receipt)

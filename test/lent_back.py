@@ -2,7 +2,7 @@
 """Brings the largest set up the longest chain for one night, while every lender has other breaks."""
 import os
 
-from harness import call, day, join, run
+from harness import call, day, join, run, sql
 
 FIGURES, LINKS = 1000, 21
 # 49 shows of the whole set and 451 others fill each member's quotas.
@@ -46,7 +46,8 @@ def play():
 
     [owed] = call(holder, "GET /deadlines")["items"]
     assert [gap["figure_ids"] for gap in owed["breaks"]] == [figure_ids] * LINKS * SHOWS_EACH
-    call(holder, "POST /performances", body={"title": "Exam", "date": day(free_on + LINKS), "figure_ids": figure_ids})
+    exam = {"title": "Exam", "date": day(free_on + LINKS), "figure_ids": figure_ids}
+    exam_id = call(holder, "POST /performances", body=exam)["id"]
     for n in range(LINKS):
         call(tokens[n], "PATCH /loans/:id", loans[n], {"due_on": day(301 - n)})
 
@@ -60,6 +61,14 @@ def play():
         call(tokens[n], "POST /loans/:id/handovers", loans[n], {**receipt, "action": "sent"})
         call(tokens[n + 1], "POST /loans/:id/handovers", loans[n], receipt)
     assert [link["loan_id"] for link in call(holder, "GET /figures/:id", figure_ids[-1])["chain"]] == loans
+
+    # Every recall has now just lapsed, and the receipts are only recorded afterward.
+    sql(f"update performance set date = '{day(0)}', needed_on = '{day(0)}', free_on = '{day(1)}' where is_recalling")
+    call(holder, "POST /loans/:id/handovers", loans[-1], {**receipt, "action": "sent"})
+    assert call(holder, "GET /performances/:id", exam_id)["problems"] == []
+    for n in reversed(range(LINKS)):
+        call(tokens[n], "POST /loans/:id/handovers", loans[n], receipt)
+    assert {f["stage"] for f in call(holder, "GET /loans/:id", loans[-1])["figures"]} == {"promised"}
 
 
 run(play)
