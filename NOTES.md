@@ -39,7 +39,7 @@ None.
 - A figure in a loan is `promised`, `outbound`, `borrowed`, `homebound`, and then `returned`, or else `canceled`. Recording a sending is optional, and a sender can receive back a figure that wasn't delivered. For a lender, that counts as any other receipt.
 - Both sides of a loan may record handovers, but the holder only changes when the receiver records one.
 - A figure can't skip links on its way home. If a student carries one straight to the owner, each lender on the chain still records its receipt, in turn. So a lender who stops answering holds up the record, until staff issue a token for that account.
-- A lender's receipt makes a figure `promised` again if any of its breaks in that loan resumes by its `leave_by` in `returns`, however far off that break is. Any other is final, and lending the figure again takes a new loan. So where a loan has no break, a plan counts its borrower's later performances as affected too.
+- A lender's receipt makes a figure `promised` again if any of its breaks in that loan resumes by its `leave_by` in `returns`, however far off that break is, or in the week after its recall lapses, as README.md says. Any other is final, and lending the figure again takes a new loan. So where a loan has no break, a plan counts its borrower's later performances as affected too.
 - A performance that `lends_back` leaves a loan untouched if that loan, or one between it and the planner, starts once its lender has the figures again. Any other has a break if its borrower would have them again by `due_on` less `travel_days`, and otherwise ends as under a plain recall.
 - A break spoils just the performances that need one of its figures on a night of the loan from `leave_by` to the day before `resumes_on`. Its link still `is_cut_short`, since the figures have to be back before `due_on`.
 - In the week after a recall lapses, its breaks are worked out from the loans as they are at the receipt. So they also count for a loan that was entered or extended after it lapsed, and for a figure that has been down again since.
@@ -47,8 +47,8 @@ None.
 - Returning or canceling a figure cancels it in the onward loans that were only promised it.
 - A lender may add days at either end of a loan and correct its travel days, but can only bring its due date forward by a recall. More travel days do make the figures leave sooner, which can rule out a borrower's performance. A borrower may only add travel days.
 - A performance's `kinds` are the performer's own word, and it has none unless they're given.
-- A performance may only name figures that the performer owns, or has under a loan whose days, conditions and recalls allow it. It may name figures that they've lent out, and its plan says how to get those back.
-- A performance that has a problem, such as `sent_home`, can't be replaced until that's mended or the figure is left out. Whether it has `sent_home` can tell a borrower that a lapsed recall has been withdrawn.
+- A performance may only name figures that the performer owns, or has under a loan whose days, conditions and recalls allow it, and hasn't sent home for good. It may name figures that they've lent out, and its plan says how to get those back.
+- A `PUT` is refused for `sent_home`, as for any other problem, even if it only changes the title. That problem can tell a borrower that a lapsed recall has been withdrawn, moved or deleted.
 - A member may book one figure for two performances at once, as matinees and tours do, and neither shows a problem, though the plan of one at home isn't possible once the other's trip has begun. Each lists the other as a clash, which is only a warning.
 - Clashes don't list what rules 7 and 8 hide. So a borrower isn't warned of a lender's booking, nor of another borrower's who isn't below them. Nor is a lender warned of one whose loan of that figure is returned or canceled.
 - A clash with a borrower's performance has just the shared figures that this performance's plan would take from it, and its `first_night` needn't be in the loan. Problems in either performance don't matter. Clashes are listed until `free_on`, though the plan is refused once the date has passed.

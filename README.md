@@ -9,7 +9,7 @@ Postgres 14 or later has to be installed, but needn't be running.
     export ADMIN_TOKEN=$(openssl rand -hex 16)
     stet run    # builds it, and serves http://127.0.0.1:8080 on a development database
 
-`stet release` builds it for production, in out/. That reads ADMIN_TOKEN, DATABASE_URL, HOST, PORT and HOSTS (the names that it answers to).
+`stet test --scripts` also needs Python 3 and `psql`. `stet release` builds the service for production, in out/. That reads ADMIN_TOKEN, DATABASE_URL, HOST, PORT and HOSTS (the names that it answers to).
 
 ## An example
 
@@ -152,7 +152,7 @@ When a lender receives a figure that has a break, it's `promised` again, and its
 - src/access.tests tries every route as a stranger.
 - src/privacy.tests plays scenes with and without what's hidden from someone on the same chain, and compares every reply and refusal that they get. It doesn't compare how long those take, or the gaps in ids.
 - test/largest.py runs 1,000 figures down a chain of 21 loans.
-- test/lent_back.py brings those home for a break and sends them down again, while every lender has recalls.
+- test/lent_back.py brings those home for a break and sends them down again, while every lender has recalls. It then brings them home once those have lapsed.
 - test/crowded.py brings a set home after its borrowers have promised it onward as often as they may.
 - test/double_booked.py pages through the clashes of a full set that everyone on that chain has booked.
 - test/query_plans.py times the reads of a full set that's lent out for 100 weeks, with and without Postgres's statistics and reused plans. It doesn't time writes.
