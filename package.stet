@@ -7,6 +7,8 @@ limits src/main.stet
 
   // One file says which rows a statement can reach. Plain SQL can reach any (stet doc POSTGRES).
   only src/access may use server/tables
-  only src/ledger, src/dues may use src/access.all_loans, src/access.all_loan_figures
-  only src/plans, src/clashes, src/dues may use src/access.all_performances, src/access.all_performance_figures
+  only src/ledger, src/dues, src/receipts may use src/access.all_loans
+  only src/ledger may use src/access.all_loan_figures
+  only src/plans, src/clashes, src/dues, src/receipts may use src/access.all_performances
+  only src/plans, src/clashes, src/dues may use src/access.all_performance_figures
   nobody may use db.unchecked

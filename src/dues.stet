@@ -27,21 +27,44 @@ pub data Dues is Json { returns: List<Due>, breaks: List<Break> }
 data Need is Row { loan_id: LoanId, needed_on: Day, lent_back_on: Day?, figure_ids: List<FigureId> }
 
 pub fn of(edit tx: Tx, loan: Loan, figure_ids: [FigureId]) -> Dues {
-  // Recalls are looked for among all of the figures, and none that's found is dropped.
+  // A recall that has lapsed binds nobody.
+  claim if succeeds {
+    any with_lapsed_breaks(_, asked, ids, _, grace_days) returned found {
+      asked == loan and ids == figure_ids and grace_days == 0 and result == found
+    }
+  }
+
+  with_lapsed_breaks(edit tx, loan, figure_ids, days.today(), grace_days: 0)
+}
+
+// Here a recall still gives its breaks for `grace_days` after it lapses, though it no longer takes
+// a figure for good.
+pub fn with_lapsed_breaks(
+  edit tx: Tx,
+  loan: Loan,
+  figure_ids: [FigureId],
+  today: Day,
+  grace_days: Int,
+) -> Dues {
+  // Recalls are looked for among all of the figures, and each that's found is counted.
   claim if succeeds {
     any ledger.path_to(_, last) returned path {
-      last == loan and any find_needs(_, _, searched, _, grace) returned needs {
+      last == loan and any find_needs(_, _, searched, day, grace) returned needs {
         searched == figure_ids
-          and grace == 0
-          and result.returns == binding(path, ending(path, needs), figure_ids)
+          and day == today
+          and grace == grace_days
+          and result.returns == binding(path, ending(path, needs, today), figure_ids)
           and result.breaks == list_breaks(path, needs)
       }
     }
   }
 
   path = ledger.path_to(edit tx, loan)
-  needs = find_needs(edit tx, path.map(step => step.id), figure_ids, days.today(), grace: 0)
-  Dues { returns: binding(path, ending(path, needs), figure_ids), breaks: list_breaks(path, needs) }
+  needs = find_needs(edit tx, path.map(step => step.id), figure_ids, today, grace_days)
+  Dues {
+    returns: binding(path, ending(path, needs, today), figure_ids),
+    breaks: list_breaks(path, needs),
+  }
 }
 
 // The figures that a break would keep from this performance.
@@ -60,112 +83,20 @@ pub fn Dues.away_during(self, performance: Span, loan: Schedule) -> Set<FigureId
   away
 }
 
-// For a lender's receipt, a recall's breaks still count on the day that it lapses and the six
-// after. The database's rule on promising a figure again has the same number.
-const grace_days = 7
-
-// Those of the figures that would go out again, if the loan's lender received them today.
-pub fn resuming(edit tx: Tx, loan: Loan, figure_ids: [FigureId], today: Day) -> Set<FigureId> {
-  if not may_have_breaks(edit tx, loan, today) { return Set() }
-  outlook(edit tx, loan, figure_ids, today).resuming()
-}
-
-// What decides whether a lender's receipt is final. Its `breaks` include those of recalls that have
-// just lapsed, which bind nobody and are never shown.
-pub type Outlook {
-  returns: List<Due>,
-  breaks: List<Break>,
-  arrives_on: Day,  // When the borrower would have the figures, if they were sent down today.
-}
-
-pub fn outlook(edit tx: Tx, loan: Loan, figure_ids: [FigureId], today: Day) -> Outlook {
-  // A lapsed recall gives its breaks for a week, but no longer takes a figure for good.
-  claim if succeeds {
-    any ledger.path_to(_, last) returned path {
-      last == loan and any find_needs(_, _, searched, day, grace) returned needs {
-        searched == figure_ids
-          and day == today
-          and grace == 7
-          and result.returns == binding(path, ending(path, in_force(needs, today)), figure_ids)
-          and result.breaks == list_breaks(path, needs)
-          and result.arrives_on.number == today.number + loan.terms.travel_days
-      }
-    }
+// The recalls that are in force, and that the path's last loan doesn't get its figures back from.
+fn ending(path: [Step], needs: [Need], today: Day) -> List<Need> {
+  claim every need in needs {
+    result.has(need)
+      == (need.fate(path) == :ends and if need.lent_back_on is some(day) { today < day })
   }
 
-  path = ledger.path_to(edit tx, loan)
-  needs = find_needs(edit tx, path.map(step => step.id), figure_ids, today, grace_days)
-  Outlook {
-    returns: binding(path, ending(path, in_force(needs, today)), figure_ids),
-    breaks: list_breaks(path, needs),
-    arrives_on: today.plus(loan.terms.travel_days),
-  }
-}
-
-fn in_force(needs: [Need], today: Day) -> List<Need> {
-  claim every need: Need {
-    result.has(need) == (needs.has(need) and if need.lent_back_on is some(day) { today < day })
-  }
-
-  needs.filter(need => not (need.lent_back_on is some(free_on) and free_on <= today))
-}
-
-fn Outlook.resuming(self) -> Set<FigureId> {
-  claim every id: FigureId { result.has(id) == @resumes(id) }
-
-  soonest = first_resumptions(@breaks)
-  var again = Set<FigureId>()
-  for at, due in @returns {
-    invariant every id: FigureId {
-      again.has(id) == any done in @returns[..at] { done.outlasts_a_break(self, id) }
-    }
-
-    leave_by = due.deadline.leave_by
-    if leave_by < @arrives_on { continue }
-    again.extend(due.figure_ids.filter(id => soonest.get(id) is some(day) and day <= leave_by))
-  }
-
-  again
-}
-
-// True if a figure has a break that's over by the day that it has to leave for good, and could
-// still reach the borrower by then.
-pub spec fn Outlook.resumes(self, id: FigureId) -> Bool {
-  any due in @returns { due.outlasts_a_break(self, id) }
-}
-
-spec fn Due.outlasts_a_break(self, ahead: Outlook, id: FigureId) -> Bool {
-  @figure_ids.has(id) and ahead.arrives_on <= @deadline.leave_by and any gap in ahead.breaks {
-    gap.figure_ids.has(id) and gap.resumes_on <= @deadline.leave_by
-  }
-}
-
-fn first_resumptions(breaks: [Break]) -> Map<FigureId, Day> {
-  claim every gap in breaks {
-    every id in gap.figure_ids { result.get(id) is some(day) and day <= gap.resumes_on }
-  }
-
-  claim every id, day in result {
-    any gap in breaks { gap.figure_ids.has(id) and gap.resumes_on == day }
-  }
-
-  var soonest = Map<FigureId, Day>()
-  for gap in breaks {
-    for id in gap.figure_ids {
-      soonest[id] = min(soonest.get(id) else gap.resumes_on, gap.resumes_on)
-    }
-  }
-
-  soonest
-}
-
-// The recalls that the path's last loan doesn't get its figures back from.
-fn ending(path: [Step], needs: [Need]) -> List<Need> {
-  claim every need in needs { result.has(need) == (need.fate(path) == :ends) }
   claim every need in result { needs.has(need) }
 
-  needs.filter(need => need.fate(path) == :ends)
+  needs.filter(need => not need.has_lapsed(today) and need.fate(path) == :ends)
 }
+
+// A plain recall is never found once it has lapsed.
+fn Need.has_lapsed(self, today: Day) -> Bool { @lent_back_on is some(free_on) and free_on <= today }
 
 fn list_breaks(path: [Step], needs: [Need]) -> List<Break> {
   // Each recall is worked out by itself, so none hides another's break.
@@ -349,13 +280,13 @@ spec fn adds_nothing(dues: [Due], candidates: [Due]) -> Bool {
 
 // A recall lapses when its performance is over, and spares a loan that only starts after that. Of a
 // lender's plain recalls of a figure, only the first matters, but each that lends it back does.
-// Those are still found for `grace` days after they lapse.
+// Those are still found for `grace_days` after they lapse.
 fn find_needs(
   edit tx: Tx,
   loan_ids: [LoanId],
   figure_ids: [FigureId],
   today: Day,
-  grace: Int,
+  grace_days: Int,
 ) -> List<Need> {
   // With `is true`, Postgres hashes the figures, and doesn't search each performance for every one.
   // With `offset 0`, it looks up each performance's figures, and doesn't read them all for each
@@ -365,7 +296,7 @@ fn find_needs(
       select loan.id as loan_id, performance.id, needed_on, free_on, lends_back
       from {access.all_loans()} join {access.all_performances()} on member_id = lender_id
       where loan.id = any({loan_ids}) and is_recalling and free_on > starts_on
-        and free_on > {today.plus(-grace)} and (lends_back or free_on > {today}))
+        and free_on > {today.plus(-grace_days)} and (lends_back or free_on > {today}))
     select loan_id, needed_on, null::date as lent_back_on,
       array_agg(figure_id order by figure_id) as figure_ids
     from (
@@ -391,17 +322,4 @@ fn find_needs(
     ) part
     order by loan_id, needed_on, lent_back_on
     """)
-}
-
-// False if no lender above has a recall that lends back, or had one in the last week. It's far
-// cheaper than finding the breaks.
-pub fn may_have_breaks(edit tx: Tx, loan: Loan, today: Day) -> Bool {
-  found = tx.one<Int>("""
-    select 1
-    from {access.all_loans()} join {access.all_performances()} on member_id = any(lender_ids)
-    where loan.id = {loan.id} and is_recalling and lends_back
-      and free_on > {today.plus(-grace_days)}
-    limit 1
-    """)
-  found is not none
 }

@@ -14,6 +14,7 @@ import ./dues
 import ./inputs { FigureIds, Paging }
 import ./ledger { Loan }
 import ./moves { Move, Tracked }
+import ./receipts
 import ./repeats { Saved, saved }
 
 pub fn add_routes(edit router: http.Router<MemberId>) {
@@ -79,7 +80,7 @@ fn record_handover(caller: Caller, edit tx: Tx, id: LoanId, new: NewEntry) -> Cr
 
 // A figure that's only back for a break stays in its loan, and in the onward ones.
 fn take_back(edit tx: Tx, caller: Caller, loan: Loan, receipt: Move) {
-  resuming = dues.resuming(edit tx, loan, receipt.figure_ids, receipt.since)
+  resuming = receipts.resuming(edit tx, loan, receipt.figure_ids, receipt.since)
   (promised, returned) = receipt.split(resuming)
   if not promised.figure_ids.is_empty() { save_move(edit tx, caller, promised) }
   if not returned.figure_ids.is_empty() {
@@ -91,15 +92,17 @@ fn take_back(edit tx: Tx, caller: Caller, loan: Loan, receipt: Move) {
 // True if the move promises just those of its figures that resume. Either the loan was found to
 // have no breaks, or those of all the figures were looked up.
 pub spec fn follows_breaks(loan: Loan, move: Move) -> Bool {
-  has_none = any dues.may_have_breaks(_, asked, day) returned answer {
+  has_none = any receipts.may_have_breaks(_, asked, day) returned answer {
     asked == loan and day == move.since and not answer
   }
 
-  has_none and move.stage == :returned or any dues.outlook(_, asked, ids, day) returned found {
-    asked == loan and day == move.since and every id in move.figure_ids {
-      ids.has(id) and (move.stage == :promised) == found.resumes(id)
+  arrival = move.since.number + loan.terms.travel_days
+  has_none and move.stage == :returned
+    or any dues.with_lapsed_breaks(_, asked, ids, day, grace_days) returned found {
+      asked == loan and day == move.since and grace_days == 7 and every id in move.figure_ids {
+        ids.has(id) and (move.stage == :promised) == receipts.goes_out_again(found, arrival, id)
+      }
     }
-  }
 }
 
 fn save_move(edit tx: Tx, caller: Caller, move: Move) {

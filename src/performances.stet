@@ -14,6 +14,7 @@ import ./deadlines { Deadline, Span }
 import ./dues
 import ./inputs { FigureIds, Name, Paging }
 import ./ledger { LoanPart }
+import ./receipts
 import ./terms { Terms }
 
 pub fn add_routes(edit router: http.Router<MemberId>) {
@@ -125,7 +126,7 @@ fn sent_for_good(edit tx: Tx, part: LoanPart) -> Set<FigureId> {
   // It asks just what that receipt would.
   claim if succeeds {
     part.homebound_ids.is_empty() and result.is_empty()
-      or any dues.resuming(_, loan, ids, _) returned again {
+      or any receipts.resuming(_, loan, ids, _) returned again {
         loan == part.loan
           and ids == part.homebound_ids
           and every id: FigureId { result.has(id) == (ids.has(id) and not again.has(id)) }
@@ -133,7 +134,7 @@ fn sent_for_good(edit tx: Tx, part: LoanPart) -> Set<FigureId> {
   }
 
   if part.homebound_ids.is_empty() { return Set() }
-  resuming = dues.resuming(edit tx, part.loan, part.homebound_ids, days.today())
+  resuming = receipts.resuming(edit tx, part.loan, part.homebound_ids, days.today())
   Set.of(part.homebound_ids.filter(id => not resuming.has(id)))
 }
 
