@@ -8,6 +8,7 @@ import server/verbs { Verbs }
 import ./access { Caller, FigureId, MemberId, PerformanceId }
 import ./days { Day }
 import ./deadlines { Span }
+import ./filters
 import ./inputs { Paging }
 import ./performances { Performance }
 import ./plans { Covered }
@@ -66,7 +67,7 @@ fn rivals(
   loan_ids = covered.map(part => part.loan.id)
   member_ids = Set.of([caller.id] + covered.map(part => part.loan.borrower_id)).keys()
 
-  // With `order by`, Postgres stops once a page is full. With `is true`, it hashes the figures.
+  // With `order by`, Postgres stops once a page is full.
   """
     with lent as materialized (
       select borrower_id, starts_on, due_on, array_agg(figure_id) as figure_ids
@@ -82,8 +83,7 @@ fn rivals(
     ) other, lateral (
       select array_agg(figure_id order by figure_id) as figure_ids
       from {access.all_performance_figures()}
-      where performance_id = other.id
-        and (figure_id in (select unnest({figure_ids}::int8[]))) is true
+      where performance_id = other.id and {filters.figure_is_among(figure_ids)}
         and (other.member_id = {caller.id} or figure_id in (
           select unnest(lent.figure_ids) from lent
           where borrower_id = other.member_id

@@ -5,6 +5,7 @@ import server/db { Tx }
 import ./access { FigureId, LoanId, MemberId }
 import ./days { Day }
 import ./deadlines { Deadline, Fate, Span }
+import ./filters
 import ./ledger { Loan, Step }
 import ./terms { Schedule, Terms }
 
@@ -288,7 +289,6 @@ fn find_needs(
   today: Day,
   grace_days: Int,
 ) -> List<Need> {
-  // With `is true`, Postgres hashes the figures, and doesn't search each performance for every one.
   // With `offset 0`, it looks up each performance's figures, and doesn't read them all for each
   // span.
   tx.all<Need>("""
@@ -302,7 +302,7 @@ fn find_needs(
     from (
       select loan_id, figure_id, min(needed_on) as needed_on
       from recall join {access.all_performance_figures()} on performance_id = recall.id
-      where not lends_back and (figure_id in (select unnest({figure_ids}::int8[]))) is true
+      where not lends_back and {filters.figure_is_among(figure_ids)}
       group by loan_id, figure_id
     ) need
     group by loan_id, needed_on
@@ -317,7 +317,7 @@ fn find_needs(
         select figure_id from {access.all_performance_figures()}
         where performance_id = recalled.id offset 0
       ) named
-      where (figure_id in (select unnest({figure_ids}::int8[]))) is true
+      where {filters.figure_is_among(figure_ids)}
       having count(*) > 0
     ) part
     order by loan_id, needed_on, lent_back_on

@@ -8,6 +8,7 @@ import server/row
 import ./access { Caller, FigureId, LoanId, MemberId, SetId }
 import ./custody { Chain, Link, Side, Stage }
 import ./days { Day }
+import ./filters
 import ./terms { Schedule, Terms }
 
 pub data Loan is Json, Row {
@@ -113,7 +114,7 @@ pub fn borrowed_on(
   day: Day,
   figure_ids: [FigureId],
 ) -> List<LoanPart> {
-  // With `lateral` and `is true`, Postgres reads each loan's figures once, whatever it expects.
+  // With `lateral`, Postgres reads each loan's figures once, whatever it expects.
   tx.all<LoanPart>("""
     select loan.*, true as is_open, figure_ids, homebound_ids
     from {access.loans(caller)}, lateral (
@@ -121,8 +122,7 @@ pub fn borrowed_on(
         coalesce(array_agg(figure_id) filter (where stage = 'homebound'), array[]::int8[])
           as homebound_ids
       from {access.all_loan_figures()}
-      where loan_id = loan.id and is_open
-        and (figure_id in (select unnest({figure_ids}::int8[]))) is true
+      where loan_id = loan.id and is_open and {filters.figure_is_among(figure_ids)}
       having count(*) > 0
     ) part
     where borrower_id = {caller.id} and starts_on <= {day} and due_on >= {day}

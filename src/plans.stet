@@ -11,6 +11,7 @@ import ./access { Caller, FigureId, LoanId, MemberId, PerformanceId, SetId }
 import ./custody { Chain }
 import ./days { Day, TravelDays }
 import ./deadlines { Deadline, Fate, Span }
+import ./filters
 import ./inputs { FigureIds }
 import ./ledger { LoanBelow }
 import ./performances { Problem }
@@ -209,14 +210,12 @@ fn chain_to(
 
 // A member's unfinished performances that have some of these figures, with just those figures.
 fn calendar_of(edit tx: Tx, member_id: MemberId, figure_ids: [FigureId]) -> List<Booked> {
-  // With `is true`, Postgres hashes the figures, and doesn't search each performance for every one.
   tx.all<Booked>("""
     select id, member_id as borrower_id, title, date, needed_on, free_on, figure_ids
     from {access.all_performances()}, lateral (
       select array_agg(figure_id order by figure_id) as figure_ids
       from {access.all_performance_figures()}
-      where performance_id = performance.id
-        and (figure_id in (select unnest({figure_ids}::int8[]))) is true
+      where performance_id = performance.id and {filters.figure_is_among(figure_ids)}
       having count(*) > 0
     ) part
     where member_id = {member_id} and free_on > {days.today()}
