@@ -247,7 +247,8 @@ pub proof fn the_loan_above_resumes_too(chain: [Schedule], free_on: Day, below: 
 }
 
 // Returns the first day that a figure could reach the first link's lender, if everyone hurried.
-// `trip_end` is when its holder is back with it, if they've begun a trip.
+// `trip_end` is when its holder is back with it, if they've begun a trip. With no links, it's the
+// holder who wants it.
 pub fn earliest_return(links: [Link], today: Day, trip_end: Day?) -> Day {
   // Every journey counts. One that's outward has to be finished first, and one that's homeward is
   // already partly made, but a figure that's late still can't have arrived before today.
@@ -255,18 +256,18 @@ pub fn earliest_return(links: [Link], today: Day, trip_end: Day?) -> Day {
     == today.number + links.sum(link => link.travel_days) + match links.last() {
       some(link) if link.stage == :outbound => link.travel_days - days_traveled(link, today)
       some(link) if link.stage == :homebound => -days_traveled(link, today)
-      some(_) => max((trip_end else today).number - today.number, 0)
-      none => 0
+      else => max((trip_end else today).number - today.number, 0)
     }
 
   claim result >= today
 
-  last = links.last() else return today
+  sets_out_on = max(today, trip_end else today)  // If it's in its holder's hands.
+  last = links.last() else return sets_out_on
   arrives_on = max(today, last.since.plus(last.travel_days))  // If it's traveling now.
   with_last_lender = match last.stage {
     :homebound => arrives_on
     :outbound => arrives_on.plus(last.travel_days)
-    :borrowed => max(today, trip_end else today).plus(last.travel_days)
+    :borrowed => sets_out_on.plus(last.travel_days)
     :promised | :returned | :canceled => panic("a chain's links are all away")
   }
 

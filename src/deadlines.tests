@@ -73,6 +73,7 @@ test "the earliest return counts the part of a journey that's already made" {
 }
 
 test "a trip only holds up a figure that's in hand, and only until it ends" {
+  expect earliest_return([], march(2), march(5)) == march(5)
   expect earliest_return(chain_at([:borrowed, :borrowed]).links, march(2), march(5)) == march(11)
   expect earliest_return(chain_at([:borrowed, :borrowed]).links, march(2), march(1)) == march(8)
   expect earliest_return(chain_at([:borrowed, :homebound]).links, march(2), march(5)) == march(7)

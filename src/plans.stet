@@ -1,7 +1,6 @@
 // A plan says how some figures can be brought home, and whose performances that would spoil. It's
 // worked out afresh each time. A borrower who has lent figures onward can plan as an owner does.
 import error
-import format { Flat }
 import json { Json }
 import sql { Row }
 import server/db { Tx }
@@ -49,16 +48,16 @@ data PlannedLink is Json {
   is_cut_short: Bool,
 }
 
-data Booked is Json, Row {
+// A borrower's performance, with just the figures that it would lose.
+data Affected is Json {
   id: PerformanceId,
   borrower_id: MemberId,
   title: Text,
   date: Day,
   span: Span,
   figure_ids: List<FigureId>,
+  loan_id: LoanId,
 }
-
-data Affected is Json { performance: Flat<Booked>, loan_id: LoanId }
 
 fn plan_performance(caller: Caller, edit tx: Tx, id: PerformanceId) -> Plan {
   // Nobody is told to go ahead with a performance that has a problem.
@@ -133,43 +132,22 @@ fn make_plan(
     }
   }
 
-  var links = List<PlannedLink>(), affected_performances = List<Affected>()
-  var calendars = Map<MemberId, List<Booked>>()
-  for covered in covered_loans(edit tx, caller, span, lends_back, figure_ids) {
-    Covered { loan, deadline, resumes_on } = covered
-    links.push(PlannedLink {
-      loan_id: loan.id,
-      lender_id: loan.lender_id,
-      borrower_id: loan.borrower_id,
-      figure_ids: loan.figure_ids,
-      deadline,
-      resumes_on,
-      is_cut_short: deadline.back_by < loan.schedule.due_on,
-    })
-
-    if not calendars.has(loan.borrower_id) {
-      calendars[loan.borrower_id] = calendar_of(edit tx, loan.borrower_id, figure_ids)
-    }
-
-    affected_performances.append(spoiled(calendars[loan.borrower_id], loan, deadline, resumes_on))
+  covered = covered_loans(edit tx, caller, span, lends_back, figure_ids)
+  calendars = read_calendars(edit tx, caller.id, span, covered, figure_ids)
+  chains = ledger.chains(edit tx, caller, figure_ids)
+  figures_away = list_away(caller.id, chains, calendars, days.today())
+  is_in_time = figures_away.all(figure => figure.earliest_return <= span.needed_on)
+  Plan {
+    span,
+    is_possible: is_in_time and problems.is_empty(),
+    problems,
+    figures_away,
+    links: covered.map(part => part.link()),
+    affected_performances: covered.flat_map(part => part.spoiled(calendars[part.loan.borrower_id])),
   }
-
-  // A holder's loan has started, so their calendar was read above.
-  whereabouts = ledger.chains(edit tx, caller, figure_ids)
-  today = days.today()
-  var figures_away = list_away(caller.id, whereabouts, calendars, today)
-
-  // A plan with travel days may be another stop on the planner's own tour.
-  if span.is_at_home() {
-    own_calendar = calendar_of(edit tx, caller.id, figure_ids)
-    figures_away.append(list_touring(caller.id, whereabouts, own_calendar, today))
-    figures_away.sort_by(away => away.figure_id.value)
-  }
-
-  is_possible =
-    problems.is_empty() and figures_away.all(figure => figure.earliest_return <= span.needed_on)
-  Plan { span, is_possible, problems, figures_away, links, affected_performances }
 }
+
+// ## The loans that a plan covers
 
 pub data Covered { loan: LoanBelow, deadline: Deadline, resumes_on: Day? }
 
@@ -208,10 +186,89 @@ fn chain_to(
   known[parent_id] + [loan.schedule]
 }
 
+fn Covered.link(self) -> PlannedLink {
+  PlannedLink {
+    loan_id: @loan.id,
+    lender_id: @loan.lender_id,
+    borrower_id: @loan.borrower_id,
+    figure_ids: @loan.figure_ids,
+    deadline: @deadline,
+    resumes_on: @resumes_on,
+    is_cut_short: @deadline.back_by < @loan.schedule.due_on,
+  }
+}
+
+// Those of its borrower's performances that would lose a figure.
+fn Covered.spoiled(self, calendar: [Booked]) -> List<Affected> {
+  // Every figure that a performance would lose is shown.
+  claim every booked in calendar {
+    every id in booked.figure_ids {
+      if @loan.figure_ids.has(id) and @deadline.spoils(booked.span, @loan.schedule, @resumes_on) {
+        any shown in result { shown.id == booked.id and shown.figure_ids.has(id) }
+      }
+    }
+  }
+
+  // No other performance is, and no other figure.
+  claim every shown in result {
+    shown.loan_id == @loan.id and shown.figure_ids.size > 0 and any booked in calendar {
+      booked.id == shown.id
+        and @deadline.spoils(booked.span, @loan.schedule, @resumes_on)
+        and every id in shown.figure_ids { booked.figure_ids.has(id) and @loan.figure_ids.has(id) }
+    }
+  }
+
+  lent = Set.of(@loan.figure_ids)
+  calendar.filter_map(booked => {
+    if not @deadline.spoils(booked.span, @loan.schedule, @resumes_on) { return none }
+    figure_ids = booked.figure_ids.filter(id => lent.has(id))
+    if figure_ids.is_empty() { return none }
+    some(Affected {
+      id: booked.id,
+      borrower_id: @loan.borrower_id,
+      title: booked.title,
+      date: booked.date,
+      span: booked.span,
+      figure_ids,
+      loan_id: @loan.id,
+    })
+  })
+}
+
+// ## Calendars
+
+data Booked is Row {
+  id: PerformanceId,
+  title: Text,
+  date: Day,
+  span: Span,
+  figure_ids: List<FigureId>,
+}
+
+// The calendar of everyone whose performances the plan may spoil, or whose trips it waits for.
+fn read_calendars(
+  edit tx: Tx,
+  planner: MemberId,
+  span: Span,
+  covered: [Covered],
+  figure_ids: [FigureId],
+) -> Map<MemberId, List<Booked>> {
+  // These include every holder below the planner, since a loan that has started is always covered.
+  borrower_ids = Set.of(covered.map(part => part.loan.borrower_id)).keys()
+  var calendars = Map.of(borrower_ids, id => (id, calendar_of(edit tx, id, figure_ids)))
+
+  // A plan with travel days may be another stop on the planner's own tour, so it doesn't wait.
+  if span.is_at_home() {
+    calendars[planner] = calendar_of(edit tx, planner, figure_ids)
+  }
+
+  calendars
+}
+
 // A member's unfinished performances that have some of these figures, with just those figures.
 fn calendar_of(edit tx: Tx, member_id: MemberId, figure_ids: [FigureId]) -> List<Booked> {
   tx.all<Booked>("""
-    select id, member_id as borrower_id, title, date, needed_on, free_on, figure_ids
+    select id, title, date, needed_on, free_on, figure_ids
     from {access.all_performances()}, lateral (
       select array_agg(figure_id order by figure_id) as figure_ids
       from {access.all_performance_figures()}
@@ -223,65 +280,58 @@ fn calendar_of(edit tx: Tx, member_id: MemberId, figure_ids: [FigureId]) -> List
     """)
 }
 
-fn spoiled(
-  calendar: [Booked],
-  loan: LoanBelow,
-  deadline: Deadline,
-  resumes_on: Day?,
-) -> List<Affected> {
-  // Every figure that a performance would lose is shown.
-  claim every booked in calendar {
-    every id in booked.figure_ids {
-      if loan.figure_ids.has(id) and deadline.spoils(booked.span, loan.schedule, resumes_on) {
-        any shown in result {
-          shown.performance.value.id == booked.id and shown.performance.value.figure_ids.has(id)
-        }
-      }
-    }
-  }
+// ## The figures that are away
 
-  // No other performance is, and no other figure.
-  claim every shown in result {
-    seen = shown.performance.value
-    shown.loan_id == loan.id and seen.figure_ids.size > 0 and any booked in calendar {
-      booked.id == seen.id
-        and deadline.spoils(booked.span, loan.schedule, resumes_on)
-        and every id in seen.figure_ids { booked.figure_ids.has(id) and loan.figure_ids.has(id) }
-    }
-  }
-
-  lent = Set.of(loan.figure_ids)
-  calendar.filter_map(booked => {
-    if not deadline.spoils(booked.span, loan.schedule, resumes_on) { return none }
-    figure_ids = booked.figure_ids.filter(id => lent.has(id))
-    if figure_ids.is_empty() { return none }
-    some(Affected { performance: Flat(Booked { ..copy booked, figure_ids }), loan_id: loan.id })
-  })
-}
-
+// The figures that the planner has to wait for. A holder's trips count if their calendar is given.
 fn list_away(
   planner: MemberId,
   chains: Map<FigureId, Chain>,
   calendars: Map<MemberId, List<Booked>>,
   today: Day,
 ) -> List<FigureAway> {
-  // No figure is counted on to start for home before its holder is back with it.
+  // No figure is counted on to start for home before its borrower is back with it.
   claim every away in result {
-    chains.get(away.figure_id)?.links.last() is some(last)
-      and if last.stage == :borrowed and calendars.get(last.borrower_id) is some(calendar) {
-        every booked in calendar {
-          if booked.has_left_with(away.figure_id, today) {
-            away.earliest_return.number >= booked.span.free_on.number + last.travel_days
+    chains.get(away.figure_id) is some(chain)
+      and if not away.loan_ids.is_empty() {
+        chain.links.last() is some(last)
+          and if last.stage == :borrowed and calendars.get(last.borrower_id) is some(calendar) {
+            every booked in calendar {
+              if booked.has_left_with(away.figure_id, today) {
+                away.earliest_return.number >= booked.span.free_on.number + last.travel_days
+              }
+            }
           }
-        }
       }
   }
 
-  ends = Map.of(calendars.keys(), member_id => (member_id, trip_ends(calendars[member_id], today)))
-  prove every member_id, calendar in calendars {
-    ends.get(member_id) is some(theirs) and waits_for(theirs, calendar, today)
+  // One that the planner has in hand waits for every trip that they've begun with it.
+  claim if calendars.get(planner) is some(calendar) {
+    every id, chain in chains {
+      every booked in calendar {
+        if chain.is_in_hand_of(planner) and booked.has_left_with(id, today) {
+          any away in result {
+            away.figure_id == id and away.earliest_return >= booked.span.free_on
+          }
+        }
+      }
+    }
   }
 
+  // No other figure is listed without a loan, and none waits any longer.
+  claim every away in result {
+    if away.loan_ids.is_empty() {
+      away.holder_id == planner
+        and chains.get(away.figure_id) is some(chain)
+        and chain.is_in_hand_of(planner)
+        and calendars.get(planner) is some(calendar)
+        and any booked in calendar {
+          booked.has_left_with(away.figure_id, today)
+            and away.earliest_return == max(today, booked.span.free_on)
+        }
+    }
+  }
+
+  ends = trip_ends_by_member(calendars, today)
   var figures_away = List<FigureAway>()
   for id, chain in chains {
     holder_id = chain.holder()
@@ -296,56 +346,65 @@ fn list_away(
   figures_away
 }
 
-// The figures that the planner has in hand, but has taken on a trip.
-fn list_touring(
+// Returns none unless the planner has lent the figure out, or has it on a trip of their own.
+fn away_from(
   planner: MemberId,
-  chains: Map<FigureId, Chain>,
-  calendar: [Booked],
+  figure_id: FigureId,
+  chain: Chain,
   today: Day,
-) -> List<FigureAway> {
-  // Each waits for every trip that has begun with it.
-  claim every id, chain in chains {
-    every booked in calendar {
-      if chain.is_in_hand_of(planner) and booked.has_left_with(id, today) {
-        any away in result {
-          away.figure_id == id and away.earliest_return >= booked.span.free_on
-        }
-      }
-    }
-  }
-
-  // No other figure is listed, and none waits any longer.
-  claim every away in result {
-    away.holder_id == planner
+  trip_end: Day?,
+) -> FigureAway? {
+  claim match chain.links.find_where(link => link.lender_id == planner) {
+    some(at) => result is some(away)
+      and not away.loan_ids.is_empty()
+      and away.earliest_return == deadlines.earliest_return(chain.links[at..], today, trip_end)
+    none if chain.is_in_hand_of(planner) and trip_end is some(end) => result is some(away)
       and away.loan_ids.is_empty()
-      and chains.get(away.figure_id) is some(chain)
-      and chain.is_in_hand_of(planner)
-      and any booked in calendar {
-        booked.has_left_with(away.figure_id, today) and away.earliest_return == booked.span.free_on
+      and away.holder_id == planner
+      and away.earliest_return == max(today, end)
+    none => result is none
+  }
+
+  claim if result is some(away) {
+    away.figure_id == figure_id
+      and if not away.loan_ids.is_empty() {
+        chain.links.last() is some(last)
+          and if last.stage == :borrowed and trip_end is some(end) {
+            away.earliest_return.number >= end.number + last.travel_days
+          }
       }
   }
 
-  ends = trip_ends(calendar, today)
-  var touring = List<FigureAway>()
-  for figure_id, chain in chains {
-    if chain.is_in_hand_of(planner) and ends.get(figure_id) is some(earliest_return) {
-      touring.push(FigureAway { figure_id, holder_id: planner, loan_ids: [], earliest_return })
-    }
+  top = chain.links.find_where(link => link.lender_id == planner) else chain.links.size
+  links = chain.links[top..]
+  is_on_own_trip = chain.is_in_hand_of(planner) and trip_end is not none
+  if links.is_empty() and not is_on_own_trip { return none }
+  FigureAway {
+    figure_id,
+    holder_id: chain.holder(),
+    loan_ids: links.map(link => link.loan_id),
+    earliest_return: deadlines.earliest_return(links, today, trip_end),
+  }
+}
+
+fn trip_ends_by_member(
+  calendars: Map<MemberId, List<Booked>>,
+  today: Day,
+) -> Map<MemberId, Map<FigureId, Day>> {
+  claim every member_id, calendar in calendars {
+    result.get(member_id) is some(ends) and waits_for(ends, calendar, today)
   }
 
-  touring
+  claim every member_id, ends in result {
+    calendars.get(member_id) is some(calendar) and waits_no_longer(ends, calendar, today)
+  }
+
+  Map.of(calendars.keys(), member_id => (member_id, trip_ends(calendars[member_id], today)))
 }
 
 // The day that a member is back with each figure, from all the trips that they've begun.
 fn trip_ends(calendar: [Booked], today: Day) -> Map<FigureId, Day> {
-  claim waits_for(result, calendar, today)
-
-  // Nothing else holds a figure up.
-  claim every id, end in result {
-    any booked in calendar {
-      booked.has_left_with(id, today) and end == booked.span.free_on
-    }
-  }
+  claim waits_for(result, calendar, today) and waits_no_longer(result, calendar, today)
 
   var ends = Map<FigureId, Day>()
   for at, booked in calendar {
@@ -374,37 +433,14 @@ spec fn waits_for(ends: Map<FigureId, Day>, calendar: [Booked], today: Day) -> B
   }
 }
 
-spec fn Booked.has_left_with(self, id: FigureId, today: Day) -> Bool {
-  @figure_ids.has(id) and @span.needed_on < today
+spec fn waits_no_longer(ends: Map<FigureId, Day>, calendar: [Booked], today: Day) -> Bool {
+  every id, end in ends {
+    any booked in calendar {
+      booked.has_left_with(id, today) and end == booked.span.free_on
+    }
+  }
 }
 
-// Returns none unless the planner has lent the figure out.
-fn away_from(
-  planner: MemberId,
-  figure_id: FigureId,
-  chain: Chain,
-  today: Day,
-  trip_end: Day?,
-) -> FigureAway? {
-  claim match chain.links.find_where(link => link.lender_id == planner) {
-    some(at) =>
-      result?.earliest_return == deadlines.earliest_return(chain.links[at..], today, trip_end)
-    none => result is none
-  }
-
-  claim if result is some(away) {
-    away.figure_id == figure_id
-      and chain.links.last() is some(last)
-      and if last.stage == :borrowed and trip_end is some(end) {
-        away.earliest_return.number >= end.number + last.travel_days
-      }
-  }
-
-  links = chain.links[try chain.links.find_where(link => link.lender_id == planner)..]
-  FigureAway {
-    figure_id,
-    holder_id: chain.holder(),
-    loan_ids: links.map(link => link.loan_id),
-    earliest_return: deadlines.earliest_return(links, today, trip_end),
-  }
+spec fn Booked.has_left_with(self, id: FigureId, today: Day) -> Bool {
+  @figure_ids.has(id) and @span.needed_on < today
 }
