@@ -13,7 +13,7 @@ import ./days { Day, TravelDays }
 import ./deadlines { Deadline, Span }
 import ./dues
 import ./inputs { FigureIds, Name, Paging }
-import ./ledger { LoanPart }
+import ./ledger
 import ./receipts
 import ./terms { Terms }
 
@@ -109,11 +109,16 @@ fn find_problems(
   for part in ledger.borrowed_on(edit tx, caller, performance.span.needed_on, figure_ids) {
     owed = dues.of(edit tx, part.loan, part.figure_ids)
     away = owed.away_during(performance.span, part.loan.terms.schedule())
-    gone = sent_for_good(edit tx, part)
+    gone = receipts.sent_for_good(edit tx, part)
     for due in owed.returns {
       for id in due.figure_ids {
-        reasons[id] =
-          performance.obstacle(part.loan.terms, due.deadline, away.has(id), gone.has(id))
+        figure = BorrowedFigure {
+          deadline: due.deadline,
+          is_in_a_break: away.has(id),
+          is_sent_for_good: gone.has(id),
+        }
+
+        reasons[id] = performance.obstacle(part.loan.terms, figure)
       }
     }
   }
@@ -121,56 +126,40 @@ fn find_problems(
   reasons.filter_map((figure_id, reason) => Problem { figure_id, reason: try reason })
 }
 
-// The figures that are on their way home, and whose lender's receipt today would be final.
-fn sent_for_good(edit tx: Tx, part: LoanPart) -> Set<FigureId> {
-  // It asks just what that receipt would.
-  claim if succeeds {
-    part.homebound_ids.is_empty() and result.is_empty()
-      or any receipts.resuming(_, loan, ids, _) returned again {
-        loan == part.loan
-          and ids == part.homebound_ids
-          and every id: FigureId { result.has(id) == (ids.has(id) and not again.has(id)) }
-      }
-  }
-
-  if part.homebound_ids.is_empty() { return Set() }
-  resuming = receipts.resuming(edit tx, part.loan, part.homebound_ids, days.today())
-  Set.of(part.homebound_ids.filter(id => not resuming.has(id)))
-}
-
-// Says why this can't use a figure that's borrowed under these terms, and goes back for good
-// by this deadline.
-fn Performance.obstacle(
-  self,
-  loan: Terms,
-  deadline: Deadline,
+// How a borrowed figure stands, for one performance.
+data BorrowedFigure {
+  deadline: Deadline,  // For going back for good.
   is_in_a_break: Bool,
   is_sent_for_good: Bool,
-) -> Reason? {
+}
+
+// Says why this can't use a figure that's borrowed under these terms.
+fn Performance.obstacle(self, loan: Terms, figure: BorrowedFigure) -> Reason? {
   claim if result is none {
     loan.conditions.permits(@kinds)
-      and not deadline.spoils(@span, loan.schedule())
-      and not is_sent_for_good
+      and not figure.deadline.spoils(@span, loan.schedule())
+      and not figure.is_sent_for_good
   }
 
   // Nothing else is refused, and a recall is only blamed if the loan itself would have allowed it.
   // A sending is only blamed if nothing else is.
   spec fits_loan = loan.conditions.permits(@kinds)
     and @span.free_on.number + loan.travel_days <= loan.due_on.number
-  spec fits_recalls = @span.free_on <= deadline.leave_by and not is_in_a_break
-  claim (result is none) == (fits_loan and fits_recalls and not is_sent_for_good)
+  spec fits_recalls = @span.free_on <= figure.deadline.leave_by and not figure.is_in_a_break
+  claim (result is none) == (fits_loan and fits_recalls and not figure.is_sent_for_good)
   claim (result == :recalled) == (fits_loan and not fits_recalls)
-  claim (result == :sent_home) == (fits_loan and fits_recalls and is_sent_for_good)
+  claim (result == :sent_home) == (fits_loan and fits_recalls and figure.is_sent_for_good)
 
   // A borrower is told that it's recalled just when the lender's plan shows it as spoiled.
   claim if fits_loan and loan.starts_on <= @span.needed_on < @span.free_on {
-    (result == :recalled) == (deadline.spoils(@span, loan.schedule()) or is_in_a_break)
+    (result == :recalled)
+      == (figure.deadline.spoils(@span, loan.schedule()) or figure.is_in_a_break)
   }
 
   if not loan.conditions.permits(@kinds) { return :forbidden }
   if @span.free_on > loan.leave_by() { return :loan_ends_too_soon }
-  if @span.free_on > deadline.leave_by or is_in_a_break { return :recalled }
-  if is_sent_for_good { return :sent_home }
+  if @span.free_on > figure.deadline.leave_by or figure.is_in_a_break { return :recalled }
+  if figure.is_sent_for_good { return :sent_home }
   none
 }
 
@@ -205,7 +194,10 @@ fn add_performance(caller: Caller, edit tx: Tx, new: NewPerformance) -> Created<
       {span.needed_on}, {span.free_on}, {new.lends_back else false})
     returning id
     """))
-  Created(cast_and_check(edit tx, caller, id, new))
+  check_upcoming(new.date)
+  save_cast(edit tx, caller, id, new.figure_ids)
+  check_quotas(edit tx, caller)
+  Created(show_or_refuse(edit tx, caller, id))
 }
 
 fn replace_performance(
@@ -225,31 +217,39 @@ fn replace_performance(
     where id = {id}
     """)
   tx.execute("delete from {access.own_performance_figures(caller)} where performance_id = {id}")
-  cast_and_check(edit tx, caller, id, new)
+  check_upcoming(new.date)
+  save_cast(edit tx, caller, id, new.figure_ids)
+  check_quotas(edit tx, caller)
+  show_or_refuse(edit tx, caller, id)
 }
 
 data CastFigure is Row { performance_id: PerformanceId, figure_id: FigureId }
 
-// Gives a saved performance its figures. If it can't go ahead, this fails and nothing is saved.
-fn cast_and_check(
-  edit tx: Tx,
-  caller: Caller,
-  id: PerformanceId,
-  new: NewPerformance,
-) -> PerformanceView {
-  check_upcoming(new.date)
-  cast = Set.of(new.figure_ids).map(figure_id => CastFigure { performance_id: id, figure_id })
+fn save_cast(edit tx: Tx, caller: Caller, id: PerformanceId, figure_ids: [FigureId]) {
+  cast = Set.of(figure_ids).map(figure_id => CastFigure { performance_id: id, figure_id })
   _ = tx.insert_all(access.own_performance_figures(caller), cast)
-  check_quotas(edit tx, caller)
+}
 
+// Shows a performance that has just been written. If it has a problem, this fails and undoes that.
+fn show_or_refuse(edit tx: Tx, caller: Caller, id: PerformanceId) -> PerformanceView {
   view = show_performance(caller, edit tx, id)
-  first =
-    view.problems.first_where(problem => problem.reason != :sent_home) else view.problems.first()
-  if first is some(Problem { figure_id, reason }) {
+  if problem_to_report(view.problems) is some(Problem { figure_id, reason }) {
     fail error.conflict("Figure {figure_id.value} {reason.text}.", code: "{reason}")
   }
 
   view
+}
+
+// A refusal names one problem. A borrower can clear `sent_home` just by receiving the figure again,
+// so that's only named if it's all that stands in their way.
+fn problem_to_report(problems: [Problem]) -> Problem? {
+  claim (result is none) == problems.is_empty()
+  claim if result is some(reported) {
+    problems.has(reported)
+      and (reported.reason == :sent_home) == every other in problems { other.reason == :sent_home }
+  }
+
+  problems.first_where(problem => problem.reason != :sent_home) else problems.first()
 }
 
 pub fn check_upcoming(date: Day) {

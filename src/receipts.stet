@@ -3,7 +3,7 @@ import server/db { Tx }
 import ./access { FigureId }
 import ./days { Day }
 import ./dues { Break, Due, Dues }
-import ./ledger { Loan }
+import ./ledger { Loan, LoanPart }
 
 // For a receipt, a recall's breaks still count on the day that it lapses and the six after. The
 // database's rule on promising a figure again has the same number.
@@ -27,6 +27,23 @@ pub fn may_have_breaks(edit tx: Tx, loan: Loan, today: Day) -> Bool {
     limit 1
     """)
   found is not none
+}
+
+// The figures that are on their way home, and whose lender's receipt today would be final.
+pub fn sent_for_good(edit tx: Tx, part: LoanPart) -> Set<FigureId> {
+  // It asks just what that receipt would.
+  claim if succeeds {
+    part.homebound_ids.is_empty() and result.is_empty()
+      or any resuming(_, loan, ids, _) returned found {
+        loan == part.loan
+          and ids == part.homebound_ids
+          and every id: FigureId { result.has(id) == (ids.has(id) and not found.has(id)) }
+      }
+  }
+
+  if part.homebound_ids.is_empty() { return Set() }
+  again = resuming(edit tx, part.loan, part.homebound_ids, days.today())
+  Set.of(part.homebound_ids.filter(id => not again.has(id)))
 }
 
 // The figures whose loan goes on after one of their breaks. `arrives_on` is when the borrower would
