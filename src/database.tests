@@ -6,8 +6,9 @@ import ./scene { Offer, Show, lent_story, promised_story, run_sql, with_server }
 
 with scenarios
 
+// The failure has to name the rule in full, so that a longer name doesn't pass for it.
 fn expect_refused(rule: Str, statement: Sql) {
-  expect run_sql(statement) fails e and "{e.detail()}".contains(rule)
+  expect run_sql(statement) fails e and "{e.detail()}".split_in(ascii_set(" ()")).has(rule)
 }
 
 // A copy of the story's second loan, which is from member 3 to member 4, with other ends.
@@ -42,12 +43,18 @@ test "the database refuses a loan that isn't linked to the owner" {
 test "the database refuses an onward loan that's too late or too loose" {
   with_server(() => {
     _ = promised_story()
-    expect_refused("ends_in_time", "update loan set due_on = due_on + 1 where id = 3")
-    expect_refused("ends_in_time", "update loan set travel_days = 4 where id = 1")
-    expect_refused("is_as_strict", "update loan set onward_links = 1 where id = 3")
-    expect_refused("is_as_strict", "update loan set may_perform = false where id = 1")
-    expect_refused("is_as_strict", "update loan set forbids = array['paid'] where id = 3")
-    expect_refused("is_as_strict", "update loan set instructions = array['Any'] where id = 3")
+    expect_refused("onward_loan_ends_in_time", "update loan set due_on = due_on + 1 where id = 3")
+    expect_refused("onward_loan_ends_in_time", "update loan set travel_days = 4 where id = 1")
+    expect_refused("onward_loan_is_as_strict", "update loan set onward_links = 1 where id = 3")
+    expect_refused("onward_loan_is_as_strict", "update loan set may_perform = false where id = 1")
+    expect_refused(
+      "onward_loan_is_as_strict",
+      "update loan set forbids = array['paid'] where id = 3",
+    )
+    expect_refused(
+      "onward_loan_is_as_strict",
+      "update loan set instructions = array['Any'] where id = 3",
+    )
   })
 }
 
@@ -63,7 +70,10 @@ test "the database refuses a second holder, a broken chain and a forgotten figur
     expect_refused("one_holder", set_stage(later, story.bima, "borrowed"))
     expect_refused("chain_is_unbroken", set_stage(story.loans[1], story.arjuna, "returned"))
     expect_refused("chain_is_unbroken", set_stage(story.loans[0], story.semar, "homebound"))
-    expect_refused("open_until_returned", set_stage(story.loans[0], story.bima, "canceled"))
+    expect_refused(
+      "open_until_returned_or_in_a_break",
+      set_stage(story.loans[0], story.bima, "canceled"),
+    )
     expect_refused("lent_figure_is_kept", "delete from loan_figure where loan_id = 3")
   })
 }
@@ -94,7 +104,10 @@ test "the database only lets a figure be promised again for a week after its rec
   with_server(() => {
     story = lent_story()
     story.company.recall(Show { date: 9, figures: [story.bima], lends_back: true })
-    expect_refused("or_in_a_break", promise_again(story.loans[0], story.bima, since: 17))
+    expect_refused(
+      "open_until_returned_or_in_a_break",
+      promise_again(story.loans[0], story.bima, since: 17),
+    )
     run_sql(promise_again(story.loans[0], story.bima, since: 16))
   })
 }

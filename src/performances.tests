@@ -152,12 +152,15 @@ test "a performance only lends back if it says so" {
 }
 
 test "a performance that an older build saved doesn't lend back" {
-  before_lends_back = database.Migrations.steps[..21]
+  steps = database.Migrations.steps
+  added_at = steps.find_where(
+    step => step.statement().with_placeholders().contains("add lends_back")
+  ) else panic("a migration adds the column")
   festival: Sql = """
     insert into performance (member_id, title, date, travel_days, kinds, needed_on, free_on)
     values (1, 'Festival', '2027-03-09', 0, array[]::text[], '2027-03-09', '2027-03-10')
     """
-  with_server_from(before_lends_back, [festival], () => {
+  with_server_from(steps[..added_at], [festival], () => {
     expect admin().get("/performances").json_at("items.0.lends_back") == "false"
   })
 }
