@@ -241,7 +241,7 @@ fn check_length(agreed: Terms) {
   }
 }
 
-data Clash is Row { loan_id: LoanId, figure_id: FigureId }
+data DoublePromise is Row { loan_id: LoanId, figure_id: FigureId }
 
 // A lender may promise a figure to several borrowers, but not for the same day.
 fn check_unpromised(
@@ -251,7 +251,7 @@ fn check_unpromised(
   agreed: Terms,
   replacing: LoanId?,
 ) {
-  clash = tx.one<Clash>("""
+  found = tx.one<DoublePromise>("""
     select loan_id, figure_id
     from {access.loans_made(lender)} join {access.loan_figures(lender)} on loan_id = loan.id
     where figure_id = any({figure_ids}) and is_open and loan_id is distinct from {replacing}
@@ -260,7 +260,7 @@ fn check_unpromised(
     """)
     else return
   fail error.conflict(
-    "Figure {clash.figure_id.value} is in loan {clash.loan_id.value} on some of those days.",
+    "Figure {found.figure_id.value} is in loan {found.loan_id.value} on some of those days.",
     code: "already_promised",
   )
 }

@@ -1,8 +1,13 @@
 // A lending service for shadow puppet companies. Any number of copies can share the database.
 //
-// - The rules are pure functions with claims, in conditions, terms, custody, moves and deadlines.
-// - database has the tables, access says who may reach their rows, and ledger and dues read them.
 // - Each module that `add_routes` names has the routes of one feature.
+// - The rules are functions with claims. Those that need no database are in conditions and terms
+//   (what a loan may ask), custody and moves (who holds a figure), and deadlines (a chain's days).
+// - Other rules are beside the statements that feed them, in dues (what recalls ask of a loan),
+//   receipts (whether a return is final), plans (what's spoiled, and what's late), performances
+//   (their problems), loans (how they may change) and handovers (when it's too late to send).
+// - database has the tables, access says who may reach their rows, and ledger reads the loans.
+// - days, inputs, filters and repeats are small helpers that the rest share.
 
 import cores
 import keys
