@@ -1,13 +1,15 @@
-// Figures that come home for one performance, and are lent back. These scenes start on day 0.
+// Figures that come home for one performance, and are lent back.
 import json
 import tasks
-import server/scenarios { Reply, day, move_clock }
+import server/scenarios { Reply }
 import ./days { Day, march }
-import ./scene { Chest, Offer, Pair, Person, Show, join, lent_pair, refusal, with_server }
+import ./scene {
+  go_to_day, Chest, Offer, Pair, Person, Show, join, lent_pair, refusal, with_server,
+}
 
 with scenarios
 
-// A company has lent Arjuna and Semar to a puppeteer for days 0 to 90, with 2 travel days. It has
+// A company has lent Arjuna and Semar to a puppeteer for days 1 to 90, with 2 travel days. It has
 // booked Arjuna for a festival on day 30, so it needs him on day 29, and lends him back on day 32.
 data Season {
   company: Person,
@@ -32,15 +34,14 @@ fn Season.short(due: Int = 60, lends_back: Bool = true) -> Season {
 }
 
 fn Season.with_festival(show_of: fn(Int) -> Show, due: Int) -> Season {
-  move_clock(day * -1)
-  Pair { company, puppeteer, set, arjuna, semar, loan } = lent_pair(starts: 0, due, travel_days: 2)
+  Pair { company, puppeteer, set, arjuna, semar, loan } = lent_pair(starts: 1, due, travel_days: 2)
   festival = book(company, show_of(arjuna))
   Season { company, puppeteer, student: join("student"), set, arjuna, semar, loan, festival }
 }
 
 // The student receives both figures, under a loan with 1 travel day.
 fn Season.lend_to_student(self, due: Int = 80) -> Int {
-  offer = Offer { to: @student.id, starts: 0, due, travel_days: 1 }
+  offer = Offer { to: @student.id, starts: 1, due, travel_days: 1 }
   onward = @puppeteer.lend_onward(@loan, offer).int_at("id")
   expect @student.receive(onward, @set.figures).status() == 201
   onward
@@ -217,9 +218,9 @@ test "a new loan is only refused if the recall would end it early" {
     season = Season()
     Season { company, puppeteer, student, arjuna, .. } = season
     season.recall()
-    for due in [28, 35] { expect refusal(season.offer_arjuna(0, due)) == "recalled" }
+    for due in [28, 35] { expect refusal(season.offer_arjuna(1, due)) == "recalled" }
     for due in [27, 36] {
-      made = season.offer_arjuna(0, due)
+      made = season.offer_arjuna(1, due)
       expect made.status() == 201 and puppeteer.cancel(made.int_at("id")).status() == 200
     }
 
@@ -238,7 +239,7 @@ test "a loan can be extended past a recall, if that's far enough for a break" {
   with_server(() => {
     season = Season()
     season.recall()
-    (client, path) = (season.puppeteer.client, "/loans/{season.offer_arjuna(0, 27).int_at("id")}")
+    (client, path) = (season.puppeteer.client, "/loans/{season.offer_arjuna(1, 27).int_at("id")}")
     expect refusal(client.patch(path, json.object().put("due_on", march(35)).finish()))
       == "recalled"
     expect client.patch(path, json.object().put("due_on", march(36)).finish()).status() == 200
@@ -284,10 +285,10 @@ test "breaks with the same days and lender are listed as one, and the rest in or
 test "a sending has to leave time to be back for a break" {
   with_server(() => {
     season = Season()
-    onward = season.offer_arjuna(0, 80).int_at("id")
+    onward = season.offer_arjuna(1, 80).int_at("id")
     season.recall()
     today = each(25, 26)
-    move_clock(day * today)
+    go_to_day(today)
     sent = season.puppeteer.send(onward, [season.arjuna])
     if today == 25 {
       expect sent.status() == 201
@@ -306,26 +307,26 @@ test "a figure comes home for one night, and goes back down under the same loans
     season.recall()
     expect problems_of(student, exam).is_empty()
 
-    move_clock(day * 27)
+    go_to_day(27)
     expect puppeteer.receive(onward, [arjuna, semar]).json_at("figure_ids") == "[{arjuna},{semar}]"
     expect student.stages(onward) == ["promised", "returned"] and student.sees_open(onward)
     expect problems_of(student, exam).is_empty()
 
-    move_clock(day * 2)
+    go_to_day(29)
     expect company.receive(loan, [arjuna]).status() == 201
     expect [loan, onward].map(id => company.stages(id)[0]) == ["promised", "promised"]
     expect company.get("/figures/{arjuna}").int_at("holder_id") == company.id
 
-    move_clock(day * 2)
+    go_to_day(31)
     expect refusal(company.send(loan, [arjuna])) == "too_late_to_send"
     expect problems_of(student, exam).is_empty()
-    move_clock(day)
+    go_to_day(32)
     expect company.send(loan, [arjuna]).status() == 201 and breaks_of(student).is_empty()
 
-    move_clock(day * 2)
+    go_to_day(34)
     expect puppeteer.receive(loan, [arjuna]).status() == 201
     expect puppeteer.send(onward, [arjuna]).status() == 201
-    move_clock(day)
+    go_to_day(35)
     expect student.receive(onward, [arjuna]).status() == 201
 
     figure = json.parse(student.get("/figures/{arjuna}").body)
@@ -375,14 +376,14 @@ test "breaks end with their recall, and a figure that's promised again stays so"
     match ending {
       0 => expect company.client.delete("{festival}/recall").status() == 204
       1 => expect company.client.delete(festival).status() == 204
-      else => move_clock(day * 32)
+      else => go_to_day(32)
     }
 
     expect breaks_of(puppeteer).is_empty() and breaks_of(student).is_empty()
     expect student.stages(onward)[0] == "promised"
     expect student.perform(season.show(33)).status() == 201
 
-    if ending == 2 { move_clock(day * 7) }  // Until then, a lapsed recall counts for a receipt.
+    if ending == 2 { go_to_day(39) }  // Until then, a lapsed recall counts for a receipt.
     expect company.receive(loan, [arjuna]).status() == 201
     expect [loan, onward].map(id => company.stages(id)[0]) == ["returned", "canceled"]
   })
@@ -407,7 +408,7 @@ test "when a recall is withdrawn as its figure is received, both loans keep it o
   with_server(() => {
     season = Season()
     Season { company, arjuna, loan, festival, .. } = season
-    onward = season.offer_arjuna(0, 80).int_at("id")
+    onward = season.offer_arjuna(1, 80).int_at("id")
     season.recall()
     statuses = simulate(only: [], () => tasks.map_index(2, i => {
       if i == 0 { return company.receive(loan, [arjuna]).status() }
@@ -427,11 +428,11 @@ test "a receipt in the week after a recall lapses keeps the loan and its onward 
     onward = season.offer_arjuna(20, 50).int_at("id")
     (exam, wedding) = (book(student, season.show(30)), book(puppeteer, season.show(40)))
     season.recall()
-    move_clock(day * 8)
+    go_to_day(8)
     expect puppeteer.send(loan, [arjuna]).status() == 201
 
     today = each(11, 17, 18)
-    move_clock(day * (today - 8))
+    go_to_day(today)
     expect company.get(festival).json_at("is_recalling") == "false"
     expect breaks_of(puppeteer).is_empty() and breaks_of(student).is_empty()
     expect problems_of(puppeteer, wedding) == if today == 18 { ["sent_home"] } else { [] }
@@ -455,7 +456,7 @@ test "every lender on a chain may record their receipt after the recall has laps
     Season { company, puppeteer, arjuna, semar, loan, .. } = season
     onward = season.lend_to_student(due: 50)
     season.recall()
-    move_clock(day * 11)
+    go_to_day(11)
     expect puppeteer.receive(onward, [arjuna, semar]).status() == 201
     expect company.receive(loan, [arjuna, semar]).status() == 201
     for id in [loan, onward] { expect company.stages(id) == ["promised", "returned"] }
@@ -472,7 +473,7 @@ test "a late receipt is final once there's no time for the figure to go down aga
     season.recall()
 
     (today, stage) = each((12, "promised"), (13, "returned"))
-    move_clock(day * today)
+    go_to_day(today)
     expect season.company.receive(season.loan, [season.arjuna]).status() == 201
     expect season.company.stages(season.loan)[0] == stage
   })
@@ -484,7 +485,7 @@ test "a late receipt is final if the recall was withdrawn, deleted or moved, or 
     season = Season.short(lends_back: change < 3)
     Season { company, arjuna, loan, festival, .. } = season
     season.recall()
-    move_clock(day * 11)
+    go_to_day(11)
     moved = Show { ..season.show(30), lends_back: true }
     match change {
       0 => expect company.client.delete("{festival}/recall").status() == 204
@@ -507,7 +508,7 @@ test "a recall that would have ended the loan doesn't make a receipt final once 
     company.recall(Show { ..season.show(12, travel_days: 3), lends_back: each(false, true) })
     expect returns_of(student)[0] == ([arjuna], 6)
 
-    move_clock(day * 16)
+    go_to_day(16)
     expect puppeteer.receive(onward, [arjuna]).status() == 201
     expect student.stages(onward)[0] == "promised"
   })
@@ -524,7 +525,7 @@ test "a figure that's sent home for good can't be performed with, until it's rec
     plan = puppeteer.get("{wedding}/plan")
     expect puppeteer.get(wedding).json_at("problems") == problems
     expect plan.json_at("problems") == problems and plan.json_at("is_possible") == "false"
-    expect refusal(puppeteer.perform(season.show(1))) == "sent_home"
+    expect refusal(puppeteer.perform(season.show(2))) == "sent_home"
     expect refusal(puppeteer.perform(season.show(59))) == "loan_ends_too_soon"
 
     expect puppeteer.receive(loan, [arjuna]).status() == 201

@@ -1,25 +1,24 @@
-// Figures that are double booked. These scenes start on day 0.
+// Figures that are double booked.
 import json
 import tasks
-import server/scenarios { Reply, day, move_clock }
+import server/scenarios { Reply }
 import ./days { march }
-import ./scene { Chest, Offer, Person, Show, ids_in, join, promised_story, with_server }
+import ./scene { go_to_day, Chest, Offer, Person, Show, ids_in, join, promised_story, with_server }
 
 with scenarios
 
 data Company { person: Person, set: Chest, arjuna: Int, semar: Int, bima: Int }
 
 fn Company.new() -> Company {
-  move_clock(day * -1)
   person = join("company")
   set = person.add_set(["Arjuna", "Semar", "Bima"])
   Company { person, set, arjuna: set.figures[0], semar: set.figures[1], bima: set.figures[2] }
 }
 
-// Lends Arjuna and Semar for days 0 to 60, with 2 travel days. Returns the loan.
+// Lends Arjuna and Semar for days 1 to 60, with 2 travel days. Returns the loan.
 fn Company.lend_to(self, borrower: Person) -> Int {
   figures = [@arjuna, @semar]
-  loan = @person.lend(@set, Offer { to: borrower.id, figures, starts: 0, due: 60 }).int_at("id")
+  loan = @person.lend(@set, Offer { to: borrower.id, figures, due: 60 }).int_at("id")
   expect borrower.receive(loan, figures).status() == 201
   loan
 }
@@ -116,12 +115,12 @@ test "only nights from today on count, even once a performance's date has passed
   with_server(() => {
     Company { person, arjuna, .. } = Company()
     ids = [9, 10].map(date => person.book([arjuna], date, travel_days: 2))
-    for (passed, night) in [(0, 8), (11, 11)] {
-      move_clock(day * passed)
+    for (today, night) in [(1, 8), (11, 11)] {
+      go_to_day(today)
       person.expect_clash(ids[0], ids[1], [arjuna], night)
     }
 
-    move_clock(day)
+    go_to_day(12)
     for id in ids { expect person.clashes(id).is_empty() }
   })
 }
@@ -173,8 +172,8 @@ test "each member of a chain is warned of the bookings below them, and of none a
     people = [story.company, story.puppeteer, story.student, story.friend]
     figures: List<Int> = [story.arjuna]
     ids = people.map(person => person.book(figures, 10, travel_days: 1))
-    for (passed, night) in [(0, 9), (10, 11)] {  // By then it's too late for a plan.
-      move_clock(day * passed)
+    for (today, night) in [(1, 9), (11, 11)] {  // By then it's too late for a plan.
+      go_to_day(today)
       for at, person in people {
         expect person.clashes(ids[at]) == ids[at + 1..].map(id => (id, figures, night))
       }
@@ -196,8 +195,8 @@ test "a clash only shows a borrower's figures while they're in a loan that the p
 
     // The booking runs from day 27 to day 33.
     for (starts, due, is_shown) in [
-      (0, 26, false),
-      (0, 27, true),
+      (1, 26, false),
+      (1, 27, true),
       (28, 40, true),
       (29, 40, false),
     ] {
@@ -215,7 +214,8 @@ test "a performance is listed once, with its figures from every loan" {
     Company { person, set, arjuna, semar, .. } = Company()
     puppeteer = join("puppeteer")
     for figure in [semar, arjuna] {
-      expect person.lend(set, Offer { to: puppeteer.id, figures: [figure] }).status() == 201
+      expect person.lend(set, Offer { to: puppeteer.id, figures: [figure], starts: 2 }).status()
+        == 201
     }
 
     theirs = puppeteer.book([arjuna, semar], 10)
@@ -228,7 +228,7 @@ test "two members who lend to each other are each only shown the figure that the
     (company, puppeteer) = (Company(), join("puppeteer"))
     _ = company.lend_to(puppeteer)
     chest = puppeteer.add_set(["Petruk"])
-    expect puppeteer.lend(chest, Offer { to: company.person.id }).status() == 201
+    expect puppeteer.lend(chest, Offer { to: company.person.id, starts: 2 }).status() == 201
 
     both = [company.arjuna] + chest.figures
     (own, theirs) = (company.person.book(both, 10), puppeteer.book(both, 10))

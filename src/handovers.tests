@@ -1,8 +1,8 @@
 import tasks
-import server/scenarios { day, move_clock }
+import server/scenarios
 import ./scene {
-  Offer, Pair, Person, Show, join, lent_pair, lent_story, promised_pair, promised_story, refusal,
-  run_sql, with_server,
+  go_to_day, Offer, Pair, Person, Show, join, lent_pair, lent_story, promised_pair, promised_story,
+  refusal, run_sql, with_server,
 }
 
 with scenarios
@@ -66,14 +66,14 @@ test "figures are only sent out during the loan, but a late receipt or return is
     later = story.company.lend(story.set, april).int_at("id")
     expect refusal(story.friend.receive(later, [story.bima])) == "not_started"
 
-    move_clock(day * 23)  // It's March 24, which just leaves three days there and three back.
+    go_to_day(24)  // That just leaves three days there and three back.
     expect story.company.send(story.loans[0], [story.semar]).status() == 201
-    move_clock(day)
+    go_to_day(25)
     expect refusal(story.company.send(story.loans[0], [story.bima])) == "too_late_to_send"
-    move_clock(day * 3)  // They should have left the puppeteer by now.
+    go_to_day(28)  // They should have left the puppeteer by now.
     expect story.puppeteer.receive(story.loans[0], [story.bima]).status() == 201
 
-    move_clock(day * 12)
+    go_to_day(40)
     expect refusal(story.friend.receive(later, [story.bima])) == "not_with_lender"
     expect story.company.receive(story.loans[0], [story.bima]).status() == 201
     expect story.friend.receive(later, [story.bima]).status() == 201
@@ -189,9 +189,8 @@ fn add_entries(loan: Int, side: Str, action: Str, count: Int) {
 
 test "a borrower may record 5,000 receipts in a loan, and its lender any number" {
   with_server(() => {
-    move_clock(day * -1)
     Pair { company, puppeteer, arjuna, semar, loan, .. } =
-      lent_pair(starts: 0, due: 60, travel_days: 2)
+      lent_pair(starts: 1, due: 60, travel_days: 2)
     company.recall(Show { date: 30, figures: [arjuna], lends_back: true })
     for side in ["lender", "borrower"] { add_entries(loan, side, "received", 4998) }
     expect company.receive(loan, [arjuna]).status() == 201
@@ -245,9 +244,9 @@ test "a borrower's receipt is accepted during a break, and after the loan is due
     Pair { company, puppeteer, arjuna, semar, loan, .. } =
       promised_pair(starts: 1, due: 60, travel_days: 2)
     company.recall(Show { date: 30, figures: [arjuna], lends_back: true })
-    move_clock(day * 29)
+    go_to_day(30)
     expect puppeteer.receive(loan, [arjuna]).status() == 201
-    move_clock(day * 31)
+    go_to_day(61)
     expect puppeteer.receive(loan, [semar]).status() == 201
   })
 }

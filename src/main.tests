@@ -1,11 +1,13 @@
 // Tests of the whole service. Each feature's own scenes are beside its module.
 import json
 import random { Rng }
-import server/scenarios { Reply, day, move_clock }
+import server/scenarios { Reply }
 import ./conditions { Conditions, Instruction, Kind }
 import ./days { Day, march }
 import ./model { Model, ModelLoan, ModelShow, Whereabouts }
-import ./scene { Chest, Offer, Person, Show, admin, bytes_kept, ids_in, join, refusal, with_server }
+import ./scene {
+  go_to_day, Chest, Offer, Person, Show, admin, bytes_kept, ids_in, join, refusal, with_server,
+}
 
 with scenarios
 
@@ -233,8 +235,8 @@ fn Trial.recall(edit self, at: Int) {
 fn Trial.let_days_pass(edit self) { @skip_days([0, 0, 0, 1, 1, 1, 2, 7][@rng.below(8)]) }
 
 fn Trial.skip_days(edit self, passed: Int) {
-  move_clock(day * passed)
   @model.let_days_pass(passed)
+  go_to_day(@model.today)
 }
 
 fn Trial.compare_holders_and_loans(self) {

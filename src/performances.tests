@@ -1,9 +1,9 @@
 import server/db { Schema }
-import server/scenarios { day, move_clock }
+import server/scenarios
 import ./database
 import ./days { march }
 import ./scene {
-  Offer, Show, admin, ids_in, join, lent_story, promised_story, refusal, with_server,
+  go_to_day, Offer, Show, admin, ids_in, join, lent_story, promised_story, refusal, with_server,
   with_server_from,
 }
 
@@ -81,7 +81,7 @@ test "only upcoming performances count toward a member's quota" {
     }
 
     expect refusal(sari.perform(Show { date: 2, figures })) == "over_quota"
-    move_clock(day)
+    go_to_day(2)
     expect sari.perform(Show { date: 2, figures }).status() == 201
   })
 }
@@ -104,7 +104,7 @@ test "a member's upcoming performances have at most 50,000 figures between them"
     expect sari.client.put("/performances/{last}", one.body()).status() == 200
     expect joko.perform(Show { date: 2, figures: joko.add_set(["Bima"]).figures }).status() == 201
 
-    move_clock(day)
+    go_to_day(2)
     expect sari.client.put("/performances/{last}", two.body()).status() == 200
   })
 }

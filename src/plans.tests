@@ -1,10 +1,10 @@
 import json
-import server/scenarios { Reply, day, move_clock }
+import server/scenarios { Reply }
 import ./conditions { Conditions, Instruction }
 import ./days { march }
 import ./scene {
-  Offer, Pair, Show, ids_in, join, lent_pair, lent_story, promised_story, refusal, run_sql,
-  with_server,
+  go_to_day, Offer, Pair, Show, ids_in, join, lent_pair, lent_story, promised_story, refusal,
+  run_sql, with_server,
 }
 
 with scenarios
@@ -70,7 +70,7 @@ test "an owner can try a date, and is told if the figures can't be home by then"
     expect story.company.get("{path}7").json_at("is_possible") == "true"
     expect story.puppeteer.get("{path}7").status() == 404
 
-    move_clock(day * 7)
+    go_to_day(8)
     expect refusal(story.company.get("{path}7")) == "date_passed"
   })
 }
@@ -178,7 +178,6 @@ test "a trip counts even if its holder is overdue, and the loan that allowed it 
 
 test "a plan at home waits for the owner's own tour, and a plan with travel days doesn't" {
   with_server(() => {
-    move_clock(day * -1)
     company = join("company")
     set = company.add_set(["Arjuna", "Semar"])
     figures = [set.figures[0]]
@@ -201,17 +200,16 @@ test "a plan at home waits for the owner's own tour, and a plan with travel days
 
 test "a borrower's plan waits for their own trip, from the day after it sets out" {
   with_server(() => {
-    move_clock(day * -1)
-    Pair { puppeteer, arjuna, loan, .. } = lent_pair(starts: 0, due: 60, travel_days: 2)
-    expect puppeteer.perform(Show { date: 4, travel_days: 3, figures: [arjuna] }).status() == 201
+    Pair { puppeteer, arjuna, loan, .. } = lent_pair(starts: 1, due: 60, travel_days: 2)
+    expect puppeteer.perform(Show { date: 5, travel_days: 3, figures: [arjuna] }).status() == 201
     path =
-      "/performances/{puppeteer.perform(Show { date: 5, figures: [arjuna] }).int_at("id")}/plan"
+      "/performances/{puppeteer.perform(Show { date: 6, figures: [arjuna] }).int_at("id")}/plan"
 
-    move_clock(day)
+    go_to_day(2)
     expect away_in(puppeteer.get(path)).is_empty() and is_all_clear(puppeteer.get(path))
-    move_clock(day)
+    go_to_day(3)
     plan = puppeteer.get(path)
-    expect away_in(plan) == [(puppeteer.id, 0, 8)] and plan.json_at("is_possible") == "false"
+    expect away_in(plan) == [(puppeteer.id, 0, 9)] and plan.json_at("is_possible") == "false"
 
     expect puppeteer.send(loan, [arjuna]).status() == 201
     expect away_in(puppeteer.get(path)).is_empty()

@@ -1,8 +1,8 @@
 import json
-import server/scenarios { day, move_clock }
+import server/scenarios
 import ./days { march }
 import ./scene {
-  Offer, Pair, Person, Show, lent_pair, lent_story, promised_story, refusal, with_server,
+  go_to_day, Offer, Pair, Person, Show, lent_pair, lent_story, promised_story, refusal, with_server,
 }
 
 with scenarios
@@ -45,7 +45,7 @@ test "the earliest recall counts, until its performance is over" {
     story.student.recall(Show { date: 10, figures: [story.arjuna] })
     expect owed_by(story.friend) == [([story.arjuna], 9, story.student.id)]
 
-    move_clock(day * 10)
+    go_to_day(11)
     expect owed_by(story.friend) == [([story.arjuna], 14, story.company.id)]
   })
 }
@@ -98,7 +98,7 @@ test "a recalled figure isn't lent or sent further than it can come back from" {
     expect refusal(puppeteer.lend_onward(first, Offer { ..offer, due: 8 })) == "recalled"
     expect puppeteer.lend_onward(first, offer).status() == 201
 
-    move_clock(day * 5)  // Semar would have had to leave the student yesterday.
+    go_to_day(6)  // Semar would have had to leave the student yesterday.
     expect refusal(puppeteer.send(story.loans[1], [story.semar])) == "too_late_to_send"
     expect puppeteer.send(story.loans[1], [story.arjuna]).status() == 201
     expect puppeteer.send(first, [story.semar]).status() == 201
@@ -114,7 +114,7 @@ test "no sending leaves a recalled figure too far away for its performance" {
     // The student is two days from the puppeteer, who is three from the company.
     company.recall(Show { date: 8, figures: both })
     expect puppeteer.send(story.loans[1], [story.arjuna]).status() == 201
-    move_clock(day)
+    go_to_day(2)
     expect refusal(puppeteer.send(story.loans[1], [story.semar])) == "too_late_to_send"
     expect company.get("/sets/{story.set.id}/plan?date={march(8)}").json_at("is_possible") == "true"
   })
@@ -126,10 +126,10 @@ test "a recall that has lapsed stays so under a new date, until it's made again"
     show = Show { date: 6, figures: [arjuna] }
     path = "/performances/{company.perform(show).int_at("id")}"
     expect company.client.put("{path}/recall", "").status() == 204
-    move_clock(day * 5)
+    go_to_day(6)
     expect company.get(path).json_at("is_recalling") == "true"
 
-    move_clock(day)
+    go_to_day(7)
     expect company.get(path).json_at("is_recalling") == "false"
     expect company.get("/performances").json_at("items.0.is_recalling") == "false"
 
@@ -152,7 +152,7 @@ test "a performance keeps its recall if it's changed before its figures are free
     path = "/performances/{company.perform(show).int_at("id")}"
     expect company.client.put("{path}/recall", "").status() == 204
 
-    move_clock(day * 7)
+    go_to_day(8)
     moved = company.client.put(path, Show { ..show, date: 31 }.body())
     expect moved.json_at("is_recalling") == "true"
     expect owed_by(puppeteer) == [([arjuna], 27, company.id), ([semar], 89, none)]

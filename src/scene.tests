@@ -1,13 +1,13 @@
 // Helpers for the tests that run the real server beside an empty database, on a simulated network
-// and clock. The clock starts on 2027-03-01, at 16:00 in Java.
+// and clock. Their days are those of March 2027, and every scene starts on day 1, at 16:00 in Java.
 import json
 import sql
 import server/db { Schema }
-import server/scenarios { Reply, TestClient, as_user }
+import server/scenarios { Reply, TestClient, as_user, day, move_clock }
 import server/test_db
 import ./conditions { Conditions, Kind }
 import ./database
-import ./days { Day, march }
+import ./days { day_of, march }
 import ./main
 
 const admin_token: Str = "the admin's token for tests"
@@ -22,6 +22,12 @@ pub fn with_server_after(inserts: [Sql], scene: fn()) {
 pub fn with_server_from(steps: [db.Step], inserts: [Sql], scene: fn()) {
   token = "ADMIN_TOKEN={admin_token}"
   test_db.run(main.main, steps, settings: [token], inserts: inserts, scene)
+}
+
+pub fn go_to_day(next: Int) {
+  today = day_of(days.today())
+  expect next >= today
+  move_clock(day * (next - today))
 }
 
 // Writes to the scene's database, behind the server's back.
