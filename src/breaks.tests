@@ -2,10 +2,9 @@
 import json
 import tasks
 import server/scenarios { Reply }
-import ./days { Day, march }
-import ./scene {
-  go_to_day, Chest, Offer, Pair, Person, Show, join, lent_pair, refusal, with_server,
-}
+import ./days { march }
+import ./replies { Days, affected_in, links_in, problems_in, refusal }
+import ./scene { Chest, Offer, Pair, Person, Show, go_to_day, join, lent_pair, with_server }
 
 with scenarios
 
@@ -67,52 +66,15 @@ fn book(performer: Person, show: Show) -> Text {
   "/performances/{performer.perform(show).int_at("id")}"
 }
 
-fn day_at(item: json.Node, name: Str) -> Int {
-  item.at(name).decode<Day>().number - march(0).number
-}
-
-// A link's or a break's `leave_by`, `back_by` and `resumes_on`.
-type Days = (Int, Int, Int?)
-
-fn days_of(item: json.Node) -> Days {
-  resumes_on = item.at("resumes_on").opt_text().map(_ => day_at(item, "resumes_on"))
-  (day_at(item.at("deadline"), "leave_by"), day_at(item.at("deadline"), "back_by"), resumes_on)
-}
-
-fn links_in(reply: Reply) -> List<Days> {
-  plan = json.parse(reply.body)
-  plan.at("links").items().map(link => days_of(link))
-}
-
 // The borrower and the day of each performance that a plan would spoil.
-fn affected_in(reply: Reply) -> List<(Int, Int)> {
-  plan = json.parse(reply.body)
-  plan.at("affected_performances")
-    .items()
-    .map(show => (show.at("borrower_id").int(), day_at(show, "date")))
+fn spoiled_days(plan: Reply) -> List<(Int, Int)> {
+  affected_in(plan).map(show => (show.borrower_id, show.date))
 }
 
-// One of the lists in a borrower's deadlines. They have to have just one loan.
-fn owed_by(borrower: Person, list: Str) -> List<(List<Int>, Days, Int?)> {
-  page = json.parse(borrower.get("/deadlines").body)
-  expect page.at("items").items().count() == 1
-  page.at("items").item(0).at(list).items().map(group => {
-    figures = group.at("figure_ids").items().map(id => id.int())
-    (figures, days_of(group), group.at("recalled_by").opt_int())
-  })
-}
-
-// Each break's figures and days, and who recalled them.
-fn breaks_of(borrower: Person) -> List<(List<Int>, Days, Int?)> { owed_by(borrower, "breaks") }
-
-// Each group of figures that goes back for good, and the day that it leaves by.
-fn returns_of(borrower: Person) -> List<(List<Int>, Int)> {
-  owed_by(borrower, "returns").map(((figures, (leave_by, _, _), _)) => (figures, leave_by))
-}
+fn link_days(plan: Reply) -> List<Days> { links_in(plan).map(link => link.days) }
 
 fn problems_of(performer: Person, path: Str) -> List<Text> {
-  shown = json.parse(performer.get(path).body)
-  shown.at("problems").items().map(problem => problem.at("reason").text())
+  problems_in(performer.get(path)).map(((_, reason)) => reason)
 }
 
 test "a plan that lends back only affects the performances in each loan's break" {
@@ -125,16 +87,16 @@ test "a plan that lends back only affects the performances in each loan's break"
 
     plan = season.plan()
     expect plan.json_at("is_possible") == "true"
-    expect links_in(plan) == [(27, 29, 34), (26, 27, 35)]
-    expect affected_in(plan)
+    expect link_days(plan) == [(27, 29, 34), (26, 27, 35)]
+    expect spoiled_days(plan)
       == [(puppeteer.id, 27), (puppeteer.id, 33), (student.id, 26), (student.id, 34)]
 
     idea = "/sets/{set.id}/plan?date={march(30)}&travel_days=1&figure_id={arjuna}"
     expect company.get("{idea}&lends_back=true").body == plan.body
 
     plain = company.get(idea)
-    expect links_in(plain) == [(27, 29, none), (26, 27, none)] and not plain.contains("resumes_on")
-    expect affected_in(plain)
+    expect link_days(plain) == [(27, 29, none), (26, 27, none)] and not plain.contains("resumes_on")
+    expect spoiled_days(plain)
       == [27, 33, 34].map(date => (puppeteer.id, date))
         + [26, 34, 35].map(date => (student.id, date))
   })
@@ -145,7 +107,7 @@ test "a plan only gives a loan a break if the figures could come home again" {
     season = Season()
     (due, resumes_on) = each((36, some(35)), (35, none))
     _ = season.lend_to_student(due)
-    expect links_in(season.plan()) == [(27, 29, 34), (26, 27, resumes_on)]
+    expect link_days(season.plan()) == [(27, 29, 34), (26, 27, resumes_on)]
   })
 }
 
@@ -154,7 +116,7 @@ test "a plan leaves out a loan that starts once its lender has the figures again
     season = Season()
     expect season.offer_arjuna(34, 40).status() == 201
     _ = book(season.student, season.show(34))
-    expect links_in(season.plan()) == [(27, 29, 34)] and affected_in(season.plan()).is_empty()
+    expect link_days(season.plan()) == [(27, 29, 34)] and spoiled_days(season.plan()).is_empty()
   })
 }
 
@@ -182,15 +144,16 @@ test "a break is listed apart from the returns, and follows its performance" {
     Season { company, student, arjuna, semar, festival, .. } = season
     _ = season.lend_to_student()
     season.recall()
-    expect returns_of(student) == [([arjuna, semar], 79)]
-    expect breaks_of(student) == [([arjuna], (26, 27, 35), company.id)]
+    expect student.returns() == [([arjuna, semar], 79, none)]
+    expect student.breaks() == [([arjuna], (26, 27, 35), company.id)]
 
     moved = Show { ..festival_of(arjuna), date: 40 }
     expect company.client.put(festival, moved.body()).status() == 200
-    expect breaks_of(student) == [([arjuna], (36, 37, 45), company.id)]
+    expect student.breaks() == [([arjuna], (36, 37, 45), company.id)]
 
     expect company.client.put(festival, Show { ..moved, lends_back: false }.body()).status() == 200
-    expect breaks_of(student).is_empty() and returns_of(student) == [([arjuna], 36), ([semar], 79)]
+    expect student.breaks().is_empty()
+      and student.returns() == [([arjuna], 36, company.id), ([semar], 79, none)]
   })
 }
 
@@ -200,7 +163,8 @@ test "a loan that's due too soon for a break ends as under a plain recall" {
     Season { company, student, arjuna, semar, .. } = season
     _ = season.lend_to_student(due: 35)
     season.recall()
-    expect breaks_of(student).is_empty() and returns_of(student) == [([arjuna], 26), ([semar], 34)]
+    expect student.breaks().is_empty()
+      and student.returns() == [([arjuna], 26, company.id), ([semar], 34, none)]
 
     company.recall(Show {
       date: 31,
@@ -209,7 +173,7 @@ test "a loan that's due too soon for a break ends as under a plain recall" {
       lends_back: each(false, true),
     })
 
-    expect returns_of(student) == [([arjuna, semar], 26)]
+    expect student.returns() == [([arjuna, semar], 26, company.id)]
   })
 }
 
@@ -225,13 +189,13 @@ test "a new loan is only refused if the recall would end it early" {
     }
 
     in_the_break = season.offer_arjuna(33, 40).int_at("id")
-    expect links_in(season.plan()) == [(27, 29, 34), (26, 27, 35)]
-    expect breaks_of(student) == [([arjuna], (26, 27, 35), company.id)]
+    expect link_days(season.plan()) == [(27, 29, 34), (26, 27, 35)]
+    expect student.breaks() == [([arjuna], (26, 27, 35), company.id)]
     expect puppeteer.cancel(in_the_break).status() == 200
 
     expect season.offer_arjuna(34, 40).status() == 201
-    expect links_in(season.plan()) == [(27, 29, 34)]
-    expect breaks_of(student).is_empty() and returns_of(student) == [([arjuna], 39)]
+    expect link_days(season.plan()) == [(27, 29, 34)]
+    expect student.breaks().is_empty() and student.returns() == [([arjuna], 39, none)]
   })
 }
 
@@ -254,9 +218,9 @@ test "a borrower keeps the breaks of every lender above them" {
     season.recall()
     puppeteer.recall(Show { ..season.show(50), lends_back: true })
 
-    expect breaks_of(student)
+    expect student.breaks()
       == [([arjuna], (26, 27, 35), company.id), ([arjuna], (49, 50, 52), puppeteer.id)]
-    expect breaks_of(puppeteer) == [([arjuna], (27, 29, 34), company.id)]
+    expect puppeteer.breaks() == [([arjuna], (27, 29, 34), company.id)]
     for date in [48, 52] { expect student.perform(season.show(date)).status() == 201 }
     for date in [49, 51] {
       expect refusal(student.perform(season.show(date))) == "recalled"
@@ -274,7 +238,7 @@ test "breaks with the same days and lender are listed as one, and the rest in or
     company.recall(Show { ..festival_of(arjuna), figures: [arjuna, semar] })
     season.recall()
 
-    expect breaks_of(student) == [
+    expect student.breaks() == [
       ([semar], (26, 27, 29), puppeteer.id),
       ([arjuna, semar], (26, 27, 35), company.id),
       ([semar], (26, 27, 35), puppeteer.id),
@@ -321,7 +285,7 @@ test "a figure comes home for one night, and goes back down under the same loans
     expect refusal(company.send(loan, [arjuna])) == "too_late_to_send"
     expect problems_of(student, exam).is_empty()
     go_to_day(32)
-    expect company.send(loan, [arjuna]).status() == 201 and breaks_of(student).is_empty()
+    expect company.send(loan, [arjuna]).status() == 201 and student.breaks().is_empty()
 
     go_to_day(34)
     expect puppeteer.receive(loan, [arjuna]).status() == 201
@@ -355,8 +319,8 @@ test "a receipt is final if another recall takes the figure for good before its 
     (date, leave_by, stage) =
       each((60, 57, "promised"), (38, 35, "promised"), (37, 34, "returned"), (20, 17, "returned"))
     company.recall(season.show(date))
-    expect returns_of(student) == [([arjuna], leave_by), ([semar], 79)]
-    expect breaks_of(student) == [([arjuna], (26, 27, 35), company.id)]
+    expect student.returns() == [([arjuna], leave_by, company.id), ([semar], 79, none)]
+    expect student.breaks() == [([arjuna], (26, 27, 35), company.id)]
 
     if each(false, true) { company.recall(Show { ..festival_of(arjuna), date: 70 }) }
     expect puppeteer.receive(onward, [arjuna]).status() == 201
@@ -379,7 +343,7 @@ test "breaks end with their recall, and a figure that's promised again stays so"
       else => go_to_day(32)
     }
 
-    expect breaks_of(puppeteer).is_empty() and breaks_of(student).is_empty()
+    expect puppeteer.breaks().is_empty() and student.breaks().is_empty()
     expect student.stages(onward)[0] == "promised"
     expect student.perform(season.show(33)).status() == 201
 
@@ -434,7 +398,7 @@ test "a receipt in the week after a recall lapses keeps the loan and its onward 
     today = each(11, 17, 18)
     go_to_day(today)
     expect company.get(festival).json_at("is_recalling") == "false"
-    expect breaks_of(puppeteer).is_empty() and breaks_of(student).is_empty()
+    expect puppeteer.breaks().is_empty() and student.breaks().is_empty()
     expect problems_of(puppeteer, wedding) == if today == 18 { ["sent_home"] } else { [] }
     expect problems_of(student, exam).is_empty()
 
@@ -506,7 +470,7 @@ test "a recall that would have ended the loan doesn't make a receipt final once 
     onward = season.lend_to_student(due: 19)
     season.recall()
     company.recall(Show { ..season.show(12, travel_days: 3), lends_back: each(false, true) })
-    expect returns_of(student)[0] == ([arjuna], 6)
+    expect student.returns()[0] == ([arjuna], 6, company.id)
 
     go_to_day(16)
     expect puppeteer.receive(onward, [arjuna]).status() == 201
@@ -521,10 +485,12 @@ test "a figure that's sent home for good can't be performed with, until it's rec
     wedding = book(puppeteer, Show { date: 20, figures: [arjuna, semar] })
     expect puppeteer.send(loan, [arjuna]).status() == 201
 
-    problems = "[\{\"figure_id\":{arjuna},\"reason\":\"sent_home\"}]"
     plan = puppeteer.get("{wedding}/plan")
-    expect puppeteer.get(wedding).json_at("problems") == problems
-    expect plan.json_at("problems") == problems and plan.json_at("is_possible") == "false"
+    for reply in [puppeteer.get(wedding), plan] {
+      expect problems_in(reply) == [(arjuna, "sent_home")]
+    }
+
+    expect plan.json_at("is_possible") == "false"
     expect refusal(puppeteer.perform(season.show(2))) == "sent_home"
     expect refusal(puppeteer.perform(season.show(59))) == "loan_ends_too_soon"
 
@@ -568,7 +534,7 @@ test "sending a figure home leaves other loans' performances, and the lender's p
     expect puppeteer.send(loan, [arjuna]).status() == 201
 
     expect problems_of(student, exam).is_empty() and problems_of(puppeteer, next_season).is_empty()
-    expect affected_in(season.plan()) == [(puppeteer.id, 10)]
+    expect spoiled_days(season.plan()) == [(puppeteer.id, 10)]
     expect company.get("{festival}/clashes").int_at("items.size") == 1
   })
 }
@@ -583,7 +549,7 @@ test "renaming a performance leaves its break as it was" {
     renamed = Show { ..season.show(10), title: "Gala" }
     reply = company.client.put(festival, renamed.body())
     expect reply.json_at("lends_back") == "true" and reply.json_at("is_recalling") == "true"
-    expect breaks_of(puppeteer) == [([arjuna], (8, 10, 13), company.id)]
+    expect puppeteer.breaks() == [([arjuna], (8, 10, 13), company.id)]
     expect problems_of(puppeteer, wedding).is_empty()
 
     expect company.client.put(festival, Show { ..renamed, lends_back: false }.body()).status()

@@ -3,7 +3,8 @@ import json
 import tasks
 import server/scenarios { Reply }
 import ./days { march }
-import ./scene { go_to_day, Chest, Offer, Person, Show, ids_in, join, promised_story, with_server }
+import ./replies { clashes_in, ids_in }
+import ./scene { Chest, Offer, Person, Show, go_to_day, join, promised_story, with_server }
 
 with scenarios
 
@@ -36,11 +37,8 @@ fn Person.rebook(self, id: Int, figures: [Int], date: Int, travel_days: Int = 0)
 
 // Each clash's `id`, `figure_ids` and `first_night`.
 fn Person.clashes(self, id: Int) -> List<(Int, List<Int>, Int)> {
-  page = json.parse(@get("/performances/{id}/clashes").body)
-  page.at("items").items().map(item => {
-    first_night = item.at("first_night").decode<Day>().number - march(0).number
-    (item.at("id").int(), item.at("figure_ids").decode<List<Int>>(), first_night)
-  })
+  listed = clashes_in(@get("/performances/{id}/clashes"))
+  listed.map(clash => (clash.id, clash.figure_ids, clash.first_night))
 }
 
 // Each of the two lists just the other.

@@ -1,8 +1,9 @@
 import tasks
 import server/scenarios
+import ./replies { refusal }
 import ./scene {
-  go_to_day, Offer, Pair, Person, Show, join, lent_pair, lent_story, promised_pair, promised_story,
-  refusal, run_sql, with_server,
+  Offer, Pair, Person, Show, go_to_day, join, lent_pair, lent_story, promised_pair, promised_story,
+  run_sql, with_server,
 }
 
 with scenarios

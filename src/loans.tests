@@ -1,9 +1,8 @@
 import random
 import tasks
 import server/scenarios { Reply }
-import ./scene {
-  Chest, Offer, Person, Show, ids_in, join, promised_story, refusal, run_sql, with_server,
-}
+import ./replies { ids_in, refusal }
+import ./scene { Chest, Offer, Person, Show, join, promised_story, run_sql, with_server }
 
 with scenarios
 

@@ -3,11 +3,13 @@ import json
 import random { Rng }
 import server/scenarios { Reply }
 import ./conditions { Conditions, Instruction, Kind }
-import ./days { Day, march }
+import ./days { march }
 import ./model { Model, ModelLoan, ModelShow, Whereabouts }
-import ./scene {
-  go_to_day, Chest, Offer, Person, Show, admin, bytes_kept, ids_in, join, refusal, with_server,
+import ./replies {
+  Days, ShownAffected, ShownClash, ShownDues, ShownLink, affected_in, away_in, clashes_in, dues_in,
+  ids_in, links_in, problems_in, refusal,
 }
+import ./scene { Chest, Offer, Person, Show, admin, bytes_kept, go_to_day, join, with_server }
 
 with scenarios
 
@@ -255,73 +257,45 @@ fn Trial.compare_holders_and_loans(self) {
   for at, loan in @model.loans { expect open.has(@loan_ids[at]) == (loan.owed.size > 0) }
 }
 
-// The day of March that a date in a reply falls on.
-fn day_of(date: json.Node) -> Int { date.decode<Day>().number - march(0).number }
-
-data Owing { loan_id: Int, figure_id: Int, leave_by: Int, back_by: Int, recalled_by: Int? }
-
 fn Trial.compare_deadlines(self, member: Int) {
-  var expected = List<Owing>(), listed = List<Owing>()
+  var expected = List<(Int, Int, Days, Int?)>(), listed = List<(Int, Int, Days, Int?)>()
   for at, loan in @model.loans {
     if loan.borrower != member { continue }
     for figure in loan.owed {
       leave_by = @model.binding_day_to_leave(at, figure)
-      expected.push(Owing {
-        loan_id: @loan_ids[at],
-        figure_id: @set.figures[figure],
-        leave_by,
-        back_by: leave_by + loan.travel_days,
-        recalled_by: @model.recaller(at, figure).map(lender => @people[lender].id),
-      })
+      days: Days = (leave_by, leave_by + loan.travel_days, none)
+      recalled_by = @model.recaller(at, figure).map(lender => @people[lender].id)
+      expected.push((@loan_ids[at], @set.figures[figure], days, recalled_by))
     }
   }
 
-  page = json.parse(@people[member].get("/deadlines").body)
-  for owed in page.at("items").items() {
-    expect owed.at("returns")
-      .items()
-      .map(due => day_of(due.at("deadline").at("back_by")))
-      .is_sorted()
-    for due in owed.at("returns").items() {
-      for figure_id in figure_ids_in(due) {
-        listed.push(Owing {
-          loan_id: owed.at("loan_id").int(),
-          figure_id,
-          leave_by: day_of(due.at("deadline").at("leave_by")),
-          back_by: day_of(due.at("deadline").at("back_by")),
-          recalled_by: due.at("recalled_by").opt_int(),
-        })
-      }
+  for owed in dues_in(@people[member].get("/deadlines")) {
+    expect owed.returns.map(((_, (_, back_by, _), _)) => back_by).is_sorted()
+    for (figure_ids, days, recalled_by) in owed.returns {
+      for figure_id in figure_ids { listed.push((owed.loan_id, figure_id, days, recalled_by)) }
     }
+
+    @compare_breaks(owed)
   }
 
-  expect listed.sorted_by(owing => (owing.loan_id, owing.figure_id)) == expected
-  for owed in page.at("items").items() { @compare_breaks(owed) }
+  expect listed.sorted_by(((loan_id, figure_id, _, _)) => (loan_id, figure_id)) == expected
 }
 
-fn Trial.compare_breaks(self, owed: json.Node) {
-  at = @loan_ids.find(owed.at("loan_id").int()) else panic("the model has every loan")
-  var expected = Map<(Int, Int, Int), List<Int>>()
+fn Trial.compare_breaks(self, owed: ShownDues) {
+  at = @loan_ids.find(owed.loan_id) else panic("the model has every loan")
+  var groups = Map<(Int, Int, Int), List<Int>>()
   for figure in @model.loans[at].owed {
     for gap in @model.breaks(at, figure) {
       key = (gap.leave_by, gap.resumes_on, @people[gap.member].id)
-      _ = expected.get_or_insert(key, []).push_unique(@set.figures[figure])
+      _ = groups.get_or_insert(key, []).push_unique(@set.figures[figure])
     }
   }
 
-  listed = owed.at("breaks").items().map(gap => {
-    leave_by = day_of(gap.at("deadline").at("leave_by"))
-    expect day_of(gap.at("deadline").at("back_by")) == leave_by + @model.loans[at].travel_days
-    ((leave_by, day_of(gap.at("resumes_on")), gap.at("recalled_by").int()), figure_ids_in(gap))
+  expect owed.breaks == groups.keys().sorted().map(key => {
+    (leave_by, resumes_on, recalled_by) = key
+    days: Days = (leave_by, leave_by + @model.loans[at].travel_days, resumes_on)
+    (groups[key], days, some(recalled_by))
   })
-
-  expect listed == expected.map((key, figure_ids) => (key, copy figure_ids)).sorted()
-}
-
-fn problems_in(reply: json.Node) -> List<(Int, Text)> {
-  reply.at("problems")
-    .items()
-    .map(problem => (problem.at("figure_id").int(), problem.at("reason").text()))
 }
 
 fn Trial.problems_of(self, show: ModelShow) -> List<(Int, Text)> {
@@ -331,35 +305,28 @@ fn Trial.problems_of(self, show: ModelShow) -> List<(Int, Text)> {
 fn Trial.compare_performance(self, show_at: Int) {
   show = @model.shows[show_at]
   (person, path) = (@people[show.member], "/performances/{@show_ids[show_at]}")
-  shown = json.parse(person.get(path).body)
-  expect shown.at("is_recalling").bool() == show.is_recalling
-  expect shown.at("lends_back").bool() == show.lends_back
+  shown = person.get(path)
+  expect shown.json_at("is_recalling") == "{show.is_recalling}"
+  expect shown.json_at("lends_back") == "{show.lends_back}"
   @compare_clashes(show_at)
   plan = person.get("{path}/plan")
   if show.date < @model.today {
-    expect problems_in(shown.root()).is_empty() and refusal(plan) == "date_passed"
+    expect problems_in(shown).is_empty() and refusal(plan) == "date_passed"
     return
   }
 
-  expect problems_in(shown.root()) == @problems_of(show)
+  expect problems_in(shown) == @problems_of(show)
   @compare_plan(plan, show)
   @compare_returns(plan, show)
 }
 
 fn Trial.compare_clashes(self, show_at: Int) {
   reply = @people[@model.shows[show_at].member].get("/performances/{@show_ids[show_at]}/clashes")
-  listed = json.parse(reply.body).at("items").items().map(item => {
-    (
-      item.at("id").int(),
-      item.at("member_id").int(),
-      figure_ids_in(item),
-      day_of(item.at("first_night")),
-    )
-  })
-
-  expect listed == @model.clashes(show_at).map(clash => {
-    member_id = @people[@model.shows[clash.other].member].id
-    (@show_ids[clash.other], member_id, @ids_of(clash.figures), clash.first_night)
+  expect clashes_in(reply) == @model.clashes(show_at).map(clash => ShownClash {
+    id: @show_ids[clash.other],
+    member_id: @people[@model.shows[clash.other].member].id,
+    figure_ids: @ids_of(clash.figures),
+    first_night: clash.first_night,
   })
 }
 
@@ -372,52 +339,44 @@ fn Trial.compare_listed_recalls(self, member: Int) {
   }
 }
 
-fn Trial.compare_returns(self, reply: Reply, need: ModelShow) {
-  plan = json.parse(reply.body)
+fn Trial.compare_returns(self, plan: Reply, need: ModelShow) {
   expected = need.figures.filter_map(figure => {
     back = try @model.soonest_back(need, figure)
     (@set.figures[figure], @people[@model.holder(figure)].id, back)
   })
 
-  expect expected == plan.at("figures_away").items().map(away => {
-    (away.at("figure_id").int(), away.at("holder_id").int(), day_of(away.at("earliest_return")))
-  })
+  expect away_in(plan).map(away => (away.figure_id, away.holder_id, away.earliest_return))
+    == expected
 
   problems = @problems_of(need)
   is_in_time = expected.all(((_, _, back)) => back <= need.date - need.travel_days)
-  expect plan.at("is_possible").bool() == (is_in_time and problems.is_empty())
-  expect problems_in(plan.root()) == problems
+  expect plan.json_at("is_possible") == "{is_in_time and problems.is_empty()}"
+  expect problems_in(plan) == problems
 }
 
-fn figure_ids_in(item: json.Node) -> List<Int> { item.at("figure_ids").items().map(id => id.int()) }
-
-fn Trial.compare_plan(self, reply: Reply, need: ModelShow) {
-  var links = List<(Int, List<Int>, Int, Bool, Int?)>(), spoiled = List<(Int, Int, List<Int>)>()
-  for at, loan_id in @loan_ids {
-    needed = @model.needed_from(at, need)
+fn Trial.compare_plan(self, plan: Reply, need: ModelShow) {
+  var links = List<ShownLink>(), spoiled = List<ShownAffected>()
+  for at, loan in @model.loans {
+    (loan_id, needed) = (@loan_ids[at], @model.needed_from(at, need))
     if needed.is_empty() { continue }
     leave_by = @model.last_day_to_leave(at, [need])
-    is_cut_short = leave_by < @model.last_day_to_leave(at, [])
-    links.push((loan_id, @ids_of(needed), leave_by, is_cut_short, @model.resumes_on(at, need)))
+    links.push(ShownLink {
+      loan_id,
+      figure_ids: @ids_of(needed),
+      days: (leave_by, leave_by + loan.travel_days, @model.resumes_on(at, need)),
+      is_cut_short: leave_by < @model.last_day_to_leave(at, []),
+    })
+
     for show_at, show in @model.shows {
-      lost = @model.lost_by(show, at, need)
-      if not lost.is_empty() { spoiled.push((loan_id, @show_ids[show_at], @ids_of(lost))) }
+      figure_ids = @ids_of(@model.lost_by(show, at, need))
+      if figure_ids.is_empty() { continue }
+      (id, borrower_id) = (@show_ids[show_at], @people[show.member].id)
+      spoiled.push(ShownAffected { id, borrower_id, date: show.date, figure_ids, loan_id })
     }
   }
 
-  plan = json.parse(reply.body)
-  planned = plan.at("links").items().map(link => {
-    leave_by = day_of(link.at("deadline").at("leave_by"))
-    is_cut_short = link.at("is_cut_short").bool()
-    resumes_on = link.at("resumes_on").opt_text().map(_ => day_of(link.at("resumes_on")))
-    (link.at("loan_id").int(), figure_ids_in(link), leave_by, is_cut_short, resumes_on)
-  })
-
-  affected = plan.at("affected_performances")
-    .items()
-    .map(show => (show.at("loan_id").int(), show.at("id").int(), figure_ids_in(show)))
-
-  expect planned.sorted_by(link => link.0) == links and affected.sorted() == spoiled
+  expect links_in(plan).sorted_by(link => link.loan_id) == links
+  expect affected_in(plan).sorted_by(show => (show.loan_id, show.id)) == spoiled
 }
 
 // The owner tries a date, without entering a performance.
@@ -609,8 +568,8 @@ test "the service agrees with the model as receipts are recorded late" (seed: u6
 fn Trial.figures_lost_by(self, member: Int) -> List<List<Int>> {
   theirs = List.filled_by(@show_ids.size, i => i).filter(at => @model.shows[at].member == member)
   theirs.map(at => {
-    shown = json.parse(@people[member].get("/performances/{@show_ids[at]}").body)
-    problems_in(shown.root()).map(((figure_id, _)) => figure_id)
+    shown = @people[member].get("/performances/{@show_ids[at]}")
+    problems_in(shown).map(((figure_id, _)) => figure_id)
   })
 }
 

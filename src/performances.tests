@@ -1,10 +1,10 @@
 import server/db { Schema }
 import server/scenarios
 import ./database
-import ./days { march }
+import ./days { day_of }
+import ./replies { ids_in, refusal }
 import ./scene {
-  go_to_day, Offer, Show, admin, ids_in, join, lent_story, promised_story, refusal, with_server,
-  with_server_from,
+  Offer, Show, admin, go_to_day, join, lent_story, promised_story, with_server, with_server_from,
 }
 
 with scenarios
@@ -113,7 +113,7 @@ test "a performance has to be over by the calendar's last day" {
   with_server(() => {
     sari = join("sari")
     set = sari.add_set(["Arjuna"])
-    last_day = (Day.read("2999-12-31") else panic("it's a date")).number - march(0).number
+    last_day = day_of(Day.read("2999-12-31") else panic("it's a date"))
     latest = Show { date: last_day - 2, travel_days: 1, figures: set.figures }
     id = sari.perform(latest).int_at("id")
     expect sari.get("/performances/{id}/plan").text_at("span.free_on") == "2999-12-31"
@@ -124,7 +124,7 @@ test "a performance has to be over by the calendar's last day" {
       expect sari.client.put("/performances/{id}", show.body()).status() == 400
     }
 
-    first_day = (Day.read("1900-01-01") else panic("it's a date")).number - march(0).number
+    first_day = day_of(Day.read("1900-01-01") else panic("it's a date"))
     earliest = Show { ..latest, date: first_day, travel_days: 365 }
     expect refusal(sari.perform(earliest)) == "date_passed"
     expect refusal(sari.client.put("/performances/{id}", earliest.body())) == "date_passed"

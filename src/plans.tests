@@ -1,34 +1,19 @@
-import json
 import server/scenarios { Reply }
 import ./conditions { Conditions, Instruction }
 import ./days { march }
+import ./replies { ShownAway, away_in, deadlines_in, ids_in, problems_in, refusal }
 import ./scene {
-  go_to_day, Offer, Pair, Show, ids_in, join, lent_pair, lent_story, promised_story, refusal,
-  run_sql, with_server,
+  Offer, Pair, Person, Show, go_to_day, join, lent_pair, lent_story, promised_story, run_sql,
+  with_server,
 }
 
 with scenarios
 
-// Each link's loan, and the days of March for its figures to leave by and be back by.
-fn deadlines_in(reply: Reply) -> List<(Int, Int, Int)> {
-  eve = march(0).number
-  json.decode<Plan>(reply.body).links.map(link => {
-    Deadline { leave_by, back_by } = link.deadline
-    (link.loan_id.value, leave_by.number - eve, back_by.number - eve)
-  })
-}
+fn earliest_returns(plan: Reply) -> List<Int> { away_in(plan).map(away => away.earliest_return) }
 
-// The day of March by which each figure that's away could be back.
-fn returns_in(reply: Reply) -> List<Int> {
-  json.decode<Plan>(reply.body).figures_away
-    .map(away => away.earliest_return.number - march(0).number)
-}
-
-// Who holds each figure that's away, under how many loans, and the day that it could be back.
-fn away_in(reply: Reply) -> List<(Int, Int, Int)> {
-  json.decode<Plan>(reply.body).figures_away.map(away => {
-    (away.holder_id.value, away.loan_ids.size, away.earliest_return.number - march(0).number)
-  })
+// What a plan lists for a figure that its planner has taken on a trip.
+fn on_tour(planner: Person, figure_id: Int, until: Int) -> ShownAway {
+  ShownAway { figure_id, holder_id: planner.id, loan_ids: [], earliest_return: until }
 }
 
 fn is_all_clear(plan: Reply) -> Bool {
@@ -47,7 +32,8 @@ test "a plan has a deadline for every link, and the performances that those woul
     festival = Show { date: 20, travel_days: 1, figures: [arjuna, story.bima] }
     id = story.company.perform(festival).int_at("id")
     plan = story.company.get("/performances/{id}/plan")
-    expect deadlines_in(plan) == [(loans[0], 16, 19), (loans[1], 14, 16), (loans[2], 13, 14)]
+    expect deadlines_in(plan)
+      == [(loans[0], (16, 19, none)), (loans[1], (14, 16, none)), (loans[2], (13, 14, none))]
     expect ids_in(plan, "affected_performances") == [puppeteers, friends]
     expect plan.json_at("affected_performances.0.figure_ids") == "[{arjuna},{story.bima}]"
     expect plan.int_at("figures_away.0.holder_id") == story.friend.id
@@ -55,7 +41,7 @@ test "a plan has a deadline for every link, and the performances that those woul
 
     expect story.student.receive(loans[2], [arjuna]).status() == 201
     replanned = story.company.get("/performances/{id}/plan")
-    expect deadlines_in(replanned) == [(loans[0], 16, 19), (loans[1], 14, 16)]
+    expect deadlines_in(replanned) == [(loans[0], (16, 19, none)), (loans[1], (14, 16, none))]
   })
 }
 
@@ -82,9 +68,10 @@ test "a plan covers loans that are only promised, unless they start after the pe
     later = story.company.lend(story.set, april).int_at("id")
 
     path = "/sets/{story.set.id}/plan?figure_id={story.bima}&date="
-    expect deadlines_in(story.company.get("{path}{march(39)}")) == [(story.loans[0], 27, 30)]
+    expect deadlines_in(story.company.get("{path}{march(39)}"))
+      == [(story.loans[0], (27, 30, none))]
     plan = story.company.get("{path}{march(40)}")
-    expect deadlines_in(plan) == [(story.loans[0], 27, 30), (later, 38, 40)]
+    expect deadlines_in(plan) == [(story.loans[0], (27, 30, none)), (later, (38, 40, none))]
     expect [0, 1].map(at => plan.json_at("links.{at}.is_cut_short")) == ["false", "true"]
   })
 }
@@ -94,7 +81,7 @@ test "a borrower's plan covers only the links below them" {
     story = lent_story()
     id = story.student.perform(Show { date: 9, figures: [story.arjuna, story.semar] }).int_at("id")
     plan = story.student.get("/performances/{id}/plan")
-    expect deadlines_in(plan) == [(story.loans[2], 8, 9)]
+    expect deadlines_in(plan) == [(story.loans[2], (8, 9, none))]
     expect plan.int_at("figures_away.size") == 1
     expect plan.json_at("figures_away.0.loan_ids") == "[{story.loans[2]}]"
     expect plan.text_at("figures_away.0.earliest_return") == "2027-03-02"
@@ -110,7 +97,7 @@ test "a borrower's plan isn't possible while its figure is recalled" {
 
     lost = puppeteer.get("/performances/{wedding}/plan")
     expect lost.json_at("is_possible") == "false"
-    expect lost.json_at("problems") == "[\{\"figure_id\":{arjuna},\"reason\":\"recalled\"}]"
+    expect problems_in(lost) == [(arjuna, "recalled")]
     expect is_all_clear(company.get("/performances/{festival}/plan"))
     expect is_all_clear(company.get("/sets/{set.id}/plan?date={march(21)}"))
 
@@ -125,11 +112,11 @@ test "a trip that has begun is finished before its figures start for home" {
     tonight = puppeteer.perform(Show { date: 1, travel_days: 5, figures: [arjuna] }).int_at("id")
 
     too_soon = company.get("/sets/{set.id}/plan?date={march(3)}")
-    expect returns_in(too_soon) == [8, 2] and too_soon.json_at("is_possible") == "false"
+    expect earliest_returns(too_soon) == [8, 2] and too_soon.json_at("is_possible") == "false"
     expect ids_in(too_soon, "affected_performances") == [tonight]
 
     in_time = company.get("/sets/{set.id}/plan?date={march(8)}")
-    expect returns_in(in_time) == [8, 2] and is_all_clear(in_time)
+    expect earliest_returns(in_time) == [8, 2] and is_all_clear(in_time)
     expect ids_in(in_time, "affected_performances").is_empty()
   })
 }
@@ -140,7 +127,7 @@ test "a trip that only sets out today doesn't hold a figure up" {
     ahead = puppeteer.perform(Show { date: 6, travel_days: 5, figures: [arjuna] }).int_at("id")
 
     plan = company.get("/sets/{set.id}/plan?date={march(3)}")
-    expect returns_in(plan) == [2, 2] and is_all_clear(plan)
+    expect earliest_returns(plan) == [2, 2] and is_all_clear(plan)
     expect ids_in(plan, "affected_performances") == [ahead]
   })
 }
@@ -156,11 +143,11 @@ test "every lender above waits for the holder's trip, until the figure is sent h
 
     festival = pair.company.perform(Show { date: 21, figures }).int_at("id")
     wedding = pair.puppeteer.perform(Show { date: 21, figures }).int_at("id")
-    expect returns_in(pair.company.get("/performances/{festival}/plan")) == [10]
-    expect returns_in(pair.puppeteer.get("/performances/{wedding}/plan")) == [7]
+    expect earliest_returns(pair.company.get("/performances/{festival}/plan")) == [10]
+    expect earliest_returns(pair.puppeteer.get("/performances/{wedding}/plan")) == [7]
 
     expect student.send(onward, figures).status() == 201
-    expect returns_in(pair.company.get("/performances/{festival}/plan")) == [6]
+    expect earliest_returns(pair.company.get("/performances/{festival}/plan")) == [6]
   })
 }
 
@@ -172,7 +159,7 @@ test "a trip counts even if its holder is overdue, and the loan that allowed it 
     expect company.cancel(next).status() == 200
 
     plan = company.get("/sets/{set.id}/plan?date={march(1)}")
-    expect returns_in(plan) == [8, 2] and ids_in(plan, "affected_performances").is_empty()
+    expect earliest_returns(plan) == [8, 2] and ids_in(plan, "affected_performances").is_empty()
   })
 }
 
@@ -187,10 +174,11 @@ test "a plan at home waits for the owner's own tour, and a plan with travel days
     }
 
     at_home = company.get("/performances/{booked[1].int_at("id")}/plan")
-    expect away_in(at_home) == [(company.id, 0, 11)] and at_home.json_at("is_possible") == "false"
-    expect at_home.int_at("figures_away.0.figure_id") == figures[0]
+    expect away_in(at_home) == [on_tour(company, figures[0], until: 11)]
+      and at_home.json_at("is_possible") == "false"
     afterward = company.get("/sets/{set.id}/plan?date={march(11)}")
-    expect away_in(afterward) == [(company.id, 0, 11)] and is_all_clear(afterward)
+    expect away_in(afterward) == [on_tour(company, figures[0], until: 11)]
+      and is_all_clear(afterward)
 
     tour = company.get("/performances/{booked[0].int_at("id")}/plan")
     next_stop = company.get("/sets/{set.id}/plan?date={march(5)}&travel_days=6")
@@ -209,7 +197,8 @@ test "a borrower's plan waits for their own trip, from the day after it sets out
     expect away_in(puppeteer.get(path)).is_empty() and is_all_clear(puppeteer.get(path))
     go_to_day(3)
     plan = puppeteer.get(path)
-    expect away_in(plan) == [(puppeteer.id, 0, 9)] and plan.json_at("is_possible") == "false"
+    expect away_in(plan) == [on_tour(puppeteer, arjuna, until: 9)]
+      and plan.json_at("is_possible") == "false"
 
     expect puppeteer.send(loan, [arjuna]).status() == 201
     expect away_in(puppeteer.get(path)).is_empty()

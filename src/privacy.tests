@@ -3,7 +3,8 @@
 import server/scenarios { Reply }
 import server/two_worlds
 import ./conditions { Conditions }
-import ./scene { Offer, Show, join, lent_story, promised_story, refusal, run_sql, with_server }
+import ./replies { refusal }
+import ./scene { Offer, Show, join, lent_story, run_sql, with_server }
 
 with scenarios
 

@@ -1,40 +1,29 @@
-import json
 import server/scenarios
 import ./days { march }
-import ./scene {
-  go_to_day, Offer, Pair, Person, Show, lent_pair, lent_story, promised_story, refusal, with_server,
-}
+import ./replies { dues_in, refusal }
+import ./scene { Offer, Pair, Show, go_to_day, lent_pair, lent_story, promised_story, with_server }
 
 with scenarios
-
-// Each group of figures that someone owes, the day of March that it leaves by, and who recalled it.
-fn owed_by(borrower: Person) -> List<(List<Int>, Int, Int?)> {
-  page = json.decode<Page<Owed>>(borrower.get("/deadlines").body)
-  page.items.flat_map(owed => owed.dues.value.returns).map(due => {
-    leave_by = due.deadline.leave_by.number - march(0).number
-    (due.figure_ids.map(id => id.value), leave_by, due.recalled_by?.value)
-  })
-}
 
 test "a recall gives each borrower their deadline, for just the figures that are needed" {
   with_server(() => {
     story = lent_story()
     (company, arjuna, semar) = (story.company, story.arjuna, story.semar)
     id = company.perform(Show { date: 20, figures: [arjuna] }).int_at("id")
-    expect owed_by(story.student) == [([arjuna, semar], 25, none)]
+    expect story.student.returns() == [([arjuna, semar], 25, none)]
 
     expect story.puppeteer.client.put("/performances/{id}/recall", "").status() == 404
     expect company.client.put("/performances/{id}/recall", "").status() == 204
-    expect owed_by(story.student) == [([arjuna], 15, company.id), ([semar], 25, none)]
-    expect owed_by(story.friend) == [([arjuna], 14, company.id)]
+    expect story.student.returns() == [([arjuna], 15, company.id), ([semar], 25, none)]
+    expect story.friend.returns() == [([arjuna], 14, company.id)]
 
     moved = Show { date: 22, figures: [arjuna] }
     expect company.client.put("/performances/{id}", moved.body()).status() == 200
-    expect owed_by(story.friend) == [([arjuna], 16, company.id)]
+    expect story.friend.returns() == [([arjuna], 16, company.id)]
 
     expect story.puppeteer.client.delete("/performances/{id}/recall").status() == 404
     expect company.client.delete("/performances/{id}/recall").status() == 204
-    expect owed_by(story.friend) == [([arjuna], 24, none)]
+    expect story.friend.returns() == [([arjuna], 24, none)]
   })
 }
 
@@ -43,10 +32,10 @@ test "the earliest recall counts, until its performance is over" {
     story = lent_story()
     story.company.recall(Show { date: 20, figures: [story.arjuna] })
     story.student.recall(Show { date: 10, figures: [story.arjuna] })
-    expect owed_by(story.friend) == [([story.arjuna], 9, story.student.id)]
+    expect story.friend.returns() == [([story.arjuna], 9, story.student.id)]
 
     go_to_day(11)
-    expect owed_by(story.friend) == [([story.arjuna], 14, story.company.id)]
+    expect story.friend.returns() == [([story.arjuna], 14, story.company.id)]
   })
 }
 
@@ -55,10 +44,10 @@ test "a later performance can set the earlier deadline, and a tie goes to the le
     story = lent_story()
     story.student.recall(Show { date: 10, figures: [story.arjuna] })
     story.puppeteer.recall(Show { date: 12, figures: [story.arjuna] })
-    expect owed_by(story.friend) == [([story.arjuna], 9, story.puppeteer.id)]
+    expect story.friend.returns() == [([story.arjuna], 9, story.puppeteer.id)]
 
     story.company.recall(Show { date: 14, figures: [story.arjuna] })
-    expect owed_by(story.friend) == [([story.arjuna], 8, story.company.id)]
+    expect story.friend.returns() == [([story.arjuna], 8, story.company.id)]
   })
 }
 
@@ -68,7 +57,8 @@ test "a recall spares loans that end in time, or start after its performance" {
     april = Offer { to: story.friend.id, figures: [story.arjuna], starts: 31, due: 50 }
     expect story.company.lend(story.set, april).status() == 201
     story.company.recall(Show { date: 30, figures: story.set.figures })
-    expect owed_by(story.friend) == [([story.arjuna], 24, none), ([story.arjuna], 48, none)]
+    expect dues_in(story.friend.get("/deadlines")).map(loan => loan.returns)
+      == [[([story.arjuna], (24, 25, none), none)], [([story.arjuna], (48, 50, none), none)]]
   })
 }
 
@@ -137,10 +127,10 @@ test "a recall that has lapsed stays so under a new date, until it's made again"
     moved = company.client.put(path, Show { ..show, date: 31 }.body())
     expect moved.json_at("is_recalling") == "false"
     expect puppeteer.get(wedding).json_at("problems") == "[]"
-    expect owed_by(puppeteer) == [([arjuna, semar], 89, none)]
+    expect puppeteer.returns() == [([arjuna, semar], 89, none)]
 
     expect company.client.put("{path}/recall", "").status() == 204
-    expect owed_by(puppeteer) == [([arjuna], 29, company.id), ([semar], 89, none)]
+    expect puppeteer.returns() == [([arjuna], 29, company.id), ([semar], 89, none)]
     expect puppeteer.get(wedding).text_at("problems.0.reason") == "recalled"
   })
 }
@@ -155,6 +145,6 @@ test "a performance keeps its recall if it's changed before its figures are free
     go_to_day(8)
     moved = company.client.put(path, Show { ..show, date: 31 }.body())
     expect moved.json_at("is_recalling") == "true"
-    expect owed_by(puppeteer) == [([arjuna], 27, company.id), ([semar], 89, none)]
+    expect puppeteer.returns() == [([arjuna], 27, company.id), ([semar], 89, none)]
   })
 }

@@ -9,6 +9,7 @@ import ./conditions { Conditions, Kind }
 import ./database
 import ./days { day_of, march }
 import ./main
+import ./replies { Group, ShownDues, dues_in, ids_in }
 
 const admin_token: Str = "the admin's token for tests"
 
@@ -62,22 +63,11 @@ pub fn join(name: Str) -> Person {
 pub fn Person.get(self, path: Str) -> Reply { @client.get(path) }
 pub fn Person.post(self, path: Str, body: Str = "") -> Reply { @client.post(path, body) }
 
-// The code of a 409, which says which rule the request broke.
-pub fn refusal(reply: Reply) -> Text {
-  expect reply.status() == 409
-  reply.text_at("code")
-}
-
 pub data Chest { id: Int, figures: List<Int> }
 
 pub fn Person.add_set(self, figures: [Str], name: Str = "Kyai Kanyut") -> Chest {
   reply = @post("/sets", json.object().put("name", name).put("figures", figures).finish())
   Chest { id: reply.int_at("id"), figures: ids_in(reply, "figures") }
-}
-
-// The ids of the records in one of a reply's lists.
-pub fn ids_in(reply: Reply, list: Str) -> List<Int> {
-  List.filled_by(reply.int_at("{list}.size"), at => reply.int_at("{list}.{at}.id"))
 }
 
 // A loan to ask for. Its days are in March.
@@ -133,6 +123,20 @@ pub fn Person.stages(self, loan: Int) -> List<Text> {
   body = json.parse(reply.body)
   body.at("figures").items().map(figure => figure.at("stage").text())
 }
+
+// The deadlines of a borrower who has just one open loan.
+fn Person.dues(self) -> ShownDues {
+  loans = dues_in(@get("/deadlines"))
+  expect loans.size == 1
+  loans[0]
+}
+
+// Each group of figures that goes back for good, the day that it leaves by, and who recalled it.
+pub fn Person.returns(self) -> List<(List<Int>, Int, Int?)> {
+  @dues().returns.map(((figures, (leave_by, _, _), lender)) => (figures, leave_by, lender))
+}
+
+pub fn Person.breaks(self) -> List<Group> { @dues().breaks }
 
 // A performance to enter. Its date is in March.
 pub data Show {

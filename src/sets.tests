@@ -1,5 +1,6 @@
 import server/scenarios
-import ./scene { bytes_kept, join, lent_story, refusal, run_sql, with_server }
+import ./replies { refusal }
+import ./scene { bytes_kept, join, lent_story, run_sql, with_server }
 
 with scenarios
 
