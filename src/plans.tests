@@ -91,18 +91,18 @@ test "a borrower's plan covers only the links below them" {
 test "a borrower's plan isn't possible while its figure is recalled" {
   with_server(() => {
     Pair { company, puppeteer, set, arjuna, .. } = lent_pair(starts: 1, due: 61, travel_days: 2)
-    wedding = puppeteer.perform(Show { date: 31, figures: [arjuna] }).int_at("id")
-    festival = company.perform(Show { date: 21, figures: [arjuna] }).int_at("id")
-    expect company.client.put("/performances/{festival}/recall", "").status() == 204
+    wedding = puppeteer.book(Show { date: 31, figures: [arjuna] })
+    festival = company.book(Show { date: 21, figures: [arjuna] })
+    festival.recall()
 
-    lost = puppeteer.get("/performances/{wedding}/plan")
+    lost = wedding.plan()
     expect lost.json_at("is_possible") == "false"
     expect problems_in(lost) == [(arjuna, "recalled")]
-    expect is_all_clear(company.get("/performances/{festival}/plan"))
+    expect is_all_clear(festival.plan())
     expect is_all_clear(company.get("/sets/{set.id}/plan?date={march(21)}"))
 
-    expect company.client.delete("/performances/{festival}/recall").status() == 204
-    expect is_all_clear(puppeteer.get("/performances/{wedding}/plan"))
+    festival.withdraw()
+    expect is_all_clear(wedding.plan())
   })
 }
 
@@ -135,19 +135,19 @@ test "a trip that only sets out today doesn't hold a figure up" {
 test "every lender above waits for the holder's trip, until the figure is sent home" {
   with_server(() => {
     pair = lent_pair(starts: -9, due: 61, travel_days: 3)
-    (student, figures) = (join("student"), [pair.arjuna])
+    (student, figures) = (pair.student, [pair.arjuna])
     offer = Offer { to: student.id, starts: -9, due: 51, travel_days: 2 }
     onward = pair.puppeteer.lend_onward(pair.loan, offer).int_at("id")
     expect student.receive(onward, pair.set.figures).status() == 201
     expect student.perform(Show { date: 2, travel_days: 2, figures }).status() == 201
 
-    festival = pair.company.perform(Show { date: 21, figures }).int_at("id")
-    wedding = pair.puppeteer.perform(Show { date: 21, figures }).int_at("id")
-    expect earliest_returns(pair.company.get("/performances/{festival}/plan")) == [10]
-    expect earliest_returns(pair.puppeteer.get("/performances/{wedding}/plan")) == [7]
+    festival = pair.company.book(Show { date: 21, figures })
+    wedding = pair.puppeteer.book(Show { date: 21, figures })
+    expect earliest_returns(festival.plan()) == [10]
+    expect earliest_returns(wedding.plan()) == [7]
 
     expect student.send(onward, figures).status() == 201
-    expect earliest_returns(pair.company.get("/performances/{festival}/plan")) == [6]
+    expect earliest_returns(festival.plan()) == [6]
   })
 }
 
@@ -190,18 +190,17 @@ test "a borrower's plan waits for their own trip, from the day after it sets out
   with_server(() => {
     Pair { puppeteer, arjuna, loan, .. } = lent_pair(starts: 1, due: 60, travel_days: 2)
     expect puppeteer.perform(Show { date: 5, travel_days: 3, figures: [arjuna] }).status() == 201
-    path =
-      "/performances/{puppeteer.perform(Show { date: 6, figures: [arjuna] }).int_at("id")}/plan"
+    at_home = puppeteer.book(Show { date: 6, figures: [arjuna] })
 
     go_to_day(2)
-    expect away_in(puppeteer.get(path)).is_empty() and is_all_clear(puppeteer.get(path))
+    expect away_in(at_home.plan()).is_empty() and is_all_clear(at_home.plan())
     go_to_day(3)
-    plan = puppeteer.get(path)
+    plan = at_home.plan()
     expect away_in(plan) == [on_tour(puppeteer, arjuna, until: 9)]
       and plan.json_at("is_possible") == "false"
 
     expect puppeteer.send(loan, [arjuna]).status() == 201
-    expect away_in(puppeteer.get(path)).is_empty()
+    expect away_in(at_home.plan()).is_empty()
   })
 }
 

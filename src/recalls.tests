@@ -114,24 +114,24 @@ test "a recall that has lapsed stays so under a new date, until it's made again"
   with_server(() => {
     Pair { company, puppeteer, arjuna, semar, .. } = lent_pair(starts: 1, due: 91, travel_days: 2)
     show = Show { date: 6, figures: [arjuna] }
-    path = "/performances/{company.perform(show).int_at("id")}"
-    expect company.client.put("{path}/recall", "").status() == 204
+    festival = company.book(show)
+    festival.recall()
     go_to_day(6)
-    expect company.get(path).json_at("is_recalling") == "true"
+    expect festival.get().json_at("is_recalling") == "true"
 
     go_to_day(7)
-    expect company.get(path).json_at("is_recalling") == "false"
+    expect festival.get().json_at("is_recalling") == "false"
     expect company.get("/performances").json_at("items.0.is_recalling") == "false"
 
-    wedding = "/performances/{puppeteer.perform(Show { ..show, date: 41 }).int_at("id")}"
-    moved = company.client.put(path, Show { ..show, date: 31 }.body())
+    wedding = puppeteer.book(Show { ..show, date: 41 })
+    moved = festival.put(Show { ..show, date: 31 })
     expect moved.json_at("is_recalling") == "false"
-    expect puppeteer.get(wedding).json_at("problems") == "[]"
+    expect wedding.reasons().is_empty()
     expect puppeteer.returns() == [([arjuna, semar], 89, none)]
 
-    expect company.client.put("{path}/recall", "").status() == 204
+    festival.recall()
     expect puppeteer.returns() == [([arjuna], 29, company.id), ([semar], 89, none)]
-    expect puppeteer.get(wedding).text_at("problems.0.reason") == "recalled"
+    expect wedding.reasons() == ["recalled"]
   })
 }
 
@@ -139,11 +139,11 @@ test "a performance keeps its recall if it's changed before its figures are free
   with_server(() => {
     Pair { company, puppeteer, arjuna, semar, .. } = lent_pair(starts: 1, due: 91, travel_days: 2)
     show = Show { date: 6, travel_days: 2, figures: [arjuna] }
-    path = "/performances/{company.perform(show).int_at("id")}"
-    expect company.client.put("{path}/recall", "").status() == 204
+    festival = company.book(show)
+    festival.recall()
 
     go_to_day(8)
-    moved = company.client.put(path, Show { ..show, date: 31 }.body())
+    moved = festival.put(Show { ..show, date: 31 })
     expect moved.json_at("is_recalling") == "true"
     expect puppeteer.returns() == [([arjuna], 27, company.id), ([semar], 89, none)]
   })

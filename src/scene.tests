@@ -9,7 +9,7 @@ import ./conditions { Conditions, Kind }
 import ./database
 import ./days { day_of, march }
 import ./main
-import ./replies { Group, ShownDues, dues_in, ids_in }
+import ./replies { Group, ShownDues, dues_in, ids_in, problems_in }
 
 const admin_token: Str = "the admin's token for tests"
 
@@ -161,11 +161,36 @@ pub fn Show.body(self) -> Text {
 
 pub fn Person.perform(self, show: Show) -> Reply { @post("/performances", show.body()) }
 
-// Enters a performance, and recalls its figures.
-pub fn Person.recall(self, show: Show) {
-  id = @perform(show).int_at("id")
-  expect @client.put("/performances/{id}/recall", "").status() == 204
+// A performance that was accepted.
+pub data Booking { performer: Person, id: Int }
+
+pub fn Person.book(self, show: Show) -> Booking {
+  reply = @perform(show)
+  expect reply.status() == 201 and problems_in(reply).is_empty()
+  Booking { performer: self, id: reply.int_at("id") }
 }
+
+// Enters a performance, and recalls its figures.
+pub fn Person.recall(self, show: Show) { @book(show).recall() }
+
+pub fn Booking.path(self) -> Text { "/performances/{@id}" }
+pub fn Booking.get(self) -> Reply { @performer.get(@path()) }
+pub fn Booking.plan(self) -> Reply { @performer.get("{@path()}/plan") }
+pub fn Booking.clashes(self) -> Reply { @performer.get("{@path()}/clashes") }
+pub fn Booking.put(self, show: Show) -> Reply { @performer.client.put(@path(), show.body()) }
+
+// Just the reason for each of its problems.
+pub fn Booking.reasons(self) -> List<Text> { problems_in(@get()).map(((_, reason)) => reason) }
+
+pub fn Booking.recall(self) {
+  expect @performer.client.put("{@path()}/recall", "").status() == 204
+}
+
+pub fn Booking.withdraw(self) {
+  expect @performer.client.delete("{@path()}/recall").status() == 204
+}
+
+pub fn Booking.delete(self) { expect @performer.client.delete(@path()).status() == 204 }
 
 // The spec's story. A company lends a set to a puppeteer, who lends two figures to a student, who
 // lends one to a friend. The loans are due on March 30, 27 and 25, and take 3, 2 and 1 days back.
@@ -178,15 +203,22 @@ pub data Story {
   arjuna: Int,  // It goes to the friend.
   semar: Int,   // It goes to the student.
   bima: Int,    // It goes to the puppeteer.
-  loans: [Int; 3],
+  loans: List<Int>,
 }
 
-// Makes the loans, but hands nothing over.
-pub fn promised_story() -> Story {
+// The people and the set, before any loan is made.
+pub fn unlent_story() -> Story {
   (company, puppeteer) = (join("company"), join("puppeteer"))
   (student, friend) = (join("student"), join("friend"))
   set = company.add_set(["Arjuna", "Semar", "Bima"])
   (arjuna, semar, bima) = (set.figures[0], set.figures[1], set.figures[2])
+  Story { company, puppeteer, student, friend, set, arjuna, semar, bima, loans: [] }
+}
+
+// Makes the loans, but hands nothing over.
+pub fn promised_story() -> Story {
+  story = unlent_story()
+  Story { company, puppeteer, student, friend, set, arjuna, semar, .. } = story
 
   asked = Conditions { onward_links: 2, forbids: [:outdoors], instructions: ["Keep dry"] }
   whole_set = Offer { to: puppeteer.id, due: 30, travel_days: 3, conditions: asked }
@@ -196,8 +228,7 @@ pub fn promised_story() -> Story {
   just_one = Offer { to: friend.id, figures: [arjuna], due: 25, travel_days: 1 }
   third = student.lend_onward(second, just_one).int_at("id")
 
-  loans = [first, second, third]
-  Story { company, puppeteer, student, friend, set, arjuna, semar, bima, loans }
+  Story { ..copy story, loans: [first, second, third] }
 }
 
 // The same, once each borrower has their figures.
@@ -209,20 +240,58 @@ pub fn lent_story() -> Story {
   story
 }
 
-// A shorter story, in which a company lends just two figures to a puppeteer.
-pub data Pair { company: Person, puppeteer: Person, set: Chest, arjuna: Int, semar: Int, loan: Int }
+// A shorter story, in which a company lends just two figures to a puppeteer. The puppeteer's
+// student has none yet.
+pub data Pair {
+  company: Person,
+  puppeteer: Person,
+  student: Person,
+  set: Chest,
+  arjuna: Int,
+  semar: Int,
+  loan: Int,
+}
 
-pub fn promised_pair(starts: Int, due: Int, travel_days: Int) -> Pair {
-  (company, puppeteer) = (join("company"), join("puppeteer"))
+pub fn promised_pair(starts: Int = 1, due: Int = 60, travel_days: Int = 2) -> Pair {
+  (company, puppeteer, student) = (join("company"), join("puppeteer"), join("student"))
   set = company.add_set(["Arjuna", "Semar"])
   asked = Conditions { onward_links: 1 }
   offer = Offer { to: puppeteer.id, starts, due, travel_days, conditions: asked }
   loan = company.lend(set, offer).int_at("id")
-  Pair { company, puppeteer, set, arjuna: set.figures[0], semar: set.figures[1], loan }
+  Pair { company, puppeteer, student, set, arjuna: set.figures[0], semar: set.figures[1], loan }
 }
 
-pub fn lent_pair(starts: Int, due: Int, travel_days: Int) -> Pair {
+pub fn lent_pair(starts: Int = 1, due: Int = 60, travel_days: Int = 2) -> Pair {
   pair = promised_pair(starts, due, travel_days)
   expect pair.puppeteer.receive(pair.loan, pair.set.figures).status() == 201
   pair
+}
+
+// The student receives both figures, under a loan with 1 travel day.
+pub fn Pair.lend_to_student(self, due: Int) -> Int {
+  onward =
+    @puppeteer.lend_onward(@loan, Offer { to: @student.id, due, travel_days: 1 }).int_at("id")
+  expect @student.receive(onward, @set.figures).status() == 201
+  onward
+}
+
+// The puppeteer promises Arjuna to the student, with 1 travel day.
+pub fn Pair.offer_arjuna(self, starts: Int, due: Int) -> Reply {
+  offer = Offer { to: @student.id, figures: [@arjuna], starts, due, travel_days: 1 }
+  @puppeteer.lend_onward(@loan, offer)
+}
+
+// A performance with just Arjuna.
+pub fn Pair.show(self, date: Int, travel_days: Int = 0) -> Show {
+  Show { date, travel_days, figures: [@arjuna] }
+}
+
+// The company books Arjuna, but doesn't recall him yet.
+pub fn Pair.book_festival(
+  self,
+  date: Int,
+  travel_days: Int = 0,
+  lends_back: Bool = true,
+) -> Booking {
+  @company.book(Show { ..@show(date, travel_days), lends_back })
 }
