@@ -2,9 +2,10 @@ import server/db { Schema }
 import server/scenarios
 import ./database
 import ./days { day_of }
-import ./replies { ids_in, refusal }
+import ./replies { ids_in, problems_in, refusal }
 import ./scene {
-  Offer, Show, admin, go_to_day, join, lent_story, promised_story, with_server, with_server_from,
+  Offer, Pair, Show, admin, go_to_day, join, lent_pair, lent_story, promised_story, with_server,
+  with_server_from,
 }
 
 with scenarios
@@ -68,6 +69,66 @@ test "a performance shows a problem once its loan is gone, until another covers 
     again = Offer { to: story.friend.id, due: 20 }
     expect story.student.lend_onward(story.loans[1], again).status() == 201
     expect story.friend.get("/performances/{id}").int_at("problems.size") == 0
+  })
+}
+
+test "a figure that's sent home for good can't be performed with, until it's received back" {
+  with_server(() => {
+    pair = lent_pair()
+    Pair { puppeteer, arjuna, semar, loan, .. } = pair
+    wedding = puppeteer.book(Show { date: 20, figures: [arjuna, semar] })
+    expect puppeteer.send(loan, [arjuna]).status() == 201
+
+    plan = wedding.plan()
+    for reply in [wedding.get(), plan] { expect problems_in(reply) == [(arjuna, "sent_home")] }
+    expect plan.json_at("is_possible") == "false"
+    expect refusal(puppeteer.perform(pair.show(2))) == "sent_home"
+    expect refusal(puppeteer.perform(pair.show(59))) == "loan_ends_too_soon"
+
+    expect puppeteer.receive(loan, [arjuna]).status() == 201
+    expect wedding.reasons().is_empty()
+  })
+}
+
+test "a figure that's sent home under a recall has just the problem that the recall gives" {
+  with_server(() => {
+    lends_back = each(true, false)
+    pair = lent_pair()
+    festival = pair.book_festival(10, lends_back: lends_back)
+    wedding = pair.puppeteer.book(pair.show(20))
+    festival.recall()
+
+    problems: List<Text> = if lends_back { [] } else { ["recalled"] }
+    expect wedding.reasons() == problems
+    expect pair.puppeteer.send(pair.loan, [pair.arjuna]).status() == 201
+    expect wedding.reasons() == problems
+  })
+}
+
+test "a booking is only refused as sent_home if none of its figures has another problem" {
+  with_server(() => {
+    Pair { company, puppeteer, arjuna, semar, loan, .. } = lent_pair()
+    company.recall(Show { date: 10, figures: [semar] })
+    expect puppeteer.send(loan, [arjuna]).status() == 201
+    expect refusal(puppeteer.perform(Show { date: 5, figures: [arjuna, semar] })) == "sent_home"
+    expect refusal(puppeteer.perform(Show { date: 20, figures: [arjuna, semar] })) == "recalled"
+  })
+}
+
+test "sending a figure home leaves other loans' performances, and the lender's plan, as they were" {
+  with_server(() => {
+    pair = lent_pair()
+    festival = pair.book_festival(10)
+    Pair { company, puppeteer, student, set, arjuna, loan, .. } = pair
+    expect pair.offer_arjuna(20, 50).status() == 201
+    expect company.lend(set, Offer { to: puppeteer.id, starts: 61, due: 90 }).status() == 201
+    (exam, next_season) = (student.book(pair.show(30)), puppeteer.book(pair.show(70)))
+    same_night = puppeteer.book(pair.show(10))
+    expect puppeteer.send(loan, [arjuna]).status() == 201
+
+    expect exam.reasons().is_empty() and next_season.reasons().is_empty()
+    expect ids_in(festival.plan(), "affected_performances") == [same_night.id]
+    expect festival.clashes().int_at("items.size") == 1
   })
 }
 
