@@ -2,9 +2,9 @@
 """Has everyone on the longest chain book the largest set for one night, and pages through that."""
 import os
 
-from harness import call, day, join, run
+from harness import call, day, run
+from longest_chain import LINKS, Chain
 
-FIGURES, LINKS = 1000, 21
 # 49 shows of the whole set and 451 others fill each member's quotas.
 SHOWS_EACH = int(os.environ.get("SHOWS_EACH", 2))
 OTHERS_EACH = int(os.environ.get("OTHERS_EACH", 10))
@@ -27,15 +27,9 @@ def clashes(token, id):
 
 
 def play():
-    ids, tokens = zip(*(join(f"member {n}") for n in range(LINKS + 1)))
-    chest = call(tokens[0], "POST /sets", body={"name": "Kotak", "figures": ["Buta"] * FIGURES})
-    figure_ids = [figure["id"] for figure in chest["figures"]]
-
-    route, source = "POST /sets/:id/loans", chest["id"]
-    for n in range(LINKS):
-        terms = {"borrower_id": ids[n + 1], "starts_on": day(0), "due_on": day(200 - n), "travel_days": 1}
-        terms["conditions"] = {"onward_links": LINKS - 1 - n}
-        route, source = "POST /loans/:id/onward-loans", call(tokens[n], route, source, terms)["id"]
+    chain = Chain()
+    chain.lend(starts=0, due=200, is_received=False)
+    tokens, figure_ids = chain.tokens, chain.figure_ids
 
     booked = []
     for token in tokens:

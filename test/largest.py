@@ -2,31 +2,18 @@
 """Sends the built server the largest set down the longest chain, and brings it home again."""
 import os
 
-from harness import call, day, join, run
+from harness import call, day, run
+from longest_chain import FIGURES, LINKS, Chain
 
-FIGURES, LINKS = 1000, 21
 SHOWS_EACH = int(os.environ.get("SHOWS_EACH", 2))  # 50 fills each member's quota.
 
 
 def play():
-    ids, tokens = zip(*(join(f"member {n}") for n in range(LINKS + 1)))
+    chain = Chain(figure_name="🎭" * 200, note="x" * 2000)
+    chain.lend(starts=-1, due=200, instructions=[f"{line:500}" for line in range(50)])
+    tokens, loans, figure_ids = chain.tokens, chain.loans, chain.figure_ids
     owner, holder = tokens[0], tokens[-1]
-    chest = call(owner, "POST /sets", body={"name": "Kotak", "figures": ["🎭" * 200] * FIGURES})
-    figure_ids = [figure["id"] for figure in chest["figures"]]
-    receipt = {"action": "received", "figure_ids": figure_ids, "note": "x" * 2000}
     show = {"title": "Bharatayuda", "figure_ids": figure_ids}
-
-    loans = []
-    for n in range(LINKS):
-        terms = {"borrower_id": ids[n + 1], "starts_on": day(-1), "due_on": day(200 - n), "travel_days": 1}
-        if loans:
-            loan = call(tokens[n], "POST /loans/:id/onward-loans", loans[-1], terms)
-        else:
-            instructions = [f"{line:500}" for line in range(50)]
-            terms["conditions"] = {"onward_links": LINKS - 1, "instructions": instructions}
-            loan = call(owner, "POST /sets/:id/loans", chest["id"], terms)
-        loans.append(loan["id"])
-        call(tokens[n + 1], "POST /loans/:id/handovers", loan["id"], receipt)
 
     first_show, last_show = {}, {}
     for token in reversed(tokens[1:]):
@@ -43,14 +30,14 @@ def play():
     assert plan["is_possible"] and len(plan["affected_performances"]) == LINKS * SHOWS_EACH
     assert [link["deadline"]["back_by"] for link in plan["links"]] == [day(50 - n) for n in range(LINKS)]
     assert [figure["loan_ids"] for figure in plan["figures_away"]] == [loans] * FIGURES
-    assert call(owner, "GET /sets/:id/plan", chest["id"], query=f"?date={day(50)}") == plan
+    assert call(owner, "GET /sets/:id/plan", chain.set_id, query=f"?date={day(50)}") == plan
 
     call(owner, "PATCH /loans/:id", loans[0], {"due_on": day(201)})
     call(owner, "PUT /performances/:id/recall", id)
     [due] = call(holder, "GET /deadlines")["items"][0]["returns"]
     assert due["figure_ids"] == figure_ids and due["deadline"]["leave_by"] == day(50 - LINKS)
     assert len(call(holder, "GET /figures/:id", figure_ids[0])["chain"]) == LINKS
-    assert {f["holder_id"] for f in call(owner, "GET /sets/:id", chest["id"])["figures"]} == {ids[-1]}
+    assert {f["holder_id"] for f in call(owner, "GET /sets/:id", chain.set_id)["figures"]} == {chain.ids[-1]}
 
     call(holder, "PUT /performances/:id", last_show[holder], {**show, "date": day(5), "travel_days": 6})
     lost = call(tokens[1], "GET /performances/:id/plan", last_show[tokens[1]])
@@ -62,12 +49,11 @@ def play():
     assert not touring["is_possible"]
     assert [figure["earliest_return"] for figure in touring["figures_away"]] == [day(12)] * FIGURES
 
-    call(holder, "POST /loans/:id/handovers", loans[-1], {**receipt, "action": "sent"})
+    chain.record(LINKS, "sent", loans[-1])
     sent = call(holder, "GET /performances/:id/plan", at_home)
     assert [problem["reason"] for problem in sent["problems"]] == ["sent_home"] * FIGURES
 
-    for n in reversed(range(LINKS)):
-        call(tokens[n], "POST /loans/:id/handovers", loans[n], receipt)
+    chain.bring_home()
     assert call(owner, "GET /loans", query="?is_open=true")["items"] == []
 
 

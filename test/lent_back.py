@@ -2,9 +2,9 @@
 """Brings the largest set up the longest chain for one night, while every lender has other breaks."""
 import os
 
-from harness import call, day, join, run, sql
+from harness import call, day, run, sql
+from longest_chain import LINKS, Chain
 
-FIGURES, LINKS = 1000, 21
 # 49 shows of the whole set and 451 others fill each member's quotas.
 SHOWS_EACH = int(os.environ.get("SHOWS_EACH", 2))
 OTHERS_EACH = int(os.environ.get("OTHERS_EACH", 10))
@@ -18,19 +18,10 @@ def recall(token, figure_ids, date):
 
 
 def play():
-    ids, tokens = zip(*(join(f"member {n}") for n in range(LINKS + 1)))
+    chain = Chain()
+    chain.lend(starts=0, due=300)
+    tokens, loans, figure_ids = chain.tokens, chain.loans, chain.figure_ids
     owner, holder = tokens[0], tokens[-1]
-    chest = call(owner, "POST /sets", body={"name": "Kotak", "figures": ["Buta"] * FIGURES})
-    figure_ids = [figure["id"] for figure in chest["figures"]]
-    receipt = {"action": "received", "figure_ids": figure_ids}
-
-    loans = []
-    for n in range(LINKS):
-        terms = {"borrower_id": ids[n + 1], "starts_on": day(0), "due_on": day(300 - n), "travel_days": 1}
-        terms["conditions"] = {"onward_links": LINKS - 1 - n}
-        route, source = ("POST /loans/:id/onward-loans", loans[-1]) if loans else ("POST /sets/:id/loans", chest["id"])
-        loans.append(call(tokens[n], route, source, terms)["id"])
-        call(tokens[n + 1], "POST /loans/:id/handovers", loans[n], receipt)
 
     for token in reversed(tokens[:LINKS]):
         [own] = call(token, "POST /sets", body={"name": "Kotak", "figures": ["Petruk"]})["figures"]
@@ -42,7 +33,7 @@ def play():
     plan = call(owner, "GET /performances/:id/plan", id)
     free_on = 100 + SHOWS_EACH
     assert [link["resumes_on"] for link in plan["links"]] == [day(free_on + 1 + n) for n in range(LINKS)]
-    assert call(owner, "GET /sets/:id/plan", chest["id"], query=f"?date={day(free_on - 1)}&lends_back=true") == plan
+    assert call(owner, "GET /sets/:id/plan", chain.set_id, query=f"?date={day(free_on - 1)}&lends_back=true") == plan
 
     [owed] = call(holder, "GET /deadlines")["items"]
     assert [gap["figure_ids"] for gap in owed["breaks"]] == [figure_ids] * LINKS * SHOWS_EACH
@@ -51,23 +42,21 @@ def play():
     for n in range(LINKS):
         call(tokens[n], "PATCH /loans/:id", loans[n], {"due_on": day(301 - n)})
 
-    for n in reversed(range(LINKS)):
-        call(tokens[n], "POST /loans/:id/handovers", loans[n], receipt)
-    assert {f["holder_id"] for f in call(owner, "GET /sets/:id", chest["id"])["figures"]} == {ids[0]}
+    chain.bring_home()
+    assert {f["holder_id"] for f in call(owner, "GET /sets/:id", chain.set_id)["figures"]} == {chain.ids[0]}
     assert {f["stage"] for f in call(holder, "GET /loans/:id", loans[-1])["figures"]} == {"promised"}
 
     # The breaks are still months off, so there's time to go out again.
     for n in range(LINKS):
-        call(tokens[n], "POST /loans/:id/handovers", loans[n], {**receipt, "action": "sent"})
-        call(tokens[n + 1], "POST /loans/:id/handovers", loans[n], receipt)
+        chain.record(n, "sent", loans[n])
+        chain.record(n + 1, "received", loans[n])
     assert [link["loan_id"] for link in call(holder, "GET /figures/:id", figure_ids[-1])["chain"]] == loans
 
     # Every recall has now just lapsed, and the receipts are only recorded afterward.
     sql(f"update performance set date = '{day(0)}', needed_on = '{day(0)}', free_on = '{day(1)}' where is_recalling")
-    call(holder, "POST /loans/:id/handovers", loans[-1], {**receipt, "action": "sent"})
+    chain.record(LINKS, "sent", loans[-1])
     assert call(holder, "GET /performances/:id", exam_id)["problems"] == []
-    for n in reversed(range(LINKS)):
-        call(tokens[n], "POST /loans/:id/handovers", loans[n], receipt)
+    chain.bring_home()
     assert {f["stage"] for f in call(holder, "GET /loans/:id", loans[-1])["figures"]} == {"promised"}
 
 
