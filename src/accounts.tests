@@ -1,5 +1,5 @@
 import server/scenarios { anonymous }
-import ./scene { admin, join, lent_story, with_server }
+import ./scene { admin, join, lent_pair, lent_story, with_server, with_token }
 
 with scenarios
 
@@ -31,5 +31,18 @@ test "staff can't see or change other members' loans" {
 
     expect admin().get("/loans").int_at("items.size") == 0
     expect admin().post("{loan}/cancel", `{}`).status() == 404
+  })
+}
+
+test "added staff can do what the admin can, and a token for the admin works beside the setting" {
+  with_server(() => {
+    loan = lent_pair().loan
+    id = admin().post("/accounts", `{"name":"clerk","role":"staff"}`).int_at("id")
+    clerk = with_token("clerk", admin().post("/accounts/{id}/token", "").text_at("token"))
+    expect clerk.post("/accounts", `{"name":"joko"}`).status() == 201
+    expect clerk.get("/loans/{loan}").status() == 404
+
+    issued = with_token("admin again", clerk.post("/accounts/1/token", "").text_at("token"))
+    for client in [issued, admin()] { expect client.get("/me").body == `{"id":1,"name":"admin"}` }
   })
 }

@@ -64,6 +64,18 @@ test "a plan leaves out a loan that starts once its lender has the figures again
   })
 }
 
+test "a plan that lends back takes no account of another recall" {
+  with_server(() => {
+    pair = lent_pair()
+    wedding = pair.puppeteer.book(pair.show(40))
+    pair.company.recall(pair.show(10))
+    expect wedding.reasons() == ["recalled"]
+
+    plan = pair.company.get("/sets/{pair.set.id}/plan?date={march(30)}&lends_back=true")
+    expect link_days(plan) == [(28, 30, 33)] and affected_in(plan).is_empty()
+  })
+}
+
 test "a recall that lends back only rules out the performances in each loan's break" {
   with_server(() => {
     (pair, festival) = season_with_festival()

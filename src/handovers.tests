@@ -1,9 +1,10 @@
+import json
 import tasks
 import server/scenarios
 import ./replies { refusal }
 import ./scene {
-  Offer, Pair, Person, Show, go_to_day, join, lent_pair, lent_story, promised_pair, promised_story,
-  run_sql, with_server,
+  Offer, Pair, Show, go_to_day, join, lent_pair, lent_story, promised_pair, promised_story, run_sql,
+  with_server,
 }
 
 with scenarios
@@ -81,6 +82,33 @@ test "figures are only sent out during the loan, but a late receipt or return is
   })
 }
 
+test "a loan that's shorter than both journeys can be received, but not sent" {
+  with_server(() => {
+    short = promised_pair(starts: 1, due: 4, travel_days: 2)
+    expect refusal(short.company.send(short.loan, [short.semar])) == "too_late_to_send"
+    expect short.puppeteer.receive(short.loan, [short.semar]).status() == 201
+
+    longer = promised_pair(starts: 1, due: 5, travel_days: 2)
+    expect longer.company.send(longer.loan, [longer.semar]).status() == 201
+  })
+}
+
+test "a handover's note has up to 2,000 bytes, and a figure that's named twice counts once" {
+  with_server(() => {
+    Pair { company, puppeteer, semar, loan, .. } = promised_pair()
+    (path, note) = ("/loans/{loan}/handovers", "é".repeat(1000))
+    for (text, status, stage) in [(note + "x", 400, "promised"), (note, 201, "borrowed")] {
+      receipt = json.object().put("action", "received").put("figure_ids", [semar, semar])
+      expect puppeteer.post(path, receipt.put("note", text).finish()).status() == status
+      expect company.stages(loan)[1] == stage
+    }
+
+    history = company.get(path)
+    expect history.int_at("items.size") == 1 and history.text_at("items.0.note") == note
+    expect history.json_at("items.0.figure_ids") == "[{semar}]"
+  })
+}
+
 test "one recalled figure stops a whole sending, in either order" {
   with_server(() => {
     Pair { company, arjuna, semar, loan, .. } = promised_pair(starts: 1, due: 61, travel_days: 2)
@@ -132,8 +160,7 @@ test "whatever fails during a return, a retry records it exactly once" {
   with_server(() => {
     story = promised_story()
     expect story.puppeteer.receive(story.loans[0], [story.arjuna]).status() == 201
-    client = story.company.client.with_header("idempotency-key", "arjuna is home")
-    company = Person { id: story.company.id, client }
+    company = story.company.with_key("arjuna is home")
     _ = simulate(() => company.receive(story.loans[0], [story.arjuna]))
 
     expect company.receive(story.loans[0], [story.arjuna]).status() == 201

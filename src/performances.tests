@@ -90,6 +90,17 @@ test "a figure that's sent home for good can't be performed with, until it's rec
   })
 }
 
+test "a performance whose figure was sent home can't even be renamed, but can be deleted" {
+  with_server(() => {
+    pair = lent_pair()
+    wedding = pair.puppeteer.book(pair.show(20))
+    expect pair.puppeteer.send(pair.loan, [pair.arjuna]).status() == 201
+    expect refusal(wedding.put(Show { ..pair.show(20), title: "Gala" })) == "sent_home"
+    expect wedding.get().text_at("title") == pair.show(20).title
+    wedding.delete()
+  })
+}
+
 test "a figure that's sent home under a recall has just the problem that the recall gives" {
   with_server(() => {
     lends_back = each(true, false)

@@ -3,8 +3,8 @@ import ./conditions { Conditions, Instruction }
 import ./days { march }
 import ./replies { ShownAway, away_in, deadlines_in, ids_in, problems_in, refusal }
 import ./scene {
-  Offer, Pair, Person, Show, go_to_day, join, lent_pair, lent_story, promised_story, run_sql,
-  with_server,
+  Offer, Pair, Person, Show, Story, go_to_day, join, lent_pair, lent_story, promised_story, run_sql,
+  unlent_story, with_server,
 }
 
 with scenarios
@@ -183,6 +183,28 @@ test "a plan at home waits for the owner's own tour, and a plan with travel days
     tour = company.get("/performances/{booked[0].int_at("id")}/plan")
     next_stop = company.get("/sets/{set.id}/plan?date={march(5)}&travel_days=6")
     for plan in [tour, next_stop] { expect away_in(plan).is_empty() and is_all_clear(plan) }
+  })
+}
+
+test "a plan lists a figure on the planner's own trip in order, among those that are lent out" {
+  with_server(() => {
+    Story { company, puppeteer, set, arjuna, semar, .. } = unlent_story()
+    loan = company.lend(set, Offer { to: puppeteer.id, figures: [semar], due: 60 }).int_at("id")
+    expect puppeteer.receive(loan, [semar]).status() == 201
+    _ = company.book(Show { date: 3, travel_days: 3, figures: [arjuna] })
+
+    lent = ShownAway {
+      figure_id: semar,
+      holder_id: puppeteer.id,
+      loan_ids: [loan],
+      earliest_return: 3,
+    }
+
+    for (date, is_possible) in [(6, "false"), (7, "true")] {
+      plan = company.get("/sets/{set.id}/plan?date={march(date)}")
+      expect away_in(plan) == [on_tour(company, arjuna, until: 7), lent]
+      expect plan.json_at("is_possible") == is_possible
+    }
   })
 }
 

@@ -1,7 +1,11 @@
+import json
 import server/scenarios
 import ./days { march }
 import ./replies { dues_in, refusal }
-import ./scene { Offer, Pair, Show, go_to_day, lent_pair, lent_story, promised_story, with_server }
+import ./scene {
+  Offer, Pair, Show, Story, go_to_day, lent_pair, lent_story, promised_story, unlent_story,
+  with_server,
+}
 
 with scenarios
 
@@ -146,5 +150,23 @@ test "a performance keeps its recall if it's changed before its figures are free
     moved = festival.put(Show { ..show, date: 31 })
     expect moved.json_at("is_recalling") == "true"
     expect puppeteer.returns() == [([arjuna], 27, company.id), ([semar], 89, none)]
+  })
+}
+
+test "deadlines are listed in order of their loans, 20 to a page" {
+  with_server(() => {
+    Story { company, puppeteer, set, arjuna, semar, .. } = unlent_story()
+    season = Offer { to: puppeteer.id, figures: [semar], due: 60 }
+    var loans: List<Int> = [company.lend(set, season).int_at("id")]
+    for day in 1..=20 {
+      one_day = Offer { ..copy season, figures: [arjuna], starts: day, due: day, travel_days: 0 }
+      loans.push(company.lend(set, one_day).int_at("id"))
+    }
+
+    first = puppeteer.get("/deadlines")
+    last = puppeteer.get("/deadlines?after={first.text_at("next")}")
+    expect dues_in(first).map(owed => owed.loan_id) == loans[..20]
+    expect dues_in(last).map(owed => owed.loan_id) == loans[20..]
+    expect json.parse(last.body).at("next").opt_text() is none
   })
 }

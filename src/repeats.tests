@@ -2,14 +2,16 @@ import json
 import server/scenarios { Reply }
 import ./conditions { Conditions, Instruction }
 import ./replies { ids_in }
-import ./scene { Offer, Person, Show, admin, bytes_kept, join, with_server }
+import ./scene {
+  Booking, Offer, Person, Show, Story, admin, bytes_kept, join, unlent_story, with_server,
+}
 
 with scenarios
 
 // Sends a write twice under a new key. The repeat has to be answered as the first was.
 fn Person.write_twice(self, method: Str, path: Str, body: Str = "") -> Reply {
   before = bytes_kept()
-  client = @client.with_header("idempotency-key", "{method} {path}")
+  client = @with_key("{method} {path}").client
   (first, repeat) = (client.call(method, path, body), client.call(method, path, body))
   expect 200 <= first.status() <= 204
   expect repeat.status() == first.status() and repeat.body == first.body
@@ -46,5 +48,24 @@ test "every write is repeated from a record that's about the size of its request
     _ = sari.write_twice("PUT", "{performance}/recall")
     _ = sari.write_twice("DELETE", "{performance}/recall")
     _ = sari.write_twice("DELETE", performance)
+  })
+}
+
+test "a repeat shows a loan as it is now, and a performance as it was" {
+  with_server(() => {
+    Story { company, puppeteer, set, arjuna, .. } = unlent_story()
+    (lender, offer) = (company.with_key("loan"), Offer { to: puppeteer.id, figures: [arjuna] })
+    loan = lender.lend(set, offer).int_at("id")
+    expect puppeteer.receive(loan, [arjuna]).status() == 201
+    lent_again = lender.lend(set, offer)
+    expect lent_again.status() == 201 and lent_again.int_at("id") == loan
+    expect lent_again.text_at("figures.0.stage") == "borrowed"
+
+    (performer, show) = (company.with_key("booking"), Show { date: 10, figures: [arjuna] })
+    booked = performer.perform(show)
+    Booking { performer: company, id: booked.int_at("id") }.recall()
+    expect performer.perform(show).body == booked.body and booked.json_at("is_recalling") == "false"
+    listed = company.get("/performances")
+    expect listed.int_at("items.size") == 1 and listed.json_at("items.0.is_recalling") == "true"
   })
 }

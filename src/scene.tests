@@ -46,7 +46,7 @@ pub fn bytes_kept() -> Int {
   rows.sum(row => row[0]?.to_int() else panic("it's a number"))
 }
 
-fn with_token(name: Str, token: Str) -> TestClient {
+pub fn with_token(name: Str, token: Str) -> TestClient {
   as_user(name).with_header("authorization", "Bearer {token}")
 }
 
@@ -58,6 +58,11 @@ pub fn join(name: Str) -> Person {
   id = admin().post("/accounts", json.object().put("name", name).finish()).int_at("id")
   token = admin().post("/accounts/{id}/token", "").text_at("token")
   Person { id, client: with_token(name, token) }
+}
+
+// The same person, with this idempotency key on each request.
+pub fn Person.with_key(self, key: Str) -> Person {
+  Person { id: @id, client: @client.with_header("idempotency-key", key) }
 }
 
 pub fn Person.get(self, path: Str) -> Reply { @client.get(path) }

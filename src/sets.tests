@@ -64,8 +64,8 @@ test "adding no figures under an idempotency key doesn't store the set again" {
   with_server(() => {
     sari = join("sari")
     set = sari.add_set(List.filled(1000, "Buta Cakil"))
-    client = sari.client.with_header("idempotency-key", "nothing new")
-    expect client.post("/sets/{set.id}/figures", `{"figures":[]}`).int_at("figures.size") == 1000
+    keyed = sari.with_key("nothing new")
+    expect keyed.post("/sets/{set.id}/figures", `{"figures":[]}`).int_at("figures.size") == 1000
     expect 0 < bytes_kept() < 1000
   })
 }
