@@ -59,7 +59,7 @@ The last reply gives the day for Arjuna to leave the student, and the day for hi
 
 ### Loans and handovers
 
-A *loan* runs from `starts_on` to `due_on`, the day that its figures have to be back with the lender. Its `travel_days` are the length of that journey. Its `conditions` say how many more loans may follow it (`onward_links`, 0 by default), whether the borrower `may_perform`, which kinds of performance it `forbids` (`outdoors`, `paid`, `filmed`, `abroad` or `ritual`), and any `instructions` in the lender's own words. An *onward loan* has to end in time for the return journey, and can't loosen a condition. If it gives none, it inherits them.
+A *loan* runs from `starts_on` to `due_on`, the day that its figures have to be back with the lender. Its `travel_days` are the length of that journey. Its `conditions` say how many more loans may follow it (`onward_links`, 0 by default), whether the borrower `may_perform`, which kinds of performance it `forbids` (`outdoors`, `paid`, `filmed`, `abroad` or `ritual`), and any `instructions` in the lender's own words. An *onward loan* has to end in time for the return journey, and can't loosen the conditions, which it inherits by default.
 
 A *handover* records that someone has `sent` or `received` figures, and only the receipt has to be recorded. It moves each figure to a new *stage* in its loan. A figure starts as `promised`. It's `outbound` once the lender sends it, `borrowed` once the borrower receives it, `homebound` once they send it back, and `returned` once the lender receives it. A promise that's called off is `canceled`.
 
@@ -81,13 +81,13 @@ A performance has a *problem* for each figure that it can't have. A booking with
 
 A *plan* gives a deadline for each loan below you that has the figures. That's a day for them to leave the borrower (`leave_by`), and a day to reach the lender (`back_by`). It lists the borrowers' performances that this would spoil as `affected_performances`. Under `figures_away`, it gives each figure's `earliest_return`, which is the day that you'd have it if everyone sent it on at once. The plan `is_possible` if all of those are in time, and its performance has no problem.
 
-A performance is a *trip that has begun* once its `needed_on` is before today. If a borrower has a figure in hand, its way home only starts on the latest `free_on` of the trips that they've begun with it. A plan with no travel days waits for your own trips too.
+A performance is a *trip that has begun* once its `needed_on` is before today. If a borrower has a figure in hand, its way home only starts on the latest `free_on` of the trips that they've begun with it. A plan with no travel days waits for your own trips too. One with travel days doesn't, however far apart the venues are.
 
 Two performances *clash* if they need the same figure on the same night, from today on. The earliest such night is their `first_night`. A clash is only a warning, so both are accepted and neither has a problem. Of other people's performances, you only see the clashes that your plan would spoil.
 
 ### Recalls and lending back
 
-A *recall* makes a performance's plan binding, and follows the performance if that changes. It *lapses* on `free_on`. Borrowers aren't notified, and have to look at `GET /deadlines`.
+A *recall* makes a performance's plan binding, and follows the performance if that changes. The performance shows `is_recalling` until the recall *lapses*, on `free_on`. Borrowers aren't notified, and have to look at `GET /deadlines`.
 
 A plain recall takes figures back for good. If its performance has `"lends_back": true`, they go back down the chain afterward. You have them again on `free_on`, and each borrower has them `travel_days` after their lender does. That treats each loan in one of three ways.
 
@@ -112,14 +112,14 @@ Breaks end when their recall lapses, is withdrawn or is deleted. After a lapse, 
 | Lend some `figure_ids`, or all of them | `POST /sets/:id/loans`, `POST /loans/:id/onward-loans` |
 | See your loans and those below, by `set_id` or `is_open` | `GET /loans`, `GET /loans/:id` |
 | Change a loan's dates or `travel_days` | `PATCH /loans/:id` |
-| Record or list handovers | `POST` or `GET /loans/:id/handovers` |
+| Record handovers, with any `note`, or list them | `POST` or `GET /loans/:id/handovers` |
 | Call off promised `figure_ids`, or all of them with `{}` | `POST /loans/:id/cancel` |
 | Book a performance, or list yours `from` a date | `POST` or `GET /performances` |
 | See, replace or delete one | `GET`, `PUT` or `DELETE /performances/:id` |
 | See its plan or its clashes | `GET /performances/:id/plan`, `GET /performances/:id/clashes` |
 | Try a `date`, with any `travel_days`, `figure_id`s and `lends_back` | `GET /sets/:id/plan` |
 | Recall its figures, or withdraw that | `PUT` or `DELETE /performances/:id/recall` |
-| See what you have to give back | `GET /deadlines` |
+| See what you owe, for good (`returns`) or for a while (`breaks`) | `GET /deadlines` |
 
 Lists take a `limit`, and an `after` that comes from the last page's `next`. A request that breaks a rule gets 409, with a `code`. A write that's repeated with the same `Idempotency-Key` header is only done once. [NOTES.md](NOTES.md) has the finer rules and the quotas.
 
@@ -161,4 +161,4 @@ The database also checks each commit. It refuses a broken chain, an onward loan 
 
 - src/main.tests plays random histories on both the service and a plain model, and compares their answers.
 - src/access.tests tries every route as a stranger, and src/privacy.tests as someone on the same chain. Neither checks what timing or the gaps in ids give away.
-- The scripts in test/ run the built service at its limits, such as 1,000 figures on a chain of 21 loans. They put a time limit on reads, but not on writes. Those in slow/ take minutes, so they're run by hand.
+- The scripts in test/ run the built service at its limits, such as 1,000 figures on a chain of 21 loans. One of them checks that reads are quick, but none does that for writes. Those in slow/ take minutes, so they're run by hand.
